@@ -1,0 +1,74 @@
+// Splits a tile's values into layers, and rebuilds them from the layers that are left.
+//
+// Each value is kept as its offset above the tile's lowest value. Layer 0 holds the last
+// hexadecimal digit of every offset, layer 1 the digit before that, and so on. So the finest layer
+// is first.
+
+pub const digit_bits = 4
+pub const max_layers = 16
+
+pub type Level = Int where 0 <= it < max_layers
+pub type Depth = Int where 0 <= it <= max_layers
+
+// What is known of a tile with none of its layers. `span` is its largest offset, and `errors[n]` is
+// the largest error of any value once the layers up to and including n are gone.
+pub data Outline { lowest: Int, span: u64, errors: List<u64> }
+  where errors.size <= max_layers, i128(lowest) + i128(span) <= i128(Int.max_value())
+
+pub data Tile { outline: Outline, layers: List<List<u8>> }
+
+// Returns the largest error of any value when the `dropped` finest layers are left out. A tile has
+// only as many layers as its span has digits, so it may have fewer than `dropped`.
+pub fn Outline.error(self, dropped: Size) -> u64 {
+  lost = min(dropped, @errors.size)
+  if lost == 0 { 0 } else { @errors[lost - 1] }
+}
+
+pub fn split(values: [Int]) -> Tile {
+  require not values.is_empty()
+
+  lowest = values.min() else panic("a tile has values")
+  offsets = values.map(value => u64(i128(value) - i128(lowest)))
+  span = offsets.max() else panic("a tile has values")
+  depth = span.bit_width().ceil_div(digit_bits)
+  errors = List.filled_by(depth, level => error_without(offsets, level))
+  layers = List.filled_by(depth, level => offsets.map(offset => digit(offset, level)))
+  Tile { outline: Outline { lowest, span, errors }, layers }
+}
+
+// Rebuilds a tile's `count` values from its coarsest layers, which may be all of them or none.
+pub fn rebuild(outline: Outline, coarsest: [List<u8>], count: Size) -> List<Int> {
+  require coarsest.size <= outline.errors.size
+
+  dropped = outline.errors.size - coarsest.size
+  var known = List.filled(count, u64(0))
+  for at, digits in coarsest { add_digits(edit known, digits, dropped + at) }
+  error = outline.error(dropped)
+  known.map(offset => estimate(outline, offset, error))
+}
+
+// The digits that are lost can be worth anything from 0, as the lowest value's are, to some largest
+// amount. Guessing halfway between gives the least error.
+simd fn error_without(offsets: [u64], level: Level) -> u64 {
+  var largest = u64(0)
+  for offset in offsets { largest = max(largest, up_to(offset, level)) }
+  largest - largest / 2
+}
+
+simd fn add_digits(edit known: [u64], digits: [u8], level: Level) {
+  require digits.size == known.size
+
+  for i in 0..known.size { known[i] |= u64(digits[i]) <<% (digit_bits * level) }
+}
+
+// The guess is held to the tile's range, so that it fits any type that the true values fit.
+fn estimate(outline: Outline, known: u64, error: u64) -> Int {
+  Int(i128(outline.lowest) + i128(min(known.saturating_add(error), outline.span)))
+}
+
+fn digit(offset: u64, level: Level) -> u8 { u8((offset >> (digit_bits * level)) & 15) }
+
+// Returns what the digits up to and including `level` are worth.
+fn up_to(offset: u64, level: Level) -> u64 {
+  offset & (u64.max_value() >> (digit_bits * (max_layers - 1 - level)))
+}
