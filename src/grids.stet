@@ -1,0 +1,65 @@
+// What the catalog records about one grid: its layers, what each costs, and how many are gone.
+import bytes { Bytes }
+
+pub type Positive = Size where it > 0
+
+pub data Shape { rows: Positive, columns: Positive }
+pub data Index { bytes: Size, checksum: u32 }
+
+// `error_without` is the grid's exact error once this layer and the finer ones are gone.
+pub data Layer { bytes: Positive, error_without: u64 }
+
+// The finest layer is first. Losing a layer never lowers the error.
+pub type Layers = List<Layer>
+  where every i in 1..it.size { it[i - 1].error_without <= it[i].error_without }
+
+// The layers that are gone are always `layers[..dropped]`, so a gap can't even be written down.
+pub type Grid {
+  pub readonly id: Size,
+  pub readonly shape: Shape,
+  pub readonly index: Index,
+  pub readonly layers: Layers,
+  pub readonly dropped: Size,
+} where dropped <= layers.size
+
+pub Grid is Bytes
+
+pub fn Grid.new(id: Size, shape: Shape, index: Index, take layers: Layers) -> Grid {
+  claim result.dropped == 0 and result.error() == 0
+
+  Grid { id, shape, index, layers, dropped: 0 }
+}
+
+// Returns the largest error of any value when the `skipped` finest layers aren't used.
+pub fn Grid.error_skipping(self, skipped: Size) -> u64 {
+  require skipped <= @layers.size
+
+  if skipped == 0 { 0 } else { @layers[skipped - 1].error_without }
+}
+
+pub fn Grid.error(self) -> u64 { @error_skipping(@dropped) }
+
+pub fn Grid.bytes(self) -> Int { @index.bytes + @layers[@dropped..].sum(layer => layer.bytes) }
+
+// Returns how many of the finest layers a reader can do without, or none if the layers that are
+// left can't meet the tolerance.
+pub fn Grid.layers_to_skip(self, tolerance: u64) -> Size? {
+  claim (result is none) == (@error() > tolerance)
+  claim if result is some(skipped) {
+    @dropped <= skipped <= @layers.size
+      and @error_skipping(skipped) <= tolerance
+      and every level in skipped..@layers.size { @layers[level].error_without > tolerance }
+  }
+
+  if @error() > tolerance { return none }
+  var skipped = @dropped
+  while skipped < @layers.size and @layers[skipped].error_without <= tolerance { skipped += 1 }
+  skipped
+}
+
+pub fn Grid.drop_finest(edit self) {
+  require @dropped < @layers.size
+  claim self == Grid { ..old self, dropped: old @dropped + 1 }
+
+  @dropped += 1
+}
