@@ -1,0 +1,84 @@
+import sim
+import system { FakeDisk }
+import ./samples
+
+type Side = Int where 1 <= it <= 12
+
+with Fs, Disk, FileInfo, FileControl = FakeDisk.new()
+
+fn write(rows: [List<Int>], tile_side: Positive) -> Grid {
+  io.make_folders("grids")
+  var writer = Writer.new("grids", 7, rows[0].size, tile_side)
+  for row in rows { writer.add_row(row) }
+  writer.finish()
+}
+
+fn rows_of(grid: Grid, skipped: Size, window: Window) -> List<List<Int>> {
+  var rows = List<List<Int>>()
+  Reader.open("grids", grid, skipped).each_row(window, row => rows.push(copy row))
+  rows
+}
+
+fn any_span(size: Positive) -> Span {
+  start = Sim.below(size)
+  Span { start, end: start + 1 + Sim.below(size - start) }
+}
+
+test "at each depth the stated error is the largest error, with the finer files gone" (
+  height: Side,
+  width: Side,
+  tile_side: Side,
+  seed: u16,
+) {
+  rows = samples.field(height, width, seed)
+  grid = write(rows, tile_side)
+  expect grid.bytes() == Fs.files.values().sum(file => file.size)
+  expect rows_of(grid, 0, Window.whole(grid.shape)) == rows
+  for level, layer in grid.layers {
+    io.remove("grids/{layer_name(7, level)}")
+    guesses = rows_of(grid, level + 1, Window.whole(grid.shape))
+    expect samples.largest_difference(guesses, rows) == layer.error_without
+  }
+}
+
+test "a window is that part of the whole" (height: Side, width: Side, tile_side: Side, seed: u16) {
+  grid = write(samples.field(height, width, seed), tile_side)
+  skipped = Sim.below(grid.layers.size + 1)
+  window = Window { rows: any_span(height), columns: any_span(width) }
+  whole = rows_of(grid, skipped, Window.whole(grid.shape))
+  expect rows_of(grid, skipped, window) == whole[window.rows.start..window.rows.end].map(
+    row => copy row[window.columns.start..window.columns.end]
+  )
+}
+
+test "a window doesn't read other tiles" {
+  grid = write([[1, 2, 3, 4]], 2)
+  edit file = Fs.files["grids/7.layer0"]
+  file[0] ^= 1
+  right = Window { rows: Span { start: 0, end: 1 }, columns: Span { start: 2, end: 4 } }
+  expect rows_of(grid, 0, right) == [[3, 4]]
+}
+
+test "a changed, missing or extra byte in any file is reported" {
+  grid = write([[1, 200, 3], [40, 5, 6]], 2)
+  name = each("7.index", "7.layer0", "7.layer1")
+  good = io.read("grids/{name}")
+  var versions = [good + [0], copy good[..good.size - 1]].list()
+  for at in 0..good.size {
+    var bad = copy good
+    bad[at] ^= 4
+    versions.push(bad)
+  }
+
+  for bad in versions {
+    Fs.files["grids/{name}"] = bad
+    expect rows_of(grid, 0, Window.whole(grid.shape)) fails Damaged { file } and file == name
+  }
+}
+
+test "a finished grid survives a power cut" {
+  rows = samples.field(5, 5, 1)
+  grid = write(rows, 2)
+  Disk.restart(each(0..10))
+  expect rows_of(grid, 0, Window.whole(grid.shape)) == rows
+}
