@@ -1,0 +1,98 @@
+// All that the store knows apart from the values: its capacity, its studies and their grids.
+import bytes { Bytes }
+import ./grids { Grid }
+
+pub type Name = Text
+  where not it.is_empty() and it.bytes.all(byte => byte >= ' ' and byte != 0x7f),
+    "can't be empty, or have a control character"
+
+// `accuracy` is the largest error that the study accepts in any value.
+pub type Study { pub readonly accuracy: u64, pub readonly grids: Map<Name, Grid> = Map() }
+  claim every _, grid in @grids { grid.error() <= @accuracy }
+
+// A grid's id names its files. It's never used again, so a reader can't open another grid's by
+// mistake.
+pub type Catalog {
+  pub capacity: Size,
+  pub readonly next_id: Size = 1,
+  pub readonly studies: Map<Name, Study> = Map(),
+}
+
+pub Study is Bytes
+pub Catalog is Bytes { is_saved = true }
+
+pub type Refusal =
+  | no_study(Text)
+  | no_grid(study: Text, grid: Text)
+  | grid_exists(study: Text, grid: Text)
+  | already_lost(study: Text, grid: Text, error: u64)
+
+pub Refusal is Shown {
+  fn text(self) -> LogLine {
+    match self {
+      :no_study(study) => "there's no study {study}"
+      :no_grid(study, grid) => "study {study} has no grid {grid}"
+      :grid_exists(study, grid) => "study {study} already has a grid {grid}"
+      :already_lost(study, grid, error) => {
+        "grid {grid} of study {study} has lost layers, and is off by up to {error}"
+      }
+    }
+  }
+}
+
+pub fn Catalog.new(capacity: Size) -> Catalog { Catalog { capacity } }
+
+pub fn Catalog.study(self, name: Str) -> read Study {
+  @studies.get(name) else fail Refusal.no_study(name)
+}
+
+pub fn Catalog.grid(self, study: Str, name: Str) -> read Grid {
+  @study(study).grids.get(name) else fail Refusal.no_grid(study, name)
+}
+
+// Returns the size of all the grids' files.
+pub fn Catalog.used(self) -> Int {
+  var total = 0
+  for _, study in @studies {
+    for _, grid in study.grids { total += grid.bytes() }
+  }
+
+  total
+}
+
+// Adds a study, or changes its accuracy. It can't ask for precision that's already gone.
+pub fn Catalog.set_accuracy(edit self, name: Name, accuracy: u64) {
+  edit study = @studies.get_or_insert(name, Study { accuracy })
+  for grid_name, grid in study.grids {
+    if grid.error() > accuracy { fail Refusal.already_lost(name, grid_name, grid.error()) }
+  }
+
+  study.accuracy = accuracy
+}
+
+pub fn Catalog.check_can_add(self, study: Str, name: Str) {
+  if @study(study).grids.has(name) { fail Refusal.grid_exists(study, name) }
+}
+
+pub fn Catalog.add_grid(edit self, study: Str, name: Name, take grid: Grid) {
+  require grid.id == @next_id, grid.dropped == 0
+
+  @check_can_add(study, name)
+  edit owner = @studies[study]
+  owner.grids[name] = grid
+  @next_id += 1
+}
+
+// Drops a grid's finest layer, unless that would break its study's accuracy or it has none left.
+pub fn Catalog.drop_finest(edit self, study: Str, name: Str) -> Bool {
+  edit owner = @studies.get(study) else return false
+  owner.drop_finest(name)
+}
+
+fn Study.drop_finest(edit self, name: Str) -> Bool {
+  edit grid = @grids.get(name) else return false
+  if grid.dropped == grid.layers.size { return false }
+  if grid.layers[grid.dropped].error_without > @accuracy { return false }
+  grid.drop_finest()
+  true
+}
