@@ -1,0 +1,41 @@
+// The command line.
+import cli
+import settings
+import ./catalog { Name }
+
+// Stores grids of integers in layers, and frees space by dropping the finest.
+pub data Options {
+  store: cli.File,  // the store's folder
+  command: Command,
+}
+
+pub type Command =
+  | init(Init)                   // make a store
+  | study(name: Name, Accuracy)  // add a study, or change the accuracy that it requires
+  | list                         // list the studies and their grids
+
+pub data Init {
+  capacity: ByteCount,  // the room for grids, as in 500G or 2TiB
+}
+
+pub data Accuracy {
+  accuracy: u64,  // the largest error that's allowed in any value
+}
+
+pub Options is cli.Cli { store as "STORE", command as "COMMAND" }
+pub Init is cli.Cli { capacity as "--capacity SIZE" }
+pub Accuracy is cli.Cli { accuracy as "--accuracy ERROR" }
+
+pub data ByteCount { bytes: Size }
+
+pub ByteCount is Shown {
+  fn text(self) -> Text { "{@bytes}" }
+}
+
+pub ByteCount is FromText {
+  misfit = "must be a size, such as 4096, 500G or 2TiB"
+
+  fn read(text: Str) -> ByteCount? {
+    ByteCount { bytes: try Size.of(try settings.SizeBase.decimal.parse_size(text)) }
+  }
+}
