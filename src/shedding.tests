@@ -1,0 +1,115 @@
+import ./samples
+
+// Makes a study for each (accuracy, layers), with the name s1, s2 and so on, and one grid in it.
+fn catalog_of(studies: [(u64, List<(Positive, u64)>)]) -> Catalog {
+  var catalog = Catalog.new(0)
+  for (accuracy, layers) in studies {
+    id = catalog.next_id
+    catalog.set_accuracy("s{id}", accuracy)
+    catalog.add_grid("s{id}", "g", samples.grid(id, layers))
+  }
+
+  catalog
+}
+
+// Returns the (id, level) of each layer that goes to free this many bytes.
+fn losses(take catalog: Catalog, needed: Int) -> List<(Int, Int)> {
+  shrink_to(edit catalog, catalog.used() - needed).map(drop => (Int(drop.id), Int(drop.level)))
+}
+
+test "the most bytes for the least error go first" {
+  catalog = catalog_of([(999, [(100, 8), (100, 128)]), (999, [(400, 8), (400, 128)])])
+  expect losses(catalog, 0).is_empty()
+  expect losses(catalog, 400) == [(2, 0)]
+  expect losses(catalog, 500) == [(2, 0), (1, 0)]
+  expect losses(catalog, 1000) == [(2, 0), (1, 0), (2, 1), (1, 1)]
+  expect losses(catalog, 1001) fails NoRoom { needed: 1001, possible: 1000 }
+}
+
+test "a layer that adds no error goes before any other" {
+  expect losses(catalog_of([(9, [(5000, 1)]), (0, [(1, 0)])]), 1) == [(2, 0)]
+}
+
+test "a tie goes to the smaller error, and then to the older grid" {
+  expect losses(catalog_of([(9, [(80, 8)]), (9, [(40, 4)]), (9, [(40, 4)])]), 1) == [(2, 0)]
+}
+
+test "a tempting layer waits for the finer one, and a strict study keeps its own" {
+  catalog = catalog_of([(7, [(9000, 8)]), (99, [(1, 8), (9000, 9)])])
+  expect losses(catalog, 2) == [(2, 0), (2, 1)]
+  expect losses(catalog, 9002) fails NoRoom { possible: 9001, .. }
+}
+
+test "a small layer is spared when a large one has to go anyway" {
+  expect losses(catalog_of([(999, [(50, 1)]), (999, [(1000, 128)])]), 100) == [(2, 0)]
+}
+
+test "the largest sizes and errors compare exactly" {
+  most = u64.max_value()
+  catalog = catalog_of([(most, [(1 << 56, most)]), (most, [(1 << 56, most - 1)])])
+  expect losses(catalog, 1) == [(2, 0)]
+}
+
+// Small numbers make ties common.
+type Small = Int where 0 <= it <= 6
+data Case { accuracy: Small, steps: List<(Small, Small)> }
+
+fn catalog_for(cases: [Case]) -> Catalog {
+  catalog_of(cases.map(case => {
+    layers: List<(Positive, u64)> = List.filled_by(case.steps.size, level => {
+      (case.steps[level].0 + 1, u64(case.steps[..level + 1].sum(step => step.1)))
+    })
+
+    (u64(3 * case.accuracy), layers)
+  }))
+}
+
+// The spec's rule, done slowly: look at every grid's finest layer, and take the best that's
+// allowed.
+fn model_order(cases: [Case]) -> List<(Int, Int)> {
+  var dropped = List.filled(cases.size, 0), order = List<(Int, Int)>()
+  loop {
+    allowed = List.filled_by(cases.size, i => i).filter(i => {
+      dropped[i] < cases[i].steps.size
+        and cases[i].steps[..dropped[i] + 1].sum(step => step.1) <= 3 * cases[i].accuracy
+    })
+
+    best = allowed.min_by(i => {
+      (bytes, added) = cases[i].steps[dropped[i]]
+      (F64(added) / F64(bytes + 1), added, i)
+    }) else return order
+
+    order.push((best + 1, dropped[best]))
+    dropped[best] += 1
+  }
+}
+
+test "drops are proposed in a plain model's order" (cases: List<Case>) {
+  order = model_order(cases)
+  possible = order.sum(((id, level)) => cases[id - 1].steps[level].0 + 1)
+  drops = cheapest_first(catalog_for(cases), possible)
+  expect drops.map(drop => (Int(drop.id), Int(drop.level))) == order
+  expect cheapest_first(catalog_for(cases), possible + 1) fails NoRoom { .. }
+}
+
+test "enough is freed, and no layer that went could have stayed" (cases: List<Case>, needed: u8) {
+  before = catalog_for(cases)
+  limit = before.used() - needed
+  var after = copy before
+  drops = shrink_to(edit after, limit) catch _ {
+    expect after == before
+    return
+  }
+
+  expect after.used() <= limit
+  expect before.used() - after.used() == drops.sum(drop => drop.bytes)
+  for name, study in after.studies {
+    grid = study.grids["g"]
+    expect drops.filter(drop => drop.study == name).map(drop => drop.level)
+      == List.filled_by(grid.dropped, level => level)
+    expect grid.error() <= study.accuracy
+    if grid.dropped > 0 {
+      expect after.used() + grid.layers[grid.dropped - 1].bytes > limit
+    }
+  }
+}
