@@ -34,6 +34,14 @@ TileIndex is Bytes { is_saved = true }
 pub fn index_name(id: Size) -> Text { "{id}.index" }
 pub fn layer_name(id: Size, level: Size) -> Text { "{id}.layer{level}" }
 
+// Returns which layer a file holds, counting the index as the coarsest of all, or none if the file
+// isn't a grid's.
+pub fn level_of(name: Str) -> Int? {
+  (id, kind) = name.cut('.')
+  _ = try id.to_u64()
+  if kind == "index" { tiles.max_layers } else { (try (try kind).strip_prefix("layer")).to_int() }
+}
+
 pub fn Span.size(self) -> Size { @end - @start }
 
 pub fn Window.whole(shape: Shape) -> Window {

@@ -4,9 +4,12 @@
 import cli
 import io
 import ./catalog
+import ./commands
+import ./formats
 import ./grid_files
 import ./options { Command, Options }
 import ./reports
+import ./shedding
 import ./store
 
 // The exit codes. A mistake in the command line gives 2.
@@ -20,6 +23,7 @@ fn run(folder: Path, command: Command) {
     :study(name, required) => {
       store.change(folder, (edit state) => state.set_accuracy(name, required.accuracy))
     }
+    :put(study, grid, file, put) => commands.put(folder, study, grid, file.path(), put)
     :list => io.write_stdout(reports.listing(store.load(folder)))
   }
 }
@@ -30,6 +34,9 @@ fn main() -> u8 {
     return match e {
       catalog.Refusal(refusal) => io.report(refused, "strata: {refusal}")
       store.Refusal(refusal) => io.report(refused, "strata: {refusal.message}")
+      shedding.NoRoom(shortage) => io.report(refused, "strata: {shortage}")
+      formats.BadInput(problem) => io.report(refused, "strata: {problem}")
+      store.Unswept(problem) => io.report(io_failed, "strata: {problem}")
       io.Error(error) => io.report(io_failed, "strata: {error}")
       grid_files.Damaged(damage) => io.report(damaged, "strata: {damage}")
     }

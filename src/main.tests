@@ -72,3 +72,82 @@ test "two studies that are added at once are both kept" with scenarios {
     check_concurrent("db study a --accuracy 1", "db study b --accuracy 2", reads: ["db list"])
   })
 }
+
+// Its offsets have three digits, and it's off by 8, 128 and 2000 without one, two and three layers.
+const small_grid = "100000,100015,100255\n104000,101234,100077\n"
+
+fn grid_files_of_store() -> List<Text> {
+  var names = List<Text>()
+  scenarios.main_host().edit_disk((edit disk) => {
+    names =
+      disk.files.keys().filter_map(path => path.strip_prefix("db/grids/").map(name => copy name))
+  })
+
+  names.sorted()
+}
+
+test "put writes a file for each layer" with scenarios {
+  with_store(() => {
+    expect strata("put wing a -", small_grid)
+      == "stored wing/a: 2x3, 3 of 3 layers, 112 bytes, exact\n"
+    expect grid_files_of_store() == ["1.index", "1.layer0", "1.layer1", "1.layer2"]
+    expect grid_files_of_store().sum(name => file("db/grids/{name}").size) == 112
+    expect strata("list").ends_with("\n  a: 2x3, 3 of 3 layers, 112 bytes, exact\n")
+  })
+}
+
+// A full store, whose one grid may lose just its finest layer.
+fn with_full_store(scene: fn()) {
+  with_tool(() => {
+    _ = strata("init --capacity 200")
+    _ = strata("study wing --accuracy 10")
+    _ = strata("put wing a -", small_grid)
+    write_file("in", small_grid)
+    scene()
+  })
+}
+
+test "put drops layers to make room, the new grid's too" with scenarios {
+  with_full_store(() => {
+    expect strata("put wing b in") == """
+      dropped layer 0 of wing/a: 16 bytes, exact -> ±8
+      dropped layer 0 of wing/b: 16 bytes, exact -> ±8
+      stored wing/b: 2x3, 2 of 3 layers, 96 bytes, ±8
+
+      """
+    expect grid_files_of_store()
+      == ["1.index", "1.layer1", "1.layer2", "2.index", "2.layer1", "2.layer2"]
+  })
+}
+
+table Refused | arguments: Str    | input: Str            | message: Str {
+  no_study    | "tail b"          | "1"                   | "there's no study tail"
+  taken       | "wing a"          | "1"                   | "study wing already has a grid a"
+  empty       | "wing b"          | ""                    | "the input has no values"
+  blank_row   | "wing b"          | "1\n\n2\n"            | "row 2 has 0 values where 1 were expected"
+  ragged      | "wing b --tile 1" | "1,2\n3,4,5\n"        | "row 2 has 3 values where 2 were expected"
+  fraction    | "wing b --tile 2" | "1 2\n3 4\n5 6.5"     | "value 2 of row 3 isn't a 64-bit integer"
+  huge        | "wing b"          | "9223372036854775808" | "value 1 of row 1 isn't a 64-bit integer"
+  no_room     | "wing b"          | "0,99999999999999"    | "298 bytes have to be freed, but the studies' accuracy only allows 30"
+}
+
+test "a put that's refused drops nothing and leaves nothing" with scenarios {
+  case = each(Refused.all)
+  with_full_store(() => {
+    before = (strata("list"), grid_files_of_store())
+    expect run_command("db put {case.arguments} -", case.input) == failure(1, case.message)
+    expect (strata("list"), grid_files_of_store()) == before
+  })
+}
+
+test "a change clears away an unfinished put, and nobody else's files" with scenarios {
+  with_store(() => {
+    for name in ["1.index", "1.layer7", "notes.index"] { write_file("db/grids/{name}", "left") }
+    _ = strata("put wing flat -", "5,5")
+    expect grid_files_of_store() == ["1.index", "notes.index"]
+  })
+}
+
+test "whatever fails, a put and its drops happen together or not at all" with scenarios {
+  with_full_store(() => check_all_or_nothing("db put wing b in", reads: ["db list"]))
+}

@@ -12,7 +12,9 @@ pub data Options {
 pub type Command =
   | init(Init)                   // make a store
   | study(name: Name, Accuracy)  // add a study, or change the accuracy that it requires
-  | list                         // list the studies and their grids
+  // store a grid, and drop layers if it needs the room
+  | put(study: Name, grid: Name, file: cli.FileOrDash, Put)
+  | list  // list the studies and their grids
 
 pub data Init {
   capacity: ByteCount,  // the room for grids, as in 500G or 2TiB
@@ -22,9 +24,16 @@ pub data Accuracy {
   accuracy: u64,  // the largest error that's allowed in any value
 }
 
+pub data Put {
+  tile: TileSide = 128,  // the width and height of a tile
+}
+
+type TileSide = Size where it > 0, "has to be at least 1"
+
 pub Options is cli.Cli { store as "STORE", command as "COMMAND" }
 pub Init is cli.Cli { capacity as "--capacity SIZE" }
 pub Accuracy is cli.Cli { accuracy as "--accuracy ERROR" }
+pub Put is cli.Cli { tile as "--tile SIDE" }
 
 pub data ByteCount { bytes: Size }
 

@@ -1,12 +1,27 @@
 // What the commands print.
 import ./catalog { Catalog }
 import ./grids { Grid }
+import ./shedding { Drop }
 
 pub fn listing(catalog: Catalog) -> Text {
   var text = "{usage(catalog)}\n"
   for study_name, study in catalog.studies {
     text.add("{study_name}: requires ±{study.accuracy}\n")
     for name, grid in study.grids { text.add("  {name}: {summary(grid)}\n") }
+  }
+
+  text
+}
+
+pub fn stored(catalog: Catalog, study: Str, name: Str, drops: [Drop]) -> Text {
+  "{losses(drops)}stored {study}/{name}: {summary(catalog.grid(study, name))}\n"
+}
+
+fn losses(drops: [Drop]) -> Text {
+  var text = ""
+  for drop in drops {
+    text.add("dropped layer {drop.level} of {drop.study}/{drop.grid}: {drop.bytes} bytes, ")
+    text.add("{bound(drop.error_before)} -> {bound(drop.error_after)}\n")
   }
 
   text

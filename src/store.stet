@@ -7,6 +7,7 @@ import crc
 import io
 import ./catalog { Catalog }
 import ./grid_files { Damaged }
+import ./tiles
 
 // The catalog's file is this line, the encoded catalog, and a CRC-32C of both.
 const signature = "strata 1\n"
@@ -16,14 +17,22 @@ pub table Refusal | message: LogLine {
   already_exists  | "that folder already holds a store"
 }
 
+pub data Unswept { reason: Text }
+
+pub Unswept is Shown {
+  fn text(self) -> LogLine {
+    "the change was made, but old files remain until the next one: {@reason}"
+  }
+}
+
 pub fn create(folder: Path, capacity: Size) {
   io.make_folders(folder)
   _lock = io.lock("{folder}/")
   if io.exists("{folder}/catalog") { fail Refusal.already_exists }
-  io.make_folders("{folder}/grids")
+  io.make_folders(grid_folder(folder))
 
   // These would be the grids of a store that has lost its catalog. A new one would delete them.
-  if not io.list_names("{folder}/grids").is_empty() { fail Refusal.already_exists }
+  if not io.list_names(grid_folder(folder)).is_empty() { fail Refusal.already_exists }
   save(folder, Catalog.new(capacity))
 }
 
@@ -38,9 +47,52 @@ pub fn load(folder: Path) -> Catalog {
 // Every command that changes the store goes through here. If `work` fails, nothing changes.
 pub fn change<E>(folder: Path, work: fn(edit Catalog) fails E) {
   _lock = io.lock("{folder}/") catch io.Error { reason: :missing, .. } { fail Refusal.no_store }
+  sweep(folder)
   var catalog = load(folder)
-  work(edit catalog)
-  save(folder, catalog)
+  {
+    work(edit catalog)
+    save(folder, catalog)
+  } catch e {
+    sweep(folder) catch _ {}  // The first failure is the one to report, and the next change sweeps.
+    fail e
+  }
+
+  sweep(folder) catch e { fail Unswept { reason: "{e}" } }
+}
+
+pub fn grid_folder(folder: Path) -> Path { "{folder}/grids" }
+
+// Deletes the grid files that the saved catalog doesn't list: those that were dropped, and those
+// of a put that didn't finish. It reads the catalog afresh, as a save that failed may have
+// happened.
+fn sweep(folder: Path) {
+  listed = listed_files(load(folder))
+  unlisted = io.list_names(grid_folder(folder)).filter(name => not listed.has(name))
+  if unlisted.is_empty() { return }
+
+  // If a power cut could still bring back the previous catalog, its files would be needed.
+  io.sync(folder)
+
+  // Even on the disk, a layer never goes before a finer one.
+  for level in 0..=tiles.max_layers {
+    names = unlisted.filter(name => grid_files.level_of(name) == level)
+    for name in names { io.remove("{grid_folder(folder)}/{name}", durable: false) }
+    if not names.is_empty() { io.sync(grid_folder(folder)) }
+  }
+}
+
+fn listed_files(catalog: Catalog) -> Set<Text> {
+  var names = Set<Text>()
+  for _, study in catalog.studies {
+    for _, grid in study.grids {
+      names.add(grid_files.index_name(grid.id))
+      for level in grid.dropped..grid.layers.size {
+        names.add(grid_files.layer_name(grid.id, level))
+      }
+    }
+  }
+
+  names
 }
 
 fn save(folder: Path, catalog: Catalog) { io.save("{folder}/catalog", seal(catalog)) }
