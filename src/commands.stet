@@ -2,11 +2,16 @@
 import io
 import ./catalog { Name }
 import ./formats { RowReader }
-import ./grid_files { Writer }
-import ./options { Put }
+import ./grid_files { Window, Writer }
+import ./options { Get, Put }
 import ./reports
 import ./shedding
 import ./store
+
+pub table Refusal | message: LogLine {
+  out_in_store    | "the output can't go in the store's folder"
+  outside_grid    | "those rows or columns go past the edge of the grid"
+}
 
 // The new grid competes with the others for room, so it may lose layers at once.
 pub fn put(folder: Path, study: Name, name: Name, input: Path?, options: Put) {
@@ -24,4 +29,27 @@ pub fn put(folder: Path, study: Name, name: Name, input: Path?, options: Put) {
   })
 
   io.write_stdout(report)
+}
+
+pub fn get(folder: Path, study: Name, name: Name, options: Get) {
+  out = options.out?.path()
+  if out is some(path) and io.is_within(path, folder) { fail Refusal.out_in_store }
+  var catalog = store.load(folder)
+  reader = store.open_grid(folder, edit catalog, study, name, options.tolerance)
+  whole = Window.whole(reader.grid.shape)
+  window = Window {
+    rows: options.rows else whole.rows,
+    columns: options.columns else whole.columns,
+  }
+
+  if not window.fits(reader.grid.shape) { fail Refusal.outside_grid }
+
+  var line = List<u8>()
+  io.save_or_print(out, add => reader.each_row(window, row => {
+    line.clear()
+    formats.write_row(row, edit line)
+    add(line)
+  }))
+
+  io.print_error(reports.precision(reader))
 }

@@ -17,10 +17,12 @@ import ./tiles { Outline }
 pub data Span { start: Size, end: Size } where start < end
 
 pub data Window { rows: Span, columns: Span }
-pub data Damaged { file: Text }
+pub data Damaged { file: Text, is_missing: Bool = false }
 
 pub Damaged is Shown {
-  fn text(self) -> LogLine { "{@file} is damaged" }
+  fn text(self) -> LogLine {
+    if @is_missing { "the file {@file} is missing" } else { "the file {@file} is damaged" }
+  }
 }
 
 data Piece { at: Size, size: Size, checksum: u32 }
@@ -40,6 +42,21 @@ pub fn level_of(name: Str) -> Int? {
   (id, kind) = name.cut('.')
   _ = try id.to_u64()
   if kind == "index" { tiles.max_layers } else { (try (try kind).strip_prefix("layer")).to_int() }
+}
+
+pub Span is Shown {
+  fn text(self) -> Text { "{@start}:{@end}" }
+}
+
+pub Span is FromText {
+  misfit = "must be START:END, where START is less than END"
+
+  fn read(text: Str) -> Span? {
+    (before, after) = text.cut(':')
+    start = try Size.of(try before.to_int())
+    end = try Size.of(try (try after).to_int())
+    if start < end { Span { start, end } } else { none }
+  }
 }
 
 pub fn Span.size(self) -> Size { @end - @start }
@@ -145,7 +162,12 @@ fn encode_band(band: [Int], columns: Positive, side: Positive) -> List<(Outline,
 }
 
 // Its files are open, so it can finish even if another command drops them.
-pub type Reader { id: Size, shape: Shape, index: TileIndex, skipped: Size, files: List<io.File> }
+pub type Reader {
+  pub readonly grid: Grid,
+  pub readonly skipped: Size,
+  index: TileIndex,
+  files: List<io.File>,
+} where skipped <= grid.layers.size
 
 // Opens the index, and every layer but the `skipped` finest.
 pub fn Reader.open(folder: Path, grid: Grid, skipped: Size) -> Reader {
@@ -162,18 +184,21 @@ pub fn Reader.open(folder: Path, grid: Grid, skipped: Size) -> Reader {
     files.push(file)
   }
 
-  Reader { id: grid.id, shape: grid.shape, index, skipped, files }
+  Reader { grid, skipped, index, files }
 }
+
+// Returns the most by which any value that it reads is off.
+pub fn Reader.error(self) -> u64 { @grid.error_skipping(@skipped) }
 
 // Passes the window's rows to `visit` in order, and reads only the tiles that they touch.
 pub fn Reader.each_row<E>(self, window: Window, visit: fn([Int]) fails E | io.Error | Damaged) {
-  require window.fits(@shape)
+  require window.fits(@grid.shape)
 
   side = @index.tile_side
   first_tile = window.columns.start / side
   var row = List<Int>()
   for band in window.rows.start / side..window.rows.end.ceil_div(side) {
-    down = tile_span(band, side, @shape.rows)
+    down = tile_span(band, side, @grid.shape.rows)
     rebuilt = @read_band(band, Span { start: first_tile, end: window.columns.end.ceil_div(side) })
     for y in max(down.start, window.rows.start)..min(down.end, window.rows.end) {
       row.clear()
@@ -189,7 +214,8 @@ pub fn Reader.each_row<E>(self, window: Window, visit: fn([Int]) fails E | io.Er
 
 // Returns the values of each of the `wanted` tiles of a band.
 fn Reader.read_band(self, band: Size, wanted: Span) -> List<List<Int>> {
-  Reader { id, shape, index, skipped, .. } = self
+  Reader { grid, index, skipped, .. } = self
+  shape = grid.shape
   side = index.tile_side
   entries = index.entries[band * shape.columns.ceil_div(side)..][wanted.start..wanted.end]
   stored = entries.map(entry => @read_pieces(entry))
@@ -199,7 +225,7 @@ fn Reader.read_band(self, band: Size, wanted: Span) -> List<List<Int>> {
     var layers = List<List<u8>>()
     for at, piece in stored[n] {
       digits = pieces.decode(piece, height, width)
-        else fail Damaged { file: layer_name(id, skipped + at) }
+        else fail Damaged { file: layer_name(grid.id, skipped + at) }
       layers.push(digits)
     }
 
@@ -212,8 +238,11 @@ fn Reader.read_pieces(self, entry: Entry) -> List<List<u8>> {
   for level in @skipped..entry.pieces.size {
     piece = entry.pieces[level]
     stored = @files[level - @skipped].read_exact(piece.at, piece.size)
-      else fail Damaged { file: layer_name(@id, level) }
-    if crc.crc32c(0, stored) != piece.checksum { fail Damaged { file: layer_name(@id, level) } }
+      else fail Damaged { file: layer_name(@grid.id, level) }
+    if crc.crc32c(0, stored) != piece.checksum {
+      fail Damaged { file: layer_name(@grid.id, level) }
+    }
+
     found.push(stored)
   }
 

@@ -72,7 +72,7 @@ test "a changed, missing or extra byte in any file is reported" {
 
   for bad in versions {
     Fs.files["grids/{name}"] = bad
-    expect rows_of(grid, 0, Window.whole(grid.shape)) fails Damaged { file } and file == name
+    expect rows_of(grid, 0, Window.whole(grid.shape)) fails Damaged { file, .. } and file == name
   }
 }
 

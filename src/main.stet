@@ -24,6 +24,7 @@ fn run(folder: Path, command: Command) {
       store.change(folder, (edit state) => state.set_accuracy(name, required.accuracy))
     }
     :put(study, grid, file, put) => commands.put(folder, study, grid, file.path(), put)
+    :get(study, grid, get) => commands.get(folder, study, grid, get)
     :list => io.write_stdout(reports.listing(store.load(folder)))
   }
 }
@@ -34,6 +35,8 @@ fn main() -> u8 {
     return match e {
       catalog.Refusal(refusal) => io.report(refused, "strata: {refusal}")
       store.Refusal(refusal) => io.report(refused, "strata: {refusal.message}")
+      commands.Refusal(refusal) => io.report(refused, "strata: {refusal.message}")
+      store.TooCoarse(refusal) => io.report(refused, "strata: {refusal}")
       shedding.NoRoom(shortage) => io.report(refused, "strata: {shortage}")
       formats.BadInput(problem) => io.report(refused, "strata: {problem}")
       store.Unswept(problem) => io.report(io_failed, "strata: {problem}")

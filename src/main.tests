@@ -1,6 +1,7 @@
 // These tests run the real main on a simulated machine, with its store in the folder db.
 import server/scenarios {
-  CommandResult, check_all_or_nothing, check_concurrent, read_file_bytes, run_command, write_file,
+  CommandResult, check_all_or_nothing, check_concurrent, read_file_bytes, remove_file, run_command,
+  write_file,
 }
 
 fn with_tool(scene: fn()) { scenarios.run(main, autostart: false, scene) }
@@ -58,7 +59,7 @@ test "a damaged catalog is reported and left alone" (position: u16, cut: Bool) w
     at = Int(position) % bad.size
     if cut { bad.truncate(at) } else { bad[at] ^= 1 }
     write_file("db/catalog", bad)
-    expect run_command("db study tail --accuracy 1") == failure(4, `"catalog" is damaged`)
+    expect run_command("db study tail --accuracy 1") == failure(4, "the file catalog is damaged")
     expect file("db/catalog") == bad
   })
 }
@@ -148,6 +149,69 @@ test "a change clears away an unfinished put, and nobody else's files" with scen
   })
 }
 
+const whole_state: List<Text> = ["db list", "db get wing a", "db get wing b"]
+
 test "whatever fails, a put and its drops happen together or not at all" with scenarios {
-  with_full_store(() => check_all_or_nothing("db put wing b in", reads: ["db list"]))
+  with_full_store(() => check_all_or_nothing("db put wing b in", reads: whole_state))
+}
+
+fn reading(stdout: Str, precision: Str) -> CommandResult {
+  CommandResult { stdout, stderr: "read {precision}\n" }
+}
+
+test "get uses only the layers that its tolerance needs" with scenarios {
+  with_full_store(() => {
+    expect run_command("db get wing a") == reading(small_grid, "3 of 3 layers: exact")
+    expect run_command("db get wing a -t 7") == reading(small_grid, "3 of 3 layers: exact")
+    remove_file("db/grids/1.layer0")
+    expect run_command("db get wing a -t 8")
+      == reading("100008,100008,100248\n104000,101240,100072\n", "2 of 3 layers: ±8")
+    for name in ["1.layer1", "1.layer2"] { remove_file("db/grids/{name}") }
+    expect run_command("db get wing a -t 2000")
+      == reading("102000,102000,102000\n102000,102000,102000\n", "0 of 3 layers: ±2000")
+    expect run_command("db get wing a") == failure(4, "the file db/grids/1.layer0 is missing")
+  })
+}
+
+test "get refuses a tolerance that's no longer possible" with scenarios {
+  with_full_store(() => {
+    _ = strata("put wing b in")
+    expect run_command("db get wing a -t 7")
+      == failure(1, "that grid has lost layers, and the best that's left is ±8")
+    expect run_command("db get wing a").stderr == "read 2 of 3 layers: ±8\n"
+    expect run_command("db get wing c") == failure(1, "study wing has no grid c")
+  })
+}
+
+test "get reads a window, into a file outside the store" with scenarios {
+  with_full_store(() => {
+    expect strata("get wing a --rows 1:2 --columns 1:3 -o out") == ""
+    expect file("out") == "101234,100077\n".bytes
+    expect run_command("db get wing a --rows 0:3")
+      == failure(1, "those rows or columns go past the edge of the grid")
+    expect run_command("db get wing a --rows 1:1").exit_code == 2
+    expect run_command("db get wing a -o db/catalog")
+      == failure(1, "the output can't go in the store's folder")
+  })
+}
+
+test "the extremes read back, from any spacing and line ending" with scenarios {
+  with_store(() => {
+    _ = strata("put wing a -", " -9223372036854775808\t+0\r\n9223372036854775807 , -1")
+    expect strata("get wing a") == "-9223372036854775808,0\n9223372036854775807,-1\n"
+  })
+}
+
+table Concurrent | arguments: Str {
+  put_b          | "db put wing b in"
+  put_c          | "db put wing c in"
+  tighten        | "db study wing --accuracy 0"
+  get            | "db get wing a"
+  get_exact      | "db get wing a -t 0"
+}
+
+test "two commands at once act as if one ran after the other" with scenarios {
+  first = each(Concurrent.all)
+  second = each(Concurrent.all)
+  with_full_store(() => check_concurrent(first.arguments, second.arguments, reads: whole_state))
 }

@@ -2,6 +2,7 @@
 import cli
 import settings
 import ./catalog { Name }
+import ./grid_files { Span }
 
 // Stores grids of integers in layers, and frees space by dropping the finest.
 pub data Options {
@@ -10,11 +11,16 @@ pub data Options {
 }
 
 pub type Command =
-  | init(Init)                   // make a store
-  | study(name: Name, Accuracy)  // add a study, or change the accuracy that it requires
+  // make a store
+  | init(Init)
+  // add a study, or change the accuracy that it requires
+  | study(name: Name, Accuracy)
   // store a grid, and drop layers if it needs the room
   | put(study: Name, grid: Name, file: cli.FileOrDash, Put)
-  | list  // list the studies and their grids
+  // read a grid, and state its error on standard error
+  | get(study: Name, grid: Name, Get)
+  // list the studies and their grids
+  | list
 
 pub data Init {
   capacity: ByteCount,  // the room for grids, as in 500G or 2TiB
@@ -28,12 +34,26 @@ pub data Put {
   tile: TileSide = 128,  // the width and height of a tile
 }
 
+pub data Get {
+  tolerance: u64?,  // the largest error to accept. Without it, you get the best that's left
+  rows: Span?,      // only these rows, counting from 0 and leaving out END
+  columns: Span?,   // only these columns
+  out: cli.File?,   // write here and not to standard output
+}
+
 type TileSide = Size where it > 0, "has to be at least 1"
 
 pub Options is cli.Cli { store as "STORE", command as "COMMAND" }
 pub Init is cli.Cli { capacity as "--capacity SIZE" }
 pub Accuracy is cli.Cli { accuracy as "--accuracy ERROR" }
 pub Put is cli.Cli { tile as "--tile SIDE" }
+
+pub Get is cli.Cli {
+  tolerance as "-t --tolerance ERROR",
+  rows as "--rows START:END",
+  columns as "--columns START:END",
+  out as "-o --out FILE"
+}
 
 pub data ByteCount { bytes: Size }
 

@@ -1,5 +1,6 @@
 // What the commands print.
 import ./catalog { Catalog }
+import ./grid_files { Reader }
 import ./grids { Grid }
 import ./shedding { Drop }
 
@@ -15,6 +16,10 @@ pub fn listing(catalog: Catalog) -> Text {
 
 pub fn stored(catalog: Catalog, study: Str, name: Str, drops: [Drop]) -> Text {
   "{losses(drops)}stored {study}/{name}: {summary(catalog.grid(study, name))}\n"
+}
+
+pub fn precision(reader: Reader) -> Text {
+  "read {layer_count(reader.grid, reader.skipped)}: {bound(reader.error())}"
 }
 
 fn losses(drops: [Drop]) -> Text {

@@ -6,7 +6,7 @@ import bytes
 import crc
 import io
 import ./catalog { Catalog }
-import ./grid_files { Damaged }
+import ./grid_files { Damaged, Reader }
 import ./tiles
 
 // The catalog's file is this line, the encoded catalog, and a CRC-32C of both.
@@ -15,6 +15,14 @@ const signature = "strata 1\n"
 pub table Refusal | message: LogLine {
   no_store        | "there's no store in that folder (make one with init)"
   already_exists  | "that folder already holds a store"
+}
+
+pub data TooCoarse { error: u64 }
+
+pub TooCoarse is Shown {
+  fn text(self) -> LogLine {
+    "that grid has lost layers, and the best that's left is ±{@error}"
+  }
 }
 
 pub data Unswept { reason: Text }
@@ -58,6 +66,31 @@ pub fn change<E>(folder: Path, work: fn(edit Catalog) fails E) {
   }
 
   sweep(folder) catch e { fail Unswept { reason: "{e}" } }
+}
+
+// Opens the fewest layers of a grid that meet the tolerance, or all that are left if there's none.
+// If another command has dropped one of them since `catalog` was loaded, it loads that again.
+pub fn open_grid(
+  folder: Path,
+  edit catalog: Catalog,
+  study: Str,
+  name: Str,
+  tolerance: u64?,
+) -> Reader {
+  loop {
+    grid = copy catalog.grid(study, name)
+    skipped = grid.layers_to_skip(tolerance else grid.error())
+      else fail TooCoarse { error: grid.error() }
+    return Reader.open(
+      grid_folder(folder),
+      grid,
+      skipped,
+    ) catch io.Error { reason: :missing, path, .. } {
+      catalog = load(folder)
+      if catalog.grid(study, name) == grid { fail Damaged { file: path, is_missing: true } }
+      continue
+    }
+  }
 }
 
 pub fn grid_folder(folder: Path) -> Path { "{folder}/grids" }
