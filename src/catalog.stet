@@ -83,6 +83,12 @@ pub fn Catalog.add_grid(edit self, study: Str, name: Name, take grid: Grid) {
   @next_id += 1
 }
 
+pub fn Catalog.remove_grid(edit self, study: Str, name: Str) {
+  _ = @grid(study, name)
+  edit owner = @studies[study]
+  owner.grids.retain((other, _) => other != name)
+}
+
 // Drops a grid's finest layer, unless that would break its study's accuracy or it has none left.
 pub fn Catalog.drop_finest(edit self, study: Str, name: Str) -> Bool {
   edit owner = @studies.get(study) else return false

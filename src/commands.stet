@@ -1,11 +1,11 @@
 // The commands that take more than a line or two.
 import io
-import ./catalog { Name }
+import ./catalog { Catalog, Name }
 import ./formats { RowReader }
 import ./grid_files { Window, Writer }
 import ./options { Get, Put }
 import ./reports
-import ./shedding
+import ./shedding { Drop, NoRoom }
 import ./store
 
 pub table Refusal | message: LogLine {
@@ -52,4 +52,31 @@ pub fn get(folder: Path, study: Name, name: Name, options: Get) {
   }))
 
   io.print_error(reports.precision(reader))
+}
+
+pub fn shed(folder: Path, size: Size, is_dry_run: Bool) {
+  make_room(folder, is_dry_run, (edit state) => shedding.shrink_to(edit state, state.used() - size))
+}
+
+pub fn set_capacity(folder: Path, capacity: Size, is_dry_run: Bool) {
+  make_room(folder, is_dry_run, (edit state) => {
+    state.capacity = capacity
+    shedding.shrink_to(edit state, capacity)
+  })
+}
+
+fn make_room(folder: Path, is_dry_run: Bool, shrink: fn(edit Catalog) -> List<Drop> fails NoRoom) {
+  var report = ""
+  if is_dry_run {
+    var state = store.load(folder)
+    drops = shrink(edit state)
+    report = "{reports.shed(state, drops)}this was a dry run, so nothing has changed\n"
+  } else {
+    store.change(folder, (edit state) => {
+      drops = shrink(edit state)
+      report = reports.shed(state, drops)
+    })
+  }
+
+  io.write_stdout(report)
 }

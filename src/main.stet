@@ -25,6 +25,9 @@ fn run(folder: Path, command: Command) {
     }
     :put(study, grid, file, put) => commands.put(folder, study, grid, file.path(), put)
     :get(study, grid, get) => commands.get(folder, study, grid, get)
+    :shed(size, trial) => commands.shed(folder, size.bytes, trial.dry_run)
+    :capacity(size, trial) => commands.set_capacity(folder, size.bytes, trial.dry_run)
+    :remove(study, grid) => store.change(folder, (edit state) => state.remove_grid(study, grid))
     :list => io.write_stdout(reports.listing(store.load(folder)))
   }
 }

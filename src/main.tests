@@ -3,6 +3,7 @@ import server/scenarios {
   CommandResult, check_all_or_nothing, check_concurrent, read_file_bytes, remove_file, run_command,
   write_file,
 }
+import ./samples
 
 fn with_tool(scene: fn()) { scenarios.run(main, autostart: false, scene) }
 
@@ -207,11 +208,115 @@ table Concurrent | arguments: Str {
   put_c          | "db put wing c in"
   tighten        | "db study wing --accuracy 0"
   get            | "db get wing a"
+  shed           | "db shed 1"
+  remove         | "db remove wing a"
   get_exact      | "db get wing a -t 0"
 }
 
 test "two commands at once act as if one ran after the other" with scenarios {
+  set_time_limit(120s)
   first = each(Concurrent.all)
   second = each(Concurrent.all)
   with_full_store(() => check_concurrent(first.arguments, second.arguments, reads: whole_state))
+}
+
+test "shed frees what it's asked for, or nothing" with scenarios {
+  with_full_store(() => {
+    before = strata("list")
+    expect run_command("db shed 17")
+      == failure(1, "17 bytes have to be freed, but the studies' accuracy only allows 16")
+    report = "dropped layer 0 of wing/a: 16 bytes, exact -> ±8\n96 of 200 bytes used\n"
+    expect strata("shed 16 --dry-run") == "{report}this was a dry run, so nothing has changed\n"
+    expect strata("list") == before
+    expect strata("shed 16") == report
+    expect grid_files_of_store() == ["1.index", "1.layer1", "1.layer2"]
+    expect run_command("db study wing --accuracy 7")
+      == failure(1, "grid a of study wing has lost layers, and is off by up to 8")
+  })
+}
+
+test "a smaller capacity drops layers, and a larger one doesn't bring them back" with scenarios {
+  with_full_store(() => {
+    expect strata("capacity 112") == "112 of 112 bytes used\n"
+    expect run_command("db capacity 95").exit_code == 1
+    expect strata("capacity 111").ends_with("±8\n96 of 111 bytes used\n")
+    expect strata("capacity 1KiB") == "96 of 1024 bytes used\n"
+  })
+}
+
+test "remove deletes a grid's files, and frees its name" with scenarios {
+  with_full_store(() => {
+    _ = strata("remove wing a")
+    expect grid_files_of_store().is_empty()
+    expect run_command("db remove wing a") == failure(1, "study wing has no grid a")
+    _ = strata("put wing a -", "1")
+    expect grid_files_of_store() == ["2.index"]
+  })
+}
+
+test "whatever fails, space is freed whole or not at all" with scenarios {
+  command = each("db capacity 80", "db remove wing a")
+  with_full_store(() => {
+    _ = strata("study wing --accuracy 200")
+    check_all_or_nothing(command, reads: whole_state)
+  })
+}
+
+type Slot = Int where 0 <= it < 4  // Slot n is the grid gn, in the study s0 or s1.
+type Step = put(Slot, seed: u8) | remove(Slot) | accuracy(Slot, u16) | shed(u8) | capacity(u8)
+
+type Steps = List<Step> where it.size <= 12
+
+fn place(slot: Int) -> Text { "s{slot % 2} g{slot}" }
+
+fn parse_rows(text: Str) -> List<List<Int>> {
+  text.lines().map(line => line.split(',').map(cell => cell.to_int() else panic("it's a number")))
+}
+
+// This knows nothing of layers. It remembers what was put, and measures what comes back.
+test "after any commands, each grid is off by just what's stated, within its study's accuracy" (
+  steps: Steps,
+) with scenarios {
+  set_time_limit(120s)
+  with_tool(() => {
+    var originals = Map<Int, List<List<Int>>>(), accuracy = [10, 3000], capacity = 1500
+    _ = strata("init --capacity {capacity}")
+    for study, required in accuracy { _ = strata("study s{study} --accuracy {required}") }
+    for step in steps {
+      before = strata("list")
+      var rows = List<List<Int>>()
+      if step is :put(_, seed) { rows = samples.field(5, 6, seed) }
+      arguments = match step {
+        :put(slot, _) => "put {place(slot)} - --tile 4"
+        :remove(slot) => "remove {place(slot)}"
+        :accuracy(slot, required) => "study s{slot % 2} --accuracy {required}"
+        :shed(size) => "shed {size}"
+        :capacity(size) => "capacity {Int(size) * 8}"
+      }
+
+      input = rows.map(row => row.map(value => "{value}").join(",")).join("\n")
+      exit_code = run_command("db {arguments}", input).exit_code
+      if exit_code != 0 {
+        expect exit_code == 1 and strata("list") == before
+        continue
+      }
+
+      match step {
+        :put(slot, _) => originals[slot] = rows
+        :remove(slot) => _ = originals.swap_remove(slot)
+        :accuracy(slot, required) => accuracy[slot % 2] = required
+        :shed(_) => {}
+        :capacity(size) => capacity = Int(size) * 8
+      }
+
+      used = grid_files_of_store().sum(name => file("db/grids/{name}").size)
+      expect used <= capacity and strata("list").starts_with("{used} of {capacity} bytes")
+      for slot, original in originals {
+        result = run_command("db get {place(slot)}")
+        error = samples.largest_difference(parse_rows(result.stdout), original)
+        expect result.stderr.ends_with(if error == 0 { ": exact\n" } else { ": ±{error}\n" })
+        expect error <= u64(accuracy[slot % 2])
+      }
+    }
+  })
 }

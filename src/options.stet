@@ -19,6 +19,12 @@ pub type Command =
   | put(study: Name, grid: Name, file: cli.FileOrDash, Put)
   // read a grid, and state its error on standard error
   | get(study: Name, grid: Name, Get)
+  // drop layers to free at least this many bytes
+  | shed(size: ByteCount, Trial)
+  // change the room for grids, and drop layers to fit it
+  | capacity(size: ByteCount, Trial)
+  // delete a whole grid
+  | remove(study: Name, grid: Name)
   // list the studies and their grids
   | list
 
@@ -41,12 +47,18 @@ pub data Get {
   out: cli.File?,   // write here and not to standard output
 }
 
+pub data Trial {
+  dry_run: Bool,  // only say what would be dropped
+}
+
 type TileSide = Size where it > 0, "has to be at least 1"
 
 pub Options is cli.Cli { store as "STORE", command as "COMMAND" }
 pub Init is cli.Cli { capacity as "--capacity SIZE" }
 pub Accuracy is cli.Cli { accuracy as "--accuracy ERROR" }
 pub Put is cli.Cli { tile as "--tile SIDE" }
+
+pub Trial is cli.Cli { dry_run as "-n --dry-run" }
 
 pub Get is cli.Cli {
   tolerance as "-t --tolerance ERROR",

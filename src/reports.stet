@@ -18,6 +18,8 @@ pub fn stored(catalog: Catalog, study: Str, name: Str, drops: [Drop]) -> Text {
   "{losses(drops)}stored {study}/{name}: {summary(catalog.grid(study, name))}\n"
 }
 
+pub fn shed(catalog: Catalog, drops: [Drop]) -> Text { "{losses(drops)}{usage(catalog)}\n" }
+
 pub fn precision(reader: Reader) -> Text {
   "read {layer_count(reader.grid, reader.skipped)}: {bound(reader.error())}"
 }
