@@ -34,8 +34,14 @@ pub fn put(folder: Path, study: Name, name: Name, input: Path?, options: Put) {
 pub fn get(folder: Path, study: Name, name: Name, options: Get) {
   out = options.out?.path()
   if out is some(path) and io.is_within(path, folder) { fail Refusal.out_in_store }
-  var catalog = store.load(folder)
-  reader = store.open_grid(folder, edit catalog, study, name, options.tolerance)
+  need: store.Need = if options.tolerance is some(tolerance) {
+    :within(tolerance)
+  } else {
+    :all_that_remain
+  }
+
+  var state = store.load(folder)
+  reader = store.open_grid(folder, edit state, study, name, need)
   whole = Window.whole(reader.grid.shape)
   window = Window {
     rows: options.rows else whole.rows,
@@ -79,4 +85,31 @@ fn make_room(folder: Path, is_dry_run: Bool, shrink: fn(edit Catalog) -> List<Dr
   }
 
   io.write_stdout(report)
+}
+
+pub data Unsound { grids: Size }
+
+pub Unsound is Shown {
+  fn text(self) -> LogLine { "{@grids} of the grids can't be read in full" }
+}
+
+pub fn verify(folder: Path) {
+  var state = store.load(folder), unsound = 0
+  for study_name, study in copy state.studies {
+    for name, _ in study.grids {
+      verdict = {
+        reader = store.open_grid(folder, edit state, study_name, name, :all_that_remain)
+        reader.each_row(Window.whole(reader.grid.shape), _ => {})
+        copy "sound"
+      } catch e {
+        if e is catalog.Refusal(_) { continue }  // Another command has removed it since.
+        unsound += 1
+        "{e}"
+      }
+
+      io.write_stdout("{study_name}/{name}: {verdict}\n")
+    }
+  }
+
+  if unsound > 0 { fail Unsound { grids: unsound } }
 }

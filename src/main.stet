@@ -29,6 +29,8 @@ fn run(folder: Path, command: Command) {
     :capacity(size, trial) => commands.set_capacity(folder, size.bytes, trial.dry_run)
     :remove(study, grid) => store.change(folder, (edit state) => state.remove_grid(study, grid))
     :list => io.write_stdout(reports.listing(store.load(folder)))
+    :show(study, grid) => io.write_stdout(reports.layer_listing(store.load(folder), study, grid))
+    :verify => commands.verify(folder)
   }
 }
 
@@ -44,6 +46,7 @@ fn main() -> u8 {
       formats.BadInput(problem) => io.report(refused, "strata: {problem}")
       store.Unswept(problem) => io.report(io_failed, "strata: {problem}")
       io.Error(error) => io.report(io_failed, "strata: {error}")
+      commands.Unsound(damage) => io.report(damaged, "strata: {damage}")
       grid_files.Damaged(damage) => io.report(damaged, "strata: {damage}")
     }
   }

@@ -320,3 +320,41 @@ test "after any commands, each grid is off by just what's stated, within its stu
     }
   })
 }
+
+test "show lists a grid's layers, coarsest first" with scenarios {
+  with_full_store(() => {
+    _ = strata("shed 1")
+    _ = strata("study wing --accuracy 128")
+    expect strata("show wing a") == """
+      wing/a: 2x3, 2 of 3 layers, 96 bytes, ±8
+        index: 64 bytes, always kept
+        layer 2: 16 bytes, ±2000 without it, required
+        layer 1: 16 bytes, ±128 without it, may be dropped
+        layer 0: 16 bytes, ±8 without it, dropped
+
+      """
+  })
+}
+
+test "verify goes on past a damaged grid, and checks layers that add nothing" with scenarios {
+  with_store(() => {
+    for name in ["a", "b", "c"] { _ = strata("put wing {name} -", "0,256") }
+    expect strata("verify") == "wing/a: sound\nwing/b: sound\nwing/c: sound\n"
+    write_file("db/grids/1.layer0", file("db/grids/1.layer0").reversed())
+    remove_file("db/grids/3.index")
+    expect run_command("db verify") == CommandResult {
+      ..failure(4, "2 of the grids can't be read in full"),
+      stdout: """
+        wing/a: the file 1.layer0 is damaged
+        wing/b: sound
+        wing/c: the file db/grids/3.index is missing
+
+        """,
+    }
+  })
+}
+
+test "verify isn't misled by a change beside it" with scenarios {
+  change = each("db shed 1", "db remove wing a")
+  with_full_store(() => check_concurrent("db verify", change, reads: ["db list"]))
+}

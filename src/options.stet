@@ -27,6 +27,10 @@ pub type Command =
   | remove(study: Name, grid: Name)
   // list the studies and their grids
   | list
+  // list a grid's layers, with the size of each and the error without it
+  | show(study: Name, grid: Name)
+  // read every grid, and report any that's damaged
+  | verify
 
 pub data Init {
   capacity: ByteCount,  // the room for grids, as in 500G or 2TiB

@@ -14,6 +14,26 @@ pub fn listing(catalog: Catalog) -> Text {
   text
 }
 
+pub fn layer_listing(catalog: Catalog, study: Str, name: Str) -> Text {
+  grid = catalog.grid(study, name)
+  var text = "{study}/{name}: {summary(grid)}\n  index: {grid.index.bytes} bytes, always kept\n"
+  for level, layer in reverse grid.layers {
+    status = if level < grid.dropped {
+      "dropped"
+    } else if layer.error_without > catalog.study(study).accuracy {
+      "required"
+    } else {
+      "may be dropped"
+    }
+
+    text.add(
+      "  layer {level}: {layer.bytes} bytes, {bound(layer.error_without)} without it, {status}\n"
+    )
+  }
+
+  text
+}
+
 pub fn stored(catalog: Catalog, study: Str, name: Str, drops: [Drop]) -> Text {
   "{losses(drops)}stored {study}/{name}: {summary(catalog.grid(study, name))}\n"
 }

@@ -68,19 +68,19 @@ pub fn change<E>(folder: Path, work: fn(edit Catalog) fails E) {
   sweep(folder) catch e { fail Unswept { reason: "{e}" } }
 }
 
-// Opens the fewest layers of a grid that meet the tolerance, or all that are left if there's none.
-// If another command has dropped one of them since `catalog` was loaded, it loads that again.
-pub fn open_grid(
-  folder: Path,
-  edit catalog: Catalog,
-  study: Str,
-  name: Str,
-  tolerance: u64?,
-) -> Reader {
+pub type Need = within(tolerance: u64) | all_that_remain
+
+// Opens only the layers of a grid that are needed. If another command has dropped one of them since
+// `catalog` was loaded, it loads that again.
+pub fn open_grid(folder: Path, edit catalog: Catalog, study: Str, name: Str, need: Need) -> Reader {
   loop {
     grid = copy catalog.grid(study, name)
-    skipped = grid.layers_to_skip(tolerance else grid.error())
-      else fail TooCoarse { error: grid.error() }
+    skipped = match need {
+      :within(tolerance) => grid.layers_to_skip(tolerance)
+        else fail TooCoarse { error: grid.error() }
+      :all_that_remain => grid.dropped
+    }
+
     return Reader.open(
       grid_folder(folder),
       grid,
