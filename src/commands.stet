@@ -18,7 +18,7 @@ pub fn put(folder: Path, study: Name, name: Name, input: Path?, options: Put) {
   var report = ""
   store.change(folder, (edit state) => {
     state.check_can_add(study, name)
-    var rows = RowReader.open(io.reader_or_stdin(input))
+    var rows = RowReader.open(io.reader_or_stdin(input), options.format, options.shape)
     var writer =
       Writer.new(store.grid_folder(folder), state.next_id, rows.current().size, options.tile)
     writer.add_row(rows.current())
@@ -53,7 +53,7 @@ pub fn get(folder: Path, study: Name, name: Name, options: Get) {
   var line = List<u8>()
   io.save_or_print(out, add => reader.each_row(window, row => {
     line.clear()
-    formats.write_row(row, edit line)
+    formats.write_row(row, options.format, edit line)
     add(line)
   }))
 

@@ -1,12 +1,24 @@
 // The forms in which a grid comes in and goes out.
 import io
+import ./grids { Shape }
 
-pub type BadInput =
+// A raw grid is its rows end to end, as little-endian signed integers of this many bytes.
+pub table Format | raw_bytes: Size? {
+  csv            | none
+  i16            | 2
+  i32            | 4
+  i64            | 8
+}
+
+pub type Problem =
   | empty
   | not_an_integer(row: Size, column: Size)
   | ragged(row: Size, expected: Size, found: Size)
+  | too_short(whole_rows: Size)
+  | too_long
+  | does_not_fit(value: Int, format: Format)
 
-pub BadInput is Shown {
+pub Problem is Shown {
   fn text(self) -> LogLine {
     match self {
       :empty => "the input has no values"
@@ -14,17 +26,28 @@ pub BadInput is Shown {
       :ragged(row, expected, found) => {
         "row {row} has {found} values where {expected} were expected"
       }
+      :too_short(whole_rows) => "the input ends early, in row {whole_rows + 1}"
+      :too_long => "the input has more than its shape holds"
+      :does_not_fit(value, format) => "the value {value} doesn't fit in an {format}"
     }
   }
 }
 
 // Reads a grid a row at a time. Every row that it gives has the same size, and none is empty.
-pub type RowReader { input: io.Reader, rows_read: Size = 0, row: List<Int> = [] }
+pub type RowReader {
+  input: io.Reader,
+  format: Format,
+  shape: Shape?,
+  rows_read: Size = 0,
+  row: List<Int> = [],
+}
 
-// Starts at the first row.
-pub fn RowReader.open(take input: io.Reader) -> RowReader {
-  var reader = RowReader { input }
-  if not reader.advance() or reader.row.is_empty() { fail BadInput.empty }
+// Starts at the first row. The input has to match `shape`, which only csv can do without.
+pub fn RowReader.open(take input: io.Reader, format: Format, shape: Shape?) -> RowReader {
+  require format == :csv or shape is not none
+
+  var reader = RowReader { input, format, shape }
+  if not reader.advance() or reader.row.is_empty() { fail Problem.empty }
   reader
 }
 
@@ -32,15 +55,41 @@ pub fn RowReader.current(self) -> [Int] { @row }
 
 // Moves to the next row, or returns false if there are no more.
 pub fn RowReader.advance(edit self) -> Bool {
-  line = @input.read_line() else return false
-  expected = @row.size
-  @rows_read += 1
-  parse_line(line, @rows_read, edit @row)
-  if @rows_read > 1 and @row.size != expected {
-    fail BadInput.ragged(@rows_read, expected, @row.size)
+  has_more = @input.fill(1) > 0
+  if @shape is some(shape) and has_more != (@rows_read < shape.rows) {
+    if has_more { fail Problem.too_long }
+    fail Problem.too_short(@rows_read)
   }
 
+  if not has_more { return false }
+  if @format.raw_bytes is some(size) { @read_raw(size) } else { @read_line() }
+  @rows_read += 1
   true
+}
+
+fn RowReader.read_line(edit self) {
+  expected: Size? = if @rows_read == 0 { @shape?.columns } else { @row.size }
+
+  // There's no line if the input is just a byte-order mark.
+  line = @input.read_line() else fail Problem.empty
+  parse_line(line, @rows_read + 1, edit @row)
+  if expected is some(size) and @row.size != size {
+    fail Problem.ragged(@rows_read + 1, size, @row.size)
+  }
+}
+
+fn RowReader.read_raw(edit self, value_bytes: Size) {
+  shape = @shape else panic("a raw grid has a shape")
+  size = shape.columns * value_bytes
+  if @input.fill(size) < size { fail Problem.too_short(@rows_read) }
+  raw = @input.buffered()[..size]
+  @row = match value_bytes {
+    2 => List.filled_by(shape.columns, i => Int(i16.wrap(raw.load_le16(2 * i))))
+    4 => List.filled_by(shape.columns, i => Int(i32.wrap(raw.load_le32(4 * i))))
+    else => List.filled_by(shape.columns, i => Int.wrap(raw.load_le64(8 * i)))
+  }
+
+  @input.skip(size)
 }
 
 // Values are separated by commas or, in a line that has none, by spaces and tabs.
@@ -54,15 +103,26 @@ fn parse_line(line: [u8], row_number: Size, edit row: List<Int>) {
 }
 
 inline fn add_cell(cell: [u8], row_number: Size, edit row: List<Int>) {
-  value = cell.to_int() else fail BadInput.not_an_integer(row_number, row.size + 1)
+  value = cell.to_int() else fail Problem.not_an_integer(row_number, row.size + 1)
   row.push(value)
 }
 
-pub fn write_row(row: [Int], edit out: List<u8>) {
-  for column, value in row {
-    if column > 0 { out.push(',') }
-    out.extend_number(value, 10)
-  }
+pub fn write_row(row: [Int], format: Format, edit out: List<u8>) {
+  match format {
+    :csv => {
+      for column, value in row {
+        if column > 0 { out.push(',') }
+        out.extend_number(value, 10)
+      }
 
-  out.push('\n')
+      out.push('\n')
+    }
+    :i16 => for value in row {
+      out.put_le16(u16.wrap(i16.of(value) else fail Problem.does_not_fit(value, format)))
+    }
+    :i32 => for value in row {
+      out.put_le32(u32.wrap(i32.of(value) else fail Problem.does_not_fit(value, format)))
+    }
+    :i64 => for value in row { out.put_le64(u64.wrap(value)) }
+  }
 }

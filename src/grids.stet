@@ -4,6 +4,22 @@ import bytes { Bytes }
 pub type Positive = Size where it > 0
 
 pub data Shape { rows: Positive, columns: Positive }
+
+pub Shape is Shown {
+  fn text(self) -> Text { "{@rows}x{@columns}" }
+}
+
+pub Shape is FromText {
+  misfit = "must be ROWSxCOLUMNS, such as 480x640"
+
+  fn read(text: Str) -> Shape? {
+    (before, after) = text.cut('x')
+    rows = try Positive.of(try before.to_int())
+    columns = try Positive.of(try (try after).to_int())
+    Shape { rows, columns }
+  }
+}
+
 pub data Index { bytes: Size, checksum: u32 }
 
 // `error_without` is the grid's exact error once this layer and the finer ones are gone.

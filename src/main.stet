@@ -43,7 +43,7 @@ fn main() -> u8 {
       commands.Refusal(refusal) => io.report(refused, "strata: {refusal.message}")
       store.TooCoarse(refusal) => io.report(refused, "strata: {refusal}")
       shedding.NoRoom(shortage) => io.report(refused, "strata: {shortage}")
-      formats.BadInput(problem) => io.report(refused, "strata: {problem}")
+      formats.Problem(problem) => io.report(refused, "strata: {problem}")
       store.Unswept(problem) => io.report(io_failed, "strata: {problem}")
       io.Error(error) => io.report(io_failed, "strata: {error}")
       commands.Unsound(damage) => io.report(damaged, "strata: {damage}")

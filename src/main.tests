@@ -122,15 +122,20 @@ test "put drops layers to make room, the new grid's too" with scenarios {
   })
 }
 
-table Refused | arguments: Str    | input: Str            | message: Str {
-  no_study    | "tail b"          | "1"                   | "there's no study tail"
-  taken       | "wing a"          | "1"                   | "study wing already has a grid a"
-  empty       | "wing b"          | ""                    | "the input has no values"
-  blank_row   | "wing b"          | "1\n\n2\n"            | "row 2 has 0 values where 1 were expected"
-  ragged      | "wing b --tile 1" | "1,2\n3,4,5\n"        | "row 2 has 3 values where 2 were expected"
-  fraction    | "wing b --tile 2" | "1 2\n3 4\n5 6.5"     | "value 2 of row 3 isn't a 64-bit integer"
-  huge        | "wing b"          | "9223372036854775808" | "value 1 of row 1 isn't a 64-bit integer"
-  no_room     | "wing b"          | "0,99999999999999"    | "298 bytes have to be freed, but the studies' accuracy only allows 30"
+table Refused | arguments: Str                              | input: Str            | message: Str {
+  no_study    | "tail b"                                    | "1"                   | "there's no study tail"
+  taken       | "wing a"                                    | "1"                   | "study wing already has a grid a"
+  empty       | "wing b"                                    | ""                    | "the input has no values"
+  blank_row   | "wing b"                                    | "1\n\n2\n"            | "row 2 has 0 values where 1 were expected"
+  ragged      | "wing b --tile 1"                           | "1,2\n3,4,5\n"        | "row 2 has 3 values where 2 were expected"
+  fraction    | "wing b --tile 2"                           | "1 2\n3 4\n5 6.5"     | "value 2 of row 3 isn't a 64-bit integer"
+  cut_csv     | "wing b --shape 2x1"                        | "1\n"                 | "the input ends early, in row 2"
+  narrow      | "wing b --shape 1x2"                        | "1\n"                 | "row 1 has 1 values where 2 were expected"
+  cut_raw     | "wing b -f i16 --shape 2x2"                 | "aabbccd"             | "the input ends early, in row 2"
+  long_raw    | "wing b -f i16 --shape 1x2"                 | "aabbc"               | "the input has more than its shape holds"
+  vast_raw    | "wing b -f i64 --shape 1x72057594037927936" | "a"                   | "the input ends early, in row 1"
+  huge        | "wing b"                                    | "9223372036854775808" | "value 1 of row 1 isn't a 64-bit integer"
+  no_room     | "wing b"                                    | "0,99999999999999"    | "298 bytes have to be freed, but the studies' accuracy only allows 30"
 }
 
 test "a put that's refused drops nothing and leaves nothing" with scenarios {
@@ -357,4 +362,28 @@ test "verify goes on past a damaged grid, and checks layers that add nothing" wi
 test "verify isn't misled by a change beside it" with scenarios {
   change = each("db shed 1", "db remove wing a")
   with_full_store(() => check_concurrent("db verify", change, reads: ["db list"]))
+}
+
+test "a raw grid is signed and little-endian, both ways" with scenarios {
+  (format, size, highest) =
+    each(("i16", 2, 32767), ("i32", 4, 2147483647), ("i64", 8, Int.max_value()))
+  values = [1, -2, highest, -highest - 1]
+  raw = values.flat_map(value => copy u64.wrap(value).le_bytes()[..size])
+  with_store(() => {
+    _ = strata("put wing a - -f {format} --shape 2x2", raw)
+    expect strata("get wing a") == "1,-2\n{highest},{-highest - 1}\n"
+    _ = strata("get wing a -f {format} -o out")
+    expect file("out") == raw
+    expect run_command("db put wing b - -f {format}", raw).exit_code == 2
+  })
+}
+
+test "a value that doesn't fit the format is refused, and no file is left" with scenarios {
+  (format, value) = each(("i16", 32768), ("i32", -2147483649))
+  with_store(() => {
+    _ = strata("put wing a -", "1\n{value}")
+    expect run_command("db get wing a -f {format} -o out")
+      == failure(1, "the value {value} doesn't fit in an {format}")
+    expect read_file_bytes("out") is none
+  })
 }

@@ -2,7 +2,9 @@
 import cli
 import settings
 import ./catalog { Name }
+import ./formats { Format }
 import ./grid_files { Span }
+import ./grids { Shape }
 
 // Stores grids of integers in layers, and frees space by dropping the finest.
 pub data Options {
@@ -41,14 +43,17 @@ pub data Accuracy {
 }
 
 pub data Put {
-  tile: TileSide = 128,  // the width and height of a tile
-}
+  tile: TileSide = 128,   // the width and height of a tile
+  format: Format = :csv,  // text with a line for each row, or raw little-endian integers
+  shape: Shape?,          // the size that the input has to have
+} where format == :csv or shape is not none, "a raw format needs --shape"
 
 pub data Get {
-  tolerance: u64?,  // the largest error to accept. Without it, you get the best that's left
-  rows: Span?,      // only these rows, counting from 0 and leaving out END
-  columns: Span?,   // only these columns
-  out: cli.File?,   // write here and not to standard output
+  tolerance: u64?,        // the largest error to accept. Without it, you get the best that's left
+  rows: Span?,            // only these rows, counting from 0 and leaving out END
+  columns: Span?,         // only these columns
+  out: cli.File?,         // write here and not to standard output
+  format: Format = :csv,  // text with a line for each row, or raw little-endian integers
 }
 
 pub data Trial {
@@ -60,7 +65,10 @@ type TileSide = Size where it > 0, "has to be at least 1"
 pub Options is cli.Cli { store as "STORE", command as "COMMAND" }
 pub Init is cli.Cli { capacity as "--capacity SIZE" }
 pub Accuracy is cli.Cli { accuracy as "--accuracy ERROR" }
-pub Put is cli.Cli { tile as "--tile SIDE" }
+
+pub Put is cli.Cli {
+  tile as "--tile SIDE", format as "-f --format", shape as "--shape ROWSxCOLUMNS"
+}
 
 pub Trial is cli.Cli { dry_run as "-n --dry-run" }
 
@@ -68,7 +76,8 @@ pub Get is cli.Cli {
   tolerance as "-t --tolerance ERROR",
   rows as "--rows START:END",
   columns as "--columns START:END",
-  out as "-o --out FILE"
+  out as "-o --out FILE",
+  format as "-f --format"
 }
 
 pub data ByteCount { bytes: Size }

@@ -58,7 +58,7 @@ fn usage(catalog: Catalog) -> Text { "{catalog.used()} of {catalog.capacity} byt
 
 fn summary(grid: Grid) -> Text {
   layers = layer_count(grid, grid.dropped)
-  "{grid.shape.rows}x{grid.shape.columns}, {layers}, {grid.bytes()} bytes, {bound(grid.error())}"
+  "{grid.shape}, {layers}, {grid.bytes()} bytes, {bound(grid.error())}"
 }
 
 fn layer_count(grid: Grid, skipped: Size) -> Text {
