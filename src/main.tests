@@ -387,3 +387,15 @@ test "a value that doesn't fit the format is refused, and no file is left" with 
     expect read_file_bytes("out") is none
   })
 }
+
+test "a full disk refuses a put, but space can still be freed" with scenarios {
+  with_full_store(() => {
+    before = strata("list")
+    scenarios.main_host().edit_disk((edit disk) => disk.free_bytes = 0)
+    expect run_command("db put wing b in").exit_code == 3
+    expect strata("list") == before
+    _ = strata("study wing --accuracy 128")
+    _ = strata("shed 32")
+    expect grid_files_of_store() == ["1.index", "1.layer2"]
+  })
+}

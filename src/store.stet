@@ -7,6 +7,7 @@ import crc
 import io
 import ./catalog { Catalog }
 import ./grid_files { Damaged, Reader }
+import ./spare
 import ./tiles
 
 // The catalog's file is this line, the encoded catalog, and a CRC-32C of both.
@@ -58,14 +59,24 @@ pub fn change<E>(folder: Path, work: fn(edit Catalog) fails E) {
   sweep(folder)
   var catalog = load(folder)
   {
+    used_before = catalog.used()
     work(edit catalog)
-    save(folder, catalog)
+    if catalog.used() > used_before {
+      // A new grid mustn't take the room that's needed to get rid of it again.
+      spare.keep(folder, seal(catalog).size)
+      save(folder, catalog)
+    } else {
+      save_even_if_full(folder, catalog)
+    }
   } catch e {
     sweep(folder) catch _ {}  // The first failure is the one to report, and the next change sweeps.
     fail e
   }
 
   sweep(folder) catch e { fail Unswept { reason: "{e}" } }
+
+  // The change is made, and the next tries again.
+  spare.keep(folder, seal(catalog).size) catch _ {}
 }
 
 pub type Need = within(tolerance: u64) | all_that_remain
@@ -129,6 +140,13 @@ fn listed_files(catalog: Catalog) -> Set<Text> {
 }
 
 fn save(folder: Path, catalog: Catalog) { io.save("{folder}/catalog", seal(catalog)) }
+
+fn save_even_if_full(folder: Path, catalog: Catalog) {
+  save(folder, catalog) catch io.Error { reason: :full, .. } {
+    spare.give_up(folder)
+    save(folder, catalog)
+  }
+}
 
 fn seal(catalog: Catalog) -> List<u8> {
   var sealed = concat([signature, bytes.encode(catalog)])
