@@ -60,7 +60,7 @@ pub data Trial {
   dry_run: Bool,  // only say what would be dropped
 }
 
-type TileSide = Size where it > 0, "has to be at least 1"
+type TileSide = Int where 1 <= it <= 1 << 56
 
 pub Options is cli.Cli { store as "STORE", command as "COMMAND" }
 pub Init is cli.Cli { capacity as "--capacity SIZE" }

@@ -1,7 +1,29 @@
 #!/bin/sh
-# Tries the built program, $PROGRAM. It runs in an empty folder.
+# Tries the built program, $PROGRAM, on real pipes and a real disk. It runs in an empty folder.
 set -eu
 
-"$PROGRAM" db init --capacity 1M
+"$PROGRAM" db init --capacity 1G
 "$PROGRAM" db study wing --accuracy 10
-"$PROGRAM" db list | grep -qF 'wing: requires ±10'
+
+# Noise doesn't compress, and needs all sixteen layers.
+head -c 200000000 /dev/urandom > noise
+"$PROGRAM" db put wing noise noise --format i64 --shape 5000x5000 | grep -qF '16 of 16 layers'
+"$PROGRAM" db get wing noise --format i64 | cmp - noise
+
+# A reader and a writer of one store can share a pipe without waiting for each other.
+"$PROGRAM" db get wing noise --rows 0:300 | "$PROGRAM" db put wing top -
+"$PROGRAM" db get wing top --format i64 > top
+head -c 12000000 noise | cmp - top
+
+# A reader that has begun isn't disturbed when its layers are dropped.
+mkfifo pipe
+"$PROGRAM" db get wing noise --format i64 > pipe &
+reader=$!
+{
+  dd bs=1 count=1 2> /dev/null
+  "$PROGRAM" db shed 1M | grep -qF 'dropped layer 0 of wing/noise'
+  cat
+} < pipe | cmp - noise
+wait "$reader"
+test ! -e db/grids/1.layer0
+"$PROGRAM" db verify
