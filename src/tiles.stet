@@ -4,6 +4,8 @@
 // hexadecimal digit of every offset, layer 1 the digit before that, and so on. So the finest layer
 // is first.
 
+part tile_proofs
+
 pub const digit_bits = 4
 pub const max_layers = 16
 
@@ -26,9 +28,10 @@ pub fn Outline.error(self, dropped: Size) -> u64 {
 
 pub fn split(values: [Int]) -> Tile {
   require not values.is_empty()
+  claim is_split_of(result, values)
 
   lowest = values.min() else panic("a tile has values")
-  offsets = values.map(value => u64(i128(value) - i128(lowest)))
+  offsets = values.map(value => offset_of(value, lowest))
   span = offsets.max() else panic("a tile has values")
   depth = span.bit_width().ceil_div(digit_bits)
   errors = List.filled_by(depth, level => error_without(offsets, level))
@@ -39,10 +42,24 @@ pub fn split(values: [Int]) -> Tile {
 // Rebuilds a tile's `count` values from its coarsest layers, which may be all of them or none.
 pub fn rebuild(outline: Outline, coarsest: [List<u8>], count: Size) -> List<Int> {
   require coarsest.size <= outline.errors.size
+  claim result.size == count
+  claim every i in 0..count {
+    result[i] == estimate(
+      outline,
+      joined(coarsest, outline.errors.size - coarsest.size, i),
+      outline.error(outline.errors.size - coarsest.size),
+    )
+  }
 
   dropped = outline.errors.size - coarsest.size
   var known = List.filled(count, u64(0))
-  for at, digits in coarsest { add_digits(edit known, digits, dropped + at) }
+  for at, digits in coarsest {
+    invariant known.size == count
+      and every i in 0..count { known[i] == joined(coarsest[..at], dropped, i) }
+
+    add_digits(edit known, digits, dropped + at)
+  }
+
   error = outline.error(dropped)
   known.map(offset => estimate(outline, offset, error))
 }
@@ -50,6 +67,9 @@ pub fn rebuild(outline: Outline, coarsest: [List<u8>], count: Size) -> List<Int>
 // The digits that are lost can be worth anything from 0, as the lowest value's are, to some largest
 // amount. Guessing halfway between gives the least error.
 simd fn error_without(offsets: [u64], level: Level) -> u64 {
+  claim every offset in offsets { up_to(offset, level) <= 2 * result }
+  claim result == 0 or any offset in offsets { result <= offset }
+
   var largest = u64(0)
   for offset in offsets { largest = max(largest, up_to(offset, level)) }
   largest - largest / 2
@@ -57,14 +77,23 @@ simd fn error_without(offsets: [u64], level: Level) -> u64 {
 
 simd fn add_digits(edit known: [u64], digits: [u8], level: Level) {
   require digits.size == known.size
+  claim every i in 0..known.size { known[i] == with_digit((old known)[i], digits[i], level) }
 
-  for i in 0..known.size { known[i] |= u64(digits[i]) <<% (digit_bits * level) }
+  for i in 0..known.size { known[i] = with_digit(known[i], digits[i], level) }
+}
+
+fn with_digit(known: u64, new_digit: u8, level: Level) -> u64 {
+  known | (u64(new_digit) <<% (digit_bits * level))
 }
 
 // The guess is held to the tile's range, so that it fits any type that the true values fit.
 fn estimate(outline: Outline, known: u64, error: u64) -> Int {
   Int(i128(outline.lowest) + i128(min(known.saturating_add(error), outline.span)))
 }
+
+// The difference is right for any value that is at least `lowest`, even if it would overflow an
+// Int.
+fn offset_of(value: Int, lowest: Int) -> u64 { u64.wrap(value) -% u64.wrap(lowest) }
 
 fn digit(offset: u64, level: Level) -> u8 { u8((offset >> (digit_bits * level)) & 15) }
 
