@@ -96,6 +96,15 @@ pub fn Catalog.drop_finest(edit self, study: Str, name: Str) -> Bool {
 }
 
 fn Study.drop_finest(edit self, name: Str) -> Bool {
+  claim result
+    == ((old @grids).get(name) is some(before)
+      and before.dropped < before.layers.size
+      and before.layers[before.dropped].error_without <= @accuracy)
+  claim @accuracy == old @accuracy
+  claim every other: Name {
+    (result and other == name) or @grids.get(other) == (old @grids).get(other)
+  }
+
   edit grid = @grids.get(name) else return false
   if grid.dropped == grid.layers.size { return false }
   if grid.layers[grid.dropped].error_without > @accuracy { return false }

@@ -72,6 +72,8 @@ pub fn set_capacity(folder: Path, capacity: Size, is_dry_run: Bool) {
 }
 
 fn make_room(folder: Path, is_dry_run: Bool, shrink: fn(edit Catalog) -> List<Drop> fails NoRoom) {
+  claim if is_dry_run { store.change never called }
+
   var report = ""
   if is_dry_run {
     var state = store.load(folder)

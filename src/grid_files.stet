@@ -122,6 +122,9 @@ pub fn Writer.finish(edit self) -> Grid {
 }
 
 fn worst_error(entries: [Entry], dropped: Size) -> u64 {
+  claim every entry in entries { entry.outline.error(dropped) <= result }
+  claim result == 0 or any entry in entries { entry.outline.error(dropped) == result }
+
   var worst = u64(0)
   for entry in entries { worst = max(worst, entry.outline.error(dropped)) }
   worst
@@ -172,6 +175,7 @@ pub type Reader {
 // Opens the index, and every layer but the `skipped` finest.
 pub fn Reader.open(folder: Path, grid: Grid, skipped: Size) -> Reader {
   require grid.dropped <= skipped <= grid.layers.size
+  claim if succeeds { result.grid == grid and result.skipped == skipped }
 
   name = index_name(grid.id)
   encoded = io.read("{folder}/{name}")

@@ -37,6 +37,10 @@ pub type Grid {
   pub readonly layers: Layers,
   pub readonly dropped: Size,
 } where dropped <= layers.size
+  // Nothing changes a grid but the loss of its finest remaining layer.
+  claim every method {
+    self == Grid { ..old self, dropped: @dropped } and old @dropped <= @dropped <= old @dropped + 1
+  }
 
 pub Grid is Bytes
 
@@ -53,7 +57,11 @@ pub fn Grid.error_skipping(self, skipped: Size) -> u64 {
   if skipped == 0 { 0 } else { @layers[skipped - 1].error_without }
 }
 
-pub fn Grid.error(self) -> u64 { @error_skipping(@dropped) }
+pub fn Grid.error(self) -> u64 {
+  claim every level in 0..@dropped { @layers[level].error_without <= result }
+
+  @error_skipping(@dropped)
+}
 
 pub fn Grid.bytes(self) -> Int { @index.bytes + @layers[@dropped..].sum(layer => layer.bytes) }
 

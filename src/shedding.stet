@@ -26,6 +26,8 @@ pub NoRoom is Shown {
 
 // Drops layers until the grids take no more than `limit` bytes. If they can't, it drops none.
 pub fn shrink_to(edit catalog: Catalog, limit: Int) -> List<Drop> {
+  claim if fails { identical(catalog, old catalog) }
+
   needed = catalog.used() - limit
   drops = without_needless(cheapest_first(catalog, needed), needed)
   for drop in drops {

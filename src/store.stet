@@ -61,6 +61,7 @@ pub fn change<E>(folder: Path, work: fn(edit Catalog) fails E) {
   {
     used_before = catalog.used()
     work(edit catalog)
+    if catalog.used() > catalog.capacity { panic("a command has to make room for what it adds") }
     if catalog.used() > used_before {
       // A new grid mustn't take the room that's needed to get rid of it again.
       spare.keep(folder, seal(catalog).size)
@@ -84,6 +85,12 @@ pub type Need = within(tolerance: u64) | all_that_remain
 // Opens only the layers of a grid that are needed. If another command has dropped one of them since
 // `catalog` was loaded, it loads that again.
 pub fn open_grid(folder: Path, edit catalog: Catalog, study: Str, name: Str, need: Need) -> Reader {
+  claim if succeeds and need is :within(tolerance) {
+    result.error() <= tolerance and every level in result.skipped..result.grid.layers.size {
+      result.grid.layers[level].error_without > tolerance
+    }
+  }
+
   loop {
     grid = copy catalog.grid(study, name)
     skipped = match need {
@@ -110,6 +117,10 @@ pub fn grid_folder(folder: Path) -> Path { "{folder}/grids" }
 // of a put that didn't finish. It reads the catalog afresh, as a save that failed may have
 // happened.
 fn sweep(folder: Path) {
+  claim before delete(_, name) {
+    io.sync returned _ and last load returned catalog and not listed_files(catalog).has(name)
+  }
+
   listed = listed_files(load(folder))
   unlisted = io.list_names(grid_folder(folder)).filter(name => not listed.has(name))
   if unlisted.is_empty() { return }
@@ -120,10 +131,12 @@ fn sweep(folder: Path) {
   // Even on the disk, a layer never goes before a finer one.
   for level in 0..=tiles.max_layers {
     names = unlisted.filter(name => grid_files.level_of(name) == level)
-    for name in names { io.remove("{grid_folder(folder)}/{name}", durable: false) }
+    for name in names { delete(folder, name) }
     if not names.is_empty() { io.sync(grid_folder(folder)) }
   }
 }
+
+fn delete(folder: Path, name: Str) { io.remove("{grid_folder(folder)}/{name}", durable: false) }
 
 fn listed_files(catalog: Catalog) -> Set<Text> {
   var names = Set<Text>()
