@@ -135,7 +135,7 @@ table Refused | arguments: Str                              | input: Str        
   long_raw    | "wing b -f i16 --shape 1x2"                 | "aabbc"               | "the input has more than its shape holds"
   vast_raw    | "wing b -f i64 --shape 1x72057594037927936" | "a"                   | "the input ends early, in row 1"
   huge        | "wing b"                                    | "9223372036854775808" | "value 1 of row 1 isn't a 64-bit integer"
-  no_room     | "wing b"                                    | "0,99999999999999"    | "298 bytes have to be freed, but the studies' accuracy only allows 30"
+  no_room     | "wing b"                                    | "0,99999999999999"    | "the studies' accuracy allows freeing 30 bytes, of the 298 needed"
 }
 
 test "a put that's refused drops nothing and leaves nothing" with scenarios {
@@ -229,7 +229,7 @@ test "shed frees what it's asked for, or nothing" with scenarios {
   with_full_store(() => {
     before = strata("list")
     expect run_command("db shed 17")
-      == failure(1, "17 bytes have to be freed, but the studies' accuracy only allows 16")
+      == failure(1, "the studies' accuracy allows freeing 16 bytes, of the 17 needed")
     report = "dropped layer 0 of wing/a: 16 bytes, exact -> ±8\n96 of 200 bytes used\n"
     expect strata("shed 16 --dry-run") == "{report}this was a dry run, so nothing has changed\n"
     expect strata("list") == before

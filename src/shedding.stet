@@ -20,7 +20,7 @@ pub data NoRoom { needed: Int, possible: Int }
 
 pub NoRoom is Shown {
   fn text(self) -> LogLine {
-    "{@needed} bytes have to be freed, but the studies' accuracy only allows {@possible}"
+    "the studies' accuracy allows freeing {@possible} bytes, of the {@needed} needed"
   }
 }
 
