@@ -21,3 +21,20 @@
    that is refused drops nothing.
 7. A crash or a failing disk leaves the store as it was before my command or after it, and a
    damaged file is reported and never read as numbers.
+
+## Other rules
+- Of two layers with the same ratio, the one that adds less error goes first, and then the older
+  grid's. A layer that adds no error goes before all others, even in a study that requires ±0.
+- If a large layer has to go anyway, cheaper ones are spared where the space is found without them.
+- A new grid competes for room like any other, so it may lose layers as it's stored.
+- A grid's name can't be used again until the grid is removed. A study can't be removed.
+- A name is any text that isn't empty and has no ASCII control character.
+- A blank line in a text grid is an error, since it may stand for a missing row.
+- A window is read with its grid's layers and stated with its grid's bound, which may be more than
+  the error of any value inside it.
+- A value that's read back is never outside the range of its tile's true values.
+- `get` leaves no partial file with `--out`. On standard output, the rows before a damaged tile
+  have already been written when it fails.
+- A command that fails with code 3 may still have made its change, whole. `list` shows which.
+- The next change deletes any `ID.index` or `ID.layerN` in grids/ that the catalog doesn't list. So
+  a catalog must only be restored from a backup together with its grids.
