@@ -11,19 +11,19 @@ the least added error, but never one that a study's required accuracy depends on
 Build it with `stet release -o out/strata`, and put out/ on your PATH.
 
 ```console
-$ strata db init --capacity 200
+$ strata db init --capacity 140
 $ strata db study wing --accuracy 10
 $ printf '100000,100015,100255\n104000,101234,100077\n' > run.csv
 $ strata db put wing a run.csv
-stored wing/a: 2x3, 3 of 3 layers, 112 bytes, exact
+stored wing/a: 2x3, 3 of 3 layers, 73 bytes, exact
 $ strata db get wing a --tolerance 200
 100128,100128,100128
 103968,101152,100128
 read 1 of 3 layers: ±128
 $ strata db put wing b run.csv
-dropped layer 0 of wing/a: 16 bytes, exact -> ±8
-dropped layer 0 of wing/b: 16 bytes, exact -> ±8
-stored wing/b: 2x3, 2 of 3 layers, 96 bytes, ±8
+dropped layer 0 of wing/a: 3 bytes, exact -> ±8
+dropped layer 0 of wing/b: 3 bytes, exact -> ±8
+stored wing/b: 2x3, 2 of 3 layers, 70 bytes, ±8
 $ strata db get wing a --tolerance 0
 strata: that grid has lost layers, and the best that's left is ±8
 $ strata db shed 1
@@ -53,8 +53,8 @@ strata: the studies' accuracy allows freeing 0 bytes, of the 1 needed
 - **The exit code** is 1 for a refusal, 2 for a wrong command line, 3 if reading or writing failed,
   and 4 if the store is damaged.
 
-On four cores, a smooth but noisy grid of 10,000 by 10,000 (400 MB as i32, 112 MB as layers) is
-stored in 1.1 s and read in 0.7 s, in 22 MB of memory. Memory grows with a grid's width, since one
+On four cores, a smooth but noisy grid of 10,000 by 10,000 (400 MB as i32, 117 MB as layers) is
+stored in 1.1 s and read in 0.7 s, in 23 MB of memory. Memory grows with a grid's width, since one
 row of tiles is held at a time.
 
 ## What's proved

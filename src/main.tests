@@ -91,17 +91,17 @@ fn grid_files_of_store() -> List<Text> {
 test "put writes a file for each layer" with scenarios {
   with_store(() => {
     expect strata("put wing a -", small_grid)
-      == "stored wing/a: 2x3, 3 of 3 layers, 112 bytes, exact\n"
+      == "stored wing/a: 2x3, 3 of 3 layers, 73 bytes, exact\n"
     expect grid_files_of_store() == ["1.index", "1.layer0", "1.layer1", "1.layer2"]
-    expect grid_files_of_store().sum(name => file("db/grids/{name}").size) == 112
-    expect strata("list").ends_with("\n  a: 2x3, 3 of 3 layers, 112 bytes, exact\n")
+    expect grid_files_of_store().sum(name => file("db/grids/{name}").size) == 73
+    expect strata("list").ends_with("\n  a: 2x3, 3 of 3 layers, 73 bytes, exact\n")
   })
 }
 
 // A full store, whose one grid may lose just its finest layer.
 fn with_full_store(scene: fn()) {
   with_tool(() => {
-    _ = strata("init --capacity 200")
+    _ = strata("init --capacity 140")
     _ = strata("study wing --accuracy 10")
     _ = strata("put wing a -", small_grid)
     write_file("in", small_grid)
@@ -112,9 +112,9 @@ fn with_full_store(scene: fn()) {
 test "put drops layers to make room, the new grid's too" with scenarios {
   with_full_store(() => {
     expect strata("put wing b in") == """
-      dropped layer 0 of wing/a: 16 bytes, exact -> ±8
-      dropped layer 0 of wing/b: 16 bytes, exact -> ±8
-      stored wing/b: 2x3, 2 of 3 layers, 96 bytes, ±8
+      dropped layer 0 of wing/a: 3 bytes, exact -> ±8
+      dropped layer 0 of wing/b: 3 bytes, exact -> ±8
+      stored wing/b: 2x3, 2 of 3 layers, 70 bytes, ±8
 
       """
     expect grid_files_of_store()
@@ -135,7 +135,7 @@ table Refused | arguments: Str                              | input: Str        
   long_raw    | "wing b -f i16 --shape 1x2"                 | "aabbc"               | "the input has more than its shape holds"
   vast_raw    | "wing b -f i64 --shape 1x72057594037927936" | "a"                   | "the input ends early, in row 1"
   huge        | "wing b"                                    | "9223372036854775808" | "value 1 of row 1 isn't a 64-bit integer"
-  no_room     | "wing b"                                    | "0,99999999999999"    | "the studies' accuracy allows freeing 30 bytes, of the 298 needed"
+  no_room     | "wing b"                                    | "0,99999999999999"    | "the studies' accuracy allows freeing 4 bytes, of the 163 needed"
 }
 
 test "a put that's refused drops nothing and leaves nothing" with scenarios {
@@ -228,12 +228,12 @@ test "two commands at once act as if one ran after the other" with scenarios {
 test "shed frees what it's asked for, or nothing" with scenarios {
   with_full_store(() => {
     before = strata("list")
-    expect run_command("db shed 17")
-      == failure(1, "the studies' accuracy allows freeing 16 bytes, of the 17 needed")
-    report = "dropped layer 0 of wing/a: 16 bytes, exact -> ±8\n96 of 200 bytes used\n"
-    expect strata("shed 16 --dry-run") == "{report}this was a dry run, so nothing has changed\n"
+    expect run_command("db shed 4")
+      == failure(1, "the studies' accuracy allows freeing 3 bytes, of the 4 needed")
+    report = "dropped layer 0 of wing/a: 3 bytes, exact -> ±8\n70 of 140 bytes used\n"
+    expect strata("shed 3 --dry-run") == "{report}this was a dry run, so nothing has changed\n"
     expect strata("list") == before
-    expect strata("shed 16") == report
+    expect strata("shed 3") == report
     expect grid_files_of_store() == ["1.index", "1.layer1", "1.layer2"]
     expect run_command("db study wing --accuracy 7")
       == failure(1, "grid a of study wing has lost layers, and is off by up to 8")
@@ -242,10 +242,10 @@ test "shed frees what it's asked for, or nothing" with scenarios {
 
 test "a smaller capacity drops layers, and a larger one doesn't bring them back" with scenarios {
   with_full_store(() => {
-    expect strata("capacity 112") == "112 of 112 bytes used\n"
-    expect run_command("db capacity 95").exit_code == 1
-    expect strata("capacity 111").ends_with("±8\n96 of 111 bytes used\n")
-    expect strata("capacity 1KiB") == "96 of 1024 bytes used\n"
+    expect strata("capacity 73") == "73 of 73 bytes used\n"
+    expect run_command("db capacity 69").exit_code == 1
+    expect strata("capacity 72").ends_with("±8\n70 of 72 bytes used\n")
+    expect strata("capacity 1KiB") == "70 of 1024 bytes used\n"
   })
 }
 
@@ -260,7 +260,7 @@ test "remove deletes a grid's files, and frees its name" with scenarios {
 }
 
 test "whatever fails, space is freed whole or not at all" with scenarios {
-  command = each("db capacity 80", "db remove wing a")
+  command = each("db capacity 67", "db remove wing a")
   with_full_store(() => {
     _ = strata("study wing --accuracy 200")
     check_all_or_nothing(command, reads: whole_state)
@@ -290,9 +290,9 @@ test "after any commands, each grid is off by just what's stated, within its stu
     for step in steps {
       before = strata("list")
       var rows = List<List<Int>>()
-      if step is :put(_, seed) { rows = samples.field(5, 6, seed) }
+      if step is :put(_, seed) { rows = samples.field(12, 12, seed) }
       arguments = match step {
-        :put(slot, _) => "put {place(slot)} - --tile 4"
+        :put(slot, _) => "put {place(slot)} - --tile 8"
         :remove(slot) => "remove {place(slot)}"
         :accuracy(slot, required) => "study s{slot % 2} --accuracy {required}"
         :shed(size) => "shed {size}"
@@ -331,11 +331,11 @@ test "show lists a grid's layers, coarsest first" with scenarios {
     _ = strata("shed 1")
     _ = strata("study wing --accuracy 128")
     expect strata("show wing a") == """
-      wing/a: 2x3, 2 of 3 layers, 96 bytes, ±8
+      wing/a: 2x3, 2 of 3 layers, 70 bytes, ±8
         index: 64 bytes, always kept
-        layer 2: 16 bytes, ±2000 without it, required
-        layer 1: 16 bytes, ±128 without it, may be dropped
-        layer 0: 16 bytes, ±8 without it, dropped
+        layer 2: 3 bytes, ±2000 without it, required
+        layer 1: 3 bytes, ±128 without it, may be dropped
+        layer 0: 3 bytes, ±8 without it, dropped
 
       """
   })
@@ -345,7 +345,7 @@ test "verify goes on past a damaged grid, and checks layers that add nothing" wi
   with_store(() => {
     for name in ["a", "b", "c"] { _ = strata("put wing {name} -", "0,256") }
     expect strata("verify") == "wing/a: sound\nwing/b: sound\nwing/c: sound\n"
-    write_file("db/grids/1.layer0", file("db/grids/1.layer0").reversed())
+    write_file("db/grids/1.layer0", file("db/grids/1.layer0").map(byte => ~byte))
     remove_file("db/grids/3.index")
     expect run_command("db verify") == CommandResult {
       ..failure(4, "2 of the grids can't be read in full"),
@@ -395,7 +395,7 @@ test "a full disk refuses a put, but space can still be freed" with scenarios {
     expect run_command("db put wing b in").exit_code == 3
     expect strata("list") == before
     _ = strata("study wing --accuracy 128")
-    _ = strata("shed 32")
+    _ = strata("shed 6")
     expect grid_files_of_store() == ["1.index", "1.layer2"]
   })
 }

@@ -2,14 +2,14 @@
 //
 // Each digit is replaced by how far it is, modulo 16, from the plane through its three neighbors to
 // the left and above. In a smooth field most of those differences are near 0. They're packed two to
-// a byte, with the first in the low half, and compressed by zstd. No piece depends on another, so
+// a byte, with the first in the low half, and compressed. No piece depends on another, so
 // any layer can go and any tile can be read alone.
-import zstd
+import ./entropy
 
 pub fn encode(digits: [u8], width: Size) -> List<u8> {
-  require width > 0, digits.size % width == 0
+  require width > 0, digits.size > 0, digits.size % width == 0
 
-  zstd.compress(pack(differences(digits, width)))
+  entropy.compress(pack(differences(digits, width)))
 }
 
 // Returns none unless the piece holds a tile of this size.
@@ -17,9 +17,7 @@ pub fn decode(piece: [u8], height: Size, width: Size) -> List<u8>? {
   require width > 0
 
   count = height * width
-  packed = zstd.decompress(piece, max_output: count.ceil_div(2)) catch _ { return none }
-  if packed.size != count.ceil_div(2) { return none }
-  var digits = unpack(packed)
+  var digits = unpack(try entropy.decompress(piece, count.ceil_div(2)))
   digits.truncate(count)
   add_up(edit digits, width)
   digits

@@ -24,13 +24,13 @@ test "a piece matches a plain version of the format" (height: Side, width: Side,
     expected[i / 2] += u8((Int(digit) - left - above + corner).floor_mod(16) << (4 * (i % 2)))
   }
 
-  expect zstd.decompress(encode(digits, width)) == expected
+  expect entropy.decompress(encode(digits, width), expected.size) == expected
 }
 
-test "a slope takes little room, and noise little more than its bits" {
+test "a slope takes little room, and noise no more than its bits" {
   slope = List.filled_by(128 * 128, i => u8((3 * (i / 128) + 5 * (i % 128)) % 16))
-  expect encode(slope, 128).size < 100
-  expect encode(noise(128 * 128, 1), 128).size < 128 * 128 / 2 + 20
+  expect encode(slope, 128).size < 220  // Only its top row and left column cost much.
+  expect encode(noise(128 * 128, 1), 128).size <= 128 * 128 / 2
 }
 
 test "a piece of another size, or one that's cut short, is refused" {
