@@ -24,13 +24,7 @@ fn any_span(size: Positive) -> Span {
   Span { start, end: start + 1 + Sim.below(size - start) }
 }
 
-test "at each depth the stated error is the largest error, with the finer files gone" (
-  height: Side,
-  width: Side,
-  tile_side: Side,
-  seed: u16,
-) {
-  rows = samples.field(height, width, seed)
+fn check_every_depth(rows: [List<Int>], tile_side: Positive) {
   grid = write(rows, tile_side)
   expect grid.bytes() == Fs.files.values().sum(file => file.size)
   expect rows_of(grid, 0, Window.whole(grid.shape)) == rows
@@ -41,14 +35,56 @@ test "at each depth the stated error is the largest error, with the finer files 
   }
 }
 
-test "a window is that part of the whole" (height: Side, width: Side, tile_side: Side, seed: u16) {
-  grid = write(samples.field(height, width, seed), tile_side)
+test "at each depth the stated error is the largest error, with the finer files gone" (
+  height: Side,
+  width: Side,
+  tile_side: Side,
+  seed: u16,
+) {
+  check_every_depth(samples.field(height, width, seed), tile_side)
+}
+
+test "the stated error is the largest error, for values anywhere in 64 bits" (
+  height: Side,
+  width: Side,
+  tile_side: Side,
+  seed: u16,
+) {
+  check_every_depth(samples.harsh_field(height, width, seed), tile_side)
+}
+
+// Small tiles seldom compress, so it takes these to bring the entropy coder in.
+type Overhang = Int where -1 <= it <= 8
+
+test "the stated error is the largest error, with tiles of the usual size" (
+  below: Overhang,
+  beside: Overhang,
+  seed: u16,
+) {
+  set_time_limit(120s)
+  check_every_depth(samples.harsh_field(128 + below, 128 + beside, seed), 128)
+}
+
+test "one fill value, wherever it falls, is counted in the stated error" {
+  fill = each(-2147483648, Int.min_value(), Int.max_value())
+  var rows = List.filled_by(3, y => List.filled_by(3, x => 101_325_000 + 37 * x + 11 * y))
+  rows[each(0..3)][each(0..3)] = fill
+  check_every_depth(rows, 2)
+}
+
+fn check_any_window(rows: [List<Int>], tile_side: Positive) {
+  grid = write(rows, tile_side)
   skipped = Sim.below(grid.layers.size + 1)
-  window = Window { rows: any_span(height), columns: any_span(width) }
+  window = Window { rows: any_span(rows.size), columns: any_span(rows[0].size) }
   whole = rows_of(grid, skipped, Window.whole(grid.shape))
   expect rows_of(grid, skipped, window) == whole[window.rows.start..window.rows.end].map(
     row => copy row[window.columns.start..window.columns.end]
   )
+}
+
+test "a window is that part of the whole" (height: Side, width: Side, tile_side: Side, seed: u16) {
+  sample = each(samples.field(height, width, seed), samples.harsh_field(height, width, seed))
+  check_any_window(sample, tile_side)
 }
 
 test "a window doesn't read other tiles" {

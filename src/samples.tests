@@ -21,6 +21,24 @@ pub fn field(rows: Size, columns: Size, seed: Int) -> List<List<Int>> {
   })
 }
 
+// What a simulation writes where it has no answer.
+const fill_values = [-2147483648, -9999, 2147483647, Int.min_value(), Int.max_value()]
+
+// Returns a slope that may lie anywhere in 64 bits, and wraps around at their ends. Its noise has
+// anything from no bits to all of them, and it may have a few fill values or many.
+pub fn harsh_field(rows: Size, columns: Size, seed: Int) -> List<List<Int>> {
+  var rng = random.new(seed)
+  base = [0, 101_325_000, Int.min_value(), Int.max_value() - 999, Int.wrap(rng.next())][rng.below(5)]
+  noise_bits = [0, 2, rng.below(65), 64][rng.below(4)]
+  noise_mask = u64((i128(1) << noise_bits) - 1)
+  fill = fill_values[rng.below(fill_values.size)]
+  fill_chance = [0.0, 0.002, 0.1, 0.9][rng.below(4)]
+  List.filled_by(rows, y => List.filled_by(columns, x => {
+    if rng.chance(fill_chance) { return fill }
+    base +% (37 * x + 11 * y) +% Int.wrap(rng.next() & noise_mask)
+  }))
+}
+
 pub fn largest_difference(a: [List<Int>], b: [List<Int>]) -> u64 {
   expect a.map(row => row.size) == b.map(row => row.size)
   var largest = u64(0)
