@@ -399,3 +399,58 @@ test "a full disk refuses a put, but space can still be freed" with scenarios {
     expect grid_files_of_store() == ["1.index", "1.layer2"]
   })
 }
+
+// An earlier build wrote this store. Never write it again: if the format changes, add another.
+const earlier_store = embed "../test/stores/format-1/"
+
+fn with_earlier_store(scene: fn()) {
+  with_tool(() => {
+    for (name, contents) in earlier_store { write_file("db/{name}", contents) }
+    scene()
+  })
+}
+
+// Its grid wing/slope has lost a layer, and the others are as they were put.
+fn check_earlier_grids(slope_error: u64) {
+  slope = List.filled_by(40, y => {
+    List.filled_by(50, x => 101_325_000 + 37 * x - 11 * y + x * y / 9)
+  })
+
+  var filled = List.filled_by(21, y => List.filled_by(35, x => 500 * x + y * y))
+  filled[2][3] = -2147483648
+  result = run_command("db get wing slope")
+  expect result.stderr.ends_with(": ±{slope_error}\n")
+  expect samples.largest_difference(parse_rows(result.stdout), slope) == slope_error
+  expect parse_rows(strata("get höhe filled")) == filled
+  expect strata("get höhe ends") == "-9223372036854775808,0\n9223372036854775807,-1\n"
+  expect strata("get höhe flat") == "5,5\n"
+}
+
+test "a store that was written earlier still reads back" with scenarios {
+  with_earlier_store(() => {
+    expect strata("list") == """
+      2672 of 1000000 bytes used
+      wing: requires ±10
+        slope: 40x50, 2 of 3 layers, 934 bytes, ±8
+      höhe: requires ±0
+        filled: 21x35, 8 of 8 layers, 1394 bytes, exact
+        ends: 2x2, 16 of 16 layers, 320 bytes, exact
+        flat: 1x2, 0 of 0 layers, 24 bytes, exact
+
+      """
+    _ = strata("verify")
+    check_earlier_grids(8)
+  })
+}
+
+test "a store that was written earlier can be changed, and loses only what's dropped"
+    with scenarios {
+  with_earlier_store(() => {
+    kept = grid_files_of_store().filter(name => name != "1.layer1")
+    _ = strata("study wing --accuracy 128")
+    expect strata("shed 1").starts_with("dropped layer 1 of wing/slope: 506 bytes, ±8 -> ±128\n")
+    _ = strata("put wing new -", "7")
+    expect grid_files_of_store() == kept + ["6.index"]
+    check_earlier_grids(128)
+  })
+}

@@ -28,7 +28,8 @@ const fill_values = [-2147483648, -9999, 2147483647, Int.min_value(), Int.max_va
 // anything from no bits to all of them, and it may have a few fill values or many.
 pub fn harsh_field(rows: Size, columns: Size, seed: Int) -> List<List<Int>> {
   var rng = random.new(seed)
-  base = [0, 101_325_000, Int.min_value(), Int.max_value() - 999, Int.wrap(rng.next())][rng.below(5)]
+  base =
+    [0, 101_325_000, Int.min_value(), Int.max_value() - 999, Int.wrap(rng.next())][rng.below(5)]
   noise_bits = [0, 2, rng.below(65), 64][rng.below(4)]
   noise_mask = u64((i128(1) << noise_bits) - 1)
   fill = fill_values[rng.below(fill_values.size)]
