@@ -10,7 +10,22 @@ import ./grid_files
 import ./options { Command, Options }
 import ./reports
 import ./shedding
+import ./spare
 import ./store
+
+// Nothing else can change or delete a file, so the sweep's claims cover every command.
+claim never uses files except [
+  files.read,
+  io.lock,
+  io.make_folders,
+  io.save_or_print,
+  spare.keep,
+  spare.give_up,
+  store.save,
+  store.sweep,
+  grid_files.Writer.add_row,
+  grid_files.Writer.finish,
+]
 
 // The exit codes. A mistake in the command line gives 2.
 const refused = 1

@@ -5,8 +5,9 @@
 import bytes
 import crc
 import io
-import ./catalog { Catalog }
+import ./catalog { Catalog, Study }
 import ./grid_files { Damaged, Reader }
+import ./grids { Grid }
 import ./spare
 import ./tiles
 
@@ -118,8 +119,21 @@ pub fn grid_folder(folder: Path) -> Path { "{folder}/grids" }
 // happened.
 fn sweep(folder: Path) {
   claim before delete(_, name) {
-    io.sync returned _ and last load returned catalog and not listed_files(catalog).has(name)
+    io.sync returned _ and last load returned catalog and not is_listed(catalog, name)
   }
+
+  // No file goes if a study needs it to meet its accuracy.
+  claim before delete(_, name) {
+    last load returned catalog and every _, study in catalog.studies {
+      every _, grid in study.grids {
+        name != grid_files.index_name(grid.id) and every level, layer in grid.layers {
+          layer.error_without <= study.accuracy or name != grid_files.layer_name(grid.id, level)
+        }
+      }
+    }
+  }
+
+  claim never uses files except [files.read, io.sync, delete]
 
   listed = listed_files(load(folder))
   unlisted = io.list_names(grid_folder(folder)).filter(name => not listed.has(name))
@@ -138,18 +152,43 @@ fn sweep(folder: Path) {
 
 fn delete(folder: Path, name: Str) { io.remove("{grid_folder(folder)}/{name}", durable: false) }
 
+spec fn is_listed(catalog: Catalog, name: Str) -> Bool {
+  any _, study in catalog.studies { is_in_study(study, name) }
+}
+
+spec fn is_in_study(study: Study, name: Str) -> Bool {
+  any _, grid in study.grids { is_file_of(grid, name) }
+}
+
+// The file is the grid's index, or one of the layers that it still has.
+spec fn is_file_of(grid: Grid, name: Str) -> Bool {
+  name == grid_files.index_name(grid.id)
+    or any level in grid.dropped..grid.layers.size { name == grid_files.layer_name(grid.id, level) }
+}
+
 fn listed_files(catalog: Catalog) -> Set<Text> {
+  claim every name: Text { result.has(name) == is_listed(catalog, name) }
+
   var names = Set<Text>()
-  for _, study in catalog.studies {
-    for _, grid in study.grids {
-      names.add(grid_files.index_name(grid.id))
-      for level in grid.dropped..grid.layers.size {
-        names.add(grid_files.layer_name(grid.id, level))
-      }
-    }
+  for _, study in catalog.studies { add_study_files(study, edit names) }
+  names
+}
+
+fn add_study_files(study: Study, edit names: Set<Text>) {
+  claim every name: Text {
+    names.has(name) == ((old names).has(name) or is_in_study(study, name))
   }
 
-  names
+  for _, grid in study.grids { add_grid_files(grid, edit names) }
+}
+
+fn add_grid_files(grid: Grid, edit names: Set<Text>) {
+  claim every name: Text {
+    names.has(name) == ((old names).has(name) or is_file_of(grid, name))
+  }
+
+  names.add(grid_files.index_name(grid.id))
+  for level in grid.dropped..grid.layers.size { names.add(grid_files.layer_name(grid.id, level)) }
 }
 
 fn save(folder: Path, catalog: Catalog) { io.save("{folder}/catalog", seal(catalog)) }
