@@ -278,6 +278,22 @@ fn parse_rows(text: Str) -> List<List<Int>> {
   text.lines().map(line => line.split(',').map(cell => cell.to_int() else panic("it's a number")))
 }
 
+fn bytes_on_disk() -> Int {
+  grid_files_of_store().sum(name => file("db/grids/{name}").size)
+}
+
+// Returns the size of the last layer that each grid is reported to have lost.
+fn last_losses(report: Str) -> Map<Text, Int> {
+  var sizes = Map<Text, Int>()
+  for line in report.lines() {
+    if line.words().list() is ["dropped", "layer", _, "of", grid, size, ..] {
+      sizes[grid] = size.to_int() else panic("it's a number")
+    }
+  }
+
+  sizes
+}
+
 // This knows nothing of layers. It remembers what was put, and measures what comes back.
 test "after any commands, each grid is off by just what's stated, within its study's accuracy" (
   steps: Steps,
@@ -300,9 +316,10 @@ test "after any commands, each grid is off by just what's stated, within its stu
       }
 
       input = rows.map(row => row.map(value => "{value}").join(",")).join("\n")
-      exit_code = run_command("db {arguments}", input).exit_code
-      if exit_code != 0 {
-        expect exit_code == 1 and strata("list") == before
+      used_before = bytes_on_disk()
+      outcome = run_command("db {arguments}", input)
+      if outcome.exit_code != 0 {
+        expect outcome.exit_code == 1 and strata("list") == before
         continue
       }
 
@@ -314,7 +331,9 @@ test "after any commands, each grid is off by just what's stated, within its stu
         :capacity(size) => capacity = Int(size) * 8
       }
 
-      used = grid_files_of_store().sum(name => file("db/grids/{name}").size)
+      used = bytes_on_disk()
+      limit = if step is :shed(size) { used_before - size } else { capacity }
+      expect used <= limit and last_losses(outcome.stdout).all((_, bytes) => used + bytes > limit)
       expect used <= capacity and strata("list").starts_with("{used} of {capacity} bytes")
       for slot, original in originals {
         result = run_command("db get {place(slot)}")

@@ -44,6 +44,18 @@ test "a small layer is spared when a large one has to go anyway" {
   expect losses(catalog_of([(999, [(50, 1)]), (999, [(1000, 128)])]), 100) == [(2, 0)]
 }
 
+test "when only one of two layers can be spared, it's the costlier" {
+  catalog = catalog_of([(999, [(50, 1)]), (999, [(50, 2)]), (999, [(1000, 128)])])
+  expect losses(catalog, 1050) == [(1, 0), (3, 0)]
+}
+
+test "grids of one study, or of one name, are spared separately" {
+  var catalog = catalog_of([(999, [(50, 1)]), (999, [(50, 2)])])
+  catalog.add_grid("s1", "h", samples.grid(3, [(1000, 128)]))
+  expect losses(catalog, 1000) == [(3, 0)]
+  expect losses(catalog, 1050) == [(1, 0), (3, 0)]
+}
+
 test "the largest sizes and errors compare exactly" {
   most = u64.max_value()
   catalog = catalog_of([(most, [(1 << 56, most)]), (most, [(1 << 56, most - 1)])])
@@ -86,10 +98,47 @@ fn model_order(cases: [Case]) -> List<(Int, Int)> {
 
 test "drops are proposed in a plain model's order" (cases: List<Case>) {
   order = model_order(cases)
-  possible = order.sum(((id, level)) => cases[id - 1].steps[level].0 + 1)
+  possible = freed_by(cases, order)
   drops = cheapest_first(catalog_for(cases), possible)
   expect drops.map(drop => (Int(drop.id), Int(drop.level))) == order
   expect cheapest_first(catalog_for(cases), possible + 1) fails NoRoom { .. }
+}
+
+// The rule for sparing, done slowly. Of the cheapest drops that would free enough, it tries every
+// subset, in an order that does without a costlier drop before any number of cheaper ones.
+fn model_losses(cases: [Case], needed: Int) -> List<(Int, Int)>? {
+  order = model_order(cases)
+  count = try List
+    .filled_by(order.size + 1, n => n)
+    .first_where(n => { freed_by(cases, order[..n]) >= needed })
+
+  for subset in 0..1 << count {
+    var chosen = List<(Int, Int)>()
+    for at in 0..count {
+      if (subset >> at) % 2 == 1 { chosen.push(order[at]) }
+    }
+
+    has_no_gap = chosen.all(((id, level)) => level == 0 or chosen.has((id, level - 1)))
+    if has_no_gap and freed_by(cases, chosen) >= needed { return chosen }
+  }
+
+  none
+}
+
+fn freed_by(cases: [Case], drops: [(Int, Int)]) -> Int {
+  drops.sum(((id, level)) => cases[id - 1].steps[level].0 + 1)
+}
+
+type FewCases = List<Case> where it.size <= 4 and it.all(case => case.steps.size <= 3)
+
+test "the layers that go are a plain model's, for every amount that's needed" (cases: FewCases) {
+  for needed in 0..=freed_by(cases, model_order(cases)) + 1 {
+    if model_losses(cases, needed) is some(expected) {
+      expect losses(catalog_for(cases), needed) == expected
+    } else {
+      expect losses(catalog_for(cases), needed) fails NoRoom { .. }
+    }
+  }
 }
 
 test "enough is freed, and no layer that went could have stayed" (cases: List<Case>, needed: u8) {
