@@ -52,12 +52,21 @@ pub fn Catalog.grid(self, study: Str, name: Str) -> read Grid {
 
 // Returns the size of all the grids' files.
 pub fn Catalog.used(self) -> Int {
+  claim result == @room()
+
   var total = 0
   for _, study in @studies {
     for _, grid in study.grids { total += grid.bytes() }
   }
 
   total
+}
+
+pub spec fn Catalog.room(self) -> Int { @studies.values().sum(study => study.room()) }
+spec fn Study.room(self) -> Int { @grids.values().sum(grid => grid.room()) }
+
+pub spec fn Catalog.find(self, study: Str, name: Str) -> Grid? {
+  (try @studies.get(study)).grids.get(name)
 }
 
 // Adds a study, or changes its accuracy. It can't ask for precision that's already gone.
@@ -91,6 +100,21 @@ pub fn Catalog.remove_grid(edit self, study: Str, name: Str) {
 
 // Drops a grid's finest layer, unless that would break its study's accuracy or it has none left.
 pub fn Catalog.drop_finest(edit self, study: Str, name: Str) -> Bool {
+  claim @capacity == old @capacity and @next_id == old @next_id
+  claim if result {
+    (old self).find(study, name) is some(before)
+      and @find(study, name) is some(after)
+      and after.is_after_losing(before, 1)
+      and @room() == (old self).room() - before.layers[before.dropped].bytes
+  }
+
+  claim every other_study: Text {
+    every other: Text {
+      (result and other_study == study and other == name)
+        or @find(other_study, other) == (old self).find(other_study, other)
+    }
+  }
+
   edit owner = @studies.get(study) else return false
   owner.drop_finest(name)
 }
@@ -100,6 +124,13 @@ fn Study.drop_finest(edit self, name: Str) -> Bool {
     == ((old @grids).get(name) is some(before)
       and before.dropped < before.layers.size
       and before.layers[before.dropped].error_without <= @accuracy)
+  claim if result {
+    (old @grids).get(name) is some(before)
+      and @grids.get(name) is some(after)
+      and after.is_after_losing(before, 1)
+      and @room() == (old self).room() - before.layers[before.dropped].bytes
+  }
+
   claim @accuracy == old @accuracy
   claim every other: Name {
     (result and other == name) or @grids.get(other) == (old @grids).get(other)

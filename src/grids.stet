@@ -65,6 +65,18 @@ pub fn Grid.error(self) -> u64 {
 
 pub fn Grid.bytes(self) -> Int { @index.bytes + @layers[@dropped..].sum(layer => layer.bytes) }
 
+// The same as `bytes`, for claims, where it can't overflow.
+pub spec fn Grid.room(self) -> Int { @index.bytes + @layers[@dropped..].sum(layer => layer.bytes) }
+
+// It's what `before` becomes by losing its `count` finest remaining layers.
+pub spec fn Grid.is_after_losing(self, before: Grid, count: Int) -> Bool {
+  @id == before.id
+    and @shape == before.shape
+    and @index == before.index
+    and @layers == before.layers
+    and @dropped == before.dropped + count
+}
+
 // Returns how many of the finest layers a reader can do without, or none if the layers that are
 // left can't meet the tolerance.
 pub fn Grid.layers_to_skip(self, tolerance: u64) -> Size? {
@@ -84,6 +96,7 @@ pub fn Grid.layers_to_skip(self, tolerance: u64) -> Size? {
 pub fn Grid.drop_finest(edit self) {
   require @dropped < @layers.size
   claim self == Grid { ..old self, dropped: old @dropped + 1 }
+  claim @room() == (old self).room() - @layers[old @dropped].bytes
 
   @dropped += 1
 }

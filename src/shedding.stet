@@ -5,6 +5,8 @@
 import ./catalog { Catalog }
 import ./grids { Grid, Positive }
 
+part shedding_proofs
+
 // The loss of one layer, which takes its grid's error from `error_before` to `error_after`.
 pub data Drop {
   study: Text,
@@ -27,10 +29,34 @@ pub NoRoom is Shown {
 // Drops layers until the grids take no more than `limit` bytes. If they can't, it drops none.
 pub fn shrink_to(edit catalog: Catalog, limit: Int) -> List<Drop> {
   claim if fails { identical(catalog, old catalog) }
+  claim if succeeds { catalog.room() <= limit }
+  claim if (old catalog).room() <= limit { succeeds and identical(catalog, old catalog) }
+
+  // It reports just the layers that went.
+  claim if succeeds {
+    is_plan(old catalog, result) and has_made(catalog, old catalog, result)
+  }
+
+  // No grid could have kept the last layer that it lost.
+  claim every study: Text {
+    every name: Text {
+      if succeeds
+          and (old catalog).find(study, name) is some(before)
+          and catalog.find(study, name) is some(after)
+          and after.dropped > before.dropped {
+        catalog.room() + after.layers[after.dropped - 1].bytes > limit
+      }
+    }
+  }
 
   needed = catalog.used() - limit
   drops = without_needless(cheapest_first(catalog, needed), needed)
-  for drop in drops {
+  prove is_plan(catalog, drops)
+  for at, drop in drops {
+    invariant has_made(catalog, old catalog, drops[..at])
+    invariant if at == 0 { identical(catalog, old catalog) }
+
+    proof is_next_in_plan(old catalog, drops, at)
     if not catalog.drop_finest(drop.study, drop.grid) { panic("only allowed drops are proposed") }
   }
 
@@ -39,27 +65,61 @@ pub fn shrink_to(edit catalog: Catalog, limit: Int) -> List<Drop> {
 
 // Takes the best drop that's allowed, again and again, until they free the `needed` bytes.
 fn cheapest_first(catalog: Catalog, needed: Int) -> List<Drop> {
+  claim if succeeds { is_plan(catalog, result) and freed_by(result) >= needed }
+  claim if needed <= 0 { succeeds and result.is_empty() }
+
+  var candidates = finest_drops(catalog), drops = List<Drop>(), freed = 0
+  while freed < needed {
+    invariant freed == freed_by(drops) and is_plan(catalog, drops)
+    invariant are_next(catalog, drops, candidates.items())
+    invariant needed > 0 or drops.is_empty()
+
+    spec before = candidates.items()
+    drop = candidates.pop(is_better) else fail NoRoom { needed, possible: freed }
+    proof takes_candidate(catalog, drops, before, drop, candidates.items())
+    study = catalog.studies[drop.study]
+    next =
+      allowed_drop(drop.study, drop.grid, study.grids[drop.grid], drop.level + 1, study.accuracy)
+    if next is some(coarser) {
+      spec others = candidates.items()
+      candidates.push(coarser, is_better)
+      proof adds_candidate(catalog, drops + [drop], others, coarser, candidates.items())
+    }
+
+    freed += drop.bytes
+    drops.push(drop)
+  }
+
+  drops
+}
+
+fn finest_drops(catalog: Catalog) -> Heap<Drop> {
+  claim are_next(catalog, [], result.items())
+
   var candidates = Heap<Drop>()
   for study_name, study in catalog.studies {
+    invariant are_next(catalog, [], candidates.items())
+    invariant every drop in candidates.items() { not _rest.has(drop.study) }
+
+    spec earlier = candidates.items()
     for name, grid in study.grids {
+      invariant are_next(catalog, [], candidates.items())
+      invariant every drop in candidates.items() {
+        if drop.study == study_name {
+          not _rest.has(drop.grid)
+        } else {
+          any other in earlier { other.study == drop.study }
+        }
+      }
+
+      prove count_for(candidates.items(), study_name, name) == 0
       if allowed_drop(study_name, name, grid, grid.dropped, study.accuracy) is some(drop) {
         candidates.push(drop, is_better)
       }
     }
   }
 
-  var drops = List<Drop>(), freed = 0
-  while freed < needed {
-    drop = candidates.pop(is_better) else fail NoRoom { needed, possible: freed }
-    study = catalog.studies[drop.study]
-    next =
-      allowed_drop(drop.study, drop.grid, study.grids[drop.grid], drop.level + 1, study.accuracy)
-    if next is some(coarser) { candidates.push(coarser, is_better) }
-    freed += drop.bytes
-    drops.push(drop)
-  }
-
-  drops
+  candidates
 }
 
 fn allowed_drop(study: Str, name: Str, grid: Grid, level: Size, accuracy: u64) -> Drop? {
@@ -89,13 +149,46 @@ fn is_better(a: Drop, b: Drop) -> Bool {
 // A large drop late in the list can make earlier ones needless, and no drop can be undone. So this
 // spares each that it can, starting with the costliest.
 fn without_needless(drops: [Drop], needed: Int) -> List<Drop> {
+  proved require freed_by(drops) >= needed
+  claim freed_by(result) >= needed and result.size <= drops.size
+  claim every study: Text {
+    every name: Text {
+      keeps_needed(
+        drops_of(result, study, name),
+        drops_of(drops, study, name),
+        freed_by(result) - needed,
+      )
+    }
+  }
+
   var surplus = drops.sum(drop => drop.bytes) - needed
-  var kept = List<Drop>(), losing_coarser = Set<Size>()
-  for drop in reverse drops {
-    if drop.bytes <= surplus and not losing_coarser.has(drop.id) {
+  var kept = List<Drop>(), losing_coarser = Set<(Text, Text)>()
+  for at, drop in reverse drops {
+    invariant 0 <= surplus == freed_by(drops[..at]) + freed_by(kept) - needed
+    invariant kept.size <= drops.size - at
+    invariant every study: Text {
+      every name: Text {
+        losing_coarser.has((study, name)) == (drops_of(kept.reversed(), study, name).size > 0)
+      }
+    }
+
+    invariant every study: Text {
+      every name: Text {
+        if losing_coarser.has((study, name)) {
+          keeps_needed(
+            drops_of(drops[..at] + kept.reversed(), study, name),
+            drops_of(drops, study, name),
+            surplus,
+          )
+        }
+      }
+    }
+
+    grid = (drop.study, drop.grid)
+    if drop.bytes <= surplus and not losing_coarser.has(grid) {
       surplus -= drop.bytes
     } else {
-      losing_coarser.add(drop.id)
+      losing_coarser.add(grid)
       kept.push(drop)
     }
   }

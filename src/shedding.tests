@@ -98,7 +98,7 @@ fn model_order(cases: [Case]) -> List<(Int, Int)> {
 
 test "drops are proposed in a plain model's order" (cases: List<Case>) {
   order = model_order(cases)
-  possible = freed_by(cases, order)
+  possible = bytes_of(cases, order)
   drops = cheapest_first(catalog_for(cases), possible)
   expect drops.map(drop => (Int(drop.id), Int(drop.level))) == order
   expect cheapest_first(catalog_for(cases), possible + 1) fails NoRoom { .. }
@@ -110,7 +110,7 @@ fn model_losses(cases: [Case], needed: Int) -> List<(Int, Int)>? {
   order = model_order(cases)
   count = try List
     .filled_by(order.size + 1, n => n)
-    .first_where(n => { freed_by(cases, order[..n]) >= needed })
+    .first_where(n => { bytes_of(cases, order[..n]) >= needed })
 
   for subset in 0..1 << count {
     var chosen = List<(Int, Int)>()
@@ -119,20 +119,20 @@ fn model_losses(cases: [Case], needed: Int) -> List<(Int, Int)>? {
     }
 
     has_no_gap = chosen.all(((id, level)) => level == 0 or chosen.has((id, level - 1)))
-    if has_no_gap and freed_by(cases, chosen) >= needed { return chosen }
+    if has_no_gap and bytes_of(cases, chosen) >= needed { return chosen }
   }
 
   none
 }
 
-fn freed_by(cases: [Case], drops: [(Int, Int)]) -> Int {
+fn bytes_of(cases: [Case], drops: [(Int, Int)]) -> Int {
   drops.sum(((id, level)) => cases[id - 1].steps[level].0 + 1)
 }
 
 type FewCases = List<Case> where it.size <= 4 and it.all(case => case.steps.size <= 3)
 
 test "the layers that go are a plain model's, for every amount that's needed" (cases: FewCases) {
-  for needed in 0..=freed_by(cases, model_order(cases)) + 1 {
+  for needed in 0..=bytes_of(cases, model_order(cases)) + 1 {
     if model_losses(cases, needed) is some(expected) {
       expect losses(catalog_for(cases), needed) == expected
     } else {
