@@ -20,18 +20,27 @@ data Share { start: u32 = 0, size: u32 = 0 }
 
 pub fn compress(input: [u8]) -> List<u8> {
   require not input.is_empty()
+  claim expanded(result, input.size) == input
+  claim never panics
 
   shares = shares_for(input)
-  var out: List<u8> = [u8(shares.count(share => share.size > 0) - 1)]
-  for byte, share in shares {
-    if share.size == 0 { continue }
-    out.push(u8(byte))
-    out.put_le16(u16(share.size))
-  }
+  table = write_table(shares)
 
   // The decoder undoes these steps last first, so they run backward.
   var states = [lowest_state; coders], words = List.filled(input.size, u16(0)), word_count = 0
   for i in reverse 0..input.size {
+    invariant words.size == input.size and 0 <= word_count <= input.size - i
+    invariant every coder in 0..coders { states[coder] >= lowest_state }
+    invariant decoded(
+      table,
+      in_turn(states, i),
+      as_stored(words[..word_count]),
+      input[..i],
+      input.size,
+    ) == input
+
+    spec later = in_turn(states, i + 1)
+    spec written = words[..word_count]
     share = shares[input[i]]
     state = states[i % coders]
 
@@ -40,26 +49,89 @@ pub fn compress(input: [u8]) -> List<u8> {
     words[word_count] = u16.wrap(state)
     word_count += Int(is_full)
     rest = state >> (16 * Int(is_full))
+    prove is_full == (state >= Int(share.size) * (1 << 20))
+    prove rest == if is_full { state / 65536 } else { state }
+    proof step_is_undone(table, input[i], share, rest)
     states[i % coders] = ((rest / share.size) << slot_bits) + rest % share.size + share.start
+    prove states[i % coders] == filled(share, rest)
+    prove in_turn(states, i).then(state) == later
+    prove words[..word_count] == if is_full { written + [u16.wrap(state)] } else { written }
+    prove input[..i] + [input[i]] == input[..i + 1]
+    prove if is_full {
+      as_stored(words[..word_count])[2..] == as_stored(written)
+        and rest * 65536
+            + as_stored(words[..word_count])[0]
+            + 256 * as_stored(words[..word_count])[1]
+          == state
+    }
   }
 
-  if out.size + 4 * coders + 2 * word_count >= input.size { return copy input }
+  if 1 + table.size + 4 * coders + 2 * word_count >= input.size { return copy input }
+  assemble(table, states, words[..word_count])
+}
+
+inline fn assemble(table: [u8], states: [u32; coders], words: [u16]) -> List<u8> {
+  proved require is_whole_table(table) and table.size % 3 == 0 and 0 < table.size <= 3 * 256
+  claim result.size == 1 + table.size + 4 * coders + 2 * words.size
+  claim every size: Size {
+    if size != result.size {
+      expanded(result, size) == decoded(table, in_turn(states, 0), as_stored(words), [], size)
+    }
+  }
+
+  var out: List<u8> = [u8(table.size / 3 - 1)]
+  out.extend(table)
   for state in states { out.put_le32(state) }
-  for word in reverse words[..word_count] { out.put_le16(word) }
+  spec head = out
+  prove head.size == 17 + table.size
+    and head[1..1 + table.size] == table
+    and 4 + 3 * head[0] == 1 + table.size
+  prove every coder in 0..coders { head.le32(1 + table.size + 4 * coder) == states[coder] }
+  for at, word in reverse words {
+    invariant out == head + as_stored(words[at..])
+
+    proof stored_last(words[at..])
+    out.put_le16(word)
+  }
+
+  prove out[1..1 + table.size] == table and out[17 + table.size..] == as_stored(words)
+  prove every coder in 0..coders { out.le32(1 + table.size + 4 * coder) == states[coder] }
   out
 }
 
 // Every byte that occurs gets one slot, and the rest are shared out in proportion.
 fn shares_for(input: [u8]) -> [Share; 256] {
+  proved require input.size > 0
+  claim fills_slots(result) and every byte in input { result[byte].size > 0 }
+
   var counts = [0; 256]
-  for byte in input { counts[byte] += 1 }
+  for at, byte in input {
+    invariant counts.sum() == at and counts.all(count => count >= 0)
+    invariant every seen in input[..at] { counts[seen] > 0 }
+
+    counts[byte] += 1
+  }
+
   spare = slots - counts.count(count => count > 0)
   var sizes = counts.map(count => if count == 0 { 0 } else { 1 + count * spare / input.size })
+  proof proportions_fit(counts, sizes, spare, input.size)
+  prove sizes.sum() <= slots
   commonest = counts.find_max_by(count => count) else panic("there are 256 counts")
   sizes[commonest] += slots - sizes.sum()
+  prove sizes.sum() == slots and sizes.all(size => size >= 0)
+  prove every byte in 0..256 {
+    if counts[byte] > 0 { sizes[byte] > 0 }
+  }
 
   var shares = [Share {}; 256], start = 0
   for byte, size in sizes {
+    invariant start == sizes[..byte].sum() and start == end_of(shares, byte)
+    invariant every other in 0..byte {
+      shares[other].start == end_of(shares, other) and shares[other].size == sizes[other]
+    }
+
+    prove sizes.sum() == sizes[..byte].sum() + size + sizes[byte + 1..].sum()
+    prove size >= 0 and start >= 0 and sizes[byte + 1..].sum() >= 0
     shares[byte] = Share { start: u32(start), size: u32(size) }
     start += size
   }
@@ -67,9 +139,34 @@ fn shares_for(input: [u8]) -> [Share; 256] {
   shares
 }
 
+fn write_table(shares: [Share; 256]) -> List<u8> {
+  proved require fills_slots(shares)
+  claim is_whole_table(result) and result.size % 3 == 0 and 0 < result.size <= 3 * 256
+  claim every byte: u8 { owns(result, byte, shares[byte]) }
+
+  var table = List<u8>()
+  for byte, share in shares {
+    invariant table.size % 3 == 0 and slots_before(table, table.size / 3) == end_of(shares, byte)
+    invariant has_no_repeats(table, table.size / 3) and table.size <= 3 * byte
+    invariant every n in 0..table.size / 3 { byte_in(table, n) < byte }
+    invariant every other: u8 {
+      if other < byte { owns(table, other, shares[other]) }
+    }
+
+    if share.size == 0 { continue }
+    spec before = table
+    table.push(u8(byte))
+    table.put_le16(u16(share.size))
+    proof adds_entry(before, table, u8(byte), share)
+  }
+
+  table
+}
+
 // Returns none unless `stored` holds just `size` bytes.
 pub fn decompress(stored: [u8], size: Size) -> List<u8>? {
   claim result == expanded(stored, size)
+  claim never panics
 
   if stored.size == size { return copy stored }
   table_end = 1 + 3 * (Int(try stored.first()) + 1)
@@ -97,6 +194,9 @@ pub fn decompress(stored: [u8], size: Size) -> List<u8>? {
     slot = state % slots
     out[i] = owners[slot]
     share = shares[owners[slot]]
+    proof owner_has_slot(table, table.size / 3, slot)
+    prove share.start <= slot < share.start + share.size <= slots
+    prove share.size * (state >> slot_bits) <= slots * (state >> slot_bits)
     rest = share.size * (state >> slot_bits) + (slot - share.start)
     is_low = rest < lowest_state
     word = try words.le16(at)

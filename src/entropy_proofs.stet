@@ -112,3 +112,103 @@ proof fn slots_add_up(table: [u8], n: Int, later: Int) {
   require n <= later
   claim slots_before(table, n) <= slots_before(table, later)
 }
+
+// The shares lie end to end, and take up all the slots.
+spec fn fills_slots(shares: [Share; 256]) -> Bool {
+  end_of(shares, 256) == slots
+    and every byte in 0..256 { shares[byte].start == end_of(shares, byte) }
+}
+
+// Returns where the first `count` shares end.
+spec fn end_of(shares: [Share; 256], count: Int) -> Int {
+  if 0 < count <= 256 { Int(shares[count - 1].start) + shares[count - 1].size } else { 0 }
+}
+
+// A decoder that reads this table finds the byte in each slot of the share.
+spec fn owns(table: [u8], byte: u8, share: Share) -> Bool {
+  Int(share.start) + share.size <= slots_before(table, table.size / 3)
+    and every slot in Int(share.start)..Int(share.start) + share.size {
+      owner(table, slot) == Owner { byte, start: share.start, size: share.size }
+    }
+}
+
+// The encoder makes the words in the opposite order to the one that they're stored in.
+spec fn as_stored(words: [u16]) -> [u8] {
+  claim result.size == 2 * words.size
+
+  last = words.last() else return []
+  [u8(last % 256), u8(last / 256)] + as_stored(words[..words.size - 1])
+}
+
+proof fn stored_last(words: [u16]) {
+  require words.size > 0
+  claim as_stored(words) == as_stored(words[1..]) + as_stored(words[..1])
+
+  if words.size > 1 { stored_last(words[..words.size - 1]) }
+}
+
+// Returns the state that holds `rest` and a byte with this share.
+spec fn filled(share: Share, rest: Int) -> Int {
+  require share.size > 0
+
+  rest / share.size * slots + rest % share.size + share.start
+}
+
+proof fn step_is_undone(table: [u8], byte: u8, share: Share, rest: Int) {
+  require is_whole_table(table), owns(table, byte, share), share.size > 0, rest >= 16 * share.size
+  claim filled(share, rest) >= 65536
+  claim owner(table, filled(share, rest) % slots).byte == byte
+  claim emptied(table, filled(share, rest)) == rest
+
+  prove rest / share.size >= 16
+  prove filled(share, rest) % slots == rest % share.size + share.start
+  prove filled(share, rest) / slots == rest / share.size
+}
+
+// Rounding down never hands out more than the spare slots.
+proof fn proportions_fit(counts: [Int], sizes: [Int], spare: Int, total: Int) {
+  require sizes.size == counts.size, spare >= 0, total > 0
+  require every i in 0..counts.size {
+    counts[i] >= 0 and sizes[i] == if counts[i] == 0 { 0 } else { 1 + counts[i] * spare / total }
+  }
+
+  claim (sizes.sum() - counts.count(count => count > 0)) * total <= counts.sum() * spare
+
+  if counts.size > 0 { proportions_fit(counts[1..], sizes[1..], spare, total) }
+}
+
+proof fn adds_entry(before: [u8], table: [u8], byte: u8, share: Share) {
+  spec count = before.size / 3
+
+  require before.size % 3 == 0, table.size == before.size + 3, before.is_prefix_of(table)
+  require byte_in(table, count) == byte, size_in(table, count) == share.size
+  require share.start == slots_before(before, count)
+
+  claim slots_before(table, count + 1) == Int(share.start) + share.size
+  claim every n in 0..count {
+    byte_in(table, n) == byte_in(before, n) and size_in(table, n) == size_in(before, n)
+  }
+
+  claim every slot in 0..Int(share.start) { owner(table, slot) == owner(before, slot) }
+  claim owns(table, byte, share)
+
+  keeps_entries(before, table, count, 0)
+  prove every slot in 0..Int(share.start) { owner(table, slot) == owner(before, slot) } by {
+    keeps_entries(before, table, count, slot)
+  }
+}
+
+proof fn keeps_entries(before: [u8], table: [u8], count: Int, slot: Int) {
+  require before.is_prefix_of(table), 3 * count <= before.size
+  claim slots_before(table, count) == slots_before(before, count)
+  claim owner_among(table, count, slot) == owner_among(before, count, slot)
+
+  if count > 0 { keeps_entries(before, table, count - 1, slot) }
+}
+
+proof fn owner_has_slot(table: [u8], count: Int, slot: Int) {
+  require 0 <= slot < slots_before(table, count)
+
+  spec share = owner_among(table, count, slot)
+  claim share.start <= slot < share.start + share.size <= slots_before(table, count)
+}
