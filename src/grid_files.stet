@@ -13,6 +13,8 @@ import ./grids { Grid, Index, Layer, Positive, Shape }
 import ./pieces
 import ./tiles { Outline }
 
+part grid_format
+
 // The positions from `start` up to but not including `end`.
 pub data Span { start: Size, end: Size } where start < end
 
@@ -35,6 +37,8 @@ TileIndex is Bytes { is_saved = true }
 
 pub fn index_name(id: Size) -> Text { "{id}.index" }
 pub fn layer_name(id: Size, level: Size) -> Text { "{id}.layer{level}" }
+fn index_path(folder: Path, id: Size) -> Path { "{folder}/{index_name(id)}" }
+fn layer_path(folder: Path, id: Size, level: Size) -> Path { "{folder}/{layer_name(id, level)}" }
 
 // Returns which layer a file holds, counting the index as the coarsest of all, or none if the file
 // isn't a grid's.
@@ -107,7 +111,7 @@ pub fn Writer.finish(edit self) -> Grid {
 
   if not @band.is_empty() { @write_band() }
   encoded = bytes.encode(@index)
-  index_file = io.create_new("{@folder}/{index_name(@id)}", none)
+  index_file = io.create_new(index_path(@folder, @id), none)
   index_file.add(encoded)
   index_file.sync()
   for layer in @layers { layer.file.sync() }
@@ -143,7 +147,7 @@ fn Writer.write_band(edit self) {
 // A layer's file is made when the first tile turns out to need it.
 fn Writer.write_piece(edit self, level: Size, piece: [u8]) -> Piece {
   if level == @layers.size {
-    file = io.create_new("{@folder}/{layer_name(@id, level)}", none)
+    file = io.create_new(layer_path(@folder, @id, level), none)
     @layers.push(LayerFile { file, size: 0 })
   }
 
@@ -176,14 +180,30 @@ pub type Reader {
 pub fn Reader.open(folder: Path, grid: Grid, skipped: Size) -> Reader {
   require grid.dropped <= skipped <= grid.layers.size
   claim if succeeds { result.grid == grid and result.skipped == skipped }
+  claim if succeeds {
+    result.files.size == grid.layers.size - skipped and every n, file in result.files {
+      file.name == layer_path(folder, grid.id, skipped + n).display()
+    }
+  }
+
+  claim if succeeds {
+    last io.read(path, _) returned encoded
+      and path == index_path(folder, grid.id)
+      and bytes.try_decode<TileIndex>(encoded) == result.index
+  }
+
+  claim never uses files except [files.read]
+  claim before io.open(path) {
+    any level in skipped..grid.layers.size { path == layer_path(folder, grid.id, level) }
+  }
 
   name = index_name(grid.id)
-  encoded = io.read("{folder}/{name}")
+  encoded = io.read(index_path(folder, grid.id))
   if crc.crc32c(0, encoded) != grid.index.checksum { fail Damaged { file: name } }
   index = bytes.try_decode<TileIndex>(encoded) else fail Damaged { file: name }
   var files = List<io.File>()
   for level in skipped..grid.layers.size {
-    file = io.open("{folder}/{layer_name(grid.id, level)}")
+    file = io.open(layer_path(folder, grid.id, level))
     if file.size() != grid.layers[level].bytes { fail Damaged { file: layer_name(grid.id, level) } }
     files.push(file)
   }
@@ -194,52 +214,161 @@ pub fn Reader.open(folder: Path, grid: Grid, skipped: Size) -> Reader {
 // Returns the most by which any value that it reads is off.
 pub fn Reader.error(self) -> u64 { @grid.error_skipping(@skipped) }
 
+// Every read so far has agreed with `files`, which has the bytes of each layer's file.
+spec fn Reader.reads(self, files: [List<u8>]) -> Bool {
+  every n, file in @files { io.holds(file.name, files.get(@skipped + n) else []) }
+}
+
+spec fn Reader.stored(self, files: [List<u8>]) -> Stored {
+  Stored { shape: @grid.shape, index: @index, files, skipped: @skipped }
+}
+
 // Passes the window's rows to `visit` in order, and reads only the tiles that they touch.
 pub fn Reader.each_row<E>(self, window: Window, visit: fn([Int]) fails E | io.Error | Damaged) {
   require window.fits(@grid.shape)
+  claim never uses files except [files.read, visit]
+  claim if succeeds { give_row.calls.size == window.rows.size() }
+  claim before give_row(row, _) {
+    every files: List<List<u8>> {
+      if @reads(files) {
+        row == @stored(files)
+          .row(window.rows.start + give_row.calls.size, window.columns.start, window.columns.end)
+      }
+    }
+  }
 
   side = @index.tile_side
-  first_tile = window.columns.start / side
+  wanted = Span { start: window.columns.start / side, end: window.columns.end.ceil_div(side) }
   var row = List<Int>()
   for band in window.rows.start / side..window.rows.end.ceil_div(side) {
+    invariant window.rows.start + give_row.calls.size
+      == min(max(band * side, window.rows.start), window.rows.end)
+
     down = tile_span(band, side, @grid.shape.rows)
-    rebuilt = @read_band(band, Span { start: first_tile, end: window.columns.end.ceil_div(side) })
+    rebuilt = @read_band(band, wanted)
     for y in max(down.start, window.rows.start)..min(down.end, window.rows.end) {
-      row.clear()
-      for values in rebuilt {
-        width = values.size / down.size()
-        row.extend(values[(y - down.start) * width..][..width])
+      invariant window.rows.start + give_row.calls.size == y
+      invariant every files: List<List<u8>> {
+        if @reads(files) { rebuilt == @stored(files).band(band, wanted) }
       }
 
-      visit(row[window.columns.start % side..][..window.columns.size()])
+      join_row(rebuilt, down.size(), y - down.start, edit row)
+      inside = row[window.columns.start % side..][..window.columns.size()]
+      prove down.size() == extent(band, side, @grid.shape.rows)
+      prove every files: List<List<u8>> {
+        if @reads(files) {
+          inside == @stored(files).row(y, window.columns.start, window.columns.end)
+        }
+      } by {
+        cuts_row(@stored(files), band, wanted, window.columns, y)
+      }
+
+      give_row(inside, visit)
     }
+  }
+}
+
+// A claim can't name a callback's calls, so they go through here.
+inline fn give_row<E>(row: [Int], visit: fn([Int]) fails E) { visit(row) }
+
+// Puts row `y` of each tile end to end.
+fn join_row(rebuilt: [List<Int>], height: Positive, y: Size, edit row: List<Int>) {
+  claim row == joined_row(rebuilt, height, y)
+
+  row.clear()
+  for n, values in rebuilt {
+    invariant row == joined_row(rebuilt[..n], height, y)
+
+    width = values.size / height
+    row.extend(values[y * width..][..width])
   }
 }
 
 // Returns the values of each of the `wanted` tiles of a band.
 fn Reader.read_band(self, band: Size, wanted: Span) -> List<List<Int>> {
+  claim every files: List<List<u8>> {
+    if succeeds and @reads(files) { result == @stored(files).band(band, wanted) }
+  }
+
   Reader { grid, index, skipped, .. } = self
   shape = grid.shape
   side = index.tile_side
   entries = index.entries[band * shape.columns.ceil_div(side)..][wanted.start..wanted.end]
-  stored = entries.map(entry => @read_pieces(entry))
-  height = tile_span(band, side, shape.rows).size()
-  parallel.filled_by(entries.size, n => {
-    width = tile_span(wanted.start + n, side, shape.columns).size()
-    var layers = List<List<u8>>()
-    for at, piece in stored[n] {
-      digits = pieces.decode(piece, height, width)
-        else fail Damaged { file: layer_name(grid.id, skipped + at) }
-      layers.push(digits)
+  var stored = List<List<List<u8>>>()
+  for n, entry in entries {
+    invariant stored.size == n and every files: List<List<u8>> {
+      if @reads(files) {
+        every k in 0..n { stored[k] == pieces_in(entries[k], files, skipped) }
+      }
     }
 
-    tiles.rebuild(entries[n].outline, layers, height * width)
+    stored.push(@read_pieces(entry))
+  }
+
+  height = tile_span(band, side, shape.rows).size()
+  rebuilt = parallel.filled_by(entries.size, n => {
+    width = tile_span(wanted.start + n, side, shape.columns).size()
+    decode_tile(entries[n].outline, stored[n], height, width, grid.id, skipped)
   })
+
+  prove every n in 0..entries.size {
+    rebuilt[n] == tile_in(
+      entries[n].outline,
+      stored[n],
+      height,
+      extent(wanted.start + n, side, shape.columns),
+    )
+  }
+
+  prove every n in 0..entries.size {
+    index.entries.get(band * shape.columns.ceil_div(side) + wanted.start + n) == entries[n]
+  }
+
+  prove every files: List<List<u8>> {
+    if @reads(files) {
+      every n in 0..entries.size { rebuilt[n] == @stored(files).tile(band, wanted.start + n) }
+    }
+  }
+
+  rebuilt
+}
+
+// `stored` has the tile's pieces from layer `skipped` on, of the grid with this `id`.
+fn decode_tile(
+  outline: Outline,
+  stored: [List<u8>],
+  height: Size,
+  width: Size,
+  id: Size,
+  skipped: Size,
+) -> List<Int> {
+  claim if succeeds { result == tile_in(outline, stored, height, width) }
+
+  var layers = List<List<u8>>()
+  for at, piece in stored {
+    invariant layers == layers_in(stored[..at], height, width)
+
+    digits = pieces.decode(piece, height, width)
+      else fail Damaged { file: layer_name(id, skipped + at) }
+    layers.push(digits)
+  }
+
+  tiles.rebuild(outline, layers, height * width)
 }
 
 fn Reader.read_pieces(self, entry: Entry) -> List<List<u8>> {
+  claim every files: List<List<u8>> {
+    if succeeds and @reads(files) { result == pieces_in(entry, files, @skipped) }
+  }
+
   var found = List<List<u8>>()
   for level in @skipped..entry.pieces.size {
+    invariant found.size == level - @skipped and every files: List<List<u8>> {
+      if @reads(files) {
+        every n in 0..found.size { found[n] == piece_in(entry, files, @skipped + n) }
+      }
+    }
+
     piece = entry.pieces[level]
     stored = @files[level - @skipped].read_exact(piece.at, piece.size)
       else fail Damaged { file: layer_name(@grid.id, level) }

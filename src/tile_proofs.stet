@@ -20,6 +20,13 @@ pub proof fn error_is_exact(values: [Int], tile: Tile, dropped: Size, guesses: L
   every_value(tile, values, dropped, guesses)
 }
 
+// Returns what `rebuild` does, for the claims of other modules.
+pub spec fn rebuilt(outline: Outline, coarsest: [List<u8>], count: Int) -> [Int] {
+  dropped = max(outline.errors.size - coarsest.size, 0)
+  range_list(0, count)
+    .map(i => estimate(outline, joined(coarsest, dropped, i), outline.error(dropped)))
+}
+
 spec fn is_off_by(guesses: [Int], values: [Int], error: Int) -> Bool {
   guesses.size == values.size
     and (every i in 0..values.size { -error <= guesses[i] - values[i] <= error })

@@ -42,6 +42,7 @@ pub fn split(values: [Int]) -> Tile {
 // Rebuilds a tile's `count` values from its coarsest layers, which may be all of them or none.
 pub fn rebuild(outline: Outline, coarsest: [List<u8>], count: Size) -> List<Int> {
   require coarsest.size <= outline.errors.size
+  claim result == rebuilt(outline, coarsest, count)
   claim result.size == count
   claim every i in 0..count {
     result[i] == estimate(
