@@ -13,7 +13,7 @@ import ./grids { Grid, Index, Layer, Positive, Shape }
 import ./pieces
 import ./tiles { Outline }
 
-part grid_format
+part grid_format, grid_proofs
 
 // The positions from `start` up to but not including `end`.
 pub data Span { start: Size, end: Size } where start < end
@@ -86,34 +86,82 @@ type LayerFile { file: io.File, size: Size }
 pub type Writer {
   folder: Path,
   id: Size,
-  columns: Positive,
+  pub readonly columns: Positive,
   index: TileIndex,
   rows: Size = 0,
   band: List<Int> = [],
   layers: List<LayerFile> = [],
+  added: ProofOnly<List<List<Int>>> = proof_only([]),  // every row so far
+  files: ProofOnly<List<List<u8>>> = proof_only([]),   // what it has written to each layer's file
 }
 
 pub fn Writer.new(folder: Path, id: Size, columns: Positive, tile_side: Positive) -> Writer {
+  claim result.is_ready() and result.added.is_empty()
+
   Writer { folder, id, columns, index: TileIndex { tile_side, entries: [] } }
 }
 
+// It can take another row. That's no longer so once it has failed or finished.
+pub spec fn Writer.is_ready(self) -> Bool { @has_written(@rows / @index.tile_side) }
+
 pub fn Writer.add_row(edit self, row: [Int]) {
   require row.size == @columns
+  proved require @is_ready()
+  claim if succeeds { @is_ready() and @added == old @added + [row] }
 
+  spec side = @index.tile_side
+  spec bands = @rows / side
+  proof keeps_tiles(@added, row, @columns, side, bands)
+  prove bands * side <= @rows < bands * side + side
+  prove (@added + [row])[bands * side..] == @added[bands * side..] + [row]
   @band.extend(row)
   @rows += 1
+  @added = proof_only(@added + [row])
+  prove @has_written(bands)
+  prove @rows / side == if @rows % side == 0 { bands + 1 } else { bands }
   if @rows % @index.tile_side == 0 { @write_band() }
 }
 
 // Returns once all of the grid's files are durable.
 pub fn Writer.finish(edit self) -> Grid {
   require @rows > 0
+  proved require @is_ready()
+  claim if succeeds {
+    result.shape.rows == (old @added).size and result.shape.columns == @columns
+  }
+
+  // At each depth, what the files say is off by just the error that's recorded.
+  claim if succeeds {
+    every skipped in 0..=result.layers.size {
+      Stored { shape: result.shape, index: @index, files: @files, skipped }.is_off_by(
+        old @added,
+        result.error_skipping(skipped),
+      )
+    }
+  }
+
+  claim if succeeds {
+    any write_index(path, index) returned _ {
+      path == index_path(@folder, result.id) and index == @index
+    }
+  }
+
+  spec side = @index.tile_side
+  prove @rows / side * side <= @rows
+  prove @band.size == (@rows - @rows / side * side) * @columns by {
+    cut_size(@added[@rows / side * side..], 0, @columns)
+  }
+
+  prove @band.is_empty() == (@rows % side == 0)
+  prove if @rows % side == 0 {
+    @rows.ceil_div(side) == @rows / side
+  } else {
+    (@rows - 1) / side == @rows / side and @rows.ceil_div(side) == @rows / side + 1
+  }
 
   if not @band.is_empty() { @write_band() }
-  encoded = bytes.encode(@index)
-  index_file = io.create_new(index_path(@folder, @id), none)
-  index_file.add(encoded)
-  index_file.sync()
+  prove @has_written(@rows.ceil_div(side))
+  index = write_index(index_path(@folder, @id), @index)
   for layer in @layers { layer.file.sync() }
   io.sync(@folder)
 
@@ -121,8 +169,34 @@ pub fn Writer.finish(edit self) -> Grid {
     Layer { bytes: @layers[level].size, error_without: worst_error(@index.entries, level + 1) }
   })
 
-  index = Index { bytes: encoded.size, checksum: crc.crc32c(0, encoded) }
-  Grid.new(@id, Shape { rows: @rows, columns: @columns }, index, layers)
+  grid = Grid.new(@id, Shape { rows: @rows, columns: @columns }, index, layers)
+  prove every skipped in 0..=grid.layers.size {
+    Stored { shape: grid.shape, index: @index, files: @files, skipped }.is_off_by(
+      @added,
+      grid.error_skipping(skipped),
+    )
+  } by {
+    grid_is_off_by(
+      Stored { shape: grid.shape, index: @index, files: @files, skipped },
+      @added,
+      grid.error_skipping(skipped),
+    )
+  }
+
+  grid
+}
+
+fn write_index(path: Path, index: TileIndex) -> Index {
+  claim if succeeds { io.File.add.calls.size == 1 }
+  claim before io.File.add(file, encoded) {
+    file.name == path.display() and bytes.try_decode<TileIndex>(encoded) == index
+  }
+
+  encoded = bytes.encode(index)
+  file = io.create_new(path, none)
+  file.add(encoded)
+  file.sync()
+  Index { bytes: encoded.size, checksum: crc.crc32c(0, encoded) }
 }
 
 fn worst_error(entries: [Entry], dropped: Size) -> u64 {
@@ -135,37 +209,131 @@ fn worst_error(entries: [Entry], dropped: Size) -> u64 {
 }
 
 fn Writer.write_band(edit self) {
-  for (outline, encoded) in take encode_band(@band, @columns, @index.tile_side) {
-    var placed = List<Piece>()
-    for level, piece in encoded { placed.push(@write_piece(level, piece)) }
-    @index.entries.push(Entry { outline, pieces: placed })
+  proved require @rows > 0 and @has_written((@rows - 1) / @index.tile_side)
+  claim if succeeds { @has_written((@rows - 1) / @index.tile_side + 1) }
+  claim @is_same_grid(old self)
+
+  spec side = @index.tile_side
+  spec band = (@rows - 1) / side
+  spec across = @columns.ceil_div(side)
+  prove band * side < @rows <= band * side + side
+  for n, (outline, encoded) in encode_band(
+    @band,
+    proof_only(@added[band * side..]),
+    @columns,
+    @index.tile_side,
+  ) {
+    invariant @is_same_grid(old self) and @has_files() and @index.entries.size == band * across + n
+    invariant holds_tiles(@index.entries, @files, @added, @columns, side)
+
+    proof divides(band * across + n, band, across)
+    prove tile_of(@added, @columns, side, band * across + n)
+      == cut_tile(@added[band * side..], @columns, side, n)
+    spec before = @files
+    entry = Entry { outline, pieces: @write_pieces(encoded) }
+    proof adds_tile(@index.entries, before, entry, encoded, @files, @added, @columns, side)
+    @index.entries.push(entry)
   }
 
   @band.clear()
 }
 
+fn Writer.write_pieces(edit self, encoded: [List<u8>]) -> List<Piece> {
+  proved require @has_files()
+  claim @is_same_grid(old self) and @index == old @index
+  claim if succeeds {
+    @has_files() and extends(@files, old @files) and are_placed(result, @files, encoded)
+  }
+
+  var placed = List<Piece>()
+  for level, piece in encoded {
+    invariant @is_same_grid(old self) and @index == old @index
+    invariant @has_files()
+      and extends(@files, old @files)
+      and are_placed(placed, @files, encoded[..level])
+
+    placed.push(@write_piece(level, piece))
+  }
+
+  placed
+}
+
 // A layer's file is made when the first tile turns out to need it.
 fn Writer.write_piece(edit self, level: Size, piece: [u8]) -> Piece {
+  proved require @has_files() and level <= @layers.size
+  claim @is_same_grid(old self) and @index == old @index
+  claim if succeeds {
+    @has_files() and extends(@files, old @files) and is_placed(result, @files, level, piece)
+  }
+
+  // `files` gains just what the real file does.
+  claim if succeeds {
+    io.File.write_at.calls.size == 1 and @files[level] == ((old @files).get(level) else []) + piece
+  }
+
+  claim before io.File.write_at(file, at, written) {
+    file.name == layer_path(old @folder, old @id, level).display()
+      and at == ((old @files).get(level) else []).size
+      and written == piece
+  }
+
   if level == @layers.size {
     file = io.create_new(layer_path(@folder, @id, level), none)
     @layers.push(LayerFile { file, size: 0 })
+    @files = proof_only(@files + [[]])
   }
 
   edit layer = @layers[level]
   at = layer.size
   layer.file.write_at(at, piece)
   layer.size += piece.size
+  @files = proof_only(@files.with_item_at(level, @files[level] + piece))
   Piece { at, size: piece.size, checksum: crc.crc32c(0, piece) }
 }
 
-fn encode_band(band: [Int], columns: Positive, side: Positive) -> List<(Outline, List<List<u8>>)> {
-  parallel.filled_by(columns.ceil_div(side), n => {
-    across = tile_span(n, side, columns)
-    var values = List<Int>()
-    for row in band.chunks(columns) { values.extend(row[across.start..across.end]) }
-    tile = tiles.split(values)
-    (tile.outline, tile.layers.map(digits => pieces.encode(digits, across.size())))
-  })
+// `band` is the `rows` end to end.
+fn encode_band(
+  band: [Int],
+  rows: ProofOnly<List<List<Int>>>,
+  columns: Positive,
+  side: Positive,
+) -> List<(Outline, List<List<u8>>)> {
+  proved require are_rows(rows, columns) and band == cut(rows, 0, columns)
+  claim result.size == columns.ceil_div(side)
+  claim every n, tile in result { encodes(tile.0, tile.1, cut_tile(rows, columns, side, n)) }
+
+  parallel.filled_by(columns.ceil_div(side), n => encode_tile(band, rows, columns, side, n))
+}
+
+fn encode_tile(
+  band: [Int],
+  rows: ProofOnly<List<List<Int>>>,
+  columns: Positive,
+  side: Positive,
+  n: Size,
+) -> (Outline, List<List<u8>>) {
+  proved require are_rows(rows, columns) and band == cut(rows, 0, columns)
+  claim encodes(result.0, result.1, cut_tile(rows, columns, side, n))
+
+  across = tile_span(n, side, columns)
+  proof cut_size(rows, 0, columns)
+  prove band.size / columns == rows.size
+  var values = List<Int>()
+  for y in 0..band.size / columns {
+    invariant values == cut(rows[..y], across.start, across.end)
+
+    proof cut_row(rows, 0, columns, y)
+    prove band[y * columns..][across.start..across.end] == rows[y][across.start..across.end]
+    values.extend(band[y * columns..][across.start..across.end])
+  }
+
+  proof cut_size(rows, across.start, across.end)
+  prove across.size() == extent(n, side, columns)
+    and values == cut_tile(rows, columns, side, n).values
+  tile = tiles.split(values)
+  encoded = tile.layers.map(digits => pieces.encode(digits, across.size()))
+  prove layers_in(encoded, rows.size, across.size()) == tile.layers
+  (tile.outline, encoded)
 }
 
 // Its files are open, so it can finish even if another command drops them.

@@ -7,7 +7,7 @@ pub proof fn reads_back_exactly(values: [Int], tile: Tile, guesses: List<Int>) {
   require guesses == rebuild(tile.outline, tile.layers, values.size)
   claim guesses == values
 
-  every_value(tile, values, 0, guesses)
+  rebuilds(tile.outline, tile.layers, values, 0)
 }
 
 // Without its finest layers, no value is off by more than the stated error, and one is off by just
@@ -17,7 +17,7 @@ pub proof fn error_is_exact(values: [Int], tile: Tile, dropped: Size, guesses: L
   require guesses == rebuild(tile.outline, tile.layers[dropped..], values.size)
   claim is_off_by(guesses, values, tile.outline.error(dropped))
 
-  every_value(tile, values, dropped, guesses)
+  rebuilds(tile.outline, tile.layers, values, dropped)
 }
 
 // Returns what `rebuild` does, for the claims of other modules.
@@ -27,57 +27,52 @@ pub spec fn rebuilt(outline: Outline, coarsest: [List<u8>], count: Int) -> [Int]
     .map(i => estimate(outline, joined(coarsest, dropped, i), outline.error(dropped)))
 }
 
-spec fn is_off_by(guesses: [Int], values: [Int], error: Int) -> Bool {
+pub spec fn is_off_by(guesses: [Int], values: [Int], error: Int) -> Bool {
   guesses.size == values.size
     and (every i in 0..values.size { -error <= guesses[i] - values[i] <= error })
     and any i in 0..values.size { guesses[i] - values[i] == error }
 }
 
-proof fn every_value(tile: Tile, values: [Int], dropped: Size, guesses: [Int]) {
-  require is_split_of(tile, values), dropped <= tile.layers.size, guesses.size == values.size
+pub proof fn rebuilds(outline: Outline, layers: [List<u8>], values: [Int], dropped: Size) {
+  require is_split_of(outline, layers, values), dropped <= layers.size
 
-  spec error = tile.outline.error(dropped)
-
-  require every i in 0..values.size {
-    guesses[i] == estimate(tile.outline, joined(tile.layers[dropped..], dropped, i), error)
-  }
-
+  spec error = outline.error(dropped)
+  spec guesses = rebuilt(outline, layers[dropped..], values.size)
   claim is_off_by(guesses, values, error)
 
   // The lowest value's lost digits are all zero, so it's the one that is off by the whole error.
   prove every i in 0..values.size {
     -error <= guesses[i] - values[i] <= error
-      and if values[i] == tile.outline.lowest { guesses[i] - values[i] == error }
+      and if values[i] == outline.lowest { guesses[i] - values[i] == error }
   } by {
-    one_value(tile, values, dropped, i)
+    one_value(outline, layers, values, dropped, i)
   }
 }
 
-proof fn one_value(tile: Tile, values: [Int], dropped: Size, i: Int) {
-  require is_split_of(tile, values), dropped <= tile.layers.size, 0 <= i < values.size
+proof fn one_value(outline: Outline, layers: [List<u8>], values: [Int], dropped: Size, i: Int) {
+  require is_split_of(outline, layers, values), dropped <= layers.size, 0 <= i < values.size
 
-  spec error = tile.outline.error(dropped)
-  spec guess = estimate(tile.outline, joined(tile.layers[dropped..], dropped, i), error)
+  spec error = outline.error(dropped)
+  spec guess = estimate(outline, joined(layers[dropped..], dropped, i), error)
   claim -error <= guess - values[i] <= error
-  claim if values[i] == tile.outline.lowest { guess - values[i] == error }
+  claim if values[i] == outline.lowest { guess - values[i] == error }
 
-  spec offset = offset_of(values[i], tile.outline.lowest)
-  joins_digits(tile.layers[dropped..], dropped, i, offset)
+  spec offset = offset_of(values[i], outline.lowest)
+  joins_digits(layers[dropped..], dropped, i, offset)
   parts_add_up(offset, dropped)
-  has_no_more_digits(offset, tile.outline.span, tile.layers.size)
+  has_no_more_digits(offset, outline.span, layers.size)
 }
 
-spec fn is_split_of(tile: Tile, values: [Int]) -> Bool {
-  outline = tile.outline
-  tile.layers.size == outline.errors.size
+pub spec fn is_split_of(outline: Outline, layers: [List<u8>], values: [Int]) -> Bool {
+  layers.size == outline.errors.size
     and low_digits(outline.span, outline.errors.size) == outline.span
     and values.has(outline.lowest)
     and values.all(value => outline.lowest <= value <= outline.lowest + outline.span)
-    and every level in 0..tile.layers.size {
-      tile.layers[level].size == values.size
+    and every level in 0..layers.size {
+      layers[level].size == values.size
         and outline.errors[level] <= outline.span
         and every i in 0..values.size {
-          tile.layers[level][i] == digit(offset_of(values[i], outline.lowest), level)
+          layers[level][i] == digit(offset_of(values[i], outline.lowest), level)
             and up_to(offset_of(values[i], outline.lowest), level) <= 2 * outline.errors[level]
         }
     }

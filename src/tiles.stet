@@ -28,7 +28,7 @@ pub fn Outline.error(self, dropped: Size) -> u64 {
 
 pub fn split(values: [Int]) -> Tile {
   require not values.is_empty()
-  claim is_split_of(result, values)
+  claim is_split_of(result.outline, result.layers, values)
 
   lowest = values.min() else panic("a tile has values")
   offsets = values.map(value => offset_of(value, lowest))
@@ -43,14 +43,6 @@ pub fn split(values: [Int]) -> Tile {
 pub fn rebuild(outline: Outline, coarsest: [List<u8>], count: Size) -> List<Int> {
   require coarsest.size <= outline.errors.size
   claim result == rebuilt(outline, coarsest, count)
-  claim result.size == count
-  claim every i in 0..count {
-    result[i] == estimate(
-      outline,
-      joined(coarsest, outline.errors.size - coarsest.size, i),
-      outline.error(outline.errors.size - coarsest.size),
-    )
-  }
 
   dropped = outline.errors.size - coarsest.size
   var known = List.filled(count, u64(0))

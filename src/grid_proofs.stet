@@ -1,0 +1,304 @@
+// The proof that a writer's files hold its rows, to within just the error that it records.
+part of grid_files
+
+// No value is off from `rows` by more than the error, and one is off by just that much.
+spec fn Stored.is_off_by(self, rows: [List<Int>], error: Int) -> Bool {
+  (every y, row in rows {
+    every x, value in row { -error <= @value(y, x) - value <= error }
+  })
+    and any y, row in rows {
+      any x, value in row { @value(y, x) - value == error }
+    }
+}
+
+// This many bands are in the files, and the rows after them are waiting in `band`.
+spec fn Writer.has_written(self, bands: Int) -> Bool {
+  side = @index.tile_side
+  bands >= 0
+    and @rows == @added.size
+    and are_rows(@added, @columns)
+    and @band == cut(@added[min(max(bands * side, 0), @rows)..], 0, @columns)
+    and @has_files()
+    and @index.entries.size == bands * @columns.ceil_div(side)
+    and holds_tiles(@index.entries, @files, @added, @columns, side)
+}
+
+spec fn Writer.has_files(self) -> Bool {
+  @files.size == @layers.size and every level, layer in @layers {
+    layer.size == @files[level].size
+      and layer.file.name == layer_path(@folder, @id, level).display()
+  }
+}
+
+spec fn Writer.is_same_grid(self, other: Writer) -> Bool {
+  @folder == other.folder
+    and @id == other.id
+    and @columns == other.columns
+    and @index.tile_side == other.index.tile_side
+    and @rows == other.rows
+    and @added == other.added
+}
+
+spec fn are_rows(rows: [List<Int>], columns: Int) -> Bool {
+  every row in rows { row.size == columns }
+}
+
+// Returns these columns of each row, end to end.
+spec fn cut(rows: [List<Int>], start: Int, end: Int) -> [Int] {
+  row = rows.last() else return []
+  cut(rows[..rows.size - 1], start, end)
+    + if 0 <= start <= end <= row.size { row[start..end] } else { [] }
+}
+
+// A tile's true values.
+spec data Original { values: List<Int>, height: Int, width: Int }
+
+// Returns the nth tile of a band's rows.
+spec fn cut_tile(band: [List<Int>], columns: Int, side: Int, n: Int) -> Original {
+  width = extent(n, side, columns)
+  Original { values: cut(band, n * side, n * side + width), height: band.size, width }
+}
+
+// Returns a grid's kth tile, in reading order.
+spec fn tile_of(rows: [List<Int>], columns: Positive, side: Positive, k: Int) -> Original {
+  across = max(columns.ceil_div(side), 1)
+  cut_tile(band_of(rows, side, k / across), columns, side, k % across)
+}
+
+spec fn band_of(rows: [List<Int>], side: Positive, band: Int) -> [List<Int>] {
+  top = min(max(band * side, 0), rows.size)
+  rows[top..min(top + side, rows.size)]
+}
+
+spec fn encodes(outline: Outline, encoded: [List<u8>], tile: Original) -> Bool {
+  tile.values.size <= Size.max_items()
+    and tiles.is_split_of(outline, layers_in(encoded, tile.height, tile.width), tile.values)
+}
+
+spec fn holds_tiles(
+  entries: [Entry],
+  files: [List<u8>],
+  rows: [List<Int>],
+  columns: Positive,
+  side: Positive,
+) -> Bool {
+  every k, entry in entries { holds_tile(entry, files, tile_of(rows, columns, side, k)) }
+}
+
+spec fn holds_tile(entry: Entry, files: [List<u8>], tile: Original) -> Bool {
+  encoded = pieces_in(entry, files, 0)
+  are_placed(entry.pieces, files, encoded) and encodes(entry.outline, encoded, tile)
+}
+
+spec fn are_placed(places: [Piece], files: [List<u8>], encoded: [List<u8>]) -> Bool {
+  places.size == encoded.size
+    and places.size <= files.size
+    and every level, place in places { is_placed(place, files, level, encoded[level]) }
+}
+
+spec fn is_placed(place: Piece, files: [List<u8>], level: Int, piece: [u8]) -> Bool {
+  0 <= level < files.size
+    and place.at + place.size <= files[level].size
+    and files[level][place.at..place.at + place.size] == piece
+}
+
+// Nothing has changed but that bytes or files have been added.
+spec fn extends(files: [List<u8>], before: [List<u8>]) -> Bool {
+  before.size <= files.size and every level, file in before { file.is_prefix_of(files[level]) }
+}
+
+proof fn cut_size(rows: [List<Int>], start: Int, end: Int) {
+  require 0 <= start <= end, every row in rows { end <= row.size }
+  claim cut(rows, start, end).size == rows.size * (end - start)
+}
+
+proof fn cut_row(rows: [List<Int>], start: Int, end: Int, y: Int) {
+  require 0 <= start <= end, 0 <= y < rows.size, every row in rows { end <= row.size }
+
+  spec top = y * (end - start)
+  claim 0 <= top and top + end - start <= cut(rows, start, end).size
+  claim cut(rows, start, end)[top..top + end - start] == rows[y][start..end]
+
+  cut_size(rows[..rows.size - 1], start, end)
+  if y < rows.size - 1 { cut_row(rows[..rows.size - 1], start, end, y) }
+}
+
+// Another row doesn't change the tiles of the bands that are full.
+proof fn keeps_tiles(rows: [List<Int>], row: [Int], columns: Positive, side: Positive, bands: Int) {
+  require bands * side <= rows.size
+
+  spec across = columns.ceil_div(side)
+  claim every k in 0..bands * across {
+    tile_of(rows + [row], columns, side, k) == tile_of(rows, columns, side, k)
+  } by {
+    prove across > 0
+    prove 0 <= k / across < bands
+    prove 0 <= k / across * side and k / across * side + side <= rows.size
+    prove band_of(rows + [row], side, k / across) == band_of(rows, side, k / across)
+  }
+}
+
+proof fn adds_tile(
+  entries: [Entry],
+  before: [List<u8>],
+  entry: Entry,
+  encoded: [List<u8>],
+  files: [List<u8>],
+  rows: [List<Int>],
+  columns: Positive,
+  side: Positive,
+) {
+  require holds_tiles(entries, before, rows, columns, side), extends(files, before)
+  require are_placed(entry.pieces, files, encoded)
+  require encodes(entry.outline, encoded, tile_of(rows, columns, side, entries.size))
+  claim holds_tiles(entries + [entry], files, rows, columns, side)
+
+  finds_pieces(entry, files, files, encoded)
+  prove every k, earlier in entries {
+    holds_tile(earlier, files, tile_of(rows, columns, side, k))
+  } by {
+    finds_pieces(earlier, before, files, pieces_in(earlier, before, 0))
+  }
+}
+
+proof fn finds_pieces(entry: Entry, before: [List<u8>], files: [List<u8>], encoded: [List<u8>]) {
+  require are_placed(entry.pieces, before, encoded), extends(files, before)
+  claim are_placed(entry.pieces, files, encoded)
+  claim pieces_in(entry, files, 0) == encoded
+}
+
+spec fn Stored.holds(self, rows: [List<Int>]) -> Bool {
+  side = @index.tile_side
+  rows.size == @shape.rows
+    and are_rows(rows, @shape.columns)
+    and @index.entries.size == @shape.rows.ceil_div(side) * @shape.columns.ceil_div(side)
+    and holds_tiles(@index.entries, @files, rows, @shape.columns, side)
+}
+
+proof fn grid_is_off_by(stored: Stored, rows: [List<Int>], error: Int) {
+  spec entries = stored.index.entries
+  spec side = stored.index.tile_side
+  spec across = stored.shape.columns.ceil_div(side)
+
+  require stored.holds(rows)
+  require every entry in entries { entry.outline.error(stored.skipped) <= error }
+  require error == 0 or any entry in entries { entry.outline.error(stored.skipped) == error }
+
+  claim stored.is_off_by(rows, error)
+
+  prove every y, row in rows {
+    every x, value in row { -error <= stored.value(y, x) - value <= error }
+  } by {
+    value_is_within(stored, rows, y, x, error)
+  }
+
+  prove across > 0 and stored.shape.rows.ceil_div(side) > 0 and entries.size > 0
+  spec k = entries.find_where(entry => entry.outline.error(stored.skipped) == error) else 0
+  some_value_is_off_by(stored, rows, k, error)
+}
+
+proof fn value_is_within(stored: Stored, rows: [List<Int>], y: Int, x: Int, error: Int) {
+  spec side = stored.index.tile_side
+
+  require stored.holds(rows), 0 <= y < rows.size, 0 <= x < stored.shape.columns
+  require every entry in stored.index.entries { entry.outline.error(stored.skipped) <= error }
+
+  claim -error <= stored.value(y, x) - rows[y][x] <= error
+
+  prove y / side * side <= y and x / side * side <= x
+  tile_is_off_by(stored, rows, y / side, x / side)
+  finds_value(rows, stored.shape.columns, side, y, x)
+}
+
+proof fn some_value_is_off_by(stored: Stored, rows: [List<Int>], k: Int, error: Int) {
+  spec side = stored.index.tile_side
+  spec columns = stored.shape.columns
+
+  require stored.holds(rows), 0 <= k < stored.index.entries.size
+  require stored.index.entries[k].outline.error(stored.skipped) == error
+
+  claim any y, row in rows {
+    any x, value in row { stored.value(y, x) - value == error }
+  }
+
+  spec across = columns.ceil_div(side)
+  prove across > 0
+  spec band = k / across
+  spec n = k % across
+  prove k == band * across + n and 0 <= band < stored.shape.rows.ceil_div(side) and 0 <= n < across
+  prove band * side < rows.size and n * side < columns
+  tile_is_off_by(stored, rows, band, n)
+  spec tile = cut_tile(band_of(rows, side, band), columns, side, n)
+  spec guesses = stored.tile(band, n)
+  prove every i in 0..tile.values.size {
+    if guesses[i] - tile.values[i] == error {
+      any y, row in rows {
+        any x, value in row { stored.value(y, x) - value == error }
+      }
+    }
+  } by {
+    prove 0 <= i / tile.width < tile.height and i == i / tile.width * tile.width + i % tile.width
+    spec y = band * side + i / tile.width
+    spec x = n * side + i % tile.width
+    divides(y, band, side)
+    divides(x, n, side)
+    finds_value(rows, columns, side, y, x)
+    prove stored.value(y, x) - rows[y][x] == error
+  }
+}
+
+proof fn tile_is_off_by(stored: Stored, rows: [List<Int>], band: Int, n: Int) {
+  spec side = stored.index.tile_side
+  spec columns = stored.shape.columns
+  spec across = columns.ceil_div(side)
+  spec tile = cut_tile(band_of(rows, side, band), columns, side, n)
+  spec k = band * across + n
+
+  require stored.holds(rows), band >= 0, band * side < rows.size, n >= 0, n * side < columns
+
+  claim 0 <= k < stored.index.entries.size
+  claim tile.height == extent(band, side, rows.size)
+    and tile.values.size == tile.height * tile.width
+  claim tiles.is_off_by(
+    stored.tile(band, n),
+    tile.values,
+    stored.index.entries[k].outline.error(stored.skipped),
+  )
+
+  prove band < rows.size.ceil_div(side) and n < across
+  prove 0 <= k < stored.index.entries.size
+  divides(k, band, across)
+  prove band * side >= 0 and n * side >= 0
+  cut_size(band_of(rows, side, band), n * side, n * side + tile.width)
+  prove tile_of(rows, columns, side, k) == tile
+  reads_tile(stored.index.entries[k], stored.files, stored.skipped, tile)
+}
+
+proof fn reads_tile(entry: Entry, files: [List<u8>], skipped: Size, tile: Original) {
+  require holds_tile(entry, files, tile), tile.values.size == tile.height * tile.width
+
+  spec guesses = tile_in(entry.outline, pieces_in(entry, files, skipped), tile.height, tile.width)
+  claim tiles.is_off_by(guesses, tile.values, entry.outline.error(skipped))
+
+  spec layers = layers_in(pieces_in(entry, files, 0), tile.height, tile.width)
+  spec dropped = min(skipped, layers.size)
+  prove layers_in(pieces_in(entry, files, skipped), tile.height, tile.width) == layers[dropped..]
+  prove every layer in layers { layer.size == tile.values.size }
+  tiles.rebuilds(entry.outline, layers, tile.values, dropped)
+}
+
+proof fn finds_value(rows: [List<Int>], columns: Positive, side: Positive, y: Int, x: Int) {
+  require are_rows(rows, columns), 0 <= y < rows.size, 0 <= x < columns
+
+  spec tile = cut_tile(band_of(rows, side, y / side), columns, side, x / side)
+  spec i = y % side * tile.width + x % side
+  claim 0 <= i < tile.values.size and tile.values[i] == rows[y][x]
+
+  spec left = x / side * side
+  prove 0 <= left
+    and left + x % side == x
+    and 0 <= y / side * side
+    and y / side * side + y % side == y
+  cut_row(band_of(rows, side, y / side), left, left + tile.width, y % side)
+  prove band_of(rows, side, y / side)[y % side][left..left + tile.width][x % side] == rows[y][x]
+}
