@@ -122,24 +122,24 @@ pub fn Writer.add_row(edit self, row: [Int]) {
   if @rows % @index.tile_side == 0 { @write_band() }
 }
 
+// At each depth, the files are off from the rows that were added by just the recorded error.
+spec fn Writer.has_stored(self, grid: Grid) -> Bool {
+  grid.shape.rows == @added.size
+    and are_rows(@added, grid.shape.columns)
+    and every skipped in 0..=grid.layers.size {
+      @stored(grid.shape, skipped).is_off_by(@added, grid.error_skipping(skipped))
+    }
+}
+
+spec fn Writer.stored(self, shape: Shape, skipped: Size) -> Stored {
+  Stored { shape, index: @index, files: @files, skipped }
+}
+
 // Returns once all of the grid's files are durable.
 pub fn Writer.finish(edit self) -> Grid {
   require @rows > 0
   proved require @is_ready()
-  claim if succeeds {
-    result.shape.rows == (old @added).size and result.shape.columns == @columns
-  }
-
-  // At each depth, what the files say is off by just the error that's recorded.
-  claim if succeeds {
-    every skipped in 0..=result.layers.size {
-      Stored { shape: result.shape, index: @index, files: @files, skipped }.is_off_by(
-        old @added,
-        result.error_skipping(skipped),
-      )
-    }
-  }
-
+  claim if succeeds { @has_stored(result) and @added == old @added }
   claim if succeeds {
     any write_index(path, index) returned _ {
       path == index_path(@folder, result.id) and index == @index
@@ -171,16 +171,9 @@ pub fn Writer.finish(edit self) -> Grid {
 
   grid = Grid.new(@id, Shape { rows: @rows, columns: @columns }, index, layers)
   prove every skipped in 0..=grid.layers.size {
-    Stored { shape: grid.shape, index: @index, files: @files, skipped }.is_off_by(
-      @added,
-      grid.error_skipping(skipped),
-    )
+    @stored(grid.shape, skipped).is_off_by(@added, grid.error_skipping(skipped))
   } by {
-    grid_is_off_by(
-      Stored { shape: grid.shape, index: @index, files: @files, skipped },
-      @added,
-      grid.error_skipping(skipped),
-    )
+    grid_is_off_by(@stored(grid.shape, skipped), @added, grid.error_skipping(skipped))
   }
 
   grid

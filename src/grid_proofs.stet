@@ -1,6 +1,33 @@
 // The proof that a writer's files hold its rows, to within just the error that it records.
 part of grid_files
 
+// This joins the claims of `Writer.finish` and `Reader.each_row`. Say that a reader finds the index
+// and the files that a writer left. Then whatever layers the grid has lost since, no value that it
+// gives is off by more than the error that it states, and one in the grid is off by just that much.
+pub proof fn reads_back_as_stated(writer: Writer, finished: Grid, reader: Reader, window: Window) {
+  require writer.has_stored(finished), reader.index == writer.index
+  require reader.grid.is_after_losing(finished, reader.grid.dropped - finished.dropped)
+  require window.fits(reader.grid.shape)
+
+  spec stored = reader.stored(writer.files)
+  spec left = window.columns.start
+  claim every y in window.rows.start..window.rows.end {
+    every n, value in stored.row(y, left, window.columns.end) {
+      -reader.error() <= value - writer.added[y][left + n] <= reader.error()
+    }
+  }
+
+  claim any y, row in writer.added {
+    any x, value in row { stored.row(y, 0, row.size)[x] - value == reader.error() }
+  }
+
+  // With all its layers, it reads back exactly.
+  claim every y, row in writer.added { reader.skipped > 0 or stored.row(y, 0, row.size) == row }
+
+  prove stored == writer.stored(finished.shape, reader.skipped)
+  prove stored.is_off_by(writer.added, reader.error())
+}
+
 // No value is off from `rows` by more than the error, and one is off by just that much.
 spec fn Stored.is_off_by(self, rows: [List<Int>], error: Int) -> Bool {
   (every y, row in rows {
