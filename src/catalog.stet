@@ -69,8 +69,26 @@ pub spec fn Catalog.find(self, study: Str, name: Str) -> Grid? {
   (try @studies.get(study)).grids.get(name)
 }
 
+// At most this one grid has changed, and no study's accuracy has.
+spec fn Catalog.keeps_other_grids(self, before: Catalog, study: Str, name: Str) -> Bool {
+  every owner: Text {
+    @studies.get(owner)?.accuracy == before.studies.get(owner)?.accuracy and every other: Text {
+      (owner == study and other == name) or @find(owner, other) == before.find(owner, other)
+    }
+  }
+}
+
 // Adds a study, or changes its accuracy. It can't ask for precision that's already gone.
 pub fn Catalog.set_accuracy(edit self, name: Name, accuracy: u64) {
+  claim if succeeds { @studies.get(name) is some(set) and set.accuracy == accuracy }
+  claim every other: Text {
+    other == name or @studies.get(other) == (old @studies).get(other)
+  }
+
+  claim every owner: Text {
+    every other: Text { @find(owner, other) == (old self).find(owner, other) }
+  }
+
   edit study = @studies.get_or_insert(name, Study { accuracy })
   for grid_name, grid in study.grids {
     if grid.error() > accuracy { fail Refusal.already_lost(name, grid_name, grid.error()) }
@@ -85,6 +103,11 @@ pub fn Catalog.check_can_add(self, study: Str, name: Str) {
 
 pub fn Catalog.add_grid(edit self, study: Str, name: Name, take grid: Grid) {
   require grid.id == @next_id, grid.dropped == 0
+  claim if succeeds {
+    @find(study, name) == old grid and (old self).find(study, name) is none
+  }
+
+  claim @keeps_other_grids(old self, study, name)
 
   @check_can_add(study, name)
   edit owner = @studies[study]
@@ -93,6 +116,8 @@ pub fn Catalog.add_grid(edit self, study: Str, name: Name, take grid: Grid) {
 }
 
 pub fn Catalog.remove_grid(edit self, study: Str, name: Str) {
+  claim @find(study, name) is none and @keeps_other_grids(old self, study, name)
+
   _ = @grid(study, name)
   edit owner = @studies[study]
   owner.grids.retain((other, _) => other != name)
@@ -108,12 +133,8 @@ pub fn Catalog.drop_finest(edit self, study: Str, name: Str) -> Bool {
       and @room() == (old self).room() - before.layers[before.dropped].bytes
   }
 
-  claim every other_study: Text {
-    every other: Text {
-      (result and other_study == study and other == name)
-        or @find(other_study, other) == (old self).find(other_study, other)
-    }
-  }
+  claim result or @find(study, name) == (old self).find(study, name)
+  claim @keeps_other_grids(old self, study, name)
 
   edit owner = @studies.get(study) else return false
   owner.drop_finest(name)

@@ -32,6 +32,10 @@ pub fn put(folder: Path, study: Name, name: Name, input: Path?, options: Put) {
 }
 
 pub fn get(folder: Path, study: Name, name: Name, options: Get) {
+  claim before grid_files.Reader.each_row(used, _, _) {
+    if options.tolerance is some(tolerance) { used.error() <= tolerance }
+  }
+
   out = options.out?.path()
   if out is some(path) and io.is_within(path, folder) { fail Refusal.out_in_store }
   need: store.Need = if options.tolerance is some(tolerance) {

@@ -92,6 +92,21 @@ pub fn open_grid(folder: Path, edit catalog: Catalog, study: Str, name: Str, nee
     }
   }
 
+  claim if succeeds { catalog.find(study, name) == result.grid }
+
+  // Without a tolerance it's the best that's left, which meets the study's accuracy.
+  claim if succeeds and need is :all_that_remain {
+    result.skipped == result.grid.dropped
+      and catalog.studies.get(study) is some(owner)
+      and result.error() <= owner.accuracy
+  }
+
+  claim if fails TooCoarse(_) {
+    need is :within(tolerance)
+      and catalog.find(study, name) is some(best)
+      and best.error() > tolerance
+  }
+
   loop {
     grid = copy catalog.grid(study, name)
     skipped = match need {
