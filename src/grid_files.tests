@@ -112,6 +112,13 @@ test "a changed, missing or extra byte in any file is reported" {
   }
 }
 
+test "a file that's cut short under an open reader is reported" {
+  grid = write([[1, 200, 3], [40, 5, 6]], 2)
+  reader = Reader.open("grids", grid, 0)
+  io.open_to_write("grids/7.layer1").resize(1)
+  expect reader.each_row(Window.whole(grid.shape), _ => {}) fails Damaged { file: "7.layer1", .. }
+}
+
 test "a finished grid survives a power cut" {
   rows = samples.field(5, 5, 1)
   grid = write(rows, 2)

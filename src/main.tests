@@ -419,6 +419,16 @@ test "a full disk refuses a put, but space can still be freed" with scenarios {
   })
 }
 
+test "a put that leaves no room for the spare file is refused" with scenarios {
+  with_full_store(() => {
+    before = (strata("list"), grid_files_of_store())
+    remove_file("db/spare")
+    scenarios.main_host().edit_disk((edit disk) => disk.free_bytes = 1000)
+    expect run_command("db put wing b in").exit_code == 3
+    expect (strata("list"), grid_files_of_store()) == before
+  })
+}
+
 // An earlier build wrote this store. Never write it again: if the format changes, add another.
 const earlier_store = embed "../test/stores/format-1/"
 
