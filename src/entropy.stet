@@ -29,8 +29,9 @@ pub fn compress(input: [u8]) -> List<u8> {
   // The decoder undoes these steps last first, so they run backward.
   var states = [lowest_state; coders], words = List.filled(input.size, u16(0)), word_count = 0
   for i in reverse 0..input.size {
-    invariant words.size == input.size and 0 <= word_count <= input.size - i
     invariant every coder in 0..coders { states[coder] >= lowest_state }
+
+    // A decoder that had got this far would read the rest of the input from what's been made.
     invariant decoded(
       table,
       in_turn(states, i),
@@ -49,21 +50,11 @@ pub fn compress(input: [u8]) -> List<u8> {
     words[word_count] = u16.wrap(state)
     word_count += Int(is_full)
     rest = state >> (16 * Int(is_full))
-    prove is_full == (state >= Int(share.size) * (1 << 20))
     prove rest == if is_full { state / 65536 } else { state }
     proof step_is_undone(table, input[i], share, rest)
     states[i % coders] = ((rest / share.size) << slot_bits) + rest % share.size + share.start
-    prove states[i % coders] == filled(share, rest)
     prove in_turn(states, i).then(state) == later
     prove words[..word_count] == if is_full { written + [u16.wrap(state)] } else { written }
-    prove input[..i] + [input[i]] == input[..i + 1]
-    prove if is_full {
-      as_stored(words[..word_count])[2..] == as_stored(written)
-        and rest * 65536
-            + as_stored(words[..word_count])[0]
-            + 256 * as_stored(words[..word_count])[1]
-          == state
-    }
   }
 
   if 1 + table.size + 4 * coders + 2 * word_count >= input.size { return copy input }
@@ -83,9 +74,6 @@ inline fn assemble(table: [u8], states: [u32; coders], words: [u16]) -> List<u8>
   out.extend(table)
   for state in states { out.put_le32(state) }
   spec head = out
-  prove head.size == 17 + table.size
-    and head[1..1 + table.size] == table
-    and 4 + 3 * head[0] == 1 + table.size
   prove every coder in 0..coders { head.le32(1 + table.size + 4 * coder) == states[coder] }
   for at, word in reverse words {
     invariant out == head + as_stored(words[at..])
@@ -95,7 +83,6 @@ inline fn assemble(table: [u8], states: [u32; coders], words: [u16]) -> List<u8>
   }
 
   prove out[1..1 + table.size] == table and out[17 + table.size..] == as_stored(words)
-  prove every coder in 0..coders { out.le32(1 + table.size + 4 * coder) == states[coder] }
   out
 }
 
@@ -149,9 +136,6 @@ fn write_table(shares: [Share; 256]) -> List<u8> {
     invariant table.size % 3 == 0 and slots_before(table, table.size / 3) == end_of(shares, byte)
     invariant has_no_repeats(table, table.size / 3) and table.size <= 3 * byte
     invariant every n in 0..table.size / 3 { byte_in(table, n) < byte }
-    invariant every other: u8 {
-      if other < byte { owns(table, other, shares[other]) }
-    }
 
     if share.size == 0 { continue }
     spec before = table
@@ -180,22 +164,18 @@ pub fn decompress(stored: [u8], size: Size) -> List<u8>? {
   words = concat([stored[table_end + 4 * coders..], [0, 0]])
   var out = List.filled(size, u8(0)), at = 0
   for i in 0..size {
-    invariant out.size == size and at >= 0
     invariant if at > unpadded.size {
       expanded(stored, size) is none
     } else {
       expanded(stored, size) == decoded(table, in_turn(states, i), unpadded[at..], out[..i], size)
     }
 
-    spec before = in_turn(states, i)
     spec done = out[..i]
-    spec was_at = at
     state = states[i % coders]
     slot = state % slots
     out[i] = owners[slot]
     share = shares[owners[slot]]
     proof owner_has_slot(table, table.size / 3, slot)
-    prove share.start <= slot < share.start + share.size <= slots
     prove share.size * (state >> slot_bits) <= slots * (state >> slot_bits)
     rest = share.size * (state >> slot_bits) + (slot - share.start)
     is_low = rest < lowest_state
@@ -206,8 +186,6 @@ pub fn decompress(stored: [u8], size: Size) -> List<u8>? {
     prove rest == emptied(table, state)
     prove if is_low { refilled == rest * 65536 + word }
     prove out[..i + 1] == done + [owner(table, state % slots).byte]
-    prove in_turn(states, i + 1) == before.then(if is_low { rest * 65536 + word } else { rest })
-    prove if was_at + 2 <= unpadded.size { word == unpadded[was_at] + 256 * unpadded[was_at + 1] }
   }
 
   if at == words.size - 2 and states.all(state => state == lowest_state) { out } else { none }
@@ -226,13 +204,11 @@ inline fn read_table(table: [u8]) -> Lookup? {
   var shares = [Share {}; 256], owners = [u8(0); slots], taken = 0
   for n in 0..table.size / 3 {
     invariant taken == slots_before(table, n) and 0 <= taken <= slots and has_no_repeats(table, n)
-    invariant looks_up(shares, owners, table, n)
     invariant every byte in 0..256 { (shares[byte].size > 0) == has_slots(table, n, byte) }
 
     byte = table[3 * n]
     share_size = Int(table.load_le16(3 * n + 1))
     prove share_size == size_in(table, n)
-    proof slots_add_up(table, n + 1, table.size / 3)
     if share_size > slots - taken or shares[byte].size > 0 { return none }
     shares[byte] = Share { start: u32(taken), size: u32(share_size) }
     owners[taken..taken + share_size].fill(byte)

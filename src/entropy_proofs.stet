@@ -108,11 +108,6 @@ spec fn looks_up(shares: [Share; 256], owners: [u8; slots], table: [u8], count: 
   }
 }
 
-proof fn slots_add_up(table: [u8], n: Int, later: Int) {
-  require n <= later
-  claim slots_before(table, n) <= slots_before(table, later)
-}
-
 // The shares lie end to end, and take up all the slots.
 spec fn fills_slots(shares: [Share; 256]) -> Bool {
   end_of(shares, 256) == slots
@@ -159,10 +154,6 @@ proof fn step_is_undone(table: [u8], byte: u8, share: Share, rest: Int) {
   claim filled(share, rest) >= 65536
   claim owner(table, filled(share, rest) % slots).byte == byte
   claim emptied(table, filled(share, rest)) == rest
-
-  prove rest / share.size >= 16
-  prove filled(share, rest) % slots == rest % share.size + share.start
-  prove filled(share, rest) / slots == rest / share.size
 }
 
 // Rounding down never hands out more than the spare slots.
@@ -191,19 +182,6 @@ proof fn adds_entry(before: [u8], table: [u8], byte: u8, share: Share) {
 
   claim every slot in 0..Int(share.start) { owner(table, slot) == owner(before, slot) }
   claim owns(table, byte, share)
-
-  keeps_entries(before, table, count, 0)
-  prove every slot in 0..Int(share.start) { owner(table, slot) == owner(before, slot) } by {
-    keeps_entries(before, table, count, slot)
-  }
-}
-
-proof fn keeps_entries(before: [u8], table: [u8], count: Int, slot: Int) {
-  require before.is_prefix_of(table), 3 * count <= before.size
-  claim slots_before(table, count) == slots_before(before, count)
-  claim owner_among(table, count, slot) == owner_among(before, count, slot)
-
-  if count > 0 { keeps_entries(before, table, count - 1, slot) }
 }
 
 proof fn owner_has_slot(table: [u8], count: Int, slot: Int) {

@@ -101,7 +101,7 @@ pub fn Writer.new(folder: Path, id: Size, columns: Positive, tile_side: Positive
   Writer { folder, id, columns, index: TileIndex { tile_side, entries: [] } }
 }
 
-// It can take another row. That's no longer so once it has failed or finished.
+// It can take another row. No caller can prove that of a writer that has failed or finished.
 pub spec fn Writer.is_ready(self) -> Bool { @has_written(@rows / @index.tile_side) }
 
 pub fn Writer.add_row(edit self, row: [Int]) {
@@ -112,13 +112,9 @@ pub fn Writer.add_row(edit self, row: [Int]) {
   spec side = @index.tile_side
   spec bands = @rows / side
   proof keeps_tiles(@added, row, @columns, side, bands)
-  prove bands * side <= @rows < bands * side + side
-  prove (@added + [row])[bands * side..] == @added[bands * side..] + [row]
   @band.extend(row)
   @rows += 1
   @added = proof_only(@added + [row])
-  prove @has_written(bands)
-  prove @rows / side == if @rows % side == 0 { bands + 1 } else { bands }
   if @rows % @index.tile_side == 0 { @write_band() }
 }
 
@@ -148,19 +144,7 @@ pub fn Writer.finish(edit self) -> Grid {
 
   spec side = @index.tile_side
   prove @rows / side * side <= @rows
-  prove @band.size == (@rows - @rows / side * side) * @columns by {
-    cut_size(@added[@rows / side * side..], 0, @columns)
-  }
-
-  prove @band.is_empty() == (@rows % side == 0)
-  prove if @rows % side == 0 {
-    @rows.ceil_div(side) == @rows / side
-  } else {
-    (@rows - 1) / side == @rows / side and @rows.ceil_div(side) == @rows / side + 1
-  }
-
   if not @band.is_empty() { @write_band() }
-  prove @has_written(@rows.ceil_div(side))
   index = write_index(index_path(@folder, @id), @index)
   for layer in @layers { layer.file.sync() }
   io.sync(@folder)
@@ -209,19 +193,12 @@ fn Writer.write_band(edit self) {
   spec side = @index.tile_side
   spec band = (@rows - 1) / side
   spec across = @columns.ceil_div(side)
-  prove band * side < @rows <= band * side + side
-  for n, (outline, encoded) in encode_band(
-    @band,
-    proof_only(@added[band * side..]),
-    @columns,
-    @index.tile_side,
-  ) {
-    invariant @is_same_grid(old self) and @has_files() and @index.entries.size == band * across + n
+  band_tiles = encode_band(@band, proof_only(@added[band * side..]), @columns, @index.tile_side)
+  for n, (outline, encoded) in take band_tiles {
+    // Files only grow, so each tile that's in the index still reads as it did.
     invariant holds_tiles(@index.entries, @files, @added, @columns, side)
 
     proof divides(band * across + n, band, across)
-    prove tile_of(@added, @columns, side, band * across + n)
-      == cut_tile(@added[band * side..], @columns, side, n)
     spec before = @files
     entry = Entry { outline, pieces: @write_pieces(encoded) }
     proof adds_tile(@index.entries, before, entry, encoded, @files, @added, @columns, side)
@@ -239,15 +216,7 @@ fn Writer.write_pieces(edit self, encoded: [List<u8>]) -> List<Piece> {
   }
 
   var placed = List<Piece>()
-  for level, piece in encoded {
-    invariant @is_same_grid(old self) and @index == old @index
-    invariant @has_files()
-      and extends(@files, old @files)
-      and are_placed(placed, @files, encoded[..level])
-
-    placed.push(@write_piece(level, piece))
-  }
-
+  for level, piece in encoded { placed.push(@write_piece(level, piece)) }
   placed
 }
 
@@ -313,8 +282,6 @@ fn encode_tile(
   prove band.size / columns == rows.size
   var values = List<Int>()
   for y in 0..band.size / columns {
-    invariant values == cut(rows[..y], across.start, across.end)
-
     proof cut_row(rows, 0, columns, y)
     prove band[y * columns..][across.start..across.end] == rows[y][across.start..across.end]
     values.extend(band[y * columns..][across.start..across.end])
@@ -409,13 +376,9 @@ pub fn Reader.each_row<E>(self, window: Window, visit: fn([Int]) fails E | io.Er
     rebuilt = @read_band(band, wanted)
     for y in max(down.start, window.rows.start)..min(down.end, window.rows.end) {
       invariant window.rows.start + give_row.calls.size == y
-      invariant every files: List<List<u8>> {
-        if @reads(files) { rebuilt == @stored(files).band(band, wanted) }
-      }
 
       join_row(rebuilt, down.size(), y - down.start, edit row)
       inside = row[window.columns.start % side..][..window.columns.size()]
-      prove down.size() == extent(band, side, @grid.shape.rows)
       prove every files: List<List<u8>> {
         if @reads(files) {
           inside == @stored(files).row(y, window.columns.start, window.columns.end)
@@ -437,9 +400,7 @@ fn join_row(rebuilt: [List<Int>], height: Positive, y: Size, edit row: List<Int>
   claim row == joined_row(rebuilt, height, y)
 
   row.clear()
-  for n, values in rebuilt {
-    invariant row == joined_row(rebuilt[..n], height, y)
-
+  for values in rebuilt {
     width = values.size / height
     row.extend(values[y * width..][..width])
   }
@@ -483,12 +444,6 @@ fn Reader.read_band(self, band: Size, wanted: Span) -> List<List<Int>> {
 
   prove every n in 0..entries.size {
     index.entries.get(band * shape.columns.ceil_div(side) + wanted.start + n) == entries[n]
-  }
-
-  prove every files: List<List<u8>> {
-    if @reads(files) {
-      every n in 0..entries.size { rebuilt[n] == @stored(files).tile(band, wanted.start + n) }
-    }
   }
 
   rebuilt

@@ -110,7 +110,6 @@ proof fn joins_tiles(stored: Stored, band: Int, first: Size, rebuilt: [List<Int>
       divides(x, last, side)
     }
 
-    prove values[top..top + width] == stored.row(y, last * side, last * side + width)
     prove first * side <= last * side
   }
 }

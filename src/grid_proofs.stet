@@ -157,11 +157,6 @@ proof fn keeps_tiles(rows: [List<Int>], row: [Int], columns: Positive, side: Pos
   spec across = columns.ceil_div(side)
   claim every k in 0..bands * across {
     tile_of(rows + [row], columns, side, k) == tile_of(rows, columns, side, k)
-  } by {
-    prove across > 0
-    prove 0 <= k / across < bands
-    prove 0 <= k / across * side and k / across * side + side <= rows.size
-    prove band_of(rows + [row], side, k / across) == band_of(rows, side, k / across)
   }
 }
 
@@ -204,8 +199,6 @@ spec fn Stored.holds(self, rows: [List<Int>]) -> Bool {
 
 proof fn grid_is_off_by(stored: Stored, rows: [List<Int>], error: Int) {
   spec entries = stored.index.entries
-  spec side = stored.index.tile_side
-  spec across = stored.shape.columns.ceil_div(side)
 
   require stored.holds(rows)
   require every entry in entries { entry.outline.error(stored.skipped) <= error }
@@ -219,7 +212,6 @@ proof fn grid_is_off_by(stored: Stored, rows: [List<Int>], error: Int) {
     value_is_within(stored, rows, y, x, error)
   }
 
-  prove across > 0 and stored.shape.rows.ceil_div(side) > 0 and entries.size > 0
   spec k = entries.find_where(entry => entry.outline.error(stored.skipped) == error) else 0
   some_value_is_off_by(stored, rows, k, error)
 }
@@ -232,7 +224,6 @@ proof fn value_is_within(stored: Stored, rows: [List<Int>], y: Int, x: Int, erro
 
   claim -error <= stored.value(y, x) - rows[y][x] <= error
 
-  prove y / side * side <= y and x / side * side <= x
   tile_is_off_by(stored, rows, y / side, x / side)
   finds_value(rows, stored.shape.columns, side, y, x)
 }
@@ -249,11 +240,9 @@ proof fn some_value_is_off_by(stored: Stored, rows: [List<Int>], k: Int, error: 
   }
 
   spec across = columns.ceil_div(side)
-  prove across > 0
   spec band = k / across
   spec n = k % across
   prove k == band * across + n and 0 <= band < stored.shape.rows.ceil_div(side) and 0 <= n < across
-  prove band * side < rows.size and n * side < columns
   tile_is_off_by(stored, rows, band, n)
   spec tile = cut_tile(band_of(rows, side, band), columns, side, n)
   spec guesses = stored.tile(band, n)
@@ -268,9 +257,7 @@ proof fn some_value_is_off_by(stored: Stored, rows: [List<Int>], k: Int, error: 
     spec y = band * side + i / tile.width
     spec x = n * side + i % tile.width
     divides(y, band, side)
-    divides(x, n, side)
     finds_value(rows, columns, side, y, x)
-    prove stored.value(y, x) - rows[y][x] == error
   }
 }
 
@@ -292,12 +279,7 @@ proof fn tile_is_off_by(stored: Stored, rows: [List<Int>], band: Int, n: Int) {
     stored.index.entries[k].outline.error(stored.skipped),
   )
 
-  prove band < rows.size.ceil_div(side) and n < across
-  prove 0 <= k < stored.index.entries.size
-  divides(k, band, across)
-  prove band * side >= 0 and n * side >= 0
   cut_size(band_of(rows, side, band), n * side, n * side + tile.width)
-  prove tile_of(rows, columns, side, k) == tile
   reads_tile(stored.index.entries[k], stored.files, stored.skipped, tile)
 }
 
@@ -310,7 +292,6 @@ proof fn reads_tile(entry: Entry, files: [List<u8>], skipped: Size, tile: Origin
   spec layers = layers_in(pieces_in(entry, files, 0), tile.height, tile.width)
   spec dropped = min(skipped, layers.size)
   prove layers_in(pieces_in(entry, files, skipped), tile.height, tile.width) == layers[dropped..]
-  prove every layer in layers { layer.size == tile.values.size }
   tiles.rebuilds(entry.outline, layers, tile.values, dropped)
 }
 
@@ -322,10 +303,5 @@ proof fn finds_value(rows: [List<Int>], columns: Positive, side: Positive, y: In
   claim 0 <= i < tile.values.size and tile.values[i] == rows[y][x]
 
   spec left = x / side * side
-  prove 0 <= left
-    and left + x % side == x
-    and 0 <= y / side * side
-    and y / side * side + y % side == y
   cut_row(band_of(rows, side, y / side), left, left + tile.width, y % side)
-  prove band_of(rows, side, y / side)[y % side][left..left + tile.width][x % side] == rows[y][x]
 }

@@ -58,12 +58,3 @@ proof fn is_a_row(start: Int, width: Int, size: Int) {
   claim start + width <= size and (start + width) % width == 0 and (start == 0 or start >= width)
   claim every i in start..start + width { i % width == i - start }
 }
-
-proof fn sums_row(steps: [u8], width: Int, start: Int, x: Int) {
-  require 0 <= x < width, 0 <= start, start + width <= steps.size, start % width == 0
-  claim summed(steps, width, start + x) == steps[start..start + width][..x + 1].sum() % 16
-
-  prove (start + x) % width == x
-
-  if x > 0 { sums_row(steps, width, start, x - 1) }
-}

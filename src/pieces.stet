@@ -32,7 +32,6 @@ pub fn decode(piece: [u8], height: Size, width: Size) -> List<u8>? {
   packed = try entropy.decompress(piece, count.ceil_div(2))
   var digits = unpack(packed)
   digits.truncate(count)
-  prove digits == halves(packed, count)
   add_up(edit digits, width)
   digits
 }
@@ -52,7 +51,6 @@ simd fn differences(digits: [u8], width: Size) -> List<u8> {
     down[i] -%= digits[i - width]
   }
 
-  prove every j in 0..digits.size { down[j] == step_down(digits, width, j) }
   var across = copy down
   for start in 0..down.size by width {
     invariant across.size == down.size and start % width == 0 and every j in 0..down.size {
@@ -60,13 +58,7 @@ simd fn differences(digits: [u8], width: Size) -> List<u8> {
     }
 
     proof is_a_row(start, width, down.size)
-    for i in start + 1..start + width {
-      invariant across.size == down.size and every j in 0..down.size {
-        across[j] == if j < i { step_across(digits, width, j) } else { down[j] }
-      }
-
-      across[i] -%= down[i - 1]
-    }
+    for i in start + 1..start + width { across[i] -%= down[i - 1] }
   }
 
   across
@@ -86,15 +78,11 @@ simd fn add_up(edit digits: [u8], width: Size) {
     spec before = digits
     add_along(edit digits[start..start + width])
     prove before[start..start + width] == (old digits)[start..start + width]
-    prove every j in start..start + width { digits[j] == summed(old digits, width, j) } by {
-      sums_row(old digits, width, start, j - start)
-    }
+    prove every j in start..start + width { digits[j] == summed(old digits, width, j) }
 
     if start > 0 {
       add_row(edit digits[start..start + width], digits[start - width..start])
     }
-
-    prove every j in start..start + width { digits[j] == restored(old digits, width, j) }
   }
 }
 
@@ -102,12 +90,7 @@ inline fn add_along(edit row: [u8]) {
   claim every i in 0..row.size { row[i] == (old row)[..i + 1].sum() % 16 }
 
   var sum = u8(0)
-  for at, edit digit in row {
-    invariant sum == (old row)[..at].sum() % 256
-    invariant every i in 0..row.size {
-      row[i] == if i < at { (old row)[..i + 1].sum() % 16 } else { (old row)[i] }
-    }
-
+  for edit digit in row {
     sum +%= digit
     digit = sum & 15
   }
@@ -143,9 +126,6 @@ simd fn unpack(packed: [u8]) -> List<u8> {
 
   var digits = List.filled(2 * packed.size, u8(0))
   for i in 0..packed.size {
-    invariant digits.size == 2 * packed.size
-      and every j in 0..2 * i { digits[j] == half(packed, j) }
-
     digits[2 * i] = packed[i] & 15
     digits[2 * i + 1] = packed[i] >> 4
   }

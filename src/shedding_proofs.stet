@@ -65,12 +65,6 @@ proof fn is_next_in_plan(catalog: Catalog, drops: [Drop], at: Int) {
   claim is_next(catalog, drop, drops_of(drops[..at], drop.study, drop.grid).size)
 
   prove drops == drops[..at] + [drop] + drops[at + 1..]
-  prove drops_of(drops, drop.study, drop.grid)
-    == drops_of(drops[..at], drop.study, drop.grid)
-      + [drop]
-      + drops_of(drops[at + 1..], drop.study, drop.grid)
-  prove drops_of(drops, drop.study, drop.grid)[drops_of(drops[..at], drop.study, drop.grid).size]
-    == drop
 }
 
 proof fn takes_candidate(
@@ -84,23 +78,8 @@ proof fn takes_candidate(
   claim count_for(after, drop.study, drop.grid) == 0
   claim are_next(catalog, drops + [drop], after)
 
-  prove every study: Text {
-    every name: Text {
-      count_for(after + [drop], study, name) == count_for(before, study, name)
-    }
-  }
-
   prove count_for(before, drop.study, drop.grid) <= 1
-  prove count_for(after, drop.study, drop.grid) == 0
   prove every other in after { other.study != drop.study or other.grid != drop.grid }
-  prove every other in after {
-    is_next(catalog, other, drops_of(drops, other.study, other.grid).size)
-  }
-
-  prove every other in after {
-    drops_of(drops + [drop], other.study, other.grid).size
-      == drops_of(drops, other.study, other.grid).size
-  }
 }
 
 proof fn adds_candidate(
@@ -114,10 +93,4 @@ proof fn adds_candidate(
   require count_for(before, drop.study, drop.grid) == 0
   require is_next(catalog, drop, drops_of(drops, drop.study, drop.grid).size)
   claim are_next(catalog, drops, after)
-
-  prove every study: Text {
-    every name: Text {
-      count_for(before + [drop], study, name) == count_for(after, study, name)
-    }
-  }
 }
