@@ -125,6 +125,11 @@ pub fn Catalog.remove_grid(edit self, study: Str, name: Str) {
 
 // Drops a grid's finest layer, unless that would break its study's accuracy or it has none left.
 pub fn Catalog.drop_finest(edit self, study: Str, name: Str) -> Bool {
+  claim result
+    == ((old @studies).get(study) is some(required)
+      and required.grids.get(name) is some(grid)
+      and grid.layers.get(grid.dropped) is some(finest)
+      and finest.error_without <= required.accuracy)
   claim @capacity == old @capacity and @next_id == old @next_id
   claim if result {
     (old self).find(study, name) is some(before)
