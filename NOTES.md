@@ -21,6 +21,7 @@
    that is refused drops nothing.
 7. A crash or a failing disk leaves the store as it was before my command or after it, and a
    damaged file is reported and never read as numbers.
+8. A store that an earlier build wrote still reads back.
 
 ## Other rules
 - Of two layers with the same ratio, the one that adds less error goes first, and then the older
@@ -35,6 +36,7 @@
 - A value that's read back is never outside the range of its tile's true values.
 - `get` leaves no partial file with `--out`. On standard output, the rows before a damaged tile
   have already been written when it fails.
+- A `put` fails with code 3, and stores nothing, if the disk has no room for the spare file too.
 - A command that fails with code 3 may still have made its change, whole. `list` shows which.
 - The next change deletes any `ID.index` or `ID.layerN` in grids/ that the catalog doesn't list. So
   a catalog must only be restored from a backup together with its grids.

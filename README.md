@@ -58,21 +58,43 @@ stored in 1.1 s and read in 0.7 s, in 23 MB of memory. Memory grows with a grid'
 row of tiles is held at a time.
 
 ## What's proved
-- With all its layers a tile reads back exactly. Without its finest, no value is off by more than
-  the tile's stated error, and one is off by just that much. Compressing the layers, carrying them
-  through files and putting the tiles together as a grid are only tested.
-- No grid's recorded error is ever more than its study's required accuracy, whatever the command.
-  That the recorded error is the true error of the whole grid is only tested.
-- A drop takes a grid's finest remaining layer and no other, and the catalog can't record a gap.
-  Which files are then deleted is only tested.
-- A read with a tolerance uses the fewest layers whose recorded error meets it. That it's refused
-  only when it has to be is tested.
+These hold for every input, in commands that don't panic or run out of memory.
+
+- **A grid reads back as stated.** With all its layers it's exact. Without its finest, no value is
+  off by more than the recorded error, and one value of the grid is off by just that much. The proof
+  runs from the rows that the writer is given, through tiles, layers, compression and the bytes of
+  each file, to the rows that a reader gives for any window. It supposes that the reader finds the
+  bytes that were written, and the catalog's record of them. Parsing and printing the values,
+  printing the error, and that a sound grid is read to its end without a failure, are only tested.
+- **Compression loses nothing.** Every piece that's encoded decodes to the same digits. The entropy
+  coder doesn't panic, whatever bytes it's given to decode. How much it saves is only tested.
+- **No grid's recorded error is ever more than its study's required accuracy,** whatever the command.
+- **A drop takes a grid's finest remaining layer and no other,** and the catalog can't record a gap.
+  In the catalog, adding, removing or dropping from one grid changes no other grid and no accuracy,
+  and setting an accuracy changes no grid.
+- **No file is deleted while the catalog lists it,** so none that a study requires. This is about the
+  catalog that was last loaded, and the names that the sweep passes to `delete`. Nothing else changes
+  files but the code that writes a new grid, the catalog, the spare file or `get`'s output. That the
+  lock keeps the catalog current, and that dropped files do go, finest first, are only tested.
+- **Shedding gets the grids under its limit, or drops nothing.** It drops nothing if they already
+  fit, no grid could have kept the last layer that it lost, and the drops that it returns are just
+  those that it made. That the cheapest go first, that it's refused only when it has to be, and the
+  limit that each command gives it, are only tested.
+- **A read with a tolerance uses the fewest layers that meet it,** and opens no other layer's file.
+  It's refused as too coarse only if the layers that remain can't meet it. Without a tolerance it
+  uses all that remain.
 
 ## What's tested or checked as it runs
-- The order of drops is tested against a plain model. Tests also check that enough is freed, that no
-  dropped layer could have stayed, and that a refused command changes nothing.
-- Random histories of commands are tested by measuring what comes back against what was put.
-- Kills, power cuts, failing and full disks, and pairs of commands at once are simulated. Scripts in
-  test/ run the built program on large grids and real pipes.
+- The order of drops, and which layers are spared, are tested against plain models.
+- Whole grids are written, read and measured at every depth, with values anywhere in 64 bits, fill
+  values among ordinary ones, and tiles of up to 128 by 128.
+- Random histories of commands are tested by measuring what comes back against what was put. They
+  also check that no layer goes needlessly, and that a refused command changes nothing.
+- test/stores/ has a whole store that an earlier build wrote, which has to read back and take
+  changes. The proofs would allow the format to change, and this doesn't.
+- Nothing is proved about crashes or damage. Kills, power cuts, failing and full disks, damaged files
+  and pairs of commands at once are simulated. Scripts in test/ run the built program on large grids
+  and real pipes.
 - The capacity is checked before every change is saved, and a checksum on everything that's read
-  from the store.
+  from the store. `verify` finds damage by those checksums and by decoding. It can't compare a grid
+  with the original.
