@@ -49,6 +49,15 @@ test "only init makes a store, and never over another" with scenarios {
   })
 }
 
+test "a store isn't made beside someone's file named spare" with scenarios {
+  with_tool(() => {
+    write_file("db/spare", "parts list")
+    made = run_command("db init --capacity 1M")
+    _ = run_command("db study wing --accuracy 10")
+    expect file("db/spare") == "parts list".bytes and made.exit_code == 1
+  })
+}
+
 test "a wrong command line exits with 2" with scenarios {
   arguments = each("init --capacity lots", "study '' --accuracy 1", "study a --accuracy -1", "")
   with_store(() => { expect run_command("db {arguments}").exit_code == 2 })
