@@ -1,7 +1,7 @@
 // These tests run the real main on a simulated machine, with its store in the folder db.
 import server/scenarios {
-  CommandResult, check_all_or_nothing, check_concurrent, read_file_bytes, remove_file, run_command,
-  write_file,
+  CommandResult, check_all_or_nothing, check_concurrent, read_file, read_file_bytes, remove_file,
+  run_command, write_file,
 }
 import ./samples
 
@@ -87,15 +87,18 @@ test "two studies that are added at once are both kept" with scenarios {
 // Its offsets have three digits, and it's off by 8, 128 and 2000 without one, two and three layers.
 const small_grid = "100000,100015,100255\n104000,101234,100077\n"
 
-fn grid_files_of_store() -> List<Text> {
+// Returns the path of each file that's anywhere below the folder.
+fn files_in(folder: Str) -> List<Text> {
   var names = List<Text>()
   scenarios.main_host().edit_disk((edit disk) => {
     names =
-      disk.files.keys().filter_map(path => path.strip_prefix("db/grids/").map(name => copy name))
+      disk.files.keys().filter_map(path => path.strip_prefix("{folder}/").map(name => copy name))
   })
 
   names.sorted()
 }
+
+fn grid_files_of_store() -> List<Text> { files_in("db/grids") }
 
 test "put writes a file for each layer" with scenarios {
   with_store(() => {
@@ -115,6 +118,22 @@ fn with_full_store(scene: fn()) {
     _ = strata("put wing a -", small_grid)
     write_file("in", small_grid)
     scene()
+  })
+}
+
+// The names come from a real store, so any file that a store comes to keep is tried too.
+test "init refuses a folder where a store would take someone's file, and no other" with scenarios {
+  with_full_store(() => {
+    taken = files_in("db")
+    for n, name in taken + ["notes", "lost+found/1.index"] {
+      write_file("mine{n}/{name}", "precious")
+      expect run_command("mine{n} init --capacity 1M").exit_code == Int(taken.has(name))
+      for command in ["study wing --accuracy 10", "put wing a in", "shed 1", "remove wing a"] {
+        _ = run_command("mine{n} {command}")
+      }
+
+      expect read_file("mine{n}/{name}") == "precious"
+    }
   })
 }
 
