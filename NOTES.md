@@ -29,6 +29,8 @@
 - If a large layer has to go anyway, cheaper ones are spared where the space is found without them.
 - A new grid competes for room like any other, so it may lose layers as it's stored.
 - A grid's name can't be used again until the grid is removed. A study can't be removed.
+- `init` refuses a folder that has a `catalog`, a `spare` or anything in grids/. A store leaves the
+  folder's other files alone.
 - A name is any text that isn't empty and has no ASCII control character.
 - A blank line in a text grid is an error, since it may stand for a missing row.
 - A window is read with its grid's layers and stated with its grid's bound, which may be more than

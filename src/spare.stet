@@ -6,14 +6,16 @@ import random
 // This allows for a new catalog's being a little larger, and for the disk's block size.
 const margin = 4096
 
+pub fn path(folder: Path) -> Path { "{folder}/spare" }
+
 // Makes sure that the file would make room for a catalog of this size.
 pub fn keep(folder: Path, catalog_bytes: Size) {
   needed = catalog_bytes + margin
-  if io.stat("{folder}/spare") is some(stat) and stat.size >= needed { return }
+  if io.stat(path(folder)) is some(stat) and stat.size >= needed { return }
 
   // It's doubled so that it's seldom rewritten, and it's noise so that a disk can't compress it.
   var rng = random.new(0)
-  io.save("{folder}/spare", List.filled_by(2 * needed, _ => u8(rng.below(256))))
+  io.save(path(folder), List.filled_by(2 * needed, _ => u8(rng.below(256))))
 }
 
-pub fn give_up(folder: Path) { io.remove("{folder}/spare") }
+pub fn give_up(folder: Path) { io.remove(path(folder)) }

@@ -17,6 +17,7 @@ const signature = "strata 1\n"
 pub table Refusal | message: LogLine {
   no_store        | "there's no store in that folder (make one with init)"
   already_exists  | "that folder already holds a store"
+  spare_exists    | "that folder has a file named spare, which a store would overwrite"
 }
 
 pub data TooCoarse { error: u64 }
@@ -43,6 +44,7 @@ pub fn create(folder: Path, capacity: Size) {
 
   // These would be the grids of a store that has lost its catalog. A new one would delete them.
   if not io.list_names(grid_folder(folder)).is_empty() { fail Refusal.already_exists }
+  if io.exists(spare.path(folder)) { fail Refusal.spare_exists }
   save(folder, Catalog.new(capacity))
 }
 
