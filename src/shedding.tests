@@ -40,6 +40,14 @@ test "a tempting layer waits for the finer one, and a strict study keeps its own
   expect losses(catalog, 9002) fails NoRoom { possible: 9001, .. }
 }
 
+// The second grid's values are nearly all multiples of 16, so its finest layer holds very little.
+test "a nearly empty layer doesn't shield the large ones behind it" {
+  noisy: List<(Positive, u64)> = [(131072, 8), (131072, 128), (131072, 2048)]
+  stepped: List<(Positive, u64)> = [(36, 8), (131072, 120), (131072, 2040)]
+  expect losses(catalog_of([(5000, noisy), (5000, stepped)]), 390000).sorted()
+    == [(1, 0), (1, 1), (2, 0), (2, 1)]
+}
+
 test "a small layer is spared when a large one has to go anyway" {
   expect losses(catalog_of([(999, [(50, 1)]), (999, [(1000, 128)])]), 100) == [(2, 0)]
 }
