@@ -149,6 +149,32 @@ test "the layers that go are a plain model's, for every amount that's needed" (c
   }
 }
 
+fn error_without(case: Case, count: Size) -> Int { case.steps[..count].sum(step => step.1) }
+fn bytes_in(case: Case, count: Size) -> Int { case.steps[..count].sum(step => step.0 + 1) }
+
+// This knows nothing of an order. Given what a byte gains and what a unit of error costs, each grid
+// has a best number of layers to lose, and no choice frees as much as those do for less error.
+test "whatever error is worth in bytes, the best choice is matched" (
+  cases: List<Case>,
+  gain: Small,
+  cost: Small,
+) {
+  var needed = 0, least_error = 0
+  for case in cases {
+    counts = List.filled_by(case.steps.size + 1, count => count)
+    best = counts
+        .filter(count => error_without(case, count) <= 3 * case.accuracy)
+        .max_by(count => (gain * bytes_in(case, count) - cost * error_without(case, count), -count))
+      else panic("a grid can always lose nothing")
+    needed += bytes_in(case, best)
+    least_error += error_without(case, best)
+  }
+
+  var catalog = catalog_for(cases)
+  _ = shrink_to(edit catalog, catalog.used() - needed)
+  expect catalog.studies.values().sum(study => Int(study.grids["g"].error())) == least_error
+}
+
 test "enough is freed, and no layer that went could have stayed" (cases: List<Case>, needed: u8) {
   before = catalog_for(cases)
   limit = before.used() - needed
