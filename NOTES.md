@@ -5,8 +5,9 @@
   The store never learns the scale, and compares errors as plain integers. A study that is scaled
   more finely therefore keeps its layers longer.
 - **What is "the most bytes for the least added error"?** It's taken as a ratio: the next layer to go
-  is the one that frees the most bytes for each unit that it adds to its grid's bound. The store
-  doesn't search for the best set of layers, so the last drop may free more than was needed.
+  is the one that frees the most bytes for each unit that it adds to its grid's bound, alone or with
+  coarser layers that may follow it. The store doesn't search for the best set of layers, so the
+  last drop may free more than was needed.
 - **When does space run short?** When the grids' files would pass a capacity that the operator sets,
   or when the operator asks for space. A full disk drops nothing by itself.
 
@@ -24,7 +25,7 @@
 8. A store that an earlier build wrote still reads back.
 
 ## Other rules
-- Of two layers with the same ratio, the one that adds less error goes first, and then the older
+- Of two choices with the same ratio, the one that adds less error goes first, and then the older
   grid's. A layer that adds no error goes before all others, even in a study that requires ±0.
 - If a large layer has to go anyway, cheaper ones are spared where the space is found without them.
 - A new grid competes for room like any other, so it may lose layers as it's stored.

@@ -16,7 +16,11 @@ pub data Drop {
   bytes: Positive,
   error_before: u64,
   error_after: u64,
+  trade: Trade,  // the best that begins with this loss
 } where error_before <= error_after
+
+// What's freed and what's lost if one or more of a grid's layers go together.
+pub data Trade { bytes: Int, added_error: u64 }
 
 pub data NoRoom { needed: Int, possible: Int }
 
@@ -133,17 +137,36 @@ fn allowed_drop(study: Str, name: Str, grid: Grid, level: Size, accuracy: u64) -
     bytes: layer.bytes,
     error_before: grid.error_skipping(level),
     error_after: layer.error_without,
+    trade: best_trade(grid, level, accuracy),
   }
 }
 
-fn Drop.added_error(self) -> u64 { @error_after - @error_before }
+// A small layer may be worth dropping only for the large ones behind it. So this tries the layer at
+// `level` alone, and with each number of coarser ones that the accuracy allows.
+fn best_trade(grid: Grid, level: Size, accuracy: u64) -> Trade {
+  error_before = grid.error_skipping(level)
+  var best: Trade? = none, freed = 0
+  for layer in grid.layers[level..] {
+    if layer.error_without > accuracy { break }
+    freed += layer.bytes
+    trade = Trade { bytes: freed, added_error: layer.error_without - error_before }
+    if best is not some(so_far) or trade.beats(so_far) { best = trade }
+  }
 
-// Compares bytes for each unit of added error, by cross-multiplying, so a drop that adds none beats
-// any that does. A tie goes to the one that adds less error, and then to the older grid.
+  best else panic("the first layer is allowed to go")
+}
+
+// Compares bytes for each unit of added error, by cross-multiplying, so a trade that adds none
+// beats any that does. A tie goes to the one that adds less error.
+fn Trade.beats(self, other: Trade) -> Bool {
+  ours = i128(@bytes) * i128(other.added_error)
+  theirs = i128(other.bytes) * i128(@added_error)
+  if ours != theirs { ours > theirs } else { @added_error < other.added_error }
+}
+
+// If neither trade beats the other, the older grid's goes first.
 fn is_better(a: Drop, b: Drop) -> Bool {
-  ours = i128(a.bytes) * i128(b.added_error())
-  theirs = i128(b.bytes) * i128(a.added_error())
-  if ours != theirs { ours > theirs } else { (a.added_error(), a.id) < (b.added_error(), b.id) }
+  a.trade.beats(b.trade) or (not b.trade.beats(a.trade) and a.id < b.id)
 }
 
 // A large drop late in the list can make earlier ones needless, and no drop can be undone. So this

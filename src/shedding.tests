@@ -84,21 +84,25 @@ fn catalog_for(cases: [Case]) -> Catalog {
   }))
 }
 
-// The spec's rule, done slowly: look at every grid's finest layer, and take the best that's
-// allowed.
+fn error_without(case: Case, count: Size) -> Int { case.steps[..count].sum(step => step.1) }
+fn bytes_in(case: Case, count: Size) -> Int { case.steps[..count].sum(step => step.0 + 1) }
+
+// The spec's rule, done slowly: look at every run of a grid's finest layers that's allowed, and
+// take the first layer of the best.
 fn model_order(cases: [Case]) -> List<(Int, Int)> {
   var dropped = List.filled(cases.size, 0), order = List<(Int, Int)>()
   loop {
-    allowed = List.filled_by(cases.size, i => i).filter(i => {
-      dropped[i] < cases[i].steps.size
-        and cases[i].steps[..dropped[i] + 1].sum(step => step.1) <= 3 * cases[i].accuracy
-    })
+    var runs = List<(F64, Int, Int)>()
+    for i, case in cases {
+      for end in dropped[i] + 1..=case.steps.size {
+        if error_without(case, end) > 3 * case.accuracy { continue }
+        added = error_without(case, end) - error_without(case, dropped[i])
+        bytes = bytes_in(case, end) - bytes_in(case, dropped[i])
+        runs.push((F64(added) / F64(bytes), added, i))
+      }
+    }
 
-    best = allowed.min_by(i => {
-      (bytes, added) = cases[i].steps[dropped[i]]
-      (F64(added) / F64(bytes + 1), added, i)
-    }) else return order
-
+    (_, _, best) = runs.min_by(run => run) else return order
     order.push((best + 1, dropped[best]))
     dropped[best] += 1
   }
@@ -148,9 +152,6 @@ test "the layers that go are a plain model's, for every amount that's needed" (c
     }
   }
 }
-
-fn error_without(case: Case, count: Size) -> Int { case.steps[..count].sum(step => step.1) }
-fn bytes_in(case: Case, count: Size) -> Int { case.steps[..count].sum(step => step.0 + 1) }
 
 // This knows nothing of an order. Given what a byte gains and what a unit of error costs, each grid
 // has a best number of layers to lose, and no choice frees as much as those do for less error.
