@@ -236,6 +236,13 @@ test "the extremes read back, from any spacing and line ending" with scenarios {
   })
 }
 
+test "rows that end in a bare carriage return aren't run together" with scenarios {
+  with_store(() => {
+    expect run_command("db put wing a -", "1 2\r3 4\r").exit_code == 1
+    expect grid_files_of_store().is_empty()
+  })
+}
+
 table Concurrent | arguments: Str {
   put_b          | "db put wing b in"
   put_c          | "db put wing c in"
