@@ -33,7 +33,8 @@
 - `init` refuses a folder that has a `catalog`, a `spare` or anything in grids/. A store leaves the
   folder's other files alone.
 - A name is any text that isn't empty and has no ASCII control character.
-- A blank line in a text grid is an error, since it may stand for a missing row.
+- A blank line in a text grid is an error, since it may stand for a missing row. So is a carriage
+  return or a form feed between two values, since it may stand for the end of one.
 - A window is read with its grid's layers and stated with its grid's bound, which may be more than
   the error of any value inside it.
 - A value that's read back is never outside the range of its tile's true values.

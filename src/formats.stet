@@ -13,6 +13,7 @@ pub table Format | raw_bytes: Size? {
 pub type Problem =
   | empty
   | not_an_integer(row: Size, column: Size)
+  | line_break(row: Size)
   | ragged(row: Size, expected: Size, found: Size)
   | too_short(whole_rows: Size)
   | too_long
@@ -23,6 +24,7 @@ pub Problem is Shown {
     match self {
       :empty => "the input has no values"
       :not_an_integer(row, column) => "value {column} of row {row} isn't a 64-bit integer"
+      :line_break(row) => "row {row} has a line break inside it, and rows must end in LF or CR LF"
       :ragged(row, expected, found) => {
         "row {row} has {found} values where {expected} were expected"
       }
@@ -92,8 +94,14 @@ fn RowReader.read_raw(edit self, value_bytes: Size) {
   @input.skip(size)
 }
 
+const form_feed: u8 = 0x0c
+
 // Values are separated by commas or, in a line that has none, by spaces and tabs.
 fn parse_line(line: [u8], row_number: Size, edit row: List<Int>) {
+  // `words` and `trim` would take these for spaces, and run two rows together.
+  inside = line.trim()
+  if inside.has('\r') or inside.has(form_feed) { fail Problem.line_break(row_number) }
+
   row.clear()
   if line.has(',') {
     for cell in line.split(',') { add_cell(cell.trim(), row_number, edit row) }

@@ -238,7 +238,8 @@ test "the extremes read back, from any spacing and line ending" with scenarios {
 
 test "rows that end in a bare carriage return aren't run together" with scenarios {
   with_store(() => {
-    expect run_command("db put wing a -", "1 2\r3 4\r").exit_code == 1
+    expect run_command("db put wing a -", "1 2\r3 4\r")
+      == failure(1, "row 1 has a line break inside it, and rows must end in LF or CR LF")
     expect grid_files_of_store().is_empty()
   })
 }
