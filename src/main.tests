@@ -455,6 +455,19 @@ test "a full disk refuses a put, but space can still be freed" with scenarios {
   })
 }
 
+fn fill_disk() {
+  scenarios.main_host().edit_disk((edit disk) => disk.free_bytes = 0)
+}
+
+test "space can be freed when the disk fills a second time" with scenarios {
+  with_full_store(() => {
+    fill_disk()
+    _ = strata("study wing --accuracy 128")
+    fill_disk()
+    _ = strata("remove wing a")
+  })
+}
+
 test "a put that leaves no room for the spare file is refused" with scenarios {
   with_full_store(() => {
     before = (strata("list"), grid_files_of_store())
