@@ -468,6 +468,32 @@ test "space can be freed when the disk fills a second time" with scenarios {
   })
 }
 
+table Upkeep | arguments: Str {
+  loosen     | "study wing --accuracy 5000"
+  add_study  | "study tail --accuracy 0"
+  shed       | "shed 1"
+  grow       | "capacity 2TiB"
+  put        | "put wing b in"
+}
+
+// Each command finds this much room on the disk.
+type Upkeeps = List<(Upkeep, u8)> where it.size <= 6
+
+test "after any commands on a disk that keeps filling, a grid can be removed" (commands: Upkeeps)
+    with scenarios {
+  set_time_limit(120s)
+  with_full_store(() => {
+    for (command, room) in commands {
+      scenarios.main_host().edit_disk((edit disk) => disk.free_bytes = room)
+      result = run_command("db {command.arguments}")
+      expect command == :put or result.exit_code != 3
+    }
+
+    fill_disk()
+    _ = strata("remove wing a")
+  })
+}
+
 test "a put that leaves no room for the spare file is refused" with scenarios {
   with_full_store(() => {
     before = (strata("list"), grid_files_of_store())
