@@ -443,20 +443,20 @@ test "a value that doesn't fit the format is refused, and no file is left" with 
   })
 }
 
+fn fill_disk() {
+  scenarios.main_host().edit_disk((edit disk) => disk.free_bytes = 0)
+}
+
 test "a full disk refuses a put, but space can still be freed" with scenarios {
   with_full_store(() => {
     before = strata("list")
-    scenarios.main_host().edit_disk((edit disk) => disk.free_bytes = 0)
+    fill_disk()
     expect run_command("db put wing b in").exit_code == 3
     expect strata("list") == before
     _ = strata("study wing --accuracy 128")
     _ = strata("shed 6")
     expect grid_files_of_store() == ["1.index", "1.layer2"]
   })
-}
-
-fn fill_disk() {
-  scenarios.main_host().edit_disk((edit disk) => disk.free_bytes = 0)
 }
 
 test "space can be freed when the disk fills a second time" with scenarios {

@@ -8,14 +8,17 @@ const margin = 4096
 
 pub fn path(folder: Path) -> Path { "{folder}/spare" }
 
-// Makes sure that the file would make room for a catalog of this size.
+// Makes sure that the file would make room for a catalog of this size. It writes in place, so if it
+// fails because the disk is full, the file has still taken what room there was.
 pub fn keep(folder: Path, catalog_bytes: Size) {
   needed = catalog_bytes + margin
   if io.stat(path(folder)) is some(stat) and stat.size >= needed { return }
 
   // It's doubled so that it's seldom rewritten, and it's noise so that a disk can't compress it.
   var rng = random.new(0)
-  io.save(path(folder), List.filled_by(2 * needed, _ => u8(rng.below(256))))
+  file = io.open_to_write(path(folder))
+  file.write_at(0, List.filled_by(2 * needed, _ => u8(rng.below(256))))
+  file.sync()
 }
 
 pub fn give_up(folder: Path) { io.remove(path(folder)) }
