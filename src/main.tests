@@ -414,6 +414,13 @@ test "verify goes on past a damaged grid, and checks layers that add nothing" wi
   })
 }
 
+test "a store that has lost its catalog is damaged, and not absent" with scenarios {
+  with_full_store(() => {
+    remove_file("db/catalog")
+    expect run_command("db verify") == failure(4, "the file catalog is missing")
+  })
+}
+
 test "verify isn't misled by a change beside it" with scenarios {
   change = each("db shed 1", "db remove wing a")
   with_full_store(() => check_concurrent("db verify", change, reads: ["db list"]))
