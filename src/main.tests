@@ -421,6 +421,19 @@ test "a store that has lost its catalog is damaged, and not absent" with scenari
   })
 }
 
+test "the loss of any file that a grid needs is reported as damage" with scenarios {
+  command = each("db verify", "db get wing a")
+  with_full_store(() => {
+    for name in files_in("db").filter(name => name != "spare") {
+      contents = file("db/{name}")
+      remove_file("db/{name}")
+      result = run_command(command)
+      expect result.exit_code == 4 and (result.stdout + result.stderr).contains("{name} is missing")
+      write_file("db/{name}", contents)
+    }
+  })
+}
+
 test "verify isn't misled by a change beside it" with scenarios {
   change = each("db shed 1", "db remove wing a")
   with_full_store(() => check_concurrent("db verify", change, reads: ["db list"]))
