@@ -418,6 +418,9 @@ test "a store that has lost its catalog is damaged, and not absent" with scenari
   with_full_store(() => {
     remove_file("db/catalog")
     expect run_command("db verify") == failure(4, "the file catalog is missing")
+    expect run_command("db shed 1") == failure(4, "the file catalog is missing")
+    write_file("project/grids/wing.mesh", "not a store's")
+    expect run_command("project verify").exit_code == 1
   })
 }
 

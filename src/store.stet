@@ -50,10 +50,21 @@ pub fn create(folder: Path, capacity: Size) {
 
 pub fn load(folder: Path) -> Catalog {
   saved = io.read("{folder}/catalog") catch io.Error { reason: :missing, .. } {
+    // The second look is in case the store was made, and given a grid, just after the first.
+    if has_grid_files(folder) and not io.exists("{folder}/catalog") {
+      fail Damaged { file: "catalog", is_missing: true }
+    }
+
     fail Refusal.no_store
   }
 
   unseal(saved) else fail Damaged { file: "catalog" }
+}
+
+fn has_grid_files(folder: Path) -> Bool {
+  io.stat(grid_folder(folder)) is some(stat)
+    and stat.kind == :folder
+    and io.list_names(grid_folder(folder)).any(name => grid_files.level_of(name) is not none)
 }
 
 // Every command that changes the store goes through here. If `work` fails, nothing changes.
