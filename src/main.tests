@@ -437,6 +437,17 @@ test "the loss of any file that a grid needs is reported as damage" with scenari
   })
 }
 
+fn deny(path: Str) {
+  scenarios.main_host().edit_disk((edit disk) => disk.denied = [path])
+}
+
+test "verify doesn't call a store damaged because it may not read a file" with scenarios {
+  with_full_store(() => {
+    deny("db/grids/1.layer1")
+    expect run_command("db verify").exit_code == 3
+  })
+}
+
 test "verify isn't misled by a change beside it" with scenarios {
   change = each("db shed 1", "db remove wing a")
   with_full_store(() => check_concurrent("db verify", change, reads: ["db list"]))
