@@ -448,6 +448,23 @@ test "verify doesn't call a store damaged because it may not read a file" with s
   })
 }
 
+test "a failed read of any file gives 3, unless damage is found as well" with scenarios {
+  command = each("db verify", "db get wing a")
+  with_full_store(() => {
+    for name in files_in("db").filter(name => name != "spare") {
+      deny("db/{name}")
+      expect run_command(command).exit_code == 3
+    }
+
+    deny("elsewhere")
+    _ = strata("put wing b in")
+    (unreadable, lost) = each(("1.index", "2.index"), ("2.index", "1.index"))
+    deny("db/grids/{unreadable}")
+    remove_file("db/grids/{lost}")
+    expect run_command("db verify").exit_code == 4
+  })
+}
+
 test "verify isn't misled by a change beside it" with scenarios {
   change = each("db shed 1", "db remove wing a")
   with_full_store(() => check_concurrent("db verify", change, reads: ["db list"]))
