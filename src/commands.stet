@@ -93,14 +93,15 @@ fn make_room(folder: Path, is_dry_run: Bool, shrink: fn(edit Catalog) -> List<Dr
   io.write_stdout(report)
 }
 
-pub data Unsound { grids: Size }
+// If no damage was found, it's only that reading failed.
+pub data Unsound { grids: Size, has_damage: Bool }
 
 pub Unsound is Shown {
   fn text(self) -> LogLine { "{@grids} of the grids can't be read in full" }
 }
 
 pub fn verify(folder: Path) {
-  var state = store.load(folder), unsound = 0
+  var state = store.load(folder), unsound = 0, has_damage = false
   for study_name, study in copy state.studies {
     for name, _ in study.grids {
       verdict = {
@@ -110,6 +111,7 @@ pub fn verify(folder: Path) {
       } catch e {
         if e is catalog.Refusal(_) { continue }  // Another command has removed it since.
         unsound += 1
+        if e is grid_files.Damaged(_) { has_damage = true }
         "{e}"
       }
 
@@ -117,5 +119,5 @@ pub fn verify(folder: Path) {
     }
   }
 
-  if unsound > 0 { fail Unsound { grids: unsound } }
+  if unsound > 0 { fail Unsound { grids: unsound, has_damage } }
 }

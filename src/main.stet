@@ -61,7 +61,9 @@ fn main() -> u8 {
       formats.Problem(problem) => io.report(refused, "strata: {problem}")
       store.Unswept(problem) => io.report(io_failed, "strata: {problem}")
       io.Error(error) => io.report(io_failed, "strata: {error}")
-      commands.Unsound(damage) => io.report(damaged, "strata: {damage}")
+      commands.Unsound(found) => {
+        io.report(if found.has_damage { damaged } else { io_failed }, "strata: {found}")
+      }
       grid_files.Damaged(damage) => io.report(damaged, "strata: {damage}")
     }
   }
