@@ -27,3 +27,8 @@ reader=$!
 wait "$reader"
 test ! -e db/grids/1.layer0
 "$PROGRAM" db verify
+
+# Values that are off don't count as read unless their error was stated.
+code=0
+"$PROGRAM" db get wing noise --rows 0:1 > row 2> /dev/full || code=$?
+test "$code" = 3
