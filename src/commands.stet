@@ -36,6 +36,9 @@ pub fn get(folder: Path, study: Name, name: Name, options: Get) {
     if options.tolerance is some(tolerance) { used.error() <= tolerance }
   }
 
+  // Values are never passed off without their error.
+  claim if succeeds { Stderr.write returned :done }
+
   out = options.out?.path()
   if out is some(path) and io.is_within(path, folder) { fail Refusal.out_in_store }
   need: store.Need = if options.tolerance is some(tolerance) {
