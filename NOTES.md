@@ -40,6 +40,7 @@
 - A value that's read back is never outside the range of its tile's true values.
 - `get` leaves no partial file with `--out`. On standard output, the rows before a damaged tile
   have already been written when it fails.
+- `get` fails with code 3 if it can't state its error, though the values have been written by then.
 - A `put` fails with code 3, and stores nothing, if the disk has no room for the spare file too.
 - A command that fails with code 3 may still have made its change, whole. `list` shows which.
 - The next change deletes any `ID.index` or `ID.layerN` in grids/ that the catalog doesn't list. So

@@ -64,7 +64,9 @@ pub fn get(folder: Path, study: Name, name: Name, options: Get) {
     add(line)
   }))
 
-  io.print_error(reports.precision(reader))
+  if Stderr.write("{reports.precision(reader)}\n") is :failed(reason) {
+    fail io.Error { path: "standard error", reason }
+  }
 }
 
 pub fn shed(folder: Path, size: Size, is_dry_run: Bool) {
