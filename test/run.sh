@@ -32,3 +32,14 @@ test ! -e db/grids/1.layer0
 code=0
 "$PROGRAM" db get wing noise --rows 0:1 > row 2> /dev/full || code=$?
 test "$code" = 3
+
+# A get that's told to stop leaves no part of its output behind.
+mkdir saved
+"$PROGRAM" db get wing noise --out saved/noise.csv &
+reader=$!
+while [ -z "$(ls -A saved)" ] && kill -0 "$reader"; do sleep 0.01; done
+kill -TERM "$reader"
+code=0
+wait "$reader" || code=$?
+test "$code" = 143
+test -z "$(ls -A saved)"
