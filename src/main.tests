@@ -3,6 +3,7 @@ import server/scenarios {
   CommandResult, check_all_or_nothing, check_concurrent, read_file, read_file_bytes, remove_file,
   run_command, write_file,
 }
+import unix
 import ./samples
 
 fn with_tool(scene: fn()) { scenarios.run(main, autostart: false, scene) }
@@ -226,6 +227,22 @@ test "get reads a window, into a file outside the store" with scenarios {
     expect run_command("db get wing a --rows 1:1").exit_code == 2
     expect run_command("db get wing a -o db/catalog")
       == failure(1, "the output can't go in the store's folder")
+  })
+}
+
+test "whenever get is told to stop, it leaves the whole output or nothing" with scenarios {
+  signal = each(unix.SignalKind.int, :term, :hup)
+  with_full_store(() => {
+    scenarios.set_disk_fault(:slow(100ms))
+    for tenths in 0..12 {
+      write_file("saved/out", "old")
+      process = scenarios.start_command("db get wing a -o saved/out")
+      scenarios.wait(100ms * tenths)
+      process.signal(signal)
+      code = process.wait_for_exit(60s)
+      expect files_in("saved") == ["out"]
+      expect read_file("saved/out") == small_grid or (code != 0 and read_file("saved/out") == "old")
+    }
   })
 }
 
