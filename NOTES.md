@@ -38,7 +38,8 @@
 - A window is read with its grid's layers and stated with its grid's bound, which may be more than
   the error of any value inside it.
 - A value that's read back is never outside the range of its tile's true values.
-- `get` leaves no partial file with `--out`. On standard output, the rows before a damaged tile
+- `get` leaves no partial file with `--out`, even after Ctrl-C. If it's killed outright, it leaves a
+  hidden one, until the next save of that name. On standard output, the rows before a damaged tile
   have already been written when it fails.
 - `get` fails with code 3 if it can't state its error, though the values have been written by then.
 - A `put` fails with code 3, and stores nothing, if the disk has no room for the spare file too.

@@ -1,5 +1,6 @@
 // The commands that take more than a line or two.
 import io
+import tasks
 import ./catalog { Catalog, Name }
 import ./formats { RowReader }
 import ./grid_files { Window, Writer }
@@ -59,6 +60,8 @@ pub fn get(folder: Path, study: Name, name: Name, options: Get) {
 
   var line = List<u8>()
   io.save_or_print(out, add => reader.each_row(window, row => {
+    // Nothing else here waits, so this is the only place where Ctrl-C is noticed.
+    if not tasks.yield_now() { fail io.Error { path: "the output", reason: :canceled } }
     line.clear()
     formats.write_row(row, options.format, edit line)
     add(line)

@@ -3,6 +3,7 @@
 // A store for grids of scaled integers, which gives up precision when it runs short of space.
 import cli
 import io
+import sockets
 import ./catalog
 import ./commands
 import ./formats
@@ -39,7 +40,11 @@ fn run(folder: Path, command: Command) {
       store.change(folder, (edit state) => state.set_accuracy(name, required.accuracy))
     }
     :put(study, grid, file, put) => commands.put(folder, study, grid, file.path(), put)
-    :get(study, grid, get) => commands.get(folder, study, grid, get)
+    :get(study, grid, get) => if is_saved(get.out?.path()) {
+      cancel_on_signal(() => commands.get(folder, study, grid, get))
+    } else {
+      commands.get(folder, study, grid, get)
+    }
     :shed(size, trial) => commands.shed(folder, size.bytes, trial.dry_run)
     :capacity(size, trial) => commands.set_capacity(folder, size.bytes, trial.dry_run)
     :remove(study, grid) => store.change(folder, (edit state) => state.remove_grid(study, grid))
@@ -47,6 +52,17 @@ fn run(folder: Path, command: Command) {
     :show(study, grid) => io.write_stdout(reports.layer_listing(store.load(folder), study, grid))
     :verify => commands.verify(folder)
   }
+}
+
+// A pipe or a device is written directly. That leaves nothing to clean up, and may block.
+fn is_saved(out: Path?) -> Bool {
+  out is some(path) and (io.stat(path)?.kind else :file) == :file
+}
+
+// A save that's canceled removes its unfinished file, and one that's killed doesn't.
+fn cancel_on_signal<E>(work: fn() fails E) {
+  (_, received) = sockets.until_signal([:int, :term, :hup], 5s, work)
+  if received is some(signal) { Signals.exit_with_signal(signal) }
 }
 
 fn main() -> u8 {
