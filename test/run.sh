@@ -43,3 +43,6 @@ code=0
 wait "$reader" || code=$?
 test "$code" = 143
 test -z "$(ls -A saved)"
+
+# The output may be a pipe that has no name, as in bash's --out >(gzip).
+"$PROGRAM" db get wing top --format i64 --out /dev/fd/3 3>&1 | cmp - top
