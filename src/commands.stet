@@ -41,7 +41,10 @@ pub fn get(folder: Path, study: Name, name: Name, options: Get) {
   claim if succeeds { Stderr.write returned :done }
 
   out = options.out?.path()
-  if out is some(path) and io.is_within(path, folder) { fail Refusal.out_in_store }
+  if out is some(path) and is_saved(path) and io.is_within(path, folder) {
+    fail Refusal.out_in_store
+  }
+
   need: store.Need = if options.tolerance is some(tolerance) {
     :within(tolerance)
   } else {
@@ -71,6 +74,9 @@ pub fn get(folder: Path, study: Name, name: Name, options: Get) {
     fail io.Error { path: "standard error", reason }
   }
 }
+
+// Returns false for a pipe or a device, which is written directly and not saved as a file.
+pub fn is_saved(out: Path) -> Bool { (io.stat(out)?.kind else :file) == :file }
 
 pub fn shed(folder: Path, size: Size, is_dry_run: Bool) {
   make_room(folder, is_dry_run, (edit state) => shedding.shrink_to(edit state, state.used() - size))

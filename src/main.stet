@@ -40,7 +40,7 @@ fn run(folder: Path, command: Command) {
       store.change(folder, (edit state) => state.set_accuracy(name, required.accuracy))
     }
     :put(study, grid, file, put) => commands.put(folder, study, grid, file.path(), put)
-    :get(study, grid, get) => if is_saved(get.out?.path()) {
+    :get(study, grid, get) => if get.out is some(out) and commands.is_saved(out.path()) {
       cancel_on_signal(() => commands.get(folder, study, grid, get))
     } else {
       commands.get(folder, study, grid, get)
@@ -54,12 +54,8 @@ fn run(folder: Path, command: Command) {
   }
 }
 
-// A pipe or a device is written directly. That leaves nothing to clean up, and may block.
-fn is_saved(out: Path?) -> Bool {
-  out is some(path) and (io.stat(path)?.kind else :file) == :file
-}
-
-// A save that's canceled removes its unfinished file, and one that's killed doesn't.
+// A save that's canceled removes its unfinished file, and one that's killed doesn't. A pipe
+// leaves nothing to clean up, and a write to it may block, so it's better killed.
 fn cancel_on_signal<E>(work: fn() fails E) {
   (_, received) = sockets.until_signal([:int, :term, :hup], 5s, work)
   if received is some(signal) { Signals.exit_with_signal(signal) }
