@@ -46,3 +46,10 @@ test -z "$(ls -A saved)"
 
 # The output may be a pipe that has no name, as in bash's --out >(gzip).
 "$PROGRAM" db get wing top --format i64 --out /dev/fd/3 3>&1 | cmp - top
+
+# A link can't lead the output into the store, even to a name that's free.
+ln -s db/grids/9.index link
+code=0
+"$PROGRAM" db get wing top --out link || code=$?
+test "$code" = 1
+test ! -e db/grids/9.index
