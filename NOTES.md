@@ -41,6 +41,7 @@
 - `get` leaves no partial file with `--out`, even after Ctrl-C. If it's killed outright, it leaves a
   hidden one, until the next save of that name. On standard output, the rows before a damaged tile
   have already been written when it fails.
+- `get` refuses to save its output in the store's folder, even through a link.
 - `get` fails with code 3 if it can't state its error, though the values have been written by then.
 - A `put` fails with code 3, and stores nothing, if the disk has no room for the spare file too.
 - A command that fails with code 3 may still have made its change, whole. `list` shows which.

@@ -1,4 +1,5 @@
 // The commands that take more than a line or two.
+import file_details
 import io
 import tasks
 import ./catalog { Catalog, Name }
@@ -41,7 +42,9 @@ pub fn get(folder: Path, study: Name, name: Name, options: Get) {
   claim if succeeds { Stderr.write returned :done }
 
   out = options.out?.path()
-  if out is some(path) and is_saved(path) and io.is_within(path, folder) {
+  if out is some(path)
+      and is_saved(path)
+      and io.is_within(file_details.resolve_link(path), folder) {
     fail Refusal.out_in_store
   }
 
