@@ -34,8 +34,15 @@ pub fn put(folder: Path, study: Name, name: Name, input: Path?, options: Put) {
 }
 
 pub fn get(folder: Path, study: Name, name: Name, options: Get) {
+  // It uses the fewest layers that meet the tolerance, or without one, all that remain.
   claim before grid_files.Reader.each_row(used, _, _) {
-    if options.tolerance is some(tolerance) { used.error() <= tolerance }
+    if options.tolerance is some(tolerance) {
+      used.error() <= tolerance and every level in used.skipped..used.grid.layers.size {
+        used.grid.layers[level].error_without > tolerance
+      }
+    } else {
+      used.skipped == used.grid.dropped
+    }
   }
 
   // Values are never passed off without their error.

@@ -34,6 +34,19 @@ const io_failed = 3
 const damaged = 4
 
 fn run(folder: Path, command: Command) {
+  // No command can get around a study's accuracy, by changing it or by removing a grid unasked.
+  claim before catalog.Catalog.set_accuracy(_, changed, accuracy) {
+    command is :study(asked, wanted) and changed == asked and accuracy == wanted.accuracy
+  }
+
+  claim before catalog.Catalog.remove_grid(_, owner, removed) {
+    command is :remove(asked_study, asked_grid) and owner == asked_study and removed == asked_grid
+  }
+
+  claim if command is :shed(_, asked) | :capacity(_, asked) and asked.dry_run {
+    store.change never called
+  }
+
   match command {
     :init(init) => store.create(folder, init.capacity.bytes)
     :study(name, required) => {

@@ -26,6 +26,7 @@ spec fn is_next(catalog: Catalog, drop: Drop, earlier: Int) -> Bool {
     and drop.level == grid.dropped + earlier
     and drop.level < grid.layers.size
     and drop.bytes == grid.layers[drop.level].bytes
+    and drop.error_before == grid.error_skipping(drop.level)
     and drop.error_after == grid.layers[drop.level].error_without
 }
 
