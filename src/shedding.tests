@@ -48,6 +48,11 @@ test "a nearly empty layer doesn't shield the large ones behind it" {
     == [(1, 0), (1, 1), (2, 0), (2, 1)]
 }
 
+test "a small need doesn't reach for the large layers behind a nearly empty one" {
+  catalog = catalog_of([(5000, [(36, 8), (131072, 120)]), (5000, [(450, 8)])])
+  expect losses(catalog, 100) == [(2, 0)]
+}
+
 test "a small layer is spared when a large one has to go anyway" {
   expect losses(catalog_of([(999, [(50, 1)]), (999, [(1000, 128)])]), 100) == [(2, 0)]
 }
