@@ -94,12 +94,12 @@ fn bytes_in(case: Case, count: Size) -> Int { case.steps[..count].sum(step => st
 
 // The spec's rule, done slowly: look at every run of a grid's finest layers that's allowed, and
 // take the first layer of the best.
-fn model_order(cases: [Case]) -> List<(Int, Int)> {
+fn model_order(cases: [Case], longest_run: Int = 99) -> List<(Int, Int)> {
   var dropped = List.filled(cases.size, 0), order = List<(Int, Int)>()
   loop {
     var runs = List<(F64, Int, Int)>()
     for i, case in cases {
-      for end in dropped[i] + 1..=case.steps.size {
+      for end in dropped[i] + 1..=min(dropped[i] + longest_run, case.steps.size) {
         if error_without(case, end) > 3 * case.accuracy { continue }
         added = error_without(case, end) - error_without(case, dropped[i])
         bytes = bytes_in(case, end) - bytes_in(case, dropped[i])
@@ -123,8 +123,7 @@ test "drops are proposed in a plain model's order" (cases: List<Case>) {
 
 // The rule for sparing, done slowly. Of the cheapest drops that would free enough, it tries every
 // subset, in an order that does without a costlier drop before any number of cheaper ones.
-fn model_losses(cases: [Case], needed: Int) -> List<(Int, Int)>? {
-  order = model_order(cases)
+fn model_plan(cases: [Case], order: [(Int, Int)], needed: Int) -> List<(Int, Int)>? {
   count = try List
     .filled_by(order.size + 1, n => n)
     .first_where(n => { bytes_of(cases, order[..n]) >= needed })
@@ -140,6 +139,17 @@ fn model_losses(cases: [Case], needed: Int) -> List<(Int, Int)>? {
   }
 
   none
+}
+
+// Looking ahead is only of use if it ends with less error than going a layer at a time.
+fn model_losses(cases: [Case], needed: Int) -> List<(Int, Int)>? {
+  singly = try model_plan(cases, model_order(cases, 1), needed)
+  in_runs = try model_plan(cases, model_order(cases), needed)
+  if error_of(cases, in_runs) < error_of(cases, singly) { in_runs } else { singly }
+}
+
+fn error_of(cases: [Case], drops: [(Int, Int)]) -> Int {
+  drops.sum(((id, level)) => cases[id - 1].steps[level].1)
 }
 
 fn bytes_of(cases: [Case], drops: [(Int, Int)]) -> Int {
