@@ -4,6 +4,7 @@
 // accuracy.
 import ./catalog { Catalog }
 import ./grids { Grid, Positive }
+import ./tiles
 
 part shedding_proofs
 
@@ -54,7 +55,11 @@ pub fn shrink_to(edit catalog: Catalog, limit: Int) -> List<Drop> {
   }
 
   needed = catalog.used() - limit
-  drops = without_needless(cheapest_first(catalog, needed), needed)
+
+  // Looking ahead finds large layers behind small ones, but may reach for more than is needed.
+  singly = without_needless(cheapest_first(catalog, needed, 1), needed)
+  in_runs = without_needless(cheapest_first(catalog, needed, tiles.max_layers), needed)
+  drops = if added_error(in_runs) < added_error(singly) { in_runs } else { singly }
   prove is_plan(catalog, drops)
   for at, drop in drops {
     invariant has_made(catalog, old catalog, drops[..at])
@@ -67,12 +72,17 @@ pub fn shrink_to(edit catalog: Catalog, limit: Int) -> List<Drop> {
   drops
 }
 
-// Takes the best drop that's allowed, again and again, until they free the `needed` bytes.
-fn cheapest_first(catalog: Catalog, needed: Int) -> List<Drop> {
+fn added_error(drops: [Drop]) -> i128 {
+  drops.sum(drop => i128(drop.error_after - drop.error_before))
+}
+
+// Takes the best drop that's allowed, again and again, until they free the `needed` bytes. Each is
+// judged by the best run of up to `reach` layers that it begins.
+fn cheapest_first(catalog: Catalog, needed: Int, reach: Positive) -> List<Drop> {
   claim if succeeds { is_plan(catalog, result) and freed_by(result) >= needed }
   claim if needed <= 0 { succeeds and result.is_empty() }
 
-  var candidates = finest_drops(catalog), drops = List<Drop>(), freed = 0
+  var candidates = finest_drops(catalog, reach), drops = List<Drop>(), freed = 0
   while freed < needed {
     invariant freed == freed_by(drops) and is_plan(catalog, drops)
     invariant are_next(catalog, drops, candidates.items())
@@ -82,8 +92,14 @@ fn cheapest_first(catalog: Catalog, needed: Int) -> List<Drop> {
     drop = candidates.pop(is_better) else fail NoRoom { needed, possible: freed }
     proof takes_candidate(catalog, drops, before, drop, candidates.items())
     study = catalog.studies[drop.study]
-    next =
-      allowed_drop(drop.study, drop.grid, study.grids[drop.grid], drop.level + 1, study.accuracy)
+    next = allowed_drop(
+      drop.study,
+      drop.grid,
+      study.grids[drop.grid],
+      drop.level + 1,
+      study.accuracy,
+      reach,
+    )
     if next is some(coarser) {
       spec others = candidates.items()
       candidates.push(coarser, is_better)
@@ -97,7 +113,7 @@ fn cheapest_first(catalog: Catalog, needed: Int) -> List<Drop> {
   drops
 }
 
-fn finest_drops(catalog: Catalog) -> Heap<Drop> {
+fn finest_drops(catalog: Catalog, reach: Positive) -> Heap<Drop> {
   claim are_next(catalog, [], result.items())
 
   var candidates = Heap<Drop>()
@@ -117,7 +133,7 @@ fn finest_drops(catalog: Catalog) -> Heap<Drop> {
       }
 
       prove count_for(candidates.items(), study_name, name) == 0
-      if allowed_drop(study_name, name, grid, grid.dropped, study.accuracy) is some(drop) {
+      if allowed_drop(study_name, name, grid, grid.dropped, study.accuracy, reach) is some(drop) {
         candidates.push(drop, is_better)
       }
     }
@@ -126,7 +142,14 @@ fn finest_drops(catalog: Catalog) -> Heap<Drop> {
   candidates
 }
 
-fn allowed_drop(study: Str, name: Str, grid: Grid, level: Size, accuracy: u64) -> Drop? {
+fn allowed_drop(
+  study: Str,
+  name: Str,
+  grid: Grid,
+  level: Size,
+  accuracy: u64,
+  reach: Positive,
+) -> Drop? {
   layer = try grid.layers.get(level)
   if layer.error_without > accuracy { return none }
   Drop {
@@ -137,16 +160,16 @@ fn allowed_drop(study: Str, name: Str, grid: Grid, level: Size, accuracy: u64) -
     bytes: layer.bytes,
     error_before: grid.error_skipping(level),
     error_after: layer.error_without,
-    trade: best_trade(grid, level, accuracy),
+    trade: best_trade(grid, level, accuracy, reach),
   }
 }
 
 // A small layer may be worth dropping only for the large ones behind it. So this tries the layer at
-// `level` alone, and with each number of coarser ones that the accuracy allows.
-fn best_trade(grid: Grid, level: Size, accuracy: u64) -> Trade {
+// `level` alone, and with each number of coarser ones that the accuracy and `reach` allow.
+fn best_trade(grid: Grid, level: Size, accuracy: u64, reach: Positive) -> Trade {
   error_before = grid.error_skipping(level)
   var best: Trade? = none, freed = 0
-  for layer in grid.layers[level..] {
+  for layer in grid.layers[level..].first_items(reach) {
     if layer.error_without > accuracy { break }
     freed += layer.bytes
     trade = Trade { bytes: freed, added_error: layer.error_without - error_before }

@@ -94,12 +94,12 @@ fn bytes_in(case: Case, count: Size) -> Int { case.steps[..count].sum(step => st
 
 // The spec's rule, done slowly: look at every run of a grid's finest layers that's allowed, and
 // take the first layer of the best.
-fn model_order(cases: [Case], longest_run: Int = 99) -> List<(Int, Int)> {
+fn model_order(cases: [Case], reach: Int) -> List<(Int, Int)> {
   var dropped = List.filled(cases.size, 0), order = List<(Int, Int)>()
   loop {
     var runs = List<(F64, Int, Int)>()
     for i, case in cases {
-      for end in dropped[i] + 1..=min(dropped[i] + longest_run, case.steps.size) {
+      for end in dropped[i] + 1..=min(dropped[i] + reach, case.steps.size) {
         if error_without(case, end) > 3 * case.accuracy { continue }
         added = error_without(case, end) - error_without(case, dropped[i])
         bytes = bytes_in(case, end) - bytes_in(case, dropped[i])
@@ -114,11 +114,12 @@ fn model_order(cases: [Case], longest_run: Int = 99) -> List<(Int, Int)> {
 }
 
 test "drops are proposed in a plain model's order" (cases: List<Case>) {
-  order = model_order(cases)
+  reach: Positive = each(1, tiles.max_layers)
+  order = model_order(cases, reach)
   possible = bytes_of(cases, order)
-  drops = cheapest_first(catalog_for(cases), possible)
+  drops = cheapest_first(catalog_for(cases), possible, reach)
   expect drops.map(drop => (Int(drop.id), Int(drop.level))) == order
-  expect cheapest_first(catalog_for(cases), possible + 1) fails NoRoom { .. }
+  expect cheapest_first(catalog_for(cases), possible + 1, reach) fails NoRoom { .. }
 }
 
 // The rule for sparing, done slowly. Of the cheapest drops that would free enough, it tries every
@@ -144,7 +145,7 @@ fn model_plan(cases: [Case], order: [(Int, Int)], needed: Int) -> List<(Int, Int
 // Looking ahead is only of use if it ends with less error than going a layer at a time.
 fn model_losses(cases: [Case], needed: Int) -> List<(Int, Int)>? {
   singly = try model_plan(cases, model_order(cases, 1), needed)
-  in_runs = try model_plan(cases, model_order(cases), needed)
+  in_runs = try model_plan(cases, model_order(cases, 99), needed)
   if error_of(cases, in_runs) < error_of(cases, singly) { in_runs } else { singly }
 }
 
@@ -159,7 +160,7 @@ fn bytes_of(cases: [Case], drops: [(Int, Int)]) -> Int {
 type FewCases = List<Case> where it.size <= 4 and it.all(case => case.steps.size <= 3)
 
 test "the layers that go are a plain model's, for every amount that's needed" (cases: FewCases) {
-  for needed in 0..=bytes_of(cases, model_order(cases)) + 1 {
+  for needed in 0..=bytes_of(cases, model_order(cases, 1)) + 1 {
     if model_losses(cases, needed) is some(expected) {
       expect losses(catalog_for(cases), needed) == expected
     } else {
