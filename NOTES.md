@@ -5,11 +5,23 @@
   The store never learns the scale, and compares errors as plain integers. A study that is scaled
   more finely therefore keeps its layers longer.
 - **What is "the most bytes for the least added error"?** It's taken as a ratio: the next layer to go
-  is the one that frees the most bytes for each unit that it adds to its grid's bound, alone or with
-  coarser layers that may follow it. The store doesn't search for the best set of layers, so the
-  last drop may free more than was needed.
+  is the one that frees the most bytes for each unit that it adds to its grid's bound. The store
+  doesn't search for the best set of layers, so the last drop may free more than was needed, and add
+  more error. Asked for 100 bytes, it takes a large grid from ±8 to ±128, where taking a small one
+  to ±8 would do. The alternative is to count only the bytes that are still needed, which loses less
+  now and may lose more over many puts.
 - **When does space run short?** When the grids' files would pass a capacity that the operator sets,
   or when the operator asks for space. A full disk drops nothing by itself.
+- **Should a store refuse to run on an older catalog?** If only the catalog is restored from a
+  backup, `verify` says that all is sound, and the next change deletes every newer grid, even if
+  that change is refused. Their files look like those of a put that didn't finish. The alternative
+  is to set such files aside, where they'd take up space until the operator deleted them.
+- **Should text input be stricter?** Text that's cut off inside its last number is stored with the
+  wrong number, even with `--shape`. Two tabs count as one gap, so if every row has as many empty
+  cells, values shift to the left. Requiring a final newline and single tabs would catch both, and
+  refuse some files that are sound.
+- **May a stalled `put` hold up `shed` and `remove`?** It does, for as long as its pipe stays open.
+  The alternative is to write a grid before taking a turn, which lets several fill the disk at once.
 
 ## Rules that must always hold
 1. With all its layers, my grid reads back exactly.
@@ -25,6 +37,9 @@
 8. A store that an earlier build wrote still reads back.
 
 ## Other rules
+- A small layer may hide large ones behind it. So the drops are planned a second time, with each
+  layer judged together with the coarser ones that may follow it. That plan is used if the errors
+  that it adds come to less.
 - Of two choices with the same ratio, the one that adds less error goes first, and then the older
   grid's. A layer that adds no error goes before all others, even in a study that requires ±0.
 - If a large layer has to go anyway, cheaper ones are spared where the space is found without them.
@@ -32,7 +47,8 @@
 - A grid's name can't be used again until the grid is removed. A study can't be removed.
 - `init` refuses a folder that has a `catalog`, a `spare` or anything in grids/. A store leaves the
   folder's other files alone.
-- A name is any text that isn't empty and has no ASCII control character.
+- A name is any text that isn't empty and has no ASCII control character. One that isn't UTF-8
+  works, but isn't printed as it was typed.
 - A blank line in a text grid is an error, since it may stand for a missing row. So is a carriage
   return or a form feed between two values, since it may stand for the end of one.
 - A window is read with its grid's layers and stated with its grid's bound, which may be more than

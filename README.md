@@ -51,11 +51,12 @@ strata: the studies' accuracy allows freeing 0 bytes, of the 1 needed
 - **Commands that change the store take turns,** so a `put` from a slow pipe holds up the others.
   Readers never wait.
 - **The exit code** is 1 for a refusal, 2 for a wrong command line, 3 if reading or writing failed,
-  and 4 if the store is damaged.
+  and 4 if the store is damaged. `verify` gives 4 only if it found damage.
 
 On four cores, a smooth but noisy grid of 10,000 by 10,000 (400 MB as i32, 117 MB as layers) is
 stored in 1.1 s and read in 0.7 s, in 23 MB of memory. Memory grows with a grid's width, since one
-row of tiles is held at a time.
+row of tiles is held at a time, and by a few hundred bytes for each tile, since the whole index is
+held. So very small tiles are costly.
 
 ## What's proved
 These hold for every input, in commands that don't panic or run out of memory.
@@ -69,6 +70,8 @@ These hold for every input, in commands that don't panic or run out of memory.
 - **Compression loses nothing.** Every piece that's encoded decodes to the same digits. The entropy
   coder doesn't panic, whatever bytes it's given to decode. How much it saves is only tested.
 - **No grid's recorded error is ever more than its study's required accuracy,** whatever the command.
+  Only `study` sets an accuracy and only `remove` removes a grid, each for the name that it's given.
+  A dry run of `shed` or `capacity` never starts a change.
 - **A drop takes a grid's finest remaining layer and no other,** and the catalog can't record a gap.
   In the catalog, adding, removing or dropping from one grid changes no other grid and no accuracy,
   and setting an accuracy changes no grid.
@@ -82,19 +85,21 @@ These hold for every input, in commands that don't panic or run out of memory.
   limit that each command gives it, are only tested.
 - **A read with a tolerance uses the fewest layers that meet it,** and opens no other layer's file.
   It's refused as too coarse only if the layers that remain can't meet it. Without a tolerance it
-  uses all that remain.
+  uses all that remain. A `get` that succeeds has written to standard error, and that what it wrote
+  is the error is only tested.
 
 ## What's tested or checked as it runs
-- The order of drops, and which layers are spared, are tested against plain models.
+- The order of drops, and which layers are spared, are tested against plain models, and against the
+  best choice at each price of error in bytes.
 - Whole grids are written, read and measured at every depth, with values anywhere in 64 bits, fill
   values among ordinary ones, and tiles of up to 128 by 128.
 - Random histories of commands are tested by measuring what comes back against what was put. They
   also check that no layer goes needlessly, and that a refused command changes nothing.
 - test/stores/ has a whole store that an earlier build wrote, which has to read back and take
   changes. The proofs would allow the format to change, and this doesn't.
-- Nothing is proved about crashes or damage. Kills, power cuts, failing and full disks, damaged files
-  and pairs of commands at once are simulated. Scripts in test/ run the built program on large grids
-  and real pipes.
+- Nothing is proved about crashes or damage. Kills, power cuts, failing and full disks, damaged
+  files, Ctrl-C and pairs of commands at once are simulated. Scripts in test/ run the built program
+  on large grids and real pipes.
 - The capacity is checked before every change is saved, and a checksum on everything that's read
   from the store. `verify` finds damage by those checksums and by decoding. It can't compare a grid
   with the original.
