@@ -85,8 +85,7 @@ These hold for every input, in commands that don't panic or run out of memory.
   limit that each command gives it, are only tested.
 - **A read with a tolerance uses the fewest layers that meet it,** and opens no other layer's file.
   It's refused as too coarse only if the layers that remain can't meet it. Without a tolerance it
-  uses all that remain. A `get` that succeeds has written to standard error, and that what it wrote
-  is the error is only tested.
+  uses all that remain. `get` succeeds only if its write to standard error does.
 
 ## What's tested or checked as it runs
 - The order of drops, and which layers are spared, are tested against plain models, and against the
