@@ -626,3 +626,53 @@ test "a store that was written earlier can be changed, and loses only what's dro
     check_earlier_grids(128)
   })
 }
+
+// Returns every file of the store, with its contents.
+fn whole_store() -> List<(Text, List<u8>)> {
+  files_in("db").map(name => (copy name, file("db/{name}")))
+}
+
+fn older(first_unknown: Int) -> CommandResult {
+  failure(
+    4,
+    "the catalog is older than the grids, and their files from number {first_unknown} on are "
+      + "unknown to it: put the right catalog back, or move those files out of grids/",
+  )
+}
+
+// The catalog lists only the grid a, though the `newer` ones have been stored since. The scene is
+// given the right catalog.
+fn with_older_catalog(newer: [Str], scene: fn([u8])) {
+  with_store(() => {
+    write_file("in", small_grid)
+    _ = strata("put wing a in")
+    backup = file("db/catalog")
+    for name in newer { _ = strata("put wing {name} in") }
+    right = file("db/catalog")
+    write_file("db/catalog", backup)
+    scene(right)
+  })
+}
+
+test "an older catalog stops every change, until the right one is back" with scenarios {
+  newer = ["b", "c"].first_items(each(1, 2))
+  command = each(
+    "remove wing nosuch",
+    "remove wing a",
+    "put wing d in",
+    "shed 1",
+    "capacity 2M",
+    "study tail --accuracy 1",
+  )
+  with_older_catalog(newer, right => {
+    before = whole_store()
+    expect run_command("db {command}") == older(2)
+    expect whole_store() == before
+    expect run_command("db verify") == CommandResult { ..older(2), stdout: "wing/a: sound\n" }
+
+    write_file("db/catalog", right)
+    _ = strata("verify")
+    expect run_command("db {command}").exit_code == Int(command == "remove wing nosuch")
+    for name in newer { expect strata("get wing {name} -t 8").lines().size == 2 }
+  })
+}
