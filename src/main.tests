@@ -676,3 +676,85 @@ test "an older catalog stops every change, until the right one is back" with sce
     for name in newer { expect strata("get wing {name} -t 8").lines().size == 2 }
   })
 }
+
+// `restore` goes back this many catalogs, and `move_away` takes the files that are newer than it.
+type Mishap = put | killed_put | remove(Slot) | shed | restore(Slot) | move_away
+type Mishaps = List<Mishap> where it.size <= 14
+
+// Starts a put that has written some of its files, and is waiting for more rows.
+fn stalled_put(name: Str) -> scenarios.HostProcess {
+  process = scenarios.start_command("db put wing {name} - --tile 2", piped_input: small_grid.bytes)
+  scenarios.wait(1s)
+  process
+}
+
+fn kill_put() -> CommandResult {
+  process = stalled_put("killed")
+  if process.exit_code() is some(exit_code) {
+    return CommandResult { exit_code, stderr: process.stderr() }
+  }
+
+  process.signal(:kill)
+  _ = process.wait_for_exit(1s)
+  CommandResult {}
+}
+
+// This knows nothing of the grids' numbers. It remembers when each file and each catalog was made.
+fn check_history(mishaps: [Mishap]) {
+  with_store(() => {
+    var catalogs = [(0, file("db/catalog"))].list(), saved_at = 0, stored_at = Map<Text, Int>()
+    var names = [copy "nosuch"].list()
+    for step, mishap in mishaps {
+      now = step + 1
+      stored_at.retain((name, _) => grid_files_of_store().has(name))
+      newer = stored_at.keys().filter(name => stored_at[name] > saved_at)
+      verified = run_command("db verify")
+      expect verified.stderr.contains("older") == not newer.is_empty()
+
+      before = whole_store()
+      outcome = match mishap {
+        :put => run_command("db put wing g{now} -", small_grid)
+        :killed_put => kill_put()
+        :remove(back) => run_command("db remove wing {names[names.size - 1 - back % names.size]}")
+        :shed => run_command("db shed 1")
+        :restore(back) => {
+          (time, contents) = catalogs[catalogs.size - 1 - back % catalogs.size]
+          saved_at = time
+          write_file("db/catalog", contents)
+          continue
+        }
+        :move_away => {
+          for name in newer { remove_file("db/grids/{name}") }
+          continue
+        }
+      }
+
+      if not newer.is_empty() {
+        expect whole_store() == before
+        expect outcome == CommandResult { exit_code: 4, stderr: verified.stderr }
+        expect verified.exit_code == 4
+        continue
+      }
+
+      expect outcome.exit_code == 0 or (outcome.exit_code == 1 and mishap is :remove(_) | :shed)
+      if mishap == :killed_put { continue }
+      if mishap == :put {
+        names.push("g{now}")
+        for name in grid_files_of_store() { _ = stored_at.get_or_insert(name, now) }
+      }
+
+      expect grid_files_of_store().all(name => stored_at.has(name))
+      if outcome.exit_code == 0 {
+        saved_at = now
+        catalogs.push((now, file("db/catalog")))
+      }
+    }
+  })
+}
+
+test "whichever catalog is restored, changes stop just while a newer grid has files" (
+  mishaps: Mishaps,
+) with scenarios {
+  set_time_limit(120s)
+  check_history(mishaps)
+}
