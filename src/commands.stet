@@ -21,8 +21,8 @@ pub fn put(folder: Path, study: Name, name: Name, input: Path?, options: Put) {
   store.change(folder, (edit state) => {
     state.check_can_add(study, name)
     var rows = RowReader.open(io.reader_or_stdin(input), options.format, options.shape)
-    var writer =
-      Writer.new(store.grid_folder(folder), state.next_id, rows.current().size, options.tile)
+    id = store.begin_put(folder, state)
+    var writer = Writer.new(store.grid_folder(folder), id, rows.current().size, options.tile)
     writer.add_row(rows.current())
     while rows.advance() { writer.add_row(rows.current()) }
     state.add_grid(study, name, writer.finish())
@@ -141,6 +141,11 @@ pub fn verify(folder: Path) {
 
       io.write_stdout("{study_name}/{name}: {verdict}\n")
     }
+  }
+
+  // A failure to look mustn't hide damage that has been found.
+  store.check_catalog_age(folder, state) catch io.Error(error) {
+    if unsound == 0 { fail error }
   }
 
   if unsound > 0 { fail Unsound { grids: unsound, has_damage } }

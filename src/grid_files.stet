@@ -48,6 +48,11 @@ pub fn level_of(name: Str) -> Int? {
   if kind == "index" { tiles.max_layers } else { (try (try kind).strip_prefix("layer")).to_int() }
 }
 
+// Returns the id of the grid that a file belongs to, or none if it isn't a grid's.
+pub fn id_of(name: Str) -> u64? {
+  if 0 <= (try level_of(name)) <= tiles.max_layers { name.cut('.').0.to_u64() } else { none }
+}
+
 pub Span is Shown {
   fn text(self) -> Text { "{@start}:{@end}" }
 }

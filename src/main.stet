@@ -22,6 +22,7 @@ claim never uses files except [
   io.save_or_print,
   spare.keep,
   spare.give_up,
+  store.begin_put,
   store.save,
   store.sweep,
   grid_files.Writer.add_row,
@@ -89,6 +90,7 @@ fn main() -> u8 {
       commands.Unsound(found) => {
         io.report(if found.has_damage { damaged } else { io_failed }, "strata: {found}")
       }
+      store.OlderCatalog(damage) => io.report(damaged, "strata: {damage}")
       grid_files.Damaged(damage) => io.report(damaged, "strata: {damage}")
     }
   }

@@ -178,6 +178,7 @@ test "a put that's refused drops nothing and leaves nothing" with scenarios {
 
 test "a change clears away an unfinished put, and nobody else's files" with scenarios {
   with_store(() => {
+    _ = kill_put()
     for name in ["1.index", "1.layer7", "notes.index"] { write_file("db/grids/{name}", "left") }
     _ = strata("put wing flat -", "5,5")
     expect grid_files_of_store() == ["1.index", "notes.index"]
@@ -683,7 +684,8 @@ type Mishaps = List<Mishap> where it.size <= 14
 
 // Starts a put that has written some of its files, and is waiting for more rows.
 fn stalled_put(name: Str) -> scenarios.HostProcess {
-  process = scenarios.start_command("db put wing {name} - --tile 2", piped_input: small_grid.bytes)
+  process = scenarios.start_command("db put wing {name} - --tile 2")
+  process.type_text(small_grid)
   scenarios.wait(1s)
   process
 }

@@ -1,4 +1,4 @@
-// A store's folder. It holds the file `catalog`, and the grids' files in grids/.
+// A store's folder. It holds the file `catalog`, the marks of puts, and the grids' files in grids/.
 //
 // Saving the catalog is what makes a change happen, so a change is made whole or not at all.
 // Commands that change the store take turns, and those that read it take no lock.
@@ -8,6 +8,7 @@ import io
 import ./catalog { Catalog, Study }
 import ./grid_files { Damaged, Reader }
 import ./grids { Grid }
+import ./marks { Mark }
 import ./spare
 import ./tiles
 
@@ -18,6 +19,7 @@ pub table Refusal | message: LogLine {
   no_store        | "there's no store in that folder (make one with init)"
   already_exists  | "that folder already holds a store"
   spare_exists    | "that folder has a file named spare, which a store would overwrite"
+  mark_exists     | "that folder has a file named like put-1.unfinished, which a store would delete"
 }
 
 pub data TooCoarse { error: u64 }
@@ -25,6 +27,14 @@ pub data TooCoarse { error: u64 }
 pub TooCoarse is Shown {
   fn text(self) -> LogLine {
     "that grid has lost layers, and the best that's left is ±{@error}"
+  }
+}
+
+pub data OlderCatalog { next_id: Size }
+
+pub OlderCatalog is Shown {
+  fn text(self) -> LogLine {
+    "the catalog is older than the grids, and their files from number {@next_id} on are unknown to it: put the right catalog back, or move those files out of grids/"
   }
 }
 
@@ -45,6 +55,7 @@ pub fn create(folder: Path, capacity: Size) {
   // These would be the grids of a store that has lost its catalog. A new one would delete them.
   if not io.list_names(grid_folder(folder)).is_empty() { fail Refusal.already_exists }
   if io.exists(spare.path(folder)) { fail Refusal.spare_exists }
+  if not marks.list(folder).is_empty() { fail Refusal.mark_exists }
   save(folder, Catalog.new(capacity))
 }
 
@@ -62,16 +73,45 @@ pub fn load(folder: Path) -> Catalog {
 }
 
 fn has_grid_files(folder: Path) -> Bool {
-  io.stat(grid_folder(folder)) is some(stat)
-    and stat.kind == :folder
-    and io.list_names(grid_folder(folder)).any(name => grid_files.level_of(name) is not none)
+  names_in_grids(folder).any(name => grid_files.level_of(name) is not none)
+}
+
+fn names_in_grids(folder: Path) -> List<Text> {
+  if io.stat(grid_folder(folder))?.kind == :folder {
+    io.list_names(grid_folder(folder))
+  } else {
+    []
+  }
+}
+
+// Returns true for a file of a grid that was stored after the catalog was saved. A put that left no
+// mark may have finished, so its files count too.
+fn is_newer(name: Str, catalog: Catalog, found: [Mark]) -> Bool {
+  grid_files.id_of(name) is some(id)
+    and id >= u64(catalog.next_id)
+    and not found.any(mark => mark.kind == :unfinished and u64(mark.id) == id)
+}
+
+// Fails if a change would be refused for an older catalog. It takes no lock, so it has to allow for
+// a put that ends, or is swept away and begun again, while it looks.
+pub fn check_catalog_age(folder: Path, loaded: Catalog) {
+  for name in names_in_grids(folder).filter(name => is_newer(name, loaded, [])) {
+    path: Path = "{grid_folder(folder)}/{name}"
+    seen = io.stat(path) else continue
+
+    // In this order, a put that stores its grid is found in one or the other.
+    found = marks.list(folder)
+    catalog = load(folder)
+    if is_newer(name, catalog, found) and io.stat(path) == seen {
+      fail OlderCatalog { next_id: catalog.next_id }
+    }
+  }
 }
 
 // Every command that changes the store goes through here. If `work` fails, nothing changes.
 pub fn change<E>(folder: Path, work: fn(edit Catalog) fails E) {
   _lock = io.lock("{folder}/") catch io.Error { reason: :missing, .. } { fail Refusal.no_store }
-  sweep(folder)
-  var catalog = load(folder)
+  var catalog = sweep(folder)
   {
     used_before = catalog.used()
     work(edit catalog)
@@ -84,14 +124,21 @@ pub fn change<E>(folder: Path, work: fn(edit Catalog) fails E) {
       save_even_if_full(folder, catalog)
     }
   } catch e {
-    sweep(folder) catch _ {}  // The first failure is the one to report, and the next change sweeps.
+    // The first failure is the one to report, and the next change sweeps.
+    _ = sweep(folder) catch _ {}
     fail e
   }
 
-  sweep(folder) catch e { fail Unswept { reason: "{e}" } }
+  _ = sweep(folder) catch e { fail Unswept { reason: "{e}" } }
 
   // The change is made, and the next tries again.
   spare.keep(folder, seal(catalog).size) catch _ {}
+}
+
+// Returns the id for a new grid's files. Call it inside a change, before writing any of them.
+pub fn begin_put(folder: Path, catalog: Catalog) -> Size {
+  marks.add(folder, marks.unfinished(catalog.next_id))
+  catalog.next_id
 }
 
 pub type Need = within(tolerance: u64) | all_that_remain
@@ -144,8 +191,8 @@ pub fn grid_folder(folder: Path) -> Path { "{folder}/grids" }
 
 // Deletes the grid files that the saved catalog doesn't list: those that were dropped, and those
 // of a put that didn't finish. It reads the catalog afresh, as a save that failed may have
-// happened.
-fn sweep(folder: Path) {
+// happened, and returns it. If the catalog is older than any grid, it fails and deletes nothing.
+fn sweep(folder: Path) -> Catalog {
   claim before delete(_, name) {
     io.sync returned _ and last load returned catalog and not is_listed(catalog, name)
   }
@@ -161,11 +208,17 @@ fn sweep(folder: Path) {
     }
   }
 
-  claim never uses files except [files.read, io.sync, delete]
+  claim never uses files except [files.read, io.sync, delete, marks.remove]
 
-  listed = listed_files(load(folder))
+  saved = load(folder)
+  found = marks.list(folder)
+  listed = listed_files(saved)
   unlisted = io.list_names(grid_folder(folder)).filter(name => not listed.has(name))
-  if unlisted.is_empty() { return }
+  if unlisted.any(name => is_newer(name, saved, found)) {
+    fail OlderCatalog { next_id: saved.next_id }
+  }
+
+  if unlisted.is_empty() and found.is_empty() { return saved }
 
   // If a power cut could still bring back the previous catalog, its files would be needed.
   io.sync(folder)
@@ -176,6 +229,11 @@ fn sweep(folder: Path) {
     for name in names { delete(folder, name) }
     if not names.is_empty() { io.sync(grid_folder(folder)) }
   }
+
+  // A put's files mustn't outlast its mark, even if a sweep that was killed deleted them.
+  if not found.is_empty() { io.sync(grid_folder(folder)) }
+  for mark in found { marks.remove(folder, mark) }
+  saved
 }
 
 fn delete(folder: Path, name: Str) { io.remove("{grid_folder(folder)}/{name}", durable: false) }
@@ -219,7 +277,18 @@ fn add_grid_files(grid: Grid, edit names: Set<Text>) {
   for level in grid.dropped..grid.layers.size { names.add(grid_files.layer_name(grid.id, level)) }
 }
 
-fn save(folder: Path, catalog: Catalog) { io.save("{folder}/catalog", seal(catalog)) }
+fn save(folder: Path, catalog: Catalog) {
+  // If this change has added a grid, one rename both stores it and takes away its mark.
+  mark = marks.unfinished(catalog.next_id - 1).path(folder)
+  if io.exists(mark) {
+    file = io.open_to_write(mark, create: false)
+    file.write_at(0, seal(catalog))
+    file.close()
+    io.rename(mark, "{folder}/catalog")
+  } else {
+    io.save("{folder}/catalog", seal(catalog))
+  }
+}
 
 fn save_even_if_full(folder: Path, catalog: Catalog) {
   save(folder, catalog) catch io.Error { reason: :full, .. } {

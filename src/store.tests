@@ -8,7 +8,7 @@ with Fs, Disk, FileInfo, FileControl = FakeDisk.new()
 fn make_store() {
   create("db", 1000)
   change("db", (edit state) => {
-    var writer = Writer.new(grid_folder("db"), state.next_id, 2, 2)
+    var writer = Writer.new(grid_folder("db"), begin_put("db", state), 2, 2)
     writer.add_row([Int.min_value(), Int.max_value()])
     state.set_accuracy("wing", 0)
     state.add_grid("wing", "a", writer.finish())
