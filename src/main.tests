@@ -760,3 +760,13 @@ test "whichever catalog is restored, changes stop just while a newer grid has fi
   set_time_limit(120s)
   check_history(mishaps)
 }
+
+test "a catalog from a history that was given up doesn't take a newer grid for its own"
+    with scenarios {
+  check_history(
+    each<List<Mishap>>(
+      [:put, :remove(0), :restore(2), :put, :restore(1), :shed],
+      [:put, :restore(1), :move_away, :put, :restore(1), :remove(1)],
+    )
+  )
+}
