@@ -102,17 +102,18 @@ pub fn Catalog.check_can_add(self, study: Str, name: Str) {
 }
 
 pub fn Catalog.add_grid(edit self, study: Str, name: Name, take grid: Grid) {
-  require grid.id == @next_id, grid.dropped == 0
+  require grid.id >= @next_id, grid.dropped == 0
   claim if succeeds {
     @find(study, name) == old grid and (old self).find(study, name) is none
   }
 
   claim @keeps_other_grids(old self, study, name)
+  claim if succeeds { @next_id > (old grid).id }
 
   @check_can_add(study, name)
   edit owner = @studies[study]
+  @next_id = grid.id + 1
   owner.grids[name] = grid
-  @next_id += 1
 }
 
 pub fn Catalog.remove_grid(edit self, study: Str, name: Str) {

@@ -442,10 +442,14 @@ test "a store that has lost its catalog is damaged, and not absent" with scenari
   })
 }
 
+fn needed_files() -> List<Text> {
+  files_in("db").filter(name => name != "spare" and name != "put-1.latest")
+}
+
 test "the loss of any file that a grid needs is reported as damage" with scenarios {
   command = each("db verify", "db get wing a")
   with_full_store(() => {
-    for name in files_in("db").filter(name => name != "spare") {
+    for name in needed_files() {
       contents = file("db/{name}")
       remove_file("db/{name}")
       result = run_command(command)
@@ -469,7 +473,7 @@ test "verify doesn't call a store damaged because it may not read a file" with s
 test "a failed read of any file gives 3, unless damage is found as well" with scenarios {
   command = each("db verify", "db get wing a")
   with_full_store(() => {
-    for name in files_in("db").filter(name => name != "spare") {
+    for name in needed_files() {
       deny("db/{name}")
       expect run_command(command).exit_code == 3
     }

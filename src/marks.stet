@@ -2,12 +2,13 @@
 // earlier one.
 //
 //   put-ID.unfinished   the grid with this id is being written, or its put failed or was killed
+//   put-ID.latest       no grid has had a higher id, so a put that goes past it reuses none
 //
-// It's made before any of the grid's files. The new catalog is written into it, and it's then
-// renamed to `catalog`, so it goes at the very moment when the grid is stored.
+// Both are empty, and are made before any of the grid's files. The new catalog is written into the
+// first, which is then renamed to `catalog`, so it goes at the very moment when the grid is stored.
 import io
 
-pub type Kind = unfinished
+pub type Kind = unfinished | latest
 
 pub data Mark { kind: Kind, id: Size }
 
@@ -21,10 +22,22 @@ fn Mark.named(name: Str) -> Mark? {
 }
 
 pub fn unfinished(id: Size) -> Mark { Mark { kind: :unfinished, id } }
+pub fn latest(id: Size) -> Mark { Mark { kind: :latest, id } }
+
+// Returns the highest id that a stored grid is known to have had.
+pub fn last_stored(found: [Mark]) -> Size? {
+  found.map(mark => mark.id).filter(id => not found.has(unfinished(id))).max()
+}
+
+// Returns the marks that aren't needed once the files of unfinished puts are gone.
+pub fn spent(found: [Mark]) -> List<Mark> {
+  last = last_stored(found)
+  found.filter(mark => mark.id != last)
+}
 
 pub fn list(folder: Path) -> List<Mark> { io.list_names(folder).filter_map(Mark.named) }
 
-// Returns once the mark is durable. It has the catalog's permissions, since it's to take its place.
+// Returns once the mark is durable. It has the catalog's permissions, as it may take its place.
 pub fn add(folder: Path, mark: Mark) {
   _ = io.create_new(mark.path(folder), "{folder}/catalog")
   io.sync(folder)

@@ -19,7 +19,7 @@ pub table Refusal | message: LogLine {
   no_store        | "there's no store in that folder (make one with init)"
   already_exists  | "that folder already holds a store"
   spare_exists    | "that folder has a file named spare, which a store would overwrite"
-  mark_exists     | "that folder has a file named like put-1.unfinished, which a store would delete"
+  mark_exists     | "that folder has a file named put-N.latest or put-N.unfinished, which a store would delete"
 }
 
 pub data TooCoarse { error: u64 }
@@ -137,8 +137,11 @@ pub fn change<E>(folder: Path, work: fn(edit Catalog) fails E) {
 
 // Returns the id for a new grid's files. Call it inside a change, before writing any of them.
 pub fn begin_put(folder: Path, catalog: Catalog) -> Size {
-  marks.add(folder, marks.unfinished(catalog.next_id))
-  catalog.next_id
+  // A catalog that was restored may not know of every id that has been used.
+  id = max(catalog.next_id, (marks.last_stored(marks.list(folder)) else 0) + 1)
+  marks.add(folder, marks.unfinished(id))
+  marks.add(folder, marks.latest(id))
+  id
 }
 
 pub type Need = within(tolerance: u64) | all_that_remain
@@ -218,7 +221,8 @@ fn sweep(folder: Path) -> Catalog {
     fail OlderCatalog { next_id: saved.next_id }
   }
 
-  if unlisted.is_empty() and found.is_empty() { return saved }
+  spent = marks.spent(found)
+  if unlisted.is_empty() and spent.is_empty() { return saved }
 
   // If a power cut could still bring back the previous catalog, its files would be needed.
   io.sync(folder)
@@ -231,8 +235,8 @@ fn sweep(folder: Path) -> Catalog {
   }
 
   // A put's files mustn't outlast its mark, even if a sweep that was killed deleted them.
-  if not found.is_empty() { io.sync(grid_folder(folder)) }
-  for mark in found { marks.remove(folder, mark) }
+  if spent.any(mark => mark.kind == :unfinished) { io.sync(grid_folder(folder)) }
+  for mark in spent { marks.remove(folder, mark) }
   saved
 }
 
