@@ -17,6 +17,8 @@ pub table Refusal | message: LogLine {
 
 // The new grid competes with the others for room, so it may lose layers at once.
 pub fn put(folder: Path, study: Name, name: Name, input: Path?, options: Put) {
+  claim before Writer.new(_, id, _, _) { last store.begin_put returned id }
+
   var report = ""
   store.change(folder, (edit state) => {
     state.check_can_add(study, name)

@@ -125,6 +125,7 @@ fn with_full_store(scene: fn()) {
 // The names come from a real store, so any file that a store comes to keep is tried too.
 test "init refuses a folder where a store would take someone's file, and no other" with scenarios {
   with_full_store(() => {
+    _ = kill_put()
     taken = files_in("db")
     for n, name in taken + ["notes", "lost+found/1.index"] {
       write_file("mine{n}/{name}", "precious")
@@ -488,8 +489,16 @@ test "a failed read of any file gives 3, unless damage is found as well" with sc
 }
 
 test "verify isn't misled by a change beside it" with scenarios {
-  change = each("db shed 1", "db remove wing a")
+  change = each("db shed 1", "db remove wing a", "db put wing b in")
   with_full_store(() => check_concurrent("db verify", change, reads: ["db list"]))
+}
+
+test "verify isn't misled at any moment of a put, whether it's stored or refused" with scenarios {
+  put = each("db put wing b in", "db put wing b bad --tile 2")
+  with_full_store(() => {
+    write_file("bad", "{small_grid}oops\n")
+    check_concurrent(put, "db verify", reads: ["db list"])
+  })
 }
 
 test "a raw grid is signed and little-endian, both ways" with scenarios {
@@ -773,4 +782,117 @@ test "a catalog from a history that was given up doesn't take a newer grid for i
       [:put, :restore(1), :move_away, :put, :restore(1), :remove(1)],
     )
   )
+}
+
+test "under an older catalog, reading and dry runs work as before" with scenarios {
+  command = each("get wing a", "list", "show wing a", "shed 1 --dry-run", "capacity 72 --dry-run")
+  with_older_catalog(["b"], _ => {
+    result = run_command("db {command}")
+    for name in grid_files_of_store().filter(name => name.starts_with("2.")) {
+      remove_file("db/grids/{name}")
+    }
+
+    expect result.exit_code == 0 and result == run_command("db {command}")
+  })
+}
+
+// They may be what a killed put of an earlier build left, or a grid that it stored.
+test "files that no put has marked are kept, until they're moved away" with scenarios {
+  name = each("2.index", "2.layer0", "7.layer15", "18446744073709551615.index")
+  with_full_store(() => {
+    write_file("db/grids/{name}", "a newer grid\n")
+    before = whole_store()
+    expect run_command("db remove wing a") == older(2)
+    expect run_command("db verify") == CommandResult { ..older(2), stdout: "wing/a: sound\n" }
+    expect whole_store() == before
+
+    remove_file("db/grids/{name}")
+    _ = strata("verify")
+    _ = strata("remove wing a")
+  })
+}
+
+test "verify reports a damaged grid as well as an older catalog" with scenarios {
+  with_older_catalog(["b"], _ => {
+    remove_file("db/grids/1.index")
+    expect run_command("db verify")
+      == CommandResult { ..older(2), stdout: "wing/a: the file db/grids/1.index is missing\n" }
+  })
+}
+
+test "a running put isn't damage, and a catalog that's copied meanwhile is older" with scenarios {
+  with_store(() => {
+    process = stalled_put("a")
+    expect not grid_files_of_store().is_empty() and strata("verify") == ""
+    backup = file("db/catalog")
+    process.close_input()
+    expect process.wait_for_exit(1s) == 0
+    write_file("db/catalog", backup)
+    expect run_command("db study wing --accuracy 1") == older(1)
+  })
+}
+
+test "a put that fails deletes nothing if the catalog went back while it ran" with scenarios {
+  with_older_catalog(["b"], right => {
+    backup = file("db/catalog")
+    write_file("db/catalog", right)
+    process = stalled_put("c")
+    write_file("db/catalog", backup)
+    before = whole_store()
+    process.type_text("oops\n")
+    expect process.wait_for_exit(1s) == 1 and whole_store() == before
+  })
+}
+
+test "verify isn't misled by puts that begin, fail and end beside it" with scenarios {
+  with_store(() => {
+    write_file("in", "1,2\n")
+    write_file("bad", "1,2\n3,4\noops\n")
+    simulate(only: [], () => {
+      commands = ["verify", "put wing a bad --tile 2", "put wing b bad --tile 2", "put wing c in"]
+      processes = commands.map(command => scenarios.start_command("db {command}"))
+      expect processes.map(process => process.wait_for_exit(1h)) == [0, 1, 1, 0]
+    })
+  })
+}
+
+test "whatever fails, a put's grid is either cleared away or safe from an older catalog"
+    with scenarios {
+  with_full_store(() => {
+    backup = file("db/catalog")
+    _ = strata("capacity 1M")
+    before = files_in("db")
+    var exit_code = 1
+
+    // A power cut may undo a put that was killed before its last sync. So it comes before the test
+    // looks for the grid, or not at all.
+    is_cut = each(false, true)
+    simulate(except: if is_cut { [] } else { [:power_loss] }, () => {
+      exit_code = run_command("db put wing b in").exit_code
+    })
+
+    if is_cut { scenarios.power_loss() }
+    is_stored = strata("verify").contains("wing/b")
+    expect is_stored or exit_code != 0
+    write_file("db/catalog", backup)
+    if is_stored {
+      expect run_command("db study wing --accuracy 11") == older(2)
+    } else {
+      _ = strata("study wing --accuracy 11")
+      expect files_in("db") == before
+    }
+  })
+}
+
+test "whatever fails while a killed put is cleared, the next change finishes that" with scenarios {
+  with_full_store(() => {
+    before = grid_files_of_store()
+    _ = kill_put()
+    simulate(() => { _ = run_command("db study wing --accuracy 11") })
+    if each(false, true) { scenarios.power_loss() }
+
+    _ = strata("verify")
+    _ = strata("study wing --accuracy 12")
+    expect grid_files_of_store() == before
+  })
 }

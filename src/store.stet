@@ -211,6 +211,16 @@ fn sweep(folder: Path) -> Catalog {
     }
   }
 
+  // A file that's numbered past the catalog's grids goes only if its put is marked as unfinished.
+  claim before delete(_, name) {
+    last load returned catalog
+      and last marks.list returned marked
+      and (grid_files.id_of(name) is not some(id)
+        or id < catalog.next_id
+        or any mark in marked { mark.kind == :unfinished and mark.id == id })
+  }
+
+  claim if fails OlderCatalog(_) { delete never called and marks.remove never called }
   claim never uses files except [files.read, io.sync, delete, marks.remove]
 
   saved = load(folder)
