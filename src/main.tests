@@ -3,6 +3,7 @@ import server/scenarios {
   CommandResult, check_all_or_nothing, check_concurrent, read_file, read_file_bytes, remove_file,
   run_command, write_file,
 }
+import sim
 import unix
 import ./samples
 
@@ -852,6 +853,20 @@ test "verify isn't misled by puts that begin, fail and end beside it" with scena
       commands = ["verify", "put wing a bad --tile 2", "put wing b bad --tile 2", "put wing c in"]
       processes = commands.map(command => scenarios.start_command("db {command}"))
       expect processes.map(process => process.wait_for_exit(1h)) == [0, 1, 1, 0]
+    })
+  })
+}
+
+test "verify isn't misled by a put that ends while it looks" with scenarios {
+  (rest, exit_code) = each(("", 0), ("oops\n", 1))
+  with_store(() => {
+    put = stalled_put("a")
+    simulate(only: [], () => {
+      sim.set_max_delay(1s)
+      verify = scenarios.start_command("db verify")
+      put.type_text(rest)
+      put.close_input()
+      expect (verify.wait_for_exit(1h), put.wait_for_exit(1h)) == (0, exit_code)
     })
   })
 }
