@@ -1,27 +1,10 @@
 # Notes
 
 ## Open questions
-- **Is one unit of error worth the same in every study?** The spec doesn't say how a grid is scaled.
-  The store never learns the scale, and compares errors as plain integers. A study that is scaled
-  more finely therefore keeps its layers longer.
-- **What is "the most bytes for the least added error"?** It's taken as a ratio: the next layer to go
-  is the one that frees the most bytes for each unit that it adds to its grid's bound. The store
-  doesn't search for the best set of layers, so the last drop may free more than was needed, and add
-  more error. Asked for 100 bytes, it takes a large grid from ±8 to ±128, where taking a small one
-  to ±8 would do. The alternative is to count only the bytes that are still needed, which loses less
-  now and may lose more over many puts.
-- **When does space run short?** When the grids' files would pass a capacity that the operator sets,
-  or when the operator asks for space. A full disk drops nothing by itself.
-- **Should a store refuse to run on an older catalog?** If only the catalog is restored from a
-  backup, `verify` says that all is sound, and the next change deletes every newer grid, even if
-  that change is refused. Their files look like those of a put that didn't finish. The alternative
-  is to set such files aside, where they'd take up space until the operator deleted them.
 - **Should text input be stricter?** Text that's cut off inside its last number is stored with the
   wrong number, even with `--shape`. Two tabs count as one gap, so if every row has as many empty
   cells, values shift to the left. Requiring a final newline and single tabs would catch both, and
   refuse some files that are sound.
-- **May a stalled `put` hold up `shed` and `remove`?** It does, for as long as its pipe stays open.
-  The alternative is to write a grid before taking a turn, which lets several fill the disk at once.
 
 ## Rules that must always hold
 1. With all its layers, my grid reads back exactly.
@@ -32,11 +15,19 @@
 5. I get the tolerance that I ask for, from only the layers that it needs, or else I'm refused.
 6. Precision is only given up for space that is needed, and the cheapest goes first. A command
    that is refused drops nothing.
-7. A crash or a failing disk leaves the store as it was before my command or after it, and a
-   damaged file is reported and never read as numbers.
+7. A crash or a failing disk leaves the store as it was before my command or after it, and it
+   takes changes without my help. A damaged file is reported and never read as numbers.
 8. A store that an earlier build wrote still reads back.
+9. Whichever older catalog I restore, no command deletes or overwrites the files of a grid that
+   `put` has since reported as stored.
 
 ## Other rules
+- Errors are compared as plain integers across studies. The store never learns a grid's scale.
+- The next layer to go is the one that frees the most bytes for each unit that it adds to its grid's
+  bound. That holds even where the last drop frees more than was needed, and adds more error.
+- Space is short only when the grids' files would pass the capacity, or when I ask for space. A full
+  disk drops nothing by itself.
+- A stalled `put` may hold up other changes, for as long as its pipe stays open.
 - A small layer may hide large ones behind it. So the drops are planned a second time, with each
   layer judged together with the coarser ones that may follow it. That plan is used if the errors
   that it adds come to less.
@@ -45,8 +36,8 @@
 - If a large layer has to go anyway, cheaper ones are spared where the space is found without them.
 - A new grid competes for room like any other, so it may lose layers as it's stored.
 - A grid's name can't be used again until the grid is removed. A study can't be removed.
-- `init` refuses a folder that has a `catalog`, a `spare` or anything in grids/. A store leaves the
-  folder's other files alone.
+- `init` refuses a folder that has a `catalog`, a `spare`, a `put-N.latest`, a `put-N.unfinished` or
+  anything in grids/. A store leaves the folder's other files alone.
 - A name is any text that isn't empty and has no ASCII control character. One that isn't UTF-8
   works, but isn't printed as it was typed.
 - A blank line in a text grid is an error, since it may stand for a missing row. So is a carriage
@@ -61,5 +52,10 @@
 - `get` fails with code 3 if it can't state its error, though the values have been written by then.
 - A `put` fails with code 3, and stores nothing, if the disk has no room for the spare file too.
 - A command that fails with code 3 may still have made its change, whole. `list` shows which.
-- The next change deletes any `ID.index` or `ID.layerN` in grids/ that the catalog doesn't list. So
-  a catalog must only be restored from a backup together with its grids.
+- The next change deletes any `ID.index` or `ID.layerN` in grids/ that the catalog doesn't list, if
+  its number is one that the catalog has passed, or its put is marked as unfinished. Any other such
+  file means that the catalog is older than the grids.
+- The number in the message about an older catalog is the first that the catalog hasn't reached,
+  whether or not a file has it. A change gives that message before any refusal of its own, and
+  `verify` gives it in place of its count of unreadable grids.
+- A stored grid's number isn't used again, even under an older catalog, so numbers may be skipped.

@@ -48,6 +48,8 @@ strata: the studies' accuracy allows freeing 0 bytes, of the 1 needed
 - **The capacity** counts the files in STORE/grids. A new grid is written in full before anything is
   dropped for it, so leave the disk room for one more grid and a few copies of the catalog. If the
   disk does fill, the store gives up a small spare file so that `shed` and `remove` can still run.
+- **Errors are compared as plain integers,** across all studies. So a study that's scaled more finely
+  keeps its layers longer, at the others' cost.
 - **Commands that change the store take turns,** so a `put` from a slow pipe holds up the others.
   Readers never wait.
 - **The exit code** is 1 for a refusal, 2 for a wrong command line, 3 if reading or writing failed,
@@ -57,6 +59,32 @@ On four cores, a smooth but noisy grid of 10,000 by 10,000 (400 MB as i32, 117 M
 stored in 1.1 s and read in 0.7 s, in 23 MB of memory. Memory grows with a grid's width, since one
 row of tiles is held at a time, and by a few hundred bytes for each tile, since the whole index is
 held. So very small tiles are costly.
+
+## Restoring a catalog
+Each grid has a number, and its files are `grids/N.index` and `grids/N.layerK`. If grids/ has files of
+a grid that was stored after STORE/catalog was saved, every change exits with 4 and touches nothing:
+
+```console
+$ strata db shed 1
+strata: the catalog is older than the grids, and their files from number 2 on are unknown to it: put the right catalog back, or move those files out of grids/
+```
+
+`verify` reports on the listed grids, then says the same and exits with 4. `get`, `list`, `show` and
+dry runs still work. Put the right catalog back, or move the files from that number on out of grids/,
+and the store works again with no further step. Only move them back in together with a catalog that
+lists them, since one that has passed their numbers takes them for a removed grid's.
+
+- **A failed or killed `put` is cleared by the next change,** which knows it by the file
+  `put-N.unfinished` beside the catalog. Without that file the store can't tell, so it keeps the
+  grid's files and refuses as above. That's so for what a killed `put` of an earlier build left.
+- **An older catalog goes unnoticed if no grid that was stored since has files in grids/:** none was
+  stored, or all were removed or moved away. The studies, their accuracies and the capacity then go
+  back to what they were, without a word. Layers and grids that have gone since are reported as
+  missing by `verify` and `get`, but don't stop a change.
+- **Restore the catalog alone, or the whole folder in place of the old one.** The `put-N` files belong
+  to the store. `put-N.latest` keeps a number from being used twice, which would let a catalog take a
+  newer grid for its own. Earlier builds didn't write it, so until this build has stored a grid, going
+  back to an older catalog may reuse their numbers. After that, don't restore a catalog that had them.
 
 ## What's proved
 These hold for every input, in commands that don't panic or run out of memory.
@@ -77,8 +105,13 @@ These hold for every input, in commands that don't panic or run out of memory.
   and setting an accuracy changes no grid.
 - **No file is deleted while the catalog lists it,** so none that a study requires. This is about the
   catalog that was last loaded, and the names that the sweep passes to `delete`. Nothing else changes
-  files but the code that writes a new grid, the catalog, the spare file or `get`'s output. That the
-  lock keeps the catalog current, and that dropped files do go, finest first, are only tested.
+  files but the code that writes a new grid, the catalog, a put's marks, the spare file or `get`'s
+  output. That the lock keeps the catalog current, and that dropped files do go, finest first, are
+  only tested.
+- **A file that's numbered past the catalog's grids is deleted only if its put is marked as
+  unfinished,** and a sweep that calls the catalog older deletes nothing. Reading the number and the
+  mark from file names, that a stored grid has no such mark, that its number is new, and that changes
+  and `verify` do notice an older catalog, are only tested.
 - **Shedding gets the grids under its limit, or drops nothing.** It drops nothing if they already
   fit, no grid could have kept the last layer that it lost, and the drops that it returns are just
   those that it made. That the cheapest go first, that it's refused only when it has to be, and the
@@ -94,6 +127,8 @@ These hold for every input, in commands that don't panic or run out of memory.
   values among ordinary ones, and tiles of up to 128 by 128.
 - Random histories of commands are tested by measuring what comes back against what was put. They
   also check that no layer goes needlessly, and that a refused command changes nothing.
+- Other histories restore earlier catalogs, kill puts and move files away. Changes have to stop, and
+  touch nothing, just while a grid's file is newer than the catalog.
 - test/stores/ has a whole store that an earlier build wrote, which has to read back and take
   changes. The proofs would allow the format to change, and this doesn't.
 - Nothing is proved about crashes or damage. Kills, power cuts, failing and full disks, damaged

@@ -11,7 +11,7 @@ pub type Study { pub readonly accuracy: u64, pub readonly grids: Map<Name, Grid>
   claim every _, grid in @grids { grid.error() <= @accuracy }
 
 // A grid's id names its files. It's never used again, so a reader can't open another grid's by
-// mistake.
+// mistake, and a grid that's stored later has an id of at least `next_id`.
 pub type Catalog {
   pub capacity: Size,
   pub readonly next_id: Size = 1,

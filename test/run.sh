@@ -53,3 +53,30 @@ code=0
 "$PROGRAM" db get wing top --out link || code=$?
 test "$code" = 1
 test ! -e db/grids/9.index
+
+# A put that's running isn't damage, and what a killed one leaves is cleared by the next change.
+cp db/catalog backup
+ls -R db > before
+"$PROGRAM" db put wing killed - --tile 2 < pipe &
+writer=$!
+exec 3> pipe
+printf '1,2\n3,4\n' >&3
+while [ ! -e db/grids/3.layer0 ] && kill -0 "$writer"; do sleep 0.01; done
+"$PROGRAM" db verify
+kill -KILL "$writer"
+wait "$writer" || true
+exec 3>&-
+"$PROGRAM" db study wing --accuracy 10
+ls -R db | cmp - before
+
+# A put keeps the catalog's permissions, and its grid is safe from an older catalog.
+chmod 640 db/catalog
+echo 1,2 | "$PROGRAM" db put wing newer -
+ls -l db/catalog | grep -q '^-rw-r-----'
+cp db/catalog right
+cp backup db/catalog
+code=0
+"$PROGRAM" db remove wing noise || code=$?
+test "$code" = 4
+cp right db/catalog
+"$PROGRAM" db verify | grep -qxF 'wing/newer: sound'
