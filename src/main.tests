@@ -911,3 +911,15 @@ test "whatever fails while a killed put is cleared, the next change finishes tha
     expect grid_files_of_store() == before
   })
 }
+
+test "text that's cut off inside its last number is refused, and nothing is dropped"
+    with scenarios {
+  shape = each("", "--shape 2x2")
+  with_full_store(() => {
+    _ = strata("capacity 160")  // There's room for what was given, if layers are dropped.
+    before = whole_store()
+    expect run_command("db put wing b - {shape}", "101325,101300\n101280,101")
+      == failure(1, "row 2 has no line end (LF or CR LF), so the input may be cut off")
+    expect whole_store() == before
+  })
+}
