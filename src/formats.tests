@@ -26,3 +26,30 @@ test "the usual line endings are accepted" {
   between = each(",", ", ", " ", "\t")
   expect rows_in("1{between}2{ending}3{between}4{ending}") == [[1, 2], [3, 4]]
 }
+
+type Cells = List<(Int, Int)> where 1 <= it.size <= 4
+
+test "wherever a text grid is cut, it gives just its whole rows or is refused" (cells: Cells) {
+  start = each("", "\u{feff}")
+  (between, ending) = each((",", "\n"), (" ", "\r\n"), ("\t", "\t\n"), (", ", "\r\r\n"))
+  var text = copy start.bytes, rows = List<List<Int>>()
+  for (left, right) in cells {
+    line = "{left}{between}{right}{ending}"
+    for size in 1..line.size {
+      expect rows_in(text + line.bytes[..size]) fails Problem(problem)
+        and "{problem}".starts_with("row {rows.size + 1} has no line end")
+    }
+
+    text.extend(line)
+    rows.push([left, right])
+    expect rows_in(text) == rows
+  }
+}
+
+// The input is read in pieces, the first of 4,096 bytes, and a line's end may lie across two.
+test "a long row is whole only with its line end" {
+  row = "7".pad_start(each(4093..=4097))
+  expect rows_in("{row}\r\n") == [[7]]
+  expect rows_in("{row}\r") fails Problem(_)
+  expect rows_in(row) fails Problem(_)
+}
