@@ -1,10 +1,7 @@
 # Notes
 
 ## Open questions
-- **Should text input be stricter?** Text that's cut off inside its last number is stored with the
-  wrong number, even with `--shape`. Two tabs count as one gap, so if every row has as many empty
-  cells, values shift to the left. Requiring a final newline and single tabs would catch both, and
-  refuse some files that are sound.
+None.
 
 ## Rules that must always hold
 1. With all its layers, my grid reads back exactly.
@@ -20,6 +17,7 @@
 8. A store that an earlier build wrote still reads back.
 9. Whichever older catalog I restore, no command deletes or overwrites the files of a grid that
    `put` has since reported as stored.
+10. A text grid that's cut off inside a row is refused.
 
 ## Other rules
 - Errors are compared as plain integers across studies. The store never learns a grid's scale.
@@ -42,6 +40,8 @@
   works, but isn't printed as it was typed.
 - A blank line in a text grid is an error, since it may stand for a missing row. So is a carriage
   return or a form feed between two values, since it may stand for the end of one.
+- A text row with no line end is reported as cut off, whatever else is wrong inside it. So is a file
+  whose rows all end in a bare carriage return.
 - A window is read with its grid's layers and stated with its grid's bound, which may be more than
   the error of any value inside it.
 - A value that's read back is never outside the range of its tile's true values.

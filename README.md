@@ -44,7 +44,9 @@ strata: the studies' accuracy allows freeing 0 bytes, of the 1 needed
 
 - **Values** are 64-bit integers, and errors are in the same units. A grid is text, with a line for
   each row and commas or spaces between values, or raw little-endian with `--format i16`, `i32` or
-  `i64`. A raw input needs `--shape ROWSxCOLUMNS`. Text may have it too, to catch missing rows.
+  `i64`. A raw input needs `--shape ROWSxCOLUMNS`.
+- **Every row of text ends in LF or CR LF,** the last too, or it's refused as possibly cut off. A cut
+  just after a line end is caught only by `--shape`, which text may have as well.
 - **The capacity** counts the files in STORE/grids. A new grid is written in full before anything is
   dropped for it, so leave the disk room for one more grid and a few copies of the catalog. If the
   disk does fill, the store gives up a small spare file so that `shed` and `remove` can still run.
@@ -129,6 +131,7 @@ These hold for every input, in commands that don't panic or run out of memory.
   also check that no layer goes needlessly, and that a refused command changes nothing.
 - Other histories restore earlier catalogs, kill puts and move files away. Changes have to stop, and
   touch nothing, just while a grid's file is newer than the catalog.
+- Text grids are cut at each of their bytes, and have to give just their whole rows or be refused.
 - test/stores/ has a whole store that an earlier build wrote, which has to read back and take
   changes. The proofs would allow the format to change, and this doesn't.
 - Nothing is proved about crashes or damage. Kills, power cuts, failing and full disks, damaged

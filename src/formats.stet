@@ -14,6 +14,7 @@ pub type Problem =
   | empty
   | not_an_integer(row: Size, column: Size)
   | line_break(row: Size)
+  | no_line_end(row: Size)
   | ragged(row: Size, expected: Size, found: Size)
   | too_short(whole_rows: Size)
   | too_long
@@ -25,6 +26,7 @@ pub Problem is Shown {
       :empty => "the input has no values"
       :not_an_integer(row, column) => "value {column} of row {row} isn't a 64-bit integer"
       :line_break(row) => "row {row} has a line break inside it, and rows must end in LF or CR LF"
+      :no_line_end(row) => "row {row} has no line end (LF or CR LF), so the input may be cut off"
       :ragged(row, expected, found) => {
         "row {row} has {found} values where {expected} were expected"
       }
@@ -69,11 +71,21 @@ pub fn RowReader.advance(edit self) -> Bool {
   true
 }
 
+const byte_order_mark = "\u{feff}"
+
 fn RowReader.read_line(edit self) {
   expected: Size? = if @rows_read == 0 { @shape?.columns } else { @row.size }
 
-  // There's no line if the input is just a byte-order mark.
-  line = @input.read_line() else fail Problem.empty
+  // The LF is consumed but isn't returned. A CR before it stays, and is read as a trailing space.
+  start = @input.position()
+  taken = @input.read_until('\n') else panic("there's more input")
+  var line = taken[..]
+  if @rows_read == 0 { line = line.strip_prefix(byte_order_mark) else line }
+  if @input.position() - start == taken.size {
+    if line.is_empty() { fail Problem.empty }  // The input is just a byte-order mark.
+    fail Problem.no_line_end(@rows_read + 1)
+  }
+
   parse_line(line, @rows_read + 1, edit @row)
   if expected is some(size) and @row.size != size {
     fail Problem.ragged(@rows_read + 1, size, @row.size)

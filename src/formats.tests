@@ -15,7 +15,7 @@ test "whatever byte ends its rows, a text grid is read as it was meant or refuse
   for code in 0..256 {
     ending = u8(code)
     if ending is '0'..='9' | '+' | '-' | ',' | ' ' | '\t' { continue }  // A row may have these.
-    rows = rows_in(concat([first, [ending], second])) catch Problem(_) { continue }
+    rows = rows_in(concat([first, [ending], second, "\n"])) catch Problem(_) { continue }
     expect rows == [[1, 2], [3, 4]]
   }
 }

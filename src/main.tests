@@ -153,20 +153,21 @@ test "put drops layers to make room, the new grid's too" with scenarios {
   })
 }
 
-table Refused | arguments: Str                              | input: Str            | message: Str {
-  no_study    | "tail b"                                    | "1"                   | "there's no study tail"
-  taken       | "wing a"                                    | "1"                   | "study wing already has a grid a"
-  empty       | "wing b"                                    | ""                    | "the input has no values"
-  blank_row   | "wing b"                                    | "1\n\n2\n"            | "row 2 has 0 values where 1 were expected"
-  ragged      | "wing b --tile 1"                           | "1,2\n3,4,5\n"        | "row 2 has 3 values where 2 were expected"
-  fraction    | "wing b --tile 2"                           | "1 2\n3 4\n5 6.5"     | "value 2 of row 3 isn't a 64-bit integer"
-  cut_csv     | "wing b --shape 2x1"                        | "1\n"                 | "the input ends early, in row 2"
-  narrow      | "wing b --shape 1x2"                        | "1\n"                 | "row 1 has 1 values where 2 were expected"
-  cut_raw     | "wing b -f i16 --shape 2x2"                 | "aabbccd"             | "the input ends early, in row 2"
-  long_raw    | "wing b -f i16 --shape 1x2"                 | "aabbc"               | "the input has more than its shape holds"
-  vast_raw    | "wing b -f i64 --shape 1x72057594037927936" | "a"                   | "the input ends early, in row 1"
-  huge        | "wing b"                                    | "9223372036854775808" | "value 1 of row 1 isn't a 64-bit integer"
-  no_room     | "wing b"                                    | "0,99999999999999"    | "the studies' accuracy allows freeing 4 bytes, of the 163 needed"
+table Refused | arguments: Str                              | input: Str              | message: Str {
+  no_study    | "tail b"                                    | "1"                     | "there's no study tail"
+  taken       | "wing a"                                    | "1"                     | "study wing already has a grid a"
+  empty       | "wing b"                                    | ""                      | "the input has no values"
+  only_mark   | "wing b"                                    | "\u{feff}"              | "the input has no values"
+  blank_row   | "wing b"                                    | "1\n\n2\n"              | "row 2 has 0 values where 1 were expected"
+  ragged      | "wing b --tile 1"                           | "1,2\n3,4,5\n"          | "row 2 has 3 values where 2 were expected"
+  fraction    | "wing b --tile 2"                           | "1 2\n3 4\n5 6.5\n"     | "value 2 of row 3 isn't a 64-bit integer"
+  cut_csv     | "wing b --shape 2x1"                        | "1\n"                   | "the input ends early, in row 2"
+  narrow      | "wing b --shape 1x2"                        | "1\n"                   | "row 1 has 1 values where 2 were expected"
+  cut_raw     | "wing b -f i16 --shape 2x2"                 | "aabbccd"               | "the input ends early, in row 2"
+  long_raw    | "wing b -f i16 --shape 1x2"                 | "aabbc"                 | "the input has more than its shape holds"
+  vast_raw    | "wing b -f i64 --shape 1x72057594037927936" | "a"                     | "the input ends early, in row 1"
+  huge        | "wing b"                                    | "9223372036854775808\n" | "value 1 of row 1 isn't a 64-bit integer"
+  no_room     | "wing b"                                    | "0,99999999999999\n"    | "the studies' accuracy allows freeing 4 bytes, of the 163 needed"
 }
 
 test "a put that's refused drops nothing and leaves nothing" with scenarios {
@@ -182,7 +183,7 @@ test "a change clears away an unfinished put, and nobody else's files" with scen
   with_store(() => {
     _ = kill_put()
     for name in ["1.index", "1.layer7", "notes.index"] { write_file("db/grids/{name}", "left") }
-    _ = strata("put wing flat -", "5,5")
+    _ = strata("put wing flat -", "5,5\n")
     expect grid_files_of_store() == ["1.index", "notes.index"]
   })
 }
@@ -251,7 +252,7 @@ test "whenever get is told to stop, it leaves the whole output or nothing" with 
 
 test "the extremes read back, from any spacing and line ending" with scenarios {
   with_store(() => {
-    _ = strata("put wing a -", " -9223372036854775808\t+0\r\n9223372036854775807 , -1")
+    _ = strata("put wing a -", " -9223372036854775808\t+0\r\n9223372036854775807 , -1\n")
     expect strata("get wing a") == "-9223372036854775808,0\n9223372036854775807,-1\n"
   })
 }
@@ -259,6 +260,8 @@ test "the extremes read back, from any spacing and line ending" with scenarios {
 test "rows that end in a bare carriage return aren't run together" with scenarios {
   with_store(() => {
     expect run_command("db put wing a -", "1 2\r3 4\r")
+      == failure(1, "row 1 has no line end (LF or CR LF), so the input may be cut off")
+    expect run_command("db put wing a -", "1 2\r3 4\r\n")
       == failure(1, "row 1 has a line break inside it, and rows must end in LF or CR LF")
     expect grid_files_of_store().is_empty()
   })
@@ -310,7 +313,7 @@ test "remove deletes a grid's files, and frees its name" with scenarios {
     _ = strata("remove wing a")
     expect grid_files_of_store().is_empty()
     expect run_command("db remove wing a") == failure(1, "study wing has no grid a")
-    _ = strata("put wing a -", "1")
+    _ = strata("put wing a -", "1\n")
     expect grid_files_of_store() == ["2.index"]
   })
 }
@@ -371,7 +374,7 @@ test "after any commands, each grid is off by just what's stated, within its stu
         :capacity(size) => "capacity {Int(size) * 8}"
       }
 
-      input = rows.map(row => row.map(value => "{value}").join(",")).join("\n")
+      input = rows.map(row => row.map(value => "{value}").join(",") + "\n").join("")
       used_before = bytes_on_disk()
       outcome = run_command("db {arguments}", input)
       if outcome.exit_code != 0 {
@@ -418,7 +421,7 @@ test "show lists a grid's layers, coarsest first" with scenarios {
 
 test "verify goes on past a damaged grid, and checks layers that add nothing" with scenarios {
   with_store(() => {
-    for name in ["a", "b", "c"] { _ = strata("put wing {name} -", "0,256") }
+    for name in ["a", "b", "c"] { _ = strata("put wing {name} -", "0,256\n") }
     expect strata("verify") == "wing/a: sound\nwing/b: sound\nwing/c: sound\n"
     write_file("db/grids/1.layer0", file("db/grids/1.layer0").map(byte => ~byte))
     remove_file("db/grids/3.index")
@@ -519,7 +522,7 @@ test "a raw grid is signed and little-endian, both ways" with scenarios {
 test "a value that doesn't fit the format is refused, and no file is left" with scenarios {
   (format, value) = each(("i16", 32768), ("i32", -2147483649))
   with_store(() => {
-    _ = strata("put wing a -", "1\n{value}")
+    _ = strata("put wing a -", "1\n{value}\n")
     expect run_command("db get wing a -f {format} -o out")
       == failure(1, "the value {value} doesn't fit in an {format}")
     expect read_file_bytes("out") is none
@@ -636,7 +639,7 @@ test "a store that was written earlier can be changed, and loses only what's dro
     kept = grid_files_of_store().filter(name => name != "1.layer1")
     _ = strata("study wing --accuracy 128")
     expect strata("shed 1").starts_with("dropped layer 1 of wing/slope: 506 bytes, ±8 -> ±128\n")
-    _ = strata("put wing new -", "7")
+    _ = strata("put wing new -", "7\n")
     expect grid_files_of_store() == kept + ["6.index"]
     check_earlier_grids(128)
   })
