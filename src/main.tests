@@ -926,3 +926,13 @@ test "text that's cut off inside its last number is refused, and nothing is drop
     expect whole_store() == before
   })
 }
+
+test "an empty cell between tabs is refused, and a tab at a row's end isn't" with scenarios {
+  with_store(() => {
+    expect run_command("db put wing a -", "1\t\t3\n4\t5\t\n")
+      == failure(1, "value 2 of row 1 isn't a 64-bit integer")
+    expect strata("put wing a -", "100000\t100015\t100255\t\r\n  104000 \t 101234   100077\n")
+      == "stored wing/a: 2x3, 3 of 3 layers, 73 bytes, exact\n"
+    expect run_command("db get wing a") == reading(small_grid, "3 of 3 layers: exact")
+  })
+}
