@@ -53,3 +53,33 @@ test "a long row is whole only with its line end" {
   expect rows_in("{row}\r") fails Problem(_)
   expect rows_in(row) fails Problem(_)
 }
+
+// The rows that the text gives, or what's wrong with it.
+fn outcome(text: Str) -> Text {
+  "{rows_in(text)}" catch Problem(problem) { "{problem}" }
+}
+
+test "cells between tabs are read as they are between commas, empty or not" {
+  cells = List.filled_by(each(2..=4), n => copy each("{n}", " -{n}  ", "", " "))
+  ending = each("\n", "\r\n")
+
+  // One tab may follow the last value, where a comma may not.
+  meant = if cells[cells.size - 1].is_blank() { cells[..cells.size - 1] } else { cells[..] }
+  expected = if meant[0].is_blank() {
+    copy "value 1 of row 1 isn't a 64-bit integer"
+  } else {
+    outcome(meant.join(",") + ending)
+  }
+
+  expect outcome(cells.join("\t") + ending) == expected
+}
+
+test "only spaces may come between a value and its tab" {
+  expect outcome("1 2 \t3  4\t \n") == "[[1, 2, 3, 4]]"
+  expect outcome("1 2\n3 4{each("\t", "\r", "\u{c}")}\t\n")
+    == "value 3 of row 2 isn't a 64-bit integer"
+}
+
+test "in a row with commas, tabs are just padding" {
+  expect outcome("\t1\t\t,\t\t2\t\t\n") == "[[1, 2]]"
+}
