@@ -43,8 +43,10 @@ strata: the studies' accuracy allows freeing 0 bytes, of the 1 needed
 | `verify` | Reads every grid and reports any damage. |
 
 - **Values** are 64-bit integers, and errors are in the same units. A grid is text, with a line for
-  each row and commas or spaces between values, or raw little-endian with `--format i16`, `i32` or
+  each row and commas, tabs or spaces between values, or raw little-endian with `--format i16`, `i32` or
   `i64`. A raw input needs `--shape ROWSxCOLUMNS`.
+- **An empty cell is refused.** In a row without commas, each tab has to follow a value, with nothing
+  but spaces between them. So a row may end in one tab, but can't begin with one.
 - **Every row of text ends in LF or CR LF,** the last too, or it's refused as possibly cut off. A cut
   just after a line end is caught only by `--shape`, which text may have as well.
 - **The capacity** counts the files in STORE/grids. A new grid is written in full before anything is

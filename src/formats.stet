@@ -118,8 +118,21 @@ fn parse_line(line: [u8], row_number: Size, edit row: List<Int>) {
   if line.has(',') {
     for cell in line.split(',') { add_cell(cell.trim(), row_number, edit row) }
   } else {
-    for cell in line.words() { add_cell(cell, row_number, edit row) }
+    var rest = line
+    loop {
+      (before, after) = rest.cut('\t')
+      for cell in before.words() { add_cell(cell, row_number, edit row) }
+      rest = after else break
+
+      // A tab that doesn't follow a value closes an empty cell.
+      if not ends_in_value(before) { fail Problem.not_an_integer(row_number, row.size + 1) }
+    }
   }
+}
+
+// Only spaces may come after it.
+inline fn ends_in_value(text: [u8]) -> Bool {
+  text.last_where(byte => byte != ' ') is some(last) and last.is_digit()
 }
 
 inline fn add_cell(cell: [u8], row_number: Size, edit row: List<Int>) {
