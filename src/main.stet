@@ -8,6 +8,7 @@ import ./catalog
 import ./commands
 import ./formats
 import ./grid_files
+import ./marks
 import ./options { Command, Options }
 import ./reports
 import ./shedding
@@ -20,9 +21,9 @@ claim never uses files except [
   io.lock,
   io.make_folders,
   io.save_or_print,
+  marks.add,
   spare.keep,
   spare.give_up,
-  store.begin_put,
   store.save,
   store.sweep,
   grid_files.Writer.add_row,
