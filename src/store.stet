@@ -4,6 +4,7 @@
 // Commands that change the store take turns, and those that read it take no lock.
 import bytes
 import crc
+import file_details
 import io
 import ./catalog { Catalog, Study }
 import ./grid_files { Damaged, Reader }
@@ -298,7 +299,7 @@ fn save(folder: Path, catalog: Catalog) {
     file = io.open_to_write(mark, create: false)
     file.write_at(0, seal(catalog))
     file.close()
-    io.rename(mark, "{folder}/catalog")
+    io.rename(mark, file_details.resolve_link("{folder}/catalog"))
   } else {
     io.save("{folder}/catalog", seal(catalog))
   }

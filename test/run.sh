@@ -80,3 +80,11 @@ code=0
 test "$code" = 4
 cp right db/catalog
 "$PROGRAM" db verify | grep -qxF 'wing/newer: sound'
+
+# The store's folder may be a link, and so may its catalog, which stays one.
+ln -s db linked
+mv db/catalog db/real
+ln -s real db/catalog
+echo 1,2 | "$PROGRAM" linked put wing linked -
+test -L db/catalog
+"$PROGRAM" db verify | grep -qxF 'wing/linked: sound'
