@@ -59,3 +59,4 @@ None.
   whether or not a file has it. A change gives that message before any refusal of its own, and
   `verify` gives it in place of its count of unreadable grids.
 - A stored grid's number isn't used again, even under an older catalog, so numbers may be skipped.
+  Earlier builds left no record of theirs, which limits rule 9 as README.md says.
