@@ -4,9 +4,9 @@
 None.
 
 ## Rules that must always hold
-1. With all its layers, my grid reads back exactly.
-2. Otherwise no value is off by more than the stated bound, and the bound isn't overstated: some
-   value of the grid is off by exactly that much.
+1. With all its layers, and its own fill if it has one, my grid reads back exactly.
+2. Otherwise no cell that has a value is off by more than the stated bound, and the bound isn't
+   overstated: one of them is off by exactly that much.
 3. No layer is dropped if that would break my study's required accuracy.
 4. No layer is dropped while a finer layer of its grid remains.
 5. I get the tolerance that I ask for, from only the layers that it needs, or else I'm refused.
@@ -18,8 +18,17 @@ None.
 9. Whichever older catalog I restore, no command deletes or overwrites the files of a grid that
    `put` has since reported as stored.
 10. A text grid that's cut off inside a row is refused.
+11. Whatever has been dropped, and at any tolerance, `get` writes the fill in every blank cell and in
+    no other, or fails.
+12. Layers, the values read back and every bound come from the cells that have values alone.
+13. The record of which cells are blank counts toward the capacity, and is never dropped.
 
 ## Other rules
+- A large noisy grid with one solid body takes at most 1% more room with `--fill` than without.
+- On the command line `nan` is in lower case, with no sign. In a text grid `+nan` is refused.
+- `get --fill` fails on a value that equals it even in a grid that was put without a fill. Only the
+  window's values count, as they're read back at that tolerance.
+- A grid's own fill has to fit `get`'s format even if no cell is blank.
 - Errors are compared as plain integers across studies. The store never learns a grid's scale.
 - The next layer to go is the one that frees the most bytes for each unit that it adds to its grid's
   bound. That holds even where the last drop frees more than was needed, and adds more error.
@@ -52,9 +61,9 @@ None.
 - `get` fails with code 3 if it can't state its error, though the values have been written by then.
 - A `put` fails with code 3, and stores nothing, if the disk has no room for the spare file too.
 - A command that fails with code 3 may still have made its change, whole. `list` shows which.
-- The next change deletes any `ID.index` or `ID.layerN` in grids/ that the catalog doesn't list, if
-  its number is one that the catalog has passed, or its put is marked as unfinished. Any other such
-  file means that the catalog is older than the grids.
+- The next change deletes any `ID.index`, `ID.blanks` or `ID.layerN` in grids/ that the catalog
+  doesn't list, if its number is one that the catalog has passed, or its put is marked as
+  unfinished. Any other such file means that the catalog is older than the grids.
 - The number in the message about an older catalog is the first that the catalog hasn't reached,
   whether or not a file has it. A change gives that message before any refusal of its own, and
   `verify` gives it in place of its count of unreadable grids.
