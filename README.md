@@ -34,7 +34,7 @@ strata: the studies' accuracy allows freeing 0 bytes, of the 1 needed
 |-|-|
 | `init --capacity SIZE` | Makes a store. A size is written as `4096`, `500G` or `2TiB`. |
 | `study NAME --accuracy ERROR` | Adds a study, or changes the largest error that it accepts. It can't ask for precision that's already gone. |
-| `put STUDY GRID FILE` | Stores a grid (`-` is standard input), and drops layers if it needs the room. `--tile` sets the tiles' side, which is 128 by default. |
+| `put STUDY GRID FILE` | Stores a grid (`-` is standard input), and drops layers if it needs the room. `--tile` sets the tiles' side, which is 128 by default. `--quiet` reports only the drops. |
 | `get STUDY GRID` | Prints a grid, or saves it to `--out`, and states its error on standard error. Without `--tolerance` it gives the best that's left. `--rows 0:100` and `--columns 50:60` read only a window's tiles. |
 | `shed SIZE` | Frees at least that many bytes. `--dry-run` only says what would go. |
 | `capacity SIZE` | Changes the capacity, and drops layers to fit it. It has `--dry-run` too. |

@@ -29,7 +29,8 @@ pub fn put(folder: Path, study: Name, name: Name, input: Path?, options: Put) {
     while rows.advance() { writer.add_row(rows.current()) }
     state.add_grid(study, name, writer.finish())
     drops = shedding.shrink_to(edit state, state.capacity)
-    report = reports.stored(state, study, name, drops)
+    report = reports.losses(drops)
+    if not options.quiet { report.add(reports.stored(state, study, name)) }
   })
 
   io.write_stdout(report)

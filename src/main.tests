@@ -153,6 +153,19 @@ test "put drops layers to make room, the new grid's too" with scenarios {
   })
 }
 
+test "a quiet put reports only its drops" with scenarios {
+  with_full_store(() => {
+    expect strata("put wing flat - --quiet", "5,5\n") == ""
+    _ = strata("remove wing flat")
+    expect strata("put wing b in --quiet") == """
+      dropped layer 0 of wing/a: 3 bytes, exact -> ±8
+      dropped layer 0 of wing/b: 3 bytes, exact -> ±8
+
+      """
+    expect strata("list").contains("  b: 2x3")
+  })
+}
+
 table Refused | arguments: Str                              | input: Str              | message: Str {
   no_study    | "tail b"                                    | "1"                     | "there's no study tail"
   taken       | "wing a"                                    | "1"                     | "study wing already has a grid a"

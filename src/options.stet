@@ -46,6 +46,7 @@ pub data Put {
   tile: TileSide = 128,   // the width and height of a tile
   format: Format = :csv,  // text with a line for each row, or raw little-endian integers
   shape: Shape?,          // the size that the input has to have
+  quiet: Bool,            // only report the layers that are dropped
 } where format == :csv or shape is not none, "a raw format needs --shape"
 
 pub data Get {

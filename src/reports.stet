@@ -34,8 +34,8 @@ pub fn layer_listing(catalog: Catalog, study: Str, name: Str) -> Text {
   text
 }
 
-pub fn stored(catalog: Catalog, study: Str, name: Str, drops: [Drop]) -> Text {
-  "{losses(drops)}stored {study}/{name}: {summary(catalog.grid(study, name))}\n"
+pub fn stored(catalog: Catalog, study: Str, name: Str) -> Text {
+  "stored {study}/{name}: {summary(catalog.grid(study, name))}\n"
 }
 
 pub fn shed(catalog: Catalog, drops: [Drop]) -> Text { "{losses(drops)}{usage(catalog)}\n" }
@@ -44,7 +44,7 @@ pub fn precision(reader: Reader) -> Text {
   "read {layer_count(reader.grid, reader.skipped)}: {bound(reader.error())}"
 }
 
-fn losses(drops: [Drop]) -> Text {
+pub fn losses(drops: [Drop]) -> Text {
   var text = ""
   for drop in drops {
     text.add("dropped layer {drop.level} of {drop.study}/{drop.grid}: {drop.bytes} bytes, ")
