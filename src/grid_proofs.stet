@@ -99,7 +99,11 @@ spec fn band_of(rows: [List<Int>], side: Positive, band: Int) -> [List<Int>] {
 
 spec fn encodes(outline: Outline, encoded: [List<u8>], tile: Original) -> Bool {
   tile.values.size <= Size.max_items()
-    and tiles.is_split_of(outline, layers_in(encoded, tile.height, tile.width), tile.values)
+    and tiles.is_split_of(
+      outline,
+      layers_in(encoded, tile.height, tile.width),
+      tiles.cells_of(tile.values, []),
+    )
 }
 
 spec fn holds_tiles(
@@ -275,7 +279,7 @@ proof fn tile_is_off_by(stored: Stored, rows: [List<Int>], band: Int, n: Int) {
     and tile.values.size == tile.height * tile.width
   claim tiles.is_off_by(
     stored.tile(band, n),
-    tile.values,
+    tiles.cells_of(tile.values, []),
     stored.index.entries[k].outline.error(stored.skipped),
   )
 
@@ -287,12 +291,12 @@ proof fn reads_tile(entry: Entry, files: [List<u8>], skipped: Size, tile: Origin
   require holds_tile(entry, files, tile), tile.values.size == tile.height * tile.width
 
   spec guesses = tile_in(entry.outline, pieces_in(entry, files, skipped), tile.height, tile.width)
-  claim tiles.is_off_by(guesses, tile.values, entry.outline.error(skipped))
+  claim tiles.is_off_by(guesses, tiles.cells_of(tile.values, []), entry.outline.error(skipped))
 
   spec layers = layers_in(pieces_in(entry, files, 0), tile.height, tile.width)
   spec dropped = min(skipped, layers.size)
   prove layers_in(pieces_in(entry, files, skipped), tile.height, tile.width) == layers[dropped..]
-  tiles.rebuilds(entry.outline, layers, tile.values, dropped)
+  tiles.rebuilds(entry.outline, layers, tiles.cells_of(tile.values, []), dropped)
 }
 
 proof fn finds_value(rows: [List<Int>], columns: Positive, side: Positive, y: Int, x: Int) {

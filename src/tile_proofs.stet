@@ -1,23 +1,30 @@
 // The proof that a tile reads back within its stated error.
 part of tiles
 
-// With every layer, a tile reads back exactly.
-pub proof fn reads_back_exactly(values: [Int], tile: Tile, guesses: List<Int>) {
-  require values.size > 0, tile == split(values)
-  require guesses == rebuild(tile.outline, tile.layers, values.size)
-  claim guesses == values
+// With every layer, a tile's values read back exactly.
+pub proof fn reads_back_exactly(values: [Int], blank: [Bool], tile: Tile, guesses: List<Int>) {
+  require values.size > 0, blank.is_empty() or blank.size == values.size
+  require tile == split(values, blank), guesses == rebuild(tile.outline, tile.layers, values.size)
+  claim cells_of(guesses, blank) == cells_of(values, blank)
 
-  rebuilds(tile.outline, tile.layers, values, 0)
+  rebuilds(tile.outline, tile.layers, cells_of(values, blank), 0)
 }
 
 // Without its finest layers, no value is off by more than the stated error, and one is off by just
 // that much.
-pub proof fn error_is_exact(values: [Int], tile: Tile, dropped: Size, guesses: List<Int>) {
-  require values.size > 0, tile == split(values), dropped <= tile.layers.size
+pub proof fn error_is_exact(
+  values: [Int],
+  blank: [Bool],
+  tile: Tile,
+  dropped: Size,
+  guesses: List<Int>,
+) {
+  require values.size > 0, blank.is_empty() or blank.size == values.size
+  require tile == split(values, blank), dropped <= tile.layers.size
   require guesses == rebuild(tile.outline, tile.layers[dropped..], values.size)
-  claim is_off_by(guesses, values, tile.outline.error(dropped))
+  claim is_off_by(guesses, cells_of(values, blank), tile.outline.error(dropped))
 
-  rebuilds(tile.outline, tile.layers, values, dropped)
+  rebuilds(tile.outline, tile.layers, cells_of(values, blank), dropped)
 }
 
 // Returns what `rebuild` does, for the claims of other modules.
@@ -27,55 +34,71 @@ pub spec fn rebuilt(outline: Outline, coarsest: [List<u8>], count: Int) -> [Int]
     .map(i => estimate(outline, joined(coarsest, dropped, i), outline.error(dropped)))
 }
 
-pub spec fn is_off_by(guesses: [Int], values: [Int], error: Int) -> Bool {
-  guesses.size == values.size
-    and (every i in 0..values.size { -error <= guesses[i] - values[i] <= error })
-    and any i in 0..values.size { guesses[i] - values[i] == error }
+// An error of 0 needs no value to show it, since a tile may have none.
+pub spec fn is_off_by(guesses: [Int], cells: [Int?], error: Int) -> Bool {
+  guesses.size == cells.size
+    and (every i in 0..cells.size { is_within(guesses[i], cells[i], error) })
+    and (error == 0 or any i in 0..cells.size { is_over_by(guesses[i], cells[i], error) })
 }
 
-pub proof fn rebuilds(outline: Outline, layers: [List<u8>], values: [Int], dropped: Size) {
-  require is_split_of(outline, layers, values), dropped <= layers.size
+// Any guess will do for a blank cell.
+pub spec fn is_within(guess: Int, cell: Int?, error: Int) -> Bool {
+  cell is not some(value) or -error <= guess - value <= error
+}
+
+pub spec fn is_over_by(guess: Int, cell: Int?, error: Int) -> Bool {
+  cell is some(value) and guess - value == error
+}
+
+pub proof fn rebuilds(outline: Outline, layers: [List<u8>], cells: [Int?], dropped: Size) {
+  require is_split_of(outline, layers, cells), dropped <= layers.size
 
   spec error = outline.error(dropped)
-  spec guesses = rebuilt(outline, layers[dropped..], values.size)
-  claim is_off_by(guesses, values, error)
+  spec guesses = rebuilt(outline, layers[dropped..], cells.size)
+  claim is_off_by(guesses, cells, error)
 
   // The lowest value's lost digits are all zero, so it's the one that is off by the whole error.
-  prove every i in 0..values.size {
-    -error <= guesses[i] - values[i] <= error
-      and if values[i] == outline.lowest { guesses[i] - values[i] == error }
+  prove every i in 0..cells.size {
+    is_within(guesses[i], cells[i], error)
+      and if cells[i] == outline.lowest { is_over_by(guesses[i], cells[i], error) }
   } by {
-    one_value(outline, layers, values, dropped, i)
+    one_value(outline, layers, cells, dropped, i)
   }
 }
 
-proof fn one_value(outline: Outline, layers: [List<u8>], values: [Int], dropped: Size, i: Int) {
-  require is_split_of(outline, layers, values), dropped <= layers.size, 0 <= i < values.size
+proof fn one_value(outline: Outline, layers: [List<u8>], cells: [Int?], dropped: Size, i: Int) {
+  require is_split_of(outline, layers, cells), dropped <= layers.size, 0 <= i < cells.size
 
   spec error = outline.error(dropped)
   spec guess = estimate(outline, joined(layers[dropped..], dropped, i), error)
-  claim -error <= guess - values[i] <= error
-  claim if values[i] == outline.lowest { guess - values[i] == error }
+  claim is_within(guess, cells[i], error)
+  claim if cells[i] == outline.lowest { is_over_by(guess, cells[i], error) }
 
-  spec offset = offset_of(values[i], outline.lowest)
+  spec offset = cell_offset(cells[i], outline.lowest)
   joins_digits(layers[dropped..], dropped, i, offset)
   parts_add_up(offset, dropped)
   has_no_more_digits(offset, outline.span, layers.size)
 }
 
-pub spec fn is_split_of(outline: Outline, layers: [List<u8>], values: [Int]) -> Bool {
+pub spec fn is_split_of(outline: Outline, layers: [List<u8>], cells: [Int?]) -> Bool {
   layers.size == outline.errors.size
     and low_digits(outline.span, outline.errors.size) == outline.span
-    and values.has(outline.lowest)
-    and values.all(value => outline.lowest <= value <= outline.lowest + outline.span)
+    and (layers.is_empty() or cells.has(outline.lowest))
+    and (every cell in cells {
+      cell is not some(value) or outline.lowest <= value <= outline.lowest + outline.span
+    })
     and every level in 0..layers.size {
-      layers[level].size == values.size
+      layers[level].size == cells.size
         and outline.errors[level] <= outline.span
-        and every i in 0..values.size {
-          layers[level][i] == digit(offset_of(values[i], outline.lowest), level)
-            and up_to(offset_of(values[i], outline.lowest), level) <= 2 * outline.errors[level]
+        and every i in 0..cells.size {
+          layers[level][i] == digit(cell_offset(cells[i], outline.lowest), level)
+            and up_to(cell_offset(cells[i], outline.lowest), level) <= 2 * outline.errors[level]
         }
     }
+}
+
+spec fn cell_offset(cell: Int?, lowest: Int) -> u64 {
+  if cell is some(value) { offset_of(value, lowest) } else { 0 }
 }
 
 // Returns what value i's digits in these layers are worth, where the first layer is at `level`.

@@ -3,6 +3,9 @@
 // Each value is kept as its offset above the tile's lowest value. Layer 0 holds the last
 // hexadecimal digit of every offset, layer 1 the digit before that, and so on. So the finest layer
 // is first.
+//
+// A blank cell has no value, and what `values` has in it means nothing. Wherever `blank` is passed,
+// it has a flag for each cell, or is empty if none is blank.
 
 part tile_proofs
 
@@ -26,17 +29,40 @@ pub fn Outline.error(self, dropped: Size) -> u64 {
   if lost == 0 { 0 } else { @errors[lost - 1] }
 }
 
-pub fn split(values: [Int]) -> Tile {
-  require not values.is_empty()
-  claim is_split_of(result.outline, result.layers, values)
+// Each cell's value, or none for one that's blank.
+pub spec fn cells_of(values: [Int], blank: [Bool]) -> [Int?] {
+  range_list(0, values.size).map(i => if blank.get(i) == true { none } else { some(values[i]) })
+}
 
-  lowest = values.min() else panic("a tile has values")
-  offsets = values.map(value => offset_of(value, lowest))
-  span = offsets.max() else panic("a tile has values")
+pub fn split(values: [Int], blank: [Bool] = []) -> Tile {
+  require not values.is_empty(), blank.is_empty() or blank.size == values.size
+  claim is_split_of(result.outline, result.layers, cells_of(values, blank))
+
+  // A blank cell is stored like the lowest value, so it adds nothing to the span or to any error.
+  lowest = lowest_value(values, blank) else 0
+  var offsets = values.map(value => offset_of(value, lowest))
+  for i, is_blank in blank {
+    if is_blank { offsets[i] = 0 }
+  }
+
+  span = offsets.max() else panic("a tile has cells")
   depth = span.bit_width().ceil_div(digit_bits)
   errors = List.filled_by(depth, level => error_without(offsets, level))
   layers = List.filled_by(depth, level => offsets.map(offset => digit(offset, level)))
   Tile { outline: Outline { lowest, span, errors }, layers }
+}
+
+// Returns none if every cell is blank.
+fn lowest_value(values: [Int], blank: [Bool]) -> Int? {
+  require blank.is_empty() or blank.size == values.size
+
+  if blank.is_empty() { return values.min() }
+  var lowest: Int? = none
+  for i, value in values {
+    if not blank[i] { lowest = min(lowest else value, value) }
+  }
+
+  lowest
 }
 
 // Rebuilds a tile's `count` values from its coarsest layers, which may be all of them or none.

@@ -39,3 +39,20 @@ test "the widest tile" {
   check_every_depth(values)
   expect split(values).outline.error(max_layers) == 1 << 63
 }
+
+test "a tile with blank cells is split as its values would be alone" (
+  first: Int,
+  rest: List<(Int, Bool)>,
+) {
+  cells = rest + [(first, false)]
+  tile = split(cells.map(cell => cell.0), cells.map(cell => cell.1))
+  alone = split(cells.filter(cell => not cell.1).map(cell => cell.0))
+  expect tile.outline == alone.outline
+
+  places = List.filled_by(cells.size, i => i).filter(i => not cells[i].1)
+  expect tile.layers.map(digits => places.map(i => digits[i])) == alone.layers
+}
+
+test "a tile that's all blank needs no layers" {
+  expect split([Int.min_value(), 7], [true, true]).layers.is_empty()
+}
