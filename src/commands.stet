@@ -17,7 +17,7 @@ pub table Refusal | message: LogLine {
 
 // The new grid competes with the others for room, so it may lose layers at once.
 pub fn put(folder: Path, study: Name, name: Name, input: Path?, options: Put) {
-  claim before Writer.new(_, id, _, _) { last store.begin_put returned id }
+  claim before Writer.new(_, id, _, _, _) { last store.begin_put returned id }
 
   var report = ""
   store.change(folder, (edit state) => {
@@ -75,7 +75,7 @@ pub fn get(folder: Path, study: Name, name: Name, options: Get) {
   if not window.fits(reader.grid.shape) { fail Refusal.outside_grid }
 
   var line = List<u8>()
-  io.save_or_print(out, add => reader.each_row(window, row => {
+  io.save_or_print(out, add => reader.each_row(window, (row, _) => {
     // Nothing else here waits, so this is the only place where Ctrl-C is noticed.
     if not tasks.yield_now() { fail io.Error { path: "the output", reason: :canceled } }
     line.clear()
@@ -133,7 +133,7 @@ pub fn verify(folder: Path) {
     for name, _ in study.grids {
       verdict = {
         reader = store.open_grid(folder, edit state, study_name, name, :all_that_remain)
-        reader.each_row(Window.whole(reader.grid.shape), _ => {})
+        reader.each_row(Window.whole(reader.grid.shape), (_, _) => {})
         copy "sound"
       } catch e {
         if e is catalog.Refusal(_) { continue }  // Another command has removed it since.

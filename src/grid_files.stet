@@ -2,6 +2,7 @@
 //
 //   ID.layerN   layer N's piece of each tile that has one, end to end
 //   ID.index    each tile's outline, and the place and checksum of each of its pieces
+//   ID.blanks   which cells are blank, if the grid has a fill
 //
 // A file is written once, under a name that the catalog has never used, and is never changed. The
 // catalog has the index's checksum, so every byte that's read has been checked.
@@ -9,11 +10,12 @@ import bytes { Bytes }
 import crc
 import io
 import parallel
-import ./grids { Grid, Index, Layer, Positive, Shape }
+import ./grids { Blanks, Fill, Grid, Index, Layer, Positive, Shape }
 import ./pieces
+import ./runs
 import ./tiles { Outline }
 
-part grid_format, grid_proofs
+part blank_record, grid_format, grid_proofs
 
 // The positions from `start` up to but not including `end`.
 pub data Span { start: Size, end: Size } where start < end
@@ -36,16 +38,19 @@ data TileIndex { tile_side: Positive, entries: List<Entry> }
 TileIndex is Bytes { is_saved = true }
 
 pub fn index_name(id: Size) -> Text { "{id}.index" }
+pub fn blanks_name(id: Size) -> Text { "{id}.blanks" }
 pub fn layer_name(id: Size, level: Size) -> Text { "{id}.layer{level}" }
 fn index_path(folder: Path, id: Size) -> Path { "{folder}/{index_name(id)}" }
+fn blanks_path(folder: Path, id: Size) -> Path { "{folder}/{blanks_name(id)}" }
 fn layer_path(folder: Path, id: Size, level: Size) -> Path { "{folder}/{layer_name(id, level)}" }
 
-// Returns which layer a file holds, counting the index as the coarsest of all, or none if the file
-// isn't a grid's.
+// Returns which layer a file holds, counting those that are always kept as the coarsest of all, or
+// none if the file isn't a grid's.
 pub fn level_of(name: Str) -> Int? {
   (id, kind) = name.cut('.')
   _ = try id.to_u64()
-  if kind == "index" { tiles.max_layers } else { (try (try kind).strip_prefix("layer")).to_int() }
+  if kind == "index" or kind == "blanks" { return tiles.max_layers }
+  (try (try kind).strip_prefix("layer")).to_int()
 }
 
 // Returns the id of the grid that a file belongs to, or none if it isn't a grid's.
@@ -92,34 +97,48 @@ pub type Writer {
   folder: Path,
   id: Size,
   pub readonly columns: Positive,
+  pub readonly fill: Fill?,
   index: TileIndex,
+  record: BlankWriter,
   rows: Size = 0,
   band: List<Int> = [],
+  blank: List<Bool> = [],  // a flag for each cell of `band`, if there's a fill
   layers: List<LayerFile> = [],
-  added: ProofOnly<List<List<Int>>> = proof_only([]),  // every row so far
-  files: ProofOnly<List<List<u8>>> = proof_only([]),   // what it has written to each layer's file
+  added: ProofOnly<List<List<Int?>>> = proof_only([]),  // every row so far
+  files: ProofOnly<List<List<u8>>> = proof_only([]),    // what it has written to each layer's file
 }
 
-pub fn Writer.new(folder: Path, id: Size, columns: Positive, tile_side: Positive) -> Writer {
+pub fn Writer.new(
+  folder: Path,
+  id: Size,
+  columns: Positive,
+  tile_side: Positive,
+  fill: Fill? = none,
+) -> Writer {
   claim result.is_ready() and result.added.is_empty()
 
-  Writer { folder, id, columns, index: TileIndex { tile_side, entries: [] } }
+  record = BlankWriter { path: blanks_path(folder, id) }
+  Writer { folder, id, columns, fill, index: TileIndex { tile_side, entries: [] }, record }
 }
 
 // It can take another row. No caller can prove that of a writer that has failed or finished.
 pub spec fn Writer.is_ready(self) -> Bool { @has_written(@rows / @index.tile_side) }
 
-pub fn Writer.add_row(edit self, row: [Int]) {
-  require row.size == @columns
+// If there's a fill, `blank` says which cells are blank, and what `row` has in those is ignored.
+pub fn Writer.add_row(edit self, row: [Int], blank: [Bool] = []) {
+  require row.size == @columns, blank.size == if @fill is none { 0 } else { row.size }
   proved require @is_ready()
-  claim if succeeds { @is_ready() and @added == old @added + [row] }
+  claim if succeeds {
+    @is_ready() and @added == old @added + [tiles.cells_of(row, blank)]
+  }
 
   spec side = @index.tile_side
   spec bands = @rows / side
-  proof keeps_tiles(@added, row, @columns, side, bands)
+  proof keeps_tiles(@added, tiles.cells_of(row, blank), @columns, side, bands)
   @band.extend(row)
+  @blank.extend(blank)
   @rows += 1
-  @added = proof_only(@added + [row])
+  @added = proof_only(@added + [tiles.cells_of(row, blank)])
   if @rows % @index.tile_side == 0 { @write_band() }
 }
 
@@ -151,6 +170,7 @@ pub fn Writer.finish(edit self) -> Grid {
   prove @rows / side * side <= @rows
   if not @band.is_empty() { @write_band() }
   index = write_index(index_path(@folder, @id), @index)
+  blanks: Blanks? = if @fill is some(fill) { @record.finish(fill) } else { none }
   for layer in @layers { layer.file.sync() }
   io.sync(@folder)
 
@@ -158,7 +178,7 @@ pub fn Writer.finish(edit self) -> Grid {
     Layer { bytes: @layers[level].size, error_without: worst_error(@index.entries, level + 1) }
   })
 
-  grid = Grid.new(@id, Shape { rows: @rows, columns: @columns }, index, layers)
+  grid = Grid.new(@id, Shape { rows: @rows, columns: @columns }, index, layers, blanks)
   prove every skipped in 0..=grid.layers.size {
     @stored(grid.shape, skipped).is_off_by(@added, grid.error_skipping(skipped))
   } by {
@@ -198,7 +218,9 @@ fn Writer.write_band(edit self) {
   spec side = @index.tile_side
   spec band = (@rows - 1) / side
   spec across = @columns.ceil_div(side)
-  band_tiles = encode_band(@band, proof_only(@added[band * side..]), @columns, @index.tile_side)
+  @record.add_band((@rows - 1) / @index.tile_side, @blank)
+  band_tiles =
+    encode_band(@band, @blank, proof_only(@added[band * side..]), @columns, @index.tile_side)
   for n, (outline, encoded) in take band_tiles {
     // Files only grow, so each tile that's in the index still reads as it did.
     invariant holds_tiles(@index.entries, @files, @added, @columns, side)
@@ -211,6 +233,7 @@ fn Writer.write_band(edit self) {
   }
 
   @band.clear()
+  @blank.clear()
 }
 
 fn Writer.write_pieces(edit self, encoded: [List<u8>]) -> List<Piece> {
@@ -258,44 +281,46 @@ fn Writer.write_piece(edit self, level: Size, piece: [u8]) -> Piece {
   Piece { at, size: piece.size, checksum: crc.crc32c(0, piece) }
 }
 
-// `band` is the `rows` end to end.
+// `band` and `blank` are the `rows` end to end.
 fn encode_band(
   band: [Int],
-  rows: ProofOnly<List<List<Int>>>,
+  blank: [Bool],
+  rows: ProofOnly<List<List<Int?>>>,
   columns: Positive,
   side: Positive,
 ) -> List<(Outline, List<List<u8>>)> {
-  proved require are_rows(rows, columns) and band == cut(rows, 0, columns)
+  proved require is_band(band, blank, rows, columns)
   claim result.size == columns.ceil_div(side)
   claim every n, tile in result { encodes(tile.0, tile.1, cut_tile(rows, columns, side, n)) }
 
-  parallel.filled_by(columns.ceil_div(side), n => encode_tile(band, rows, columns, side, n))
+  parallel.filled_by(columns.ceil_div(side), n => encode_tile(band, blank, rows, columns, side, n))
 }
 
 fn encode_tile(
   band: [Int],
-  rows: ProofOnly<List<List<Int>>>,
+  blank: [Bool],
+  rows: ProofOnly<List<List<Int?>>>,
   columns: Positive,
   side: Positive,
   n: Size,
 ) -> (Outline, List<List<u8>>) {
-  proved require are_rows(rows, columns) and band == cut(rows, 0, columns)
+  proved require is_band(band, blank, rows, columns)
   claim encodes(result.0, result.1, cut_tile(rows, columns, side, n))
 
   across = tile_span(n, side, columns)
   proof cut_size(rows, 0, columns)
   prove band.size / columns == rows.size
-  var values = List<Int>()
+  var values = List<Int>(), flags = List<Bool>()
   for y in 0..band.size / columns {
     proof cut_row(rows, 0, columns, y)
-    prove band[y * columns..][across.start..across.end] == rows[y][across.start..across.end]
     values.extend(band[y * columns..][across.start..across.end])
+    if not blank.is_empty() { flags.extend(blank[y * columns..][across.start..across.end]) }
   }
 
   proof cut_size(rows, across.start, across.end)
   prove across.size() == extent(n, side, columns)
-    and values == cut_tile(rows, columns, side, n).values
-  tile = tiles.split(values)
+    and tiles.cells_of(values, flags) == cut_tile(rows, columns, side, n).cells
+  tile = tiles.split(values, flags)
   encoded = tile.layers.map(digits => pieces.encode(digits, across.size()))
   prove layers_in(encoded, rows.size, across.size()) == tile.layers
   (tile.outline, encoded)
@@ -307,9 +332,10 @@ pub type Reader {
   pub readonly skipped: Size,
   index: TileIndex,
   files: List<io.File>,
+  record: BlankReader?,
 } where skipped <= grid.layers.size
 
-// Opens the index, and every layer but the `skipped` finest.
+// Opens the index, any record of blank cells, and every layer but the `skipped` finest.
 pub fn Reader.open(folder: Path, grid: Grid, skipped: Size) -> Reader {
   require grid.dropped <= skipped <= grid.layers.size
   claim if succeeds { result.grid == grid and result.skipped == skipped }
@@ -327,7 +353,8 @@ pub fn Reader.open(folder: Path, grid: Grid, skipped: Size) -> Reader {
 
   claim never uses files except [files.read]
   claim before io.open(path) {
-    any level in skipped..grid.layers.size { path == layer_path(folder, grid.id, level) }
+    path == blanks_path(folder, grid.id)
+      or any level in skipped..grid.layers.size { path == layer_path(folder, grid.id, level) }
   }
 
   name = index_name(grid.id)
@@ -341,7 +368,9 @@ pub fn Reader.open(folder: Path, grid: Grid, skipped: Size) -> Reader {
     files.push(file)
   }
 
-  Reader { grid, skipped, index, files }
+  var record: BlankReader? = none
+  if grid.blanks is some(blanks) { record = BlankReader.open(folder, grid.id, blanks) }
+  Reader { grid, skipped, index, files, record }
 }
 
 // Returns the most by which any value that it reads is off.
@@ -356,12 +385,17 @@ spec fn Reader.stored(self, files: [List<u8>]) -> Stored {
   Stored { shape: @grid.shape, index: @index, files, skipped: @skipped }
 }
 
-// Passes the window's rows to `visit` in order, and reads only the tiles that they touch.
-pub fn Reader.each_row<E>(self, window: Window, visit: fn([Int]) fails E | io.Error | Damaged) {
+// Passes the window's rows to `visit` in order, and reads only the tiles that they touch. With
+// each goes a flag for each cell that says whether it's blank, or no flags if its band has none.
+pub fn Reader.each_row<E>(
+  self,
+  window: Window,
+  visit: fn([Int], [Bool]) fails E | io.Error | Damaged,
+) {
   require window.fits(@grid.shape)
   claim never uses files except [files.read, visit]
   claim if succeeds { give_row.calls.size == window.rows.size() }
-  claim before give_row(row, _) {
+  claim before give_row(row, _, _) {
     every files: List<List<u8>> {
       if @reads(files) {
         row == @stored(files)
@@ -379,6 +413,7 @@ pub fn Reader.each_row<E>(self, window: Window, visit: fn([Int]) fails E | io.Er
 
     down = tile_span(band, side, @grid.shape.rows)
     rebuilt = @read_band(band, wanted)
+    blank = @read_blank(band, down.size())
     for y in max(down.start, window.rows.start)..min(down.end, window.rows.end) {
       invariant window.rows.start + give_row.calls.size == y
 
@@ -392,13 +427,29 @@ pub fn Reader.each_row<E>(self, window: Window, visit: fn([Int]) fails E | io.Er
         cuts_row(@stored(files), band, wanted, window.columns, y)
       }
 
-      give_row(inside, visit)
+      give_row(
+        inside,
+        flags_in_row(blank, @grid.shape.columns, y - down.start, window.columns),
+        visit,
+      )
     }
   }
 }
 
 // A claim can't name a callback's calls, so they go through here.
-inline fn give_row<E>(row: [Int], visit: fn([Int]) fails E) { visit(row) }
+inline fn give_row<E>(row: [Int], blank: [Bool], visit: fn([Int], [Bool]) fails E) {
+  visit(row, blank)
+}
+
+fn Reader.read_blank(self, band: Size, height: Size) -> List<Bool> {
+  record = @record else return []
+  record.read_band(band, height * @grid.shape.columns)
+}
+
+// Returns the flags in some columns of a band's row `y`.
+fn flags_in_row(blank: [Bool], width: Positive, y: Size, columns: Span) -> [Bool] {
+  if blank.is_empty() { blank } else { blank[y * width..][columns.start..columns.end] }
+}
 
 // Puts row `y` of each tile end to end.
 fn join_row(rebuilt: [List<Int>], height: Positive, y: Size, edit row: List<Int>) {
@@ -490,15 +541,16 @@ fn Reader.read_pieces(self, entry: Entry) -> List<List<u8>> {
       }
     }
 
-    piece = entry.pieces[level]
-    stored = @files[level - @skipped].read_exact(piece.at, piece.size)
+    stored = read_checked(@files[level - @skipped], entry.pieces[level])
       else fail Damaged { file: layer_name(@grid.id, level) }
-    if crc.crc32c(0, stored) != piece.checksum {
-      fail Damaged { file: layer_name(@grid.id, level) }
-    }
-
     found.push(stored)
   }
 
   found
+}
+
+// Returns none if the piece is cut short or damaged.
+fn read_checked(file: io.File, piece: Piece) -> List<u8>? {
+  stored = try file.read_exact(piece.at, piece.size)
+  if crc.crc32c(0, stored) == piece.checksum { stored } else { none }
 }

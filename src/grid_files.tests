@@ -15,7 +15,7 @@ fn write(rows: [List<Int>], tile_side: Positive) -> Grid {
 
 fn rows_of(grid: Grid, skipped: Size, window: Window) -> List<List<Int>> {
   var rows = List<List<Int>>()
-  Reader.open("grids", grid, skipped).each_row(window, row => rows.push(copy row))
+  Reader.open("grids", grid, skipped).each_row(window, (row, _) => rows.push(copy row))
   rows
 }
 
@@ -95,10 +95,7 @@ test "a window doesn't read other tiles" {
   expect rows_of(grid, 0, right) == [[3, 4]]
 }
 
-test "a changed, missing or extra byte in any file is reported" {
-  grid = write([[1, 200, 3], [40, 5, 6]], 2)
-  name = each("7.index", "7.layer0", "7.layer1")
-  good = io.read("grids/{name}")
+fn damaged_versions(good: [u8]) -> List<List<u8>> {
   var versions = [good + [0], copy good[..good.size - 1]].list()
   for at in 0..good.size {
     var bad = copy good
@@ -106,7 +103,13 @@ test "a changed, missing or extra byte in any file is reported" {
     versions.push(bad)
   }
 
-  for bad in versions {
+  versions
+}
+
+test "a changed, missing or extra byte in any file is reported" {
+  grid = write([[1, 200, 3], [40, 5, 6]], 2)
+  name = each("7.index", "7.layer0", "7.layer1")
+  for bad in damaged_versions(io.read("grids/{name}")) {
     Fs.files["grids/{name}"] = bad
     expect rows_of(grid, 0, Window.whole(grid.shape)) fails Damaged { file, .. } and file == name
   }
@@ -116,7 +119,10 @@ test "a file that's cut short under an open reader is reported" {
   grid = write([[1, 200, 3], [40, 5, 6]], 2)
   reader = Reader.open("grids", grid, 0)
   io.open_to_write("grids/7.layer1").resize(1)
-  expect reader.each_row(Window.whole(grid.shape), _ => {}) fails Damaged { file: "7.layer1", .. }
+  expect reader.each_row(Window.whole(grid.shape), (_, _) => {}) fails Damaged {
+    file: "7.layer1",
+    ..,
+  }
 }
 
 test "a finished grid survives a power cut" {
@@ -124,4 +130,76 @@ test "a finished grid survives a power cut" {
   grid = write(rows, 2)
   Disk.restart(each(0..10))
   expect rows_of(grid, 0, Window.whole(grid.shape)) == rows
+}
+
+// Each blank cell is given a value that would spoil its tile if it were used.
+fn write_cells(rows: [List<Int?>], tile_side: Positive) -> Grid {
+  io.make_folders("grids")
+  var writer = Writer.new("grids", 7, rows[0].size, tile_side, :nan)
+  for y, row in rows {
+    junk = if y % 2 == 0 { Int.min_value() } else { Int.max_value() }
+    writer.add_row(row.map(cell => cell else junk), row.map(cell => cell is none))
+  }
+
+  writer.finish()
+}
+
+fn cells_of(grid: Grid, skipped: Size, window: Window) -> List<List<Int?>> {
+  var rows = List<List<Int?>>()
+  Reader.open("grids", grid, skipped).each_row(window, (row, blank) => {
+    expect blank.is_empty() or blank.size == row.size
+    rows.push(List.filled_by(row.size, x => if blank.get(x) == true { none } else { some(row[x]) }))
+  })
+
+  rows
+}
+
+test "at each depth just the blank cells are blank, and the others have the stated error" (
+  height: Side,
+  width: Side,
+  tile_side: Side,
+  seed: u16,
+) {
+  rows = samples.field_with_blanks(height, width, seed)
+  grid = write_cells(rows, tile_side)
+  expect grid.bytes() == Fs.files.values().sum(file => file.size)
+  expect grid.blanks?.count == rows.sum(row => row.count(cell => cell is none))
+  for skipped in 0..=grid.layers.size {
+    whole = cells_of(grid, skipped, Window.whole(grid.shape))
+    expect samples.largest_cell_difference(whole, rows) == grid.error_skipping(skipped)
+
+    window = Window { rows: any_span(height), columns: any_span(width) }
+    expect cells_of(grid, skipped, window) == whole[window.rows.start..window.rows.end].map(
+      row => copy row[window.columns.start..window.columns.end]
+    )
+  }
+}
+
+const holed: List<List<Int?>> = [[1, none, 3], [40, 5, 6], [none, none, 7]]
+
+test "a changed, missing or extra byte in the record of blank cells is reported, at any depth" {
+  grid = write_cells(holed, 1 + each(0..3))
+  for bad in damaged_versions(io.read("grids/7.blanks")) {
+    Fs.files["grids/7.blanks"] = bad
+    for skipped in 0..=grid.layers.size {
+      expect cells_of(grid, skipped, Window.whole(grid.shape)) fails Damaged {
+        file: "7.blanks",
+        ..,
+      }
+    }
+  }
+}
+
+test "a window doesn't read the blank cells of other bands" {
+  grid = write_cells(holed, 2)
+  edit file = Fs.files["grids/7.blanks"]
+  file[0] ^= 1
+  bottom = Window { rows: Span { start: 2, end: 3 }, columns: Span { start: 1, end: 3 } }
+  expect cells_of(grid, 0, bottom) == [[none, 7]]
+}
+
+test "a finished grid's blank cells survive a power cut" {
+  grid = write_cells(holed, 2)
+  Disk.restart(each(0..10))
+  expect cells_of(grid, 0, Window.whole(grid.shape)) == holed
 }

@@ -13,29 +13,38 @@ pub proof fn reads_back_as_stated(writer: Writer, finished: Grid, reader: Reader
   spec left = window.columns.start
   claim every y in window.rows.start..window.rows.end {
     every n, value in stored.row(y, left, window.columns.end) {
-      -reader.error() <= value - writer.added[y][left + n] <= reader.error()
+      tiles.is_within(value, writer.added[y][left + n], reader.error())
     }
   }
 
-  claim any y, row in writer.added {
-    any x, value in row { stored.row(y, 0, row.size)[x] - value == reader.error() }
+  claim reader.error() == 0 or any y, row in writer.added {
+    any x, cell in row {
+      tiles.is_over_by(stored.row(y, 0, row.size)[x], cell, reader.error())
+    }
   }
 
   // With all its layers, it reads back exactly.
-  claim every y, row in writer.added { reader.skipped > 0 or stored.row(y, 0, row.size) == row }
+  claim every y, row in writer.added {
+    every x, cell in row {
+      reader.skipped > 0 or cell is none or cell == stored.row(y, 0, row.size)[x]
+    }
+  }
 
   prove stored == writer.stored(finished.shape, reader.skipped)
   prove stored.is_off_by(writer.added, reader.error())
 }
 
 // No value is off from `rows` by more than the error, and one is off by just that much.
-spec fn Stored.is_off_by(self, rows: [List<Int>], error: Int) -> Bool {
+spec fn Stored.is_off_by(self, rows: [List<Int?>], error: Int) -> Bool {
   (every y, row in rows {
-    every x, value in row { -error <= @value(y, x) - value <= error }
-  })
-    and any y, row in rows {
-      any x, value in row { @value(y, x) - value == error }
-    }
+    every x, cell in row { tiles.is_within(@value(y, x), cell, error) }
+  }) and (error == 0 or @reaches(rows, error))
+}
+
+spec fn Stored.reaches(self, rows: [List<Int?>], error: Int) -> Bool {
+  any y, row in rows {
+    any x, cell in row { tiles.is_over_by(@value(y, x), cell, error) }
+  }
 }
 
 // This many bands are in the files, and the rows after them are waiting in `band`.
@@ -44,7 +53,8 @@ spec fn Writer.has_written(self, bands: Int) -> Bool {
   bands >= 0
     and @rows == @added.size
     and are_rows(@added, @columns)
-    and @band == cut(@added[min(max(bands * side, 0), @rows)..], 0, @columns)
+    and is_band(@band, @blank, @added[min(max(bands * side, 0), @rows)..], @columns)
+    and @blank.size == (if @fill is none { 0 } else { @band.size })
     and @has_files()
     and @index.entries.size == bands * @columns.ceil_div(side)
     and holds_tiles(@index.entries, @files, @added, @columns, side)
@@ -61,55 +71,58 @@ spec fn Writer.is_same_grid(self, other: Writer) -> Bool {
   @folder == other.folder
     and @id == other.id
     and @columns == other.columns
+    and @fill == other.fill
     and @index.tile_side == other.index.tile_side
     and @rows == other.rows
     and @added == other.added
 }
 
-spec fn are_rows(rows: [List<Int>], columns: Int) -> Bool {
+spec fn are_rows(rows: [List<Int?>], columns: Int) -> Bool {
   every row in rows { row.size == columns }
 }
 
+spec fn is_band(band: [Int], blank: [Bool], rows: [List<Int?>], columns: Int) -> Bool {
+  are_rows(rows, columns)
+    and (blank.is_empty() or blank.size == band.size)
+    and tiles.cells_of(band, blank) == cut(rows, 0, columns)
+}
+
 // Returns these columns of each row, end to end.
-spec fn cut(rows: [List<Int>], start: Int, end: Int) -> [Int] {
+spec fn cut(rows: [List<Int?>], start: Int, end: Int) -> [Int?] {
   row = rows.last() else return []
   cut(rows[..rows.size - 1], start, end)
     + if 0 <= start <= end <= row.size { row[start..end] } else { [] }
 }
 
-// A tile's true values.
-spec data Original { values: List<Int>, height: Int, width: Int }
+// A tile's true values, with none in each blank cell.
+spec data Original { cells: List<Int?>, height: Int, width: Int }
 
 // Returns the nth tile of a band's rows.
-spec fn cut_tile(band: [List<Int>], columns: Int, side: Int, n: Int) -> Original {
+spec fn cut_tile(band: [List<Int?>], columns: Int, side: Int, n: Int) -> Original {
   width = extent(n, side, columns)
-  Original { values: cut(band, n * side, n * side + width), height: band.size, width }
+  Original { cells: cut(band, n * side, n * side + width), height: band.size, width }
 }
 
 // Returns a grid's kth tile, in reading order.
-spec fn tile_of(rows: [List<Int>], columns: Positive, side: Positive, k: Int) -> Original {
+spec fn tile_of(rows: [List<Int?>], columns: Positive, side: Positive, k: Int) -> Original {
   across = max(columns.ceil_div(side), 1)
   cut_tile(band_of(rows, side, k / across), columns, side, k % across)
 }
 
-spec fn band_of(rows: [List<Int>], side: Positive, band: Int) -> [List<Int>] {
+spec fn band_of(rows: [List<Int?>], side: Positive, band: Int) -> [List<Int?>] {
   top = min(max(band * side, 0), rows.size)
   rows[top..min(top + side, rows.size)]
 }
 
 spec fn encodes(outline: Outline, encoded: [List<u8>], tile: Original) -> Bool {
-  tile.values.size <= Size.max_items()
-    and tiles.is_split_of(
-      outline,
-      layers_in(encoded, tile.height, tile.width),
-      tiles.cells_of(tile.values, []),
-    )
+  tile.cells.size <= Size.max_items()
+    and tiles.is_split_of(outline, layers_in(encoded, tile.height, tile.width), tile.cells)
 }
 
 spec fn holds_tiles(
   entries: [Entry],
   files: [List<u8>],
-  rows: [List<Int>],
+  rows: [List<Int?>],
   columns: Positive,
   side: Positive,
 ) -> Bool {
@@ -138,12 +151,12 @@ spec fn extends(files: [List<u8>], before: [List<u8>]) -> Bool {
   before.size <= files.size and every level, file in before { file.is_prefix_of(files[level]) }
 }
 
-proof fn cut_size(rows: [List<Int>], start: Int, end: Int) {
+proof fn cut_size(rows: [List<Int?>], start: Int, end: Int) {
   require 0 <= start <= end, every row in rows { end <= row.size }
   claim cut(rows, start, end).size == rows.size * (end - start)
 }
 
-proof fn cut_row(rows: [List<Int>], start: Int, end: Int, y: Int) {
+proof fn cut_row(rows: [List<Int?>], start: Int, end: Int, y: Int) {
   require 0 <= start <= end, 0 <= y < rows.size, every row in rows { end <= row.size }
 
   spec top = y * (end - start)
@@ -155,7 +168,13 @@ proof fn cut_row(rows: [List<Int>], start: Int, end: Int, y: Int) {
 }
 
 // Another row doesn't change the tiles of the bands that are full.
-proof fn keeps_tiles(rows: [List<Int>], row: [Int], columns: Positive, side: Positive, bands: Int) {
+proof fn keeps_tiles(
+  rows: [List<Int?>],
+  row: [Int?],
+  columns: Positive,
+  side: Positive,
+  bands: Int,
+) {
   require bands * side <= rows.size
 
   spec across = columns.ceil_div(side)
@@ -170,7 +189,7 @@ proof fn adds_tile(
   entry: Entry,
   encoded: [List<u8>],
   files: [List<u8>],
-  rows: [List<Int>],
+  rows: [List<Int?>],
   columns: Positive,
   side: Positive,
 ) {
@@ -193,7 +212,7 @@ proof fn finds_pieces(entry: Entry, before: [List<u8>], files: [List<u8>], encod
   claim pieces_in(entry, files, 0) == encoded
 }
 
-spec fn Stored.holds(self, rows: [List<Int>]) -> Bool {
+spec fn Stored.holds(self, rows: [List<Int?>]) -> Bool {
   side = @index.tile_side
   rows.size == @shape.rows
     and are_rows(rows, @shape.columns)
@@ -201,7 +220,7 @@ spec fn Stored.holds(self, rows: [List<Int>]) -> Bool {
     and holds_tiles(@index.entries, @files, rows, @shape.columns, side)
 }
 
-proof fn grid_is_off_by(stored: Stored, rows: [List<Int>], error: Int) {
+proof fn grid_is_off_by(stored: Stored, rows: [List<Int?>], error: Int) {
   spec entries = stored.index.entries
 
   require stored.holds(rows)
@@ -211,37 +230,35 @@ proof fn grid_is_off_by(stored: Stored, rows: [List<Int>], error: Int) {
   claim stored.is_off_by(rows, error)
 
   prove every y, row in rows {
-    every x, value in row { -error <= stored.value(y, x) - value <= error }
+    every x, cell in row { tiles.is_within(stored.value(y, x), cell, error) }
   } by {
     value_is_within(stored, rows, y, x, error)
   }
 
   spec k = entries.find_where(entry => entry.outline.error(stored.skipped) == error) else 0
-  some_value_is_off_by(stored, rows, k, error)
+  if error != 0 { some_value_is_off_by(stored, rows, k, error) }
 }
 
-proof fn value_is_within(stored: Stored, rows: [List<Int>], y: Int, x: Int, error: Int) {
+proof fn value_is_within(stored: Stored, rows: [List<Int?>], y: Int, x: Int, error: Int) {
   spec side = stored.index.tile_side
 
   require stored.holds(rows), 0 <= y < rows.size, 0 <= x < stored.shape.columns
   require every entry in stored.index.entries { entry.outline.error(stored.skipped) <= error }
 
-  claim -error <= stored.value(y, x) - rows[y][x] <= error
+  claim tiles.is_within(stored.value(y, x), rows[y][x], error)
 
   tile_is_off_by(stored, rows, y / side, x / side)
   finds_value(rows, stored.shape.columns, side, y, x)
 }
 
-proof fn some_value_is_off_by(stored: Stored, rows: [List<Int>], k: Int, error: Int) {
+proof fn some_value_is_off_by(stored: Stored, rows: [List<Int?>], k: Int, error: Int) {
   spec side = stored.index.tile_side
   spec columns = stored.shape.columns
 
   require stored.holds(rows), 0 <= k < stored.index.entries.size
-  require stored.index.entries[k].outline.error(stored.skipped) == error
+  require stored.index.entries[k].outline.error(stored.skipped) == error, error != 0
 
-  claim any y, row in rows {
-    any x, value in row { stored.value(y, x) - value == error }
-  }
+  claim stored.reaches(rows, error)
 
   spec across = columns.ceil_div(side)
   spec band = k / across
@@ -250,12 +267,8 @@ proof fn some_value_is_off_by(stored: Stored, rows: [List<Int>], k: Int, error: 
   tile_is_off_by(stored, rows, band, n)
   spec tile = cut_tile(band_of(rows, side, band), columns, side, n)
   spec guesses = stored.tile(band, n)
-  prove every i in 0..tile.values.size {
-    if guesses[i] - tile.values[i] == error {
-      any y, row in rows {
-        any x, value in row { stored.value(y, x) - value == error }
-      }
-    }
+  prove every i in 0..tile.cells.size {
+    if tiles.is_over_by(guesses[i], tile.cells[i], error) { stored.reaches(rows, error) }
   } by {
     prove 0 <= i / tile.width < tile.height and i == i / tile.width * tile.width + i % tile.width
     spec y = band * side + i / tile.width
@@ -265,7 +278,7 @@ proof fn some_value_is_off_by(stored: Stored, rows: [List<Int>], k: Int, error: 
   }
 }
 
-proof fn tile_is_off_by(stored: Stored, rows: [List<Int>], band: Int, n: Int) {
+proof fn tile_is_off_by(stored: Stored, rows: [List<Int?>], band: Int, n: Int) {
   spec side = stored.index.tile_side
   spec columns = stored.shape.columns
   spec across = columns.ceil_div(side)
@@ -275,11 +288,10 @@ proof fn tile_is_off_by(stored: Stored, rows: [List<Int>], band: Int, n: Int) {
   require stored.holds(rows), band >= 0, band * side < rows.size, n >= 0, n * side < columns
 
   claim 0 <= k < stored.index.entries.size
-  claim tile.height == extent(band, side, rows.size)
-    and tile.values.size == tile.height * tile.width
+  claim tile.height == extent(band, side, rows.size) and tile.cells.size == tile.height * tile.width
   claim tiles.is_off_by(
     stored.tile(band, n),
-    tiles.cells_of(tile.values, []),
+    tile.cells,
     stored.index.entries[k].outline.error(stored.skipped),
   )
 
@@ -288,23 +300,23 @@ proof fn tile_is_off_by(stored: Stored, rows: [List<Int>], band: Int, n: Int) {
 }
 
 proof fn reads_tile(entry: Entry, files: [List<u8>], skipped: Size, tile: Original) {
-  require holds_tile(entry, files, tile), tile.values.size == tile.height * tile.width
+  require holds_tile(entry, files, tile), tile.cells.size == tile.height * tile.width
 
   spec guesses = tile_in(entry.outline, pieces_in(entry, files, skipped), tile.height, tile.width)
-  claim tiles.is_off_by(guesses, tiles.cells_of(tile.values, []), entry.outline.error(skipped))
+  claim tiles.is_off_by(guesses, tile.cells, entry.outline.error(skipped))
 
   spec layers = layers_in(pieces_in(entry, files, 0), tile.height, tile.width)
   spec dropped = min(skipped, layers.size)
   prove layers_in(pieces_in(entry, files, skipped), tile.height, tile.width) == layers[dropped..]
-  tiles.rebuilds(entry.outline, layers, tiles.cells_of(tile.values, []), dropped)
+  tiles.rebuilds(entry.outline, layers, tile.cells, dropped)
 }
 
-proof fn finds_value(rows: [List<Int>], columns: Positive, side: Positive, y: Int, x: Int) {
+proof fn finds_value(rows: [List<Int?>], columns: Positive, side: Positive, y: Int, x: Int) {
   require are_rows(rows, columns), 0 <= y < rows.size, 0 <= x < columns
 
   spec tile = cut_tile(band_of(rows, side, y / side), columns, side, x / side)
   spec i = y % side * tile.width + x % side
-  claim 0 <= i < tile.values.size and tile.values[i] == rows[y][x]
+  claim 0 <= i < tile.cells.size and tile.cells[i] == rows[y][x]
 
   spec left = x / side * side
   cut_row(band_of(rows, side, y / side), left, left + tile.width, y % side)

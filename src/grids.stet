@@ -22,6 +22,12 @@ pub Shape is FromText {
 
 pub data Index { bytes: Size, checksum: u32 }
 
+// What stands in a blank cell, which is one that has no value.
+pub type Fill = number(Int) | nan
+
+// `count` cells are blank. The record of which takes `bytes`, and ends with its `table`.
+pub data Blanks { fill: Fill, count: Size, bytes: Size, table: Index } where table.bytes <= bytes
+
 // `error_without` is the grid's exact error once this layer and the finer ones are gone.
 pub data Layer { bytes: Positive, error_without: u64 }
 
@@ -36,6 +42,7 @@ pub type Grid {
   pub readonly index: Index,
   pub readonly layers: Layers,
   pub readonly dropped: Size,
+  pub readonly blanks: Blanks? = none,  // none if it was put without a fill
 } where dropped <= layers.size
   // Nothing changes a grid but the loss of its finest remaining layer.
   claim every method {
@@ -44,10 +51,16 @@ pub type Grid {
 
 pub Grid is Bytes
 
-pub fn Grid.new(id: Size, shape: Shape, index: Index, take layers: Layers) -> Grid {
+pub fn Grid.new(
+  id: Size,
+  shape: Shape,
+  index: Index,
+  take layers: Layers,
+  blanks: Blanks? = none,
+) -> Grid {
   claim result.dropped == 0 and result.error() == 0
 
-  Grid { id, shape, index, layers, dropped: 0 }
+  Grid { id, shape, index, layers, dropped: 0, blanks }
 }
 
 // Returns the largest error of any value when the `skipped` finest layers aren't used.
@@ -63,16 +76,21 @@ pub fn Grid.error(self) -> u64 {
   @error_skipping(@dropped)
 }
 
-pub fn Grid.bytes(self) -> Int { @index.bytes + @layers[@dropped..].sum(layer => layer.bytes) }
+pub fn Grid.bytes(self) -> Int {
+  @index.bytes + (@blanks?.bytes else 0) + @layers[@dropped..].sum(layer => layer.bytes)
+}
 
 // The same as `bytes`, for claims, where it can't overflow.
-pub spec fn Grid.room(self) -> Int { @index.bytes + @layers[@dropped..].sum(layer => layer.bytes) }
+pub spec fn Grid.room(self) -> Int {
+  @index.bytes + (@blanks?.bytes else 0) + @layers[@dropped..].sum(layer => layer.bytes)
+}
 
 // It's what `before` becomes by losing its `count` finest remaining layers.
 pub spec fn Grid.is_after_losing(self, before: Grid, count: Int) -> Bool {
   @id == before.id
     and @shape == before.shape
     and @index == before.index
+    and @blanks == before.blanks
     and @layers == before.layers
     and @dropped == before.dropped + count
 }

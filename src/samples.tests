@@ -51,3 +51,24 @@ pub fn largest_difference(a: [List<Int>], b: [List<Int>]) -> u64 {
 
   largest
 }
+
+// Returns a harsh field in which no cells are blank, or a few, or most, or all, or a solid block.
+pub fn field_with_blanks(rows: Size, columns: Size, seed: Int) -> List<List<Int?>> {
+  var rng = random.new(seed + 1)
+  chance = [0.0, 0.0, 0.05, 0.5, 0.95, 1.0][rng.below(6)]
+  (block_rows, block_columns) = (rng.below(rows + 1), rng.below(columns + 1))
+  values = harsh_field(rows, columns, seed)
+  List.filled_by(rows, y => List.filled_by(columns, x => {
+    if (y < block_rows and x < block_columns) or rng.chance(chance) { return none }
+    some(values[y][x])
+  }))
+}
+
+// Just the same cells have to be blank in both.
+pub fn largest_cell_difference(a: [List<Int?>], b: [List<Int?>]) -> u64 {
+  expect a.map(row => row.map(cell => cell is none)) == b.map(row => row.map(cell => cell is none))
+  largest_difference(
+    a.map(row => row.filter_map(cell => cell)),
+    b.map(row => row.filter_map(cell => cell)),
+  )
+}

@@ -212,6 +212,15 @@ fn sweep(folder: Path) -> Catalog {
     }
   }
 
+  // Nor does the record of a grid's blank cells.
+  claim before delete(_, name) {
+    last load returned catalog and every _, study in catalog.studies {
+      every _, grid in study.grids {
+        grid.blanks is none or name != grid_files.blanks_name(grid.id)
+      }
+    }
+  }
+
   // A file that's numbered past the catalog's grids goes only if its put is marked as unfinished.
   claim before delete(_, name) {
     last load returned catalog
@@ -261,9 +270,11 @@ spec fn is_in_study(study: Study, name: Str) -> Bool {
   any _, grid in study.grids { is_file_of(grid, name) }
 }
 
-// The file is the grid's index, or one of the layers that it still has.
+// The file is the grid's index, the record of its blank cells, or one of the layers that it still
+// has.
 spec fn is_file_of(grid: Grid, name: Str) -> Bool {
   name == grid_files.index_name(grid.id)
+    or (grid.blanks is not none and name == grid_files.blanks_name(grid.id))
     or any level in grid.dropped..grid.layers.size { name == grid_files.layer_name(grid.id, level) }
 }
 
@@ -289,6 +300,7 @@ fn add_grid_files(grid: Grid, edit names: Set<Text>) {
   }
 
   names.add(grid_files.index_name(grid.id))
+  if grid.blanks is not none { names.add(grid_files.blanks_name(grid.id)) }
   for level in grid.dropped..grid.layers.size { names.add(grid_files.layer_name(grid.id, level)) }
 }
 
