@@ -22,11 +22,13 @@ pub fn put(folder: Path, study: Name, name: Name, input: Path?, options: Put) {
   var report = ""
   store.change(folder, (edit state) => {
     state.check_can_add(study, name)
-    var rows = RowReader.open(io.reader_or_stdin(input), options.format, options.shape)
+    var rows =
+      RowReader.open(io.reader_or_stdin(input), options.format, options.shape, options.fill)
     id = store.begin_put(folder, state)
-    var writer = Writer.new(store.grid_folder(folder), id, rows.current().size, options.tile)
-    writer.add_row(rows.current())
-    while rows.advance() { writer.add_row(rows.current()) }
+    columns = rows.current().size
+    var writer = Writer.new(store.grid_folder(folder), id, columns, options.tile, options.fill)
+    writer.add_row(rows.current(), rows.current_blank())
+    while rows.advance() { writer.add_row(rows.current(), rows.current_blank()) }
     state.add_grid(study, name, writer.finish())
     drops = shedding.shrink_to(edit state, state.capacity)
     report = reports.losses(drops)

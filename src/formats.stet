@@ -1,6 +1,6 @@
 // The forms in which a grid comes in and goes out.
 import io
-import ./grids { Shape }
+import ./grids { Fill, Shape }
 
 // A raw grid is its rows end to end, as little-endian signed integers of this many bytes.
 pub table Format | raw_bytes: Size? {
@@ -8,6 +8,15 @@ pub table Format | raw_bytes: Size? {
   i16            | 2
   i32            | 4
   i64            | 8
+}
+
+pub fn Format.can_hold(self, fill: Fill) -> Bool {
+  :number(value) = fill else return self == :csv
+  match self {
+    :i16 => i16.of(value) is not none
+    :i32 => i32.of(value) is not none
+    :csv | :i64 => true
+  }
 }
 
 pub type Problem =
@@ -42,20 +51,30 @@ pub type RowReader {
   input: io.Reader,
   format: Format,
   shape: Shape?,
+  fill: Fill?,
   rows_read: Size = 0,
   row: List<Int> = [],
+  blank: List<Bool> = [],
 }
 
 // Starts at the first row. The input has to match `shape`, which only csv can do without.
-pub fn RowReader.open(take input: io.Reader, format: Format, shape: Shape?) -> RowReader {
+pub fn RowReader.open(
+  take input: io.Reader,
+  format: Format,
+  shape: Shape?,
+  fill: Fill? = none,
+) -> RowReader {
   require format == :csv or shape is not none
 
-  var reader = RowReader { input, format, shape }
+  var reader = RowReader { input, format, shape, fill }
   if not reader.advance() or reader.row.is_empty() { fail Problem.empty }
   reader
 }
 
 pub fn RowReader.current(self) -> [Int] { @row }
+
+// Returns whether each cell of the current row is blank, or nothing if there's no fill.
+pub fn RowReader.current_blank(self) -> [Bool] { @blank }
 
 // Moves to the next row, or returns false if there are no more.
 pub fn RowReader.advance(edit self) -> Bool {
@@ -67,6 +86,7 @@ pub fn RowReader.advance(edit self) -> Bool {
 
   if not has_more { return false }
   if @format.raw_bytes is some(size) { @read_raw(size) } else { @read_line() }
+  if @fill is some(:number(fill)) { @blank = @row.map(value => value == fill) }
   @rows_read += 1
   true
 }
@@ -86,7 +106,7 @@ fn RowReader.read_line(edit self) {
     fail Problem.no_line_end(@rows_read + 1)
   }
 
-  parse_line(line, @rows_read + 1, edit @row)
+  @parse_line(line)
   if expected is some(size) and @row.size != size {
     fail Problem.ragged(@rows_read + 1, size, @row.size)
   }
@@ -109,35 +129,45 @@ fn RowReader.read_raw(edit self, value_bytes: Size) {
 const form_feed: u8 = 0x0c
 
 // Values are separated by commas or, in a line that has none, by spaces and tabs.
-fn parse_line(line: [u8], row_number: Size, edit row: List<Int>) {
+fn RowReader.parse_line(edit self, line: [u8]) {
   // `words` and `trim` would take these for spaces, and run two rows together.
   inside = line.trim()
-  if inside.has('\r') or inside.has(form_feed) { fail Problem.line_break(row_number) }
+  if inside.has('\r') or inside.has(form_feed) { fail Problem.line_break(@rows_read + 1) }
 
-  row.clear()
+  @row.clear()
+  @blank.clear()
   if line.has(',') {
-    for cell in line.split(',') { add_cell(cell.trim(), row_number, edit row) }
+    for cell in line.split(',') { @add_cell(cell.trim()) }
   } else {
     var rest = line
     loop {
       (before, after) = rest.cut('\t')
-      for cell in before.words() { add_cell(cell, row_number, edit row) }
+      for cell in before.words() { @add_cell(cell) }
       rest = after else break
 
       // A tab that doesn't follow a value closes an empty cell.
-      if not ends_in_value(before) { fail Problem.not_an_integer(row_number, row.size + 1) }
+      if not ends_in_value(before) { fail Problem.not_an_integer(@rows_read + 1, @row.size + 1) }
     }
   }
+
+  if @fill == :nan { @blank.grow_to(@row.size, false) }
 }
 
-// Only spaces may come after it.
+// Only spaces may come after it. The cells have been read already, so a letter is the end of a nan.
 inline fn ends_in_value(text: [u8]) -> Bool {
-  text.last_where(byte => byte != ' ') is some(last) and last.is_digit()
+  text.last_where(byte => byte != ' ') is some(last) and (last.is_digit() or last.is_letter())
 }
 
-inline fn add_cell(cell: [u8], row_number: Size, edit row: List<Int>) {
-  value = cell.to_int() else fail Problem.not_an_integer(row_number, row.size + 1)
-  row.push(value)
+inline fn RowReader.add_cell(edit self, cell: [u8]) {
+  if cell.to_int() is some(value) { @row.push(value) } else { @add_nan(cell) }
+}
+
+fn RowReader.add_nan(edit self, cell: [u8]) {
+  is_nan = cell.equals_no_case_ascii("nan") or cell.equals_no_case_ascii("-nan")
+  if not (is_nan and @fill == :nan) { fail Problem.not_an_integer(@rows_read + 1, @row.size + 1) }
+  @blank.grow_to(@row.size, false)
+  @blank.push(true)
+  @row.push(0)
 }
 
 pub fn write_row(row: [Int], format: Format, edit out: List<u8>) {

@@ -83,3 +83,44 @@ test "only spaces may come between a value and its tab" {
 test "in a row with commas, tabs are just padding" {
   expect outcome("\t1\t\t,\t\t2\t\t\n") == "[[1, 2]]"
 }
+
+// The cells that the text gives, with _ for a blank one, or what's wrong with it.
+fn cells_in(text: Str, fill: Fill?) -> Text {
+  Fs.files["in"] = copy text.bytes
+  {
+    var reader = RowReader.open(io.reader("in"), :csv, none, fill), rows = List<Text>()
+    loop {
+      (row, blank) = (reader.current(), reader.current_blank())
+      expect blank.size == row.size
+      rows.push(List.filled_by(row.size, x => if blank[x] { "_" } else { "{row[x]}" }).join(" "))
+      if not reader.advance() { break }
+    }
+
+    rows.join("; ")
+  } catch Problem(problem) {
+    "{problem}"
+  }
+}
+
+test "nan is blank in any case, with or without a minus, and only if it's the fill" {
+  nan = "{each("", "-")}{each("n", "N")}{each("a", "A")}{each("n", "N")}"
+  text = "0,{nan},2\n{nan} 4 5\n6,7, {nan}\r\n9,0,1\n"
+  refusal = "value 2 of row 1 isn't a 64-bit integer"
+  expect cells_in(text, :nan) == "0 _ 2; _ 4 5; 6 7 _; 9 0 1"
+  expect cells_in(text, :number(0)) == refusal and outcome(text) == refusal
+}
+
+test "nothing else is taken for nan" {
+  cell = each("", "+nan", "--nan", "nan0", "nan(ind)", "na", "n", "inf", "-")
+  expect cells_in("1,{cell},3\n", :nan) == "value 2 of row 1 isn't a 64-bit integer"
+}
+
+test "a cell that equals the fill is blank, however it's written" {
+  expect cells_in("7,+7,007\n-7,70,7\n", :number(7)) == "_ _ _; -7 70 _"
+}
+
+test "nan counts as a value for the rules on tabs and on cut rows" {
+  text = List.filled_by(each(1..=3), _ => copy each("0", " 0 ", "1", "", " ")).join("\t")
+  ending = each("\n", "\r\n", "")
+  expect cells_in(text.replace("0", "NaN") + ending, :nan) == cells_in(text + ending, :number(0))
+}

@@ -25,6 +25,23 @@ pub data Index { bytes: Size, checksum: u32 }
 // What stands in a blank cell, which is one that has no value.
 pub type Fill = number(Int) | nan
 
+pub Fill is Shown {
+  fn text(self) -> Text {
+    match self {
+      :number(value) => "{value}"
+      :nan => "nan"
+    }
+  }
+}
+
+pub Fill is FromText {
+  misfit = "must be a 64-bit integer or nan"
+
+  fn read(text: Str) -> Fill? {
+    if text == "nan" { :nan } else { :number(try text.to_int()) }
+  }
+}
+
 // `count` cells are blank. The record of which takes `bytes`, and ends with its `table`.
 pub data Blanks { fill: Fill, count: Size, bytes: Size, table: Index } where table.bytes <= bytes
 

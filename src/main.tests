@@ -949,3 +949,61 @@ test "an empty cell between tabs is refused, and a tab at a row's end isn't" wit
     expect run_command("db get wing a") == reading(small_grid, "3 of 3 layers: exact")
   })
 }
+
+// Two of its cells are blank, and with one layer two of the others read back as -9999.
+const gauge_grid = "-9999,-10127,-9872\n-6127,-9999,-8893\n"
+
+test "the reports count a grid's blank cells, and account for all of its bytes" with scenarios {
+  with_store(() => {
+    summary = "2x3, 3 of 3 layers, 112 bytes, exact, 2 blank as -9999"
+    expect strata("put wing a - --fill -9999", gauge_grid) == "stored wing/a: {summary}\n"
+    expect strata("list") == "112 of 1000000 bytes used\nwing: requires ±10\n  a: {summary}\n"
+    expect bytes_on_disk() == 112
+    expect strata("show wing a") == """
+      wing/a: {summary}
+        index: 63 bytes, always kept
+        blanks: 40 bytes, always kept
+        layer 2: 3 bytes, ±2000 without it, required
+        layer 1: 3 bytes, ±128 without it, required
+        layer 0: 3 bytes, ±8 without it, may be dropped
+
+      """
+
+    _ = strata("put wing b - --fill nan", small_grid)
+    _ = strata("shed 6")
+    expect strata("list").ends_with(" bytes, ±8, 0 blank as nan\n")
+  })
+}
+
+test "a fill that's no integer or nan, or that the format can't hold, is a wrong command line"
+    with scenarios {
+  command = "put wing b - --shape 1x1"
+  options = each(
+    "--fill 1.5",
+    "--fill inf",
+    "--fill ''",
+    "--fill 9223372036854775808",
+    "--fill 32768 -f i16",
+    "--fill -32769 -f i16",
+    "--fill 2147483648 -f i32",
+    "--fill nan -f i16",
+    "--fill nan -f i64",
+  )
+  with_full_store(() => {
+    result = run_command("db {command} {options}")
+    expect result.exit_code == 2 and result.stderr.contains("--fill") and result.stdout == ""
+  })
+}
+
+test "the record of blank cells counts toward the capacity, and goes only with its grid"
+    with scenarios {
+  with_store(() => {
+    _ = strata("study wing --accuracy 2000")
+    _ = strata("put wing a - --fill -9999", gauge_grid)
+    expect run_command("db capacity 102").exit_code == 1
+    expect strata("capacity 103").ends_with("±2000\n103 of 103 bytes used\n")
+    expect grid_files_of_store() == ["1.blanks", "1.index"]
+    _ = strata("remove wing a")
+    expect grid_files_of_store().is_empty()
+  })
+}

@@ -4,7 +4,7 @@ import settings
 import ./catalog { Name }
 import ./formats { Format }
 import ./grid_files { Span }
-import ./grids { Shape }
+import ./grids { Fill, Shape }
 
 // Stores grids of integers in layers, and frees space by dropping the finest.
 pub data Options {
@@ -46,8 +46,11 @@ pub data Put {
   tile: TileSide = 128,   // the width and height of a tile
   format: Format = :csv,  // text with a line for each row, or raw little-endian integers
   shape: Shape?,          // the size that the input has to have
+  fill: Fill?,            // the integer, or nan, that stands in the cells that have no value
   quiet: Bool,            // only report the layers that are dropped
-} where format == :csv or shape is not none, "a raw format needs --shape"
+}
+  where format == :csv or shape is not none, "a raw format needs --shape",
+    fill is not some(named) or format.can_hold(named), "that format can't hold that --fill"
 
 pub data Get {
   tolerance: u64?,        // the largest error to accept. Without it, you get the best that's left
@@ -68,7 +71,10 @@ pub Init is cli.Cli { capacity as "--capacity SIZE" }
 pub Accuracy is cli.Cli { accuracy as "--accuracy ERROR" }
 
 pub Put is cli.Cli {
-  tile as "--tile SIDE", format as "-f --format", shape as "--shape ROWSxCOLUMNS"
+  tile as "--tile SIDE",
+  format as "-f --format",
+  shape as "--shape ROWSxCOLUMNS",
+  fill as "--fill VALUE"
 }
 
 pub Trial is cli.Cli { dry_run as "-n --dry-run" }

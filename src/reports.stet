@@ -17,6 +17,7 @@ pub fn listing(catalog: Catalog) -> Text {
 pub fn layer_listing(catalog: Catalog, study: Str, name: Str) -> Text {
   grid = catalog.grid(study, name)
   var text = "{study}/{name}: {summary(grid)}\n  index: {grid.index.bytes} bytes, always kept\n"
+  if grid.blanks is some(blanks) { text.add("  blanks: {blanks.bytes} bytes, always kept\n") }
   for level, layer in reverse grid.layers {
     status = if level < grid.dropped {
       "dropped"
@@ -58,7 +59,9 @@ fn usage(catalog: Catalog) -> Text { "{catalog.used()} of {catalog.capacity} byt
 
 fn summary(grid: Grid) -> Text {
   layers = layer_count(grid, grid.dropped)
-  "{grid.shape}, {layers}, {grid.bytes()} bytes, {bound(grid.error())}"
+  var text = "{grid.shape}, {layers}, {grid.bytes()} bytes, {bound(grid.error())}"
+  if grid.blanks is some(blanks) { text.add(", {blanks.count} blank as {blanks.fill}") }
+  text
 }
 
 fn layer_count(grid: Grid, skipped: Size) -> Text {
