@@ -76,12 +76,18 @@ pub fn get(folder: Path, study: Name, name: Name, options: Get) {
 
   if not window.fits(reader.grid.shape) { fail Refusal.outside_grid }
 
+  // The command line has already checked a fill that it names.
+  fill = options.fill else reader.grid.blanks?.fill
+  if fill is some(used) and not options.format.can_hold(used) {
+    fail formats.Problem.fill_does_not_fit(used, options.format)
+  }
+
   var line = List<u8>()
-  io.save_or_print(out, add => reader.each_row(window, (row, _) => {
+  io.save_or_print(out, add => reader.each_row(window, (row, blank) => {
     // Nothing else here waits, so this is the only place where Ctrl-C is noticed.
     if not tasks.yield_now() { fail io.Error { path: "the output", reason: :canceled } }
     line.clear()
-    formats.write_row(row, options.format, edit line)
+    formats.write_row(row, blank, fill, options.format, edit line)
     add(line)
   }))
 

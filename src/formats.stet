@@ -28,6 +28,8 @@ pub type Problem =
   | too_short(whole_rows: Size)
   | too_long
   | does_not_fit(value: Int, format: Format)
+  | fill_does_not_fit(Fill, format: Format)
+  | value_is_fill(Int)
 
 pub Problem is Shown {
   fn text(self) -> LogLine {
@@ -42,6 +44,12 @@ pub Problem is Shown {
       :too_short(whole_rows) => "the input ends early, in row {whole_rows + 1}"
       :too_long => "the input has more than its shape holds"
       :does_not_fit(value, format) => "the value {value} doesn't fit in an {format}"
+      :fill_does_not_fit(fill, format) => {
+        "the grid's fill, {fill}, doesn't fit in an {format}: name another with --fill"
+      }
+      :value_is_fill(fill) => {
+        "a cell that has a value would be written as the fill, {fill}: name another with --fill"
+      }
     }
   }
 }
@@ -170,7 +178,49 @@ fn RowReader.add_nan(edit self, cell: [u8]) {
   @row.push(0)
 }
 
-pub fn write_row(row: [Int], format: Format, edit out: List<u8>) {
+// `blank` has a flag for each cell, or is empty if none is blank.
+pub fn write_row(row: [Int], blank: [Bool], fill: Fill?, format: Format, edit out: List<u8>) {
+  require blank.is_empty() or (blank.size == row.size and fill is not none)
+  require fill is not some(used) or format.can_hold(used)
+
+  match fill {
+    none => write_values(row, format, edit out)
+    some(:number(number)) => write_values(filled(row, blank, number), format, edit out)
+    some(:nan) => write_with_nan(row, blank, edit out)
+  }
+}
+
+// Puts the fill in the blank cells. A value that equals it would pass for blank, so it's refused.
+fn filled(row: [Int], blank: [Bool], fill: Int) -> List<Int> {
+  claim fails == any x, value in row { value == fill and blank.get(x) != true }
+  claim if succeeds {
+    result.size == row.size and every x, written in result {
+      if blank.get(x) == true { written == fill } else { written == row[x] and written != fill }
+    }
+  }
+
+  var written = copy row
+  for x, value in row {
+    if blank.get(x) == true {
+      written[x] = fill
+    } else if value == fill {
+      fail Problem.value_is_fill(fill)
+    }
+  }
+
+  written
+}
+
+fn write_with_nan(row: [Int], blank: [Bool], edit out: List<u8>) {
+  for x, value in row {
+    if x > 0 { out.push(',') }
+    if blank.get(x) == true { out.extend("nan") } else { out.extend_number(value, 10) }
+  }
+
+  out.push('\n')
+}
+
+fn write_values(row: [Int], format: Format, edit out: List<u8>) {
   match format {
     :csv => {
       for column, value in row {

@@ -53,12 +53,13 @@ pub data Put {
     fill is not some(named) or format.can_hold(named), "that format can't hold that --fill"
 
 pub data Get {
-  tolerance: u64?,        // the largest error to accept. Without it, you get the best that's left
-  rows: Span?,            // only these rows, counting from 0 and leaving out END
-  columns: Span?,         // only these columns
-  out: cli.File?,         // write here and not to standard output
+  tolerance: u64?,  // the largest error to accept. Without it, you get the best that's left
+  rows: Span?,  // only these rows, counting from 0 and leaving out END
+  columns: Span?,  // only these columns
+  out: cli.File?,  // write here and not to standard output
   format: Format = :csv,  // text with a line for each row, or raw little-endian integers
-}
+  fill: Fill?,  // the integer, or nan, to write in blank cells in place of the grid's own fill
+} where fill is not some(named) or format.can_hold(named), "that format can't hold that --fill"
 
 pub data Trial {
   dry_run: Bool,  // only say what would be dropped
@@ -84,7 +85,8 @@ pub Get is cli.Cli {
   rows as "--rows START:END",
   columns as "--columns START:END",
   out as "-o --out FILE",
-  format as "-f --format"
+  format as "-f --format",
+  fill as "--fill VALUE"
 }
 
 pub data ByteCount { bytes: Size }
