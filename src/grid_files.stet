@@ -137,6 +137,7 @@ pub fn Writer.add_row(edit self, row: [Int], blank: [Bool] = []) {
   proof keeps_tiles(@added, tiles.cells_of(row, blank), @columns, side, bands)
   @band.extend(row)
   @blank.extend(blank)
+  @record.add_row(blank)
   @rows += 1
   @added = proof_only(@added + [tiles.cells_of(row, blank)])
   if @rows % @index.tile_side == 0 { @write_band() }
@@ -218,7 +219,6 @@ fn Writer.write_band(edit self) {
   spec side = @index.tile_side
   spec band = (@rows - 1) / side
   spec across = @columns.ceil_div(side)
-  @record.add_band((@rows - 1) / @index.tile_side, @blank)
   band_tiles =
     encode_band(@band, @blank, proof_only(@added[band * side..]), @columns, @index.tile_side)
   for n, (outline, encoded) in take band_tiles {
@@ -386,7 +386,7 @@ spec fn Reader.stored(self, files: [List<u8>]) -> Stored {
 }
 
 // Passes the window's rows to `visit` in order, and reads only the tiles that they touch. With
-// each goes a flag for each cell that says whether it's blank, or no flags if its band has none.
+// each goes a flag for each cell that says whether it's blank, or no flags if the grid has no fill.
 pub fn Reader.each_row<E>(
   self,
   window: Window,
@@ -406,14 +406,13 @@ pub fn Reader.each_row<E>(
 
   side = @index.tile_side
   wanted = Span { start: window.columns.start / side, end: window.columns.end.ceil_div(side) }
-  var row = List<Int>()
+  var row = List<Int>(), strip = Unpacked {}
   for band in window.rows.start / side..window.rows.end.ceil_div(side) {
     invariant window.rows.start + give_row.calls.size
       == min(max(band * side, window.rows.start), window.rows.end)
 
     down = tile_span(band, side, @grid.shape.rows)
     rebuilt = @read_band(band, wanted)
-    blank = @read_blank(band, down.size())
     for y in max(down.start, window.rows.start)..min(down.end, window.rows.end) {
       invariant window.rows.start + give_row.calls.size == y
 
@@ -427,11 +426,7 @@ pub fn Reader.each_row<E>(
         cuts_row(@stored(files), band, wanted, window.columns, y)
       }
 
-      give_row(
-        inside,
-        flags_in_row(blank, @grid.shape.columns, y - down.start, window.columns),
-        visit,
-      )
+      give_row(inside, @blank_in_row(y, window.columns, edit strip), visit)
     }
   }
 }
@@ -441,14 +436,10 @@ inline fn give_row<E>(row: [Int], blank: [Bool], visit: fn([Int], [Bool]) fails 
   visit(row, blank)
 }
 
-fn Reader.read_blank(self, band: Size, height: Size) -> List<Bool> {
+fn Reader.blank_in_row(self, y: Size, columns: Span, edit latest: Unpacked) -> List<Bool> {
   record = @record else return []
-  record.read_band(band, height * @grid.shape.columns)
-}
-
-// Returns the flags in some columns of a band's row `y`.
-fn flags_in_row(blank: [Bool], width: Positive, y: Size, columns: Span) -> [Bool] {
-  if blank.is_empty() { blank } else { blank[y * width..][columns.start..columns.end] }
+  first = y * @grid.shape.columns
+  record.flags(Span { start: first + columns.start, end: first + columns.end }, edit latest)
 }
 
 // Puts row `y` of each tile end to end.

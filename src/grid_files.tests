@@ -133,9 +133,10 @@ test "a finished grid survives a power cut" {
 }
 
 // Each blank cell is given a value that would spoil its tile if it were used.
-fn write_cells(rows: [List<Int?>], tile_side: Positive) -> Grid {
+fn write_cells(rows: [List<Int?>], tile_side: Positive, strip_cells: Positive) -> Grid {
   io.make_folders("grids")
   var writer = Writer.new("grids", 7, rows[0].size, tile_side, :nan)
+  writer.record.strip_cells = strip_cells
   for y, row in rows {
     junk = if y % 2 == 0 { Int.min_value() } else { Int.max_value() }
     writer.add_row(row.map(cell => cell else junk), row.map(cell => cell is none))
@@ -147,8 +148,8 @@ fn write_cells(rows: [List<Int?>], tile_side: Positive) -> Grid {
 fn cells_of(grid: Grid, skipped: Size, window: Window) -> List<List<Int?>> {
   var rows = List<List<Int?>>()
   Reader.open("grids", grid, skipped).each_row(window, (row, blank) => {
-    expect blank.is_empty() or blank.size == row.size
-    rows.push(List.filled_by(row.size, x => if blank.get(x) == true { none } else { some(row[x]) }))
+    expect blank.size == row.size
+    rows.push(List.filled_by(row.size, x => if blank[x] { none } else { some(row[x]) }))
   })
 
   rows
@@ -161,7 +162,7 @@ test "at each depth just the blank cells are blank, and the others have the stat
   seed: u16,
 ) {
   rows = samples.field_with_blanks(height, width, seed)
-  grid = write_cells(rows, tile_side)
+  grid = write_cells(rows, tile_side, 1 + Sim.below(height * width + 1))
   expect grid.bytes() == Fs.files.values().sum(file => file.size)
   expect grid.blanks?.count == rows.sum(row => row.count(cell => cell is none))
   for skipped in 0..=grid.layers.size {
@@ -178,7 +179,7 @@ test "at each depth just the blank cells are blank, and the others have the stat
 const holed: List<List<Int?>> = [[1, none, 3], [40, 5, 6], [none, none, 7]]
 
 test "a changed, missing or extra byte in the record of blank cells is reported, at any depth" {
-  grid = write_cells(holed, 1 + each(0..3))
+  grid = write_cells(holed, 2, 3 + 3 * each(0..3))
   for bad in damaged_versions(io.read("grids/7.blanks")) {
     Fs.files["grids/7.blanks"] = bad
     for skipped in 0..=grid.layers.size {
@@ -190,8 +191,8 @@ test "a changed, missing or extra byte in the record of blank cells is reported,
   }
 }
 
-test "a window doesn't read the blank cells of other bands" {
-  grid = write_cells(holed, 2)
+test "a window doesn't read the blank cells of other strips" {
+  grid = write_cells(holed, 2, 6)
   edit file = Fs.files["grids/7.blanks"]
   file[0] ^= 1
   bottom = Window { rows: Span { start: 2, end: 3 }, columns: Span { start: 1, end: 3 } }
@@ -199,7 +200,7 @@ test "a window doesn't read the blank cells of other bands" {
 }
 
 test "a finished grid's blank cells survive a power cut" {
-  grid = write_cells(holed, 2)
+  grid = write_cells(holed, 2, 6)
   Disk.restart(each(0..10))
   expect cells_of(grid, 0, Window.whole(grid.shape)) == holed
 }

@@ -955,14 +955,14 @@ const gauge_grid = "-9999,-10127,-9872\n-6127,-9999,-8893\n"
 
 test "the reports count a grid's blank cells, and account for all of its bytes" with scenarios {
   with_store(() => {
-    summary = "2x3, 3 of 3 layers, 112 bytes, exact, 2 blank as -9999"
+    summary = "2x3, 3 of 3 layers, 117 bytes, exact, 2 blank as -9999"
     expect strata("put wing a - --fill -9999", gauge_grid) == "stored wing/a: {summary}\n"
-    expect strata("list") == "112 of 1000000 bytes used\nwing: requires ±10\n  a: {summary}\n"
-    expect bytes_on_disk() == 112
+    expect strata("list") == "117 of 1000000 bytes used\nwing: requires ±10\n  a: {summary}\n"
+    expect bytes_on_disk() == 117
     expect strata("show wing a") == """
       wing/a: {summary}
         index: 63 bytes, always kept
-        blanks: 40 bytes, always kept
+        blanks: 45 bytes, always kept
         layer 2: 3 bytes, ±2000 without it, required
         layer 1: 3 bytes, ±128 without it, required
         layer 0: 3 bytes, ±8 without it, may be dropped
@@ -1000,8 +1000,8 @@ test "the record of blank cells counts toward the capacity, and goes only with i
   with_store(() => {
     _ = strata("study wing --accuracy 2000")
     _ = strata("put wing a - --fill -9999", gauge_grid)
-    expect run_command("db capacity 102").exit_code == 1
-    expect strata("capacity 103").ends_with("±2000\n103 of 103 bytes used\n")
+    expect run_command("db capacity 107").exit_code == 1
+    expect strata("capacity 108").ends_with("±2000\n108 of 108 bytes used\n")
     expect grid_files_of_store() == ["1.blanks", "1.index"]
     _ = strata("remove wing a")
     expect grid_files_of_store().is_empty()
