@@ -1093,3 +1093,116 @@ test "only the fill has to fit the format in a blank cell, whatever its neighbor
     expect file("out") == [0xff, 0xff]
   })
 }
+
+fn cells_text(rows: [List<Int?>], fill: Str) -> Text {
+  lines = rows.map(row => row.map(cell => cell.map(value => "{value}") else copy fill).join(","))
+  lines.join("\n") + "\n"
+}
+
+fn parse_cells(text: Str) -> List<List<Int?>> {
+  text.lines().map(line => line.split(',').map(cell => cell.to_int()))
+}
+
+// The other fill is one of the values that are read back, or just beside one.
+test "after any drops and at any tolerance, the fill is in just the blank cells or get fails" (
+  seed: u16,
+  drops: Slot,
+  tolerance: u64,
+  pick: u8,
+) with scenarios {
+  set_time_limit(120s)
+  rows = samples.field_with_blanks(5, 7, seed)
+  with_store(() => {
+    _ = strata("study wing --accuracy {u64.max_value()}")
+    _ = strata("put wing a - --fill nan --tile 3", cells_text(rows, "nan"))
+    expect strata("get wing a") == cells_text(rows, "nan")
+    for _ in 0..drops { _ = run_command("db shed 1") }
+    for get in ["db get wing a", "db get wing a -t {tolerance}"] {
+      result = run_command(get)
+      if result.stderr.contains("has lost layers") { continue }
+      cells = parse_cells(result.stdout)
+      error = samples.largest_cell_difference(cells, rows)
+      expect result.stderr.ends_with(if error == 0 { ": exact\n" } else { ": ±{error}\n" })
+
+      fill = (cells[pick % 5][pick % 7] else 0) +% Int(pick % 2)
+      expected = if cells.find_where(row => row.has(fill)) is some(y) {
+        stdout = if y == 0 { "" } else { cells_text(cells[..y], "{fill}") }
+        CommandResult { ..taken_fill(fill), stdout }
+      } else {
+        CommandResult { ..result, stdout: cells_text(cells, "{fill}") }
+      }
+
+      expect run_command("{get} --fill {fill}") == expected
+    }
+  })
+}
+
+test "a fill doesn't hold back a drop, though it would as a value" with scenarios {
+  with_store(() => {
+    _ = strata("put wing a - --fill -9999", "100000,-9999,100015\n")
+    expect strata("shed 1").starts_with("dropped layer 0 of wing/a: 2 bytes, exact -> ±8\n")
+    expect run_command("db get wing a") == reading("100008,-9999,100008\n", "0 of 1 layer: ±8")
+  })
+}
+
+test "get and verify report a record of blank cells that's damaged or lost" with scenarios {
+  command = each("db verify", "db get wing a", "db get wing a -t 9999 --fill nan")
+  with_store(() => {
+    _ = strata("put wing a - --fill -9999", gauge_grid)
+    var bad = file("db/grids/1.blanks")
+    bad[each(0, bad.size - 1)] ^= 1
+    write_file("db/grids/1.blanks", bad)
+    damaged = run_command(command)
+    expect damaged.exit_code == 4 and not damaged.stdout.contains(",")
+    expect (damaged.stdout + damaged.stderr).contains("the file 1.blanks is damaged")
+
+    remove_file("db/grids/1.blanks")
+    lost = run_command(command)
+    expect lost.exit_code == 4 and (lost.stdout + lost.stderr).contains("1.blanks is missing")
+  })
+}
+
+test "whatever fails, a grid with blank cells is stored or removed whole or not at all"
+    with scenarios {
+  with_store(() => {
+    write_file("in", gauge_grid)
+    _ = strata("put wing a in --fill -9999")
+    command = each("db put wing b in --fill -9999", "db remove wing a")
+    check_all_or_nothing(command, reads: whole_state)
+  })
+}
+
+test "a reader of blank cells isn't misled by a change beside it" with scenarios {
+  change = each("db shed 1", "db remove wing a", "db put wing b in --fill -9999")
+  with_store(() => {
+    write_file("in", gauge_grid)
+    _ = strata("put wing a in --fill -9999")
+    check_concurrent("db get wing a", change, reads: whole_state)
+  })
+}
+
+test "a record of blank cells is cleared with a put that's refused, and safe from an older catalog"
+    with scenarios {
+  with_store(() => {
+    backup = file("db/catalog")
+    _ = strata("capacity 100")
+    expect run_command("db put wing a - --fill -9999", gauge_grid).exit_code == 1
+    expect grid_files_of_store().is_empty()
+
+    _ = strata("capacity 1M")
+    _ = strata("put wing a - --fill nan", "nan\n")
+    remove_file("db/grids/1.index")
+    write_file("db/catalog", backup)
+    expect run_command("db study wing --accuracy 1") == older(1)
+    expect grid_files_of_store() == ["1.blanks"]
+  })
+}
+
+test "a store that was written earlier takes a grid with blank cells" with scenarios {
+  with_earlier_store(() => {
+    _ = strata("put wing gauge - --fill -9999", gauge_grid)
+    expect strata("get wing gauge") == gauge_grid
+    _ = strata("verify")
+    check_earlier_grids(8)
+  })
+}
