@@ -27,16 +27,62 @@ type BlankWriter {
   contents: ProofOnly<List<u8>> = proof_only([]),  // what it has written to the file
 }
 
+// Every flag so far is in a strip of the file, or is waiting for one.
+spec fn BlankWriter.is_ready(self) -> Bool {
+  @size == @contents.size
+    and (@file is not some(file) or file.name == @path.display())
+    and @cells_packed <= @flags.size
+    and @waiting == @flags[@cells_packed..]
+    and @table.holds(@contents, @flags)
+}
+
+// Each strip in the file's `contents` has just its part of the `flags`.
+spec fn StripTable.holds(self, contents: [u8], flags: [Bool]) -> Bool {
+  every strip in @strips { strip.holds(contents, flags) }
+}
+
+spec fn Strip.holds(self, contents: [u8], flags: [Bool]) -> Bool {
+  @piece.at + @piece.size <= contents.size
+    and @start + @count <= flags.size
+    and runs.are_packed(
+      flags[@start..@start + @count],
+      contents[@piece.at..@piece.at + @piece.size],
+      @expanded_size,
+    )
+}
+
+proof fn keeps_strips(table: StripTable, contents: [u8], added: [u8], flags: [Bool], more: [Bool]) {
+  require table.holds(contents, flags)
+  claim table.holds(contents + added, flags + more)
+
+  prove every strip in table.strips { strip.holds(contents + added, flags + more) } by {
+    spec end = strip.piece.at + strip.piece.size
+    prove (contents + added)[strip.piece.at..end] == contents[strip.piece.at..end]
+    prove (flags + more)[strip.start..strip.start + strip.count]
+      == flags[strip.start..strip.start + strip.count]
+  }
+}
+
 fn BlankWriter.add_row(edit self, blank: [Bool]) {
+  proved require @is_ready()
+  claim @path == old @path
+  claim if succeeds { @is_ready() and @flags == old @flags + blank }
+
+  proof keeps_strips(@table, @contents, [], @flags, blank)
   @waiting.extend(blank)
   @flags = proof_only(@flags + blank)
   if @waiting.size >= @strip_cells { @write_strip() }
 }
 
 fn BlankWriter.write_strip(edit self) {
+  proved require @is_ready()
+  claim @path == old @path and @flags == old @flags
+  claim if succeeds { @is_ready() }
+
   packed = runs.pack(@waiting)
   piece = @append(packed.compressed)
   strip = Strip { start: @cells_packed, count: @waiting.size, piece, expanded_size: packed.size }
+  prove strip.holds(@contents, @flags)
   @table.strips.push(strip)
   @cells_packed += @waiting.size
   @blank_cells += @waiting.count(is_blank => is_blank)
@@ -45,6 +91,16 @@ fn BlankWriter.write_strip(edit self) {
 
 // Returns once the file's contents are durable.
 fn BlankWriter.finish(edit self, fill: Fill) -> Blanks {
+  proved require @is_ready()
+  claim @flags == old @flags
+  claim if succeeds { @table.holds(@contents, @flags) and result.fill == fill }
+
+  // The catalog's record leads a reader to the table.
+  claim if succeeds {
+    result.bytes == @contents.size
+      and bytes.spells(@contents[result.bytes - result.table.bytes..], @table)
+  }
+
   if not @waiting.is_empty() { @write_strip() }
   piece = @append(bytes.encode(@table))
   file = @file else panic("the table has been written")
@@ -55,6 +111,23 @@ fn BlankWriter.finish(edit self, fill: Fill) -> Blanks {
 
 // The file is made when it's first needed.
 fn BlankWriter.append(edit self, added: [u8]) -> Piece {
+  proved require @is_ready()
+  claim @path == old @path and @flags == old @flags and @table == old @table
+  claim @waiting == old @waiting and @cells_packed == old @cells_packed
+  claim if succeeds {
+    @is_ready() and result.at == (old @contents).size and result.size == added.size
+  }
+
+  // `contents` gains just what the real file does.
+  claim if succeeds {
+    io.File.write_at.calls.size == 1 and @contents == old @contents + added
+  }
+
+  claim before io.File.write_at(file, at, written) {
+    file.name == (old @path).display() and at == (old @contents).size and written == added
+  }
+
+  proof keeps_strips(@table, @contents, added, @flags, [])
   if @file is none { @file = io.create_new(@path, none) }
   file = @file else panic("it has just been made")
   at = @size
@@ -70,6 +143,15 @@ type BlankReader { id: Size, file: io.File, table: StripTable }
 data Unpacked { start: Size = 0, flags: List<Bool> = [] }
 
 fn BlankReader.open(folder: Path, id: Size, blanks: Blanks) -> BlankReader {
+  claim if succeeds { result.file.name == blanks_path(folder, id).display() }
+  claim every contents: List<u8> {
+    if succeeds and io.holds(result.file.name, contents) {
+      contents.size == blanks.bytes
+        and bytes.try_decode<StripTable>(contents[blanks.bytes - blanks.table.bytes..])
+          == result.table
+    }
+  }
+
   name = blanks_name(id)
   file = io.open(blanks_path(folder, id))
   if file.size() != blanks.bytes { fail Damaged { file: name } }
@@ -80,8 +162,27 @@ fn BlankReader.open(folder: Path, id: Size, blanks: Blanks) -> BlankReader {
   BlankReader { id, file, table }
 }
 
+// Every read so far has agreed with `contents`, which hold the `flags`.
+spec fn BlankReader.reads(self, contents: [u8], flags: [Bool]) -> Bool {
+  io.holds(@file.name, contents) and @table.holds(contents, flags)
+}
+
+spec fn Unpacked.is_part_of(self, flags: [Bool]) -> Bool {
+  @start + @flags.size <= flags.size and @flags == flags[@start..@start + @flags.size]
+}
+
 // Returns the flags of some cells in one row. It reads their strip unless that's the `latest`.
 fn BlankReader.flags(self, cells: Span, edit latest: Unpacked) -> List<Bool> {
+  claim every contents: List<u8> {
+    every flags: List<Bool> {
+      if succeeds and @reads(contents, flags) and (old latest).is_part_of(flags) {
+        latest.is_part_of(flags)
+          and cells.end <= flags.size
+          and result == flags[cells.start..cells.end]
+      }
+    }
+  }
+
   if not cells.is_inside(latest.start, latest.flags.size) {
     latest = @read_strip(cells) else fail Damaged { file: blanks_name(@id) }
   }
@@ -90,6 +191,12 @@ fn BlankReader.flags(self, cells: Span, edit latest: Unpacked) -> List<Bool> {
 }
 
 fn BlankReader.read_strip(self, cells: Span) -> Unpacked? {
+  claim every contents: List<u8> {
+    every flags: List<Bool> {
+      if succeeds and result is some(found) and @reads(contents, flags) { found.is_part_of(flags) }
+    }
+  }
+
   strip = try @table.strips.first_where(strip => cells.is_inside(strip.start, strip.count))
   compressed = try read_checked(@file, strip.piece)
   flags = try runs.unpack(runs.Packed { compressed, size: strip.expanded_size }, strip.count)

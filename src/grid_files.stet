@@ -122,7 +122,12 @@ pub fn Writer.new(
 }
 
 // It can take another row. No caller can prove that of a writer that has failed or finished.
-pub spec fn Writer.is_ready(self) -> Bool { @has_written(@rows / @index.tile_side) }
+pub spec fn Writer.is_ready(self) -> Bool {
+  @has_written(@rows / @index.tile_side)
+    and @has_flags()
+    and @record.is_ready()
+    and @record.path == blanks_path(@folder, @id)
+}
 
 // If there's a fill, `blank` says which cells are blank, and what `row` has in those is ignored.
 pub fn Writer.add_row(edit self, row: [Int], blank: [Bool] = []) {
@@ -146,6 +151,10 @@ pub fn Writer.add_row(edit self, row: [Int], blank: [Bool] = []) {
 // At each depth, the files are off from the rows that were added by just the recorded error.
 spec fn Writer.has_stored(self, grid: Grid) -> Bool {
   grid.shape.rows == @added.size
+    and grid.shape.columns == @columns
+    and grid.blanks?.fill == @fill
+    and @has_flags()
+    and (@fill is none or @record.table.holds(@record.contents, @record.flags))
     and are_rows(@added, grid.shape.columns)
     and every skipped in 0..=grid.layers.size {
       @stored(grid.shape, skipped).is_off_by(@added, grid.error_skipping(skipped))
@@ -161,6 +170,12 @@ pub fn Writer.finish(edit self) -> Grid {
   require @rows > 0
   proved require @is_ready()
   claim if succeeds { @has_stored(result) and @added == old @added }
+  claim if succeeds and result.blanks is some(blanks) {
+    any BlankWriter.finish(record, _) returned written {
+      record.path == blanks_path(@folder, result.id) and written == blanks
+    }
+  }
+
   claim if succeeds {
     any write_index(path, index) returned _ {
       path == index_path(@folder, result.id) and index == @index
@@ -312,7 +327,16 @@ fn encode_tile(
   prove band.size / columns == rows.size
   var values = List<Int>(), flags = List<Bool>()
   for y in 0..band.size / columns {
+    invariant flags.size == if blank.is_empty() { 0 } else { values.size }
+    invariant tiles.cells_of(values, flags) == cut(rows[..y], across.start, across.end)
+
     proof cut_row(rows, 0, columns, y)
+    spec (from, to) = (y * columns + across.start, y * columns + across.end)
+    spec more = if blank.is_empty() { blank } else { blank[from..to] }
+    prove tiles.cells_of(band[from..to], more) == tiles.cells_of(band, blank)[from..to]
+    prove tiles.cells_of(band[from..to], more) == rows[y][across.start..across.end]
+    prove tiles.cells_of(values + band[from..to], flags + more)
+      == tiles.cells_of(values, flags) + tiles.cells_of(band[from..to], more)
     values.extend(band[y * columns..][across.start..across.end])
     if not blank.is_empty() { flags.extend(blank[y * columns..][across.start..across.end]) }
   }
@@ -351,6 +375,17 @@ pub fn Reader.open(folder: Path, grid: Grid, skipped: Size) -> Reader {
       and bytes.try_decode<TileIndex>(encoded) == result.index
   }
 
+  claim if succeeds { (result.record is none) == (grid.blanks is none) }
+  claim if succeeds and result.record is some(record) {
+    any BlankReader.open(from, id, blanks) returned opened {
+      from == folder
+        and id == grid.id
+        and blanks == grid.blanks
+        and opened.table == record.table
+        and opened.file.name == record.file.name
+    }
+  }
+
   claim never uses files except [files.read]
   claim before io.open(path) {
     path == blanks_path(folder, grid.id)
@@ -381,6 +416,20 @@ spec fn Reader.reads(self, files: [List<u8>]) -> Bool {
   every n, file in @files { io.holds(file.name, files.get(@skipped + n) else []) }
 }
 
+// Every read of the record so far has agreed with `contents`, which hold the `flags`.
+spec fn Reader.reads_flags(self, contents: [u8], flags: [Bool]) -> Bool {
+  @record is not some(record) or record.reads(contents, flags)
+}
+
+// `blank` is what the grid's `flags` have for some columns of row `y`.
+spec fn Reader.gives_flags(self, blank: [Bool], flags: [Bool], y: Int, columns: Span) -> Bool {
+  if @record is none { return blank.is_empty() }
+  first = y * @grid.shape.columns
+  0 <= first
+    and first + columns.end <= flags.size
+    and blank == flags[first + columns.start..first + columns.end]
+}
+
 spec fn Reader.stored(self, files: [List<u8>]) -> Stored {
   Stored { shape: @grid.shape, index: @index, files, skipped: @skipped }
 }
@@ -404,17 +453,37 @@ pub fn Reader.each_row<E>(
     }
   }
 
+  claim before give_row(_, blank, _) {
+    every contents: List<u8> {
+      every flags: List<Bool> {
+        if @reads_flags(contents, flags) {
+          @gives_flags(blank, flags, window.rows.start + give_row.calls.size, window.columns)
+        }
+      }
+    }
+  }
+
   side = @index.tile_side
   wanted = Span { start: window.columns.start / side, end: window.columns.end.ceil_div(side) }
   var row = List<Int>(), strip = Unpacked {}
   for band in window.rows.start / side..window.rows.end.ceil_div(side) {
     invariant window.rows.start + give_row.calls.size
       == min(max(band * side, window.rows.start), window.rows.end)
+    invariant every contents: List<u8> {
+      every flags: List<Bool> {
+        if @reads_flags(contents, flags) { strip.is_part_of(flags) }
+      }
+    }
 
     down = tile_span(band, side, @grid.shape.rows)
     rebuilt = @read_band(band, wanted)
     for y in max(down.start, window.rows.start)..min(down.end, window.rows.end) {
       invariant window.rows.start + give_row.calls.size == y
+      invariant every contents: List<u8> {
+        every flags: List<Bool> {
+          if @reads_flags(contents, flags) { strip.is_part_of(flags) }
+        }
+      }
 
       join_row(rebuilt, down.size(), y - down.start, edit row)
       inside = row[window.columns.start % side..][..window.columns.size()]
@@ -437,6 +506,14 @@ inline fn give_row<E>(row: [Int], blank: [Bool], visit: fn([Int], [Bool]) fails 
 }
 
 fn Reader.blank_in_row(self, y: Size, columns: Span, edit latest: Unpacked) -> List<Bool> {
+  claim every contents: List<u8> {
+    every flags: List<Bool> {
+      if succeeds and @reads_flags(contents, flags) and (old latest).is_part_of(flags) {
+        latest.is_part_of(flags) and @gives_flags(result, flags, y, columns)
+      }
+    }
+  }
+
   record = @record else return []
   first = y * @grid.shape.columns
   record.flags(Span { start: first + columns.start, end: first + columns.end }, edit latest)
@@ -542,6 +619,17 @@ fn Reader.read_pieces(self, entry: Entry) -> List<List<u8>> {
 
 // Returns none if the piece is cut short or damaged.
 fn read_checked(file: io.File, piece: Piece) -> List<u8>? {
+  claim every contents: List<u8> {
+    if succeeds and result is some(found) and io.holds(file.name, contents) {
+      found
+        == if piece.at + piece.size <= contents.size {
+          contents[piece.at..piece.at + piece.size]
+        } else {
+          []
+        }
+    }
+  }
+
   stored = try file.read_exact(piece.at, piece.size)
   if crc.crc32c(0, stored) == piece.checksum { stored } else { none }
 }

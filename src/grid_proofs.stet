@@ -34,6 +34,32 @@ pub proof fn reads_back_as_stated(writer: Writer, finished: Grid, reader: Reader
   prove stored.is_off_by(writer.added, reader.error())
 }
 
+// This joins the same claims for blank cells. Say that a reader finds the record that a writer
+// left. Then whatever layers it uses, it flags just the cells that were blank, in any window.
+pub proof fn blanks_read_back(
+  writer: Writer,
+  finished: Grid,
+  reader: Reader,
+  blank: [Bool],
+  y: Size,
+  columns: Span,
+) {
+  require writer.has_stored(finished)
+  require reader.grid.is_after_losing(finished, reader.grid.dropped - finished.dropped)
+  require (reader.record is none) == (reader.grid.blanks is none)
+  require y < finished.shape.rows, columns.end <= finished.shape.columns
+  require reader.gives_flags(blank, writer.record.flags, y, columns)
+
+  claim every x in columns.start..columns.end {
+    (blank.get(x - columns.start) == true) == (writer.added[y][x] is none)
+  }
+
+  cut_row(writer.added, 0, writer.columns, y)
+  prove every x in columns.start..columns.end {
+    cut(writer.added, 0, writer.columns)[y * writer.columns + x] == writer.added[y][x]
+  }
+}
+
 // No value is off from `rows` by more than the error, and one is off by just that much.
 spec fn Stored.is_off_by(self, rows: [List<Int?>], error: Int) -> Bool {
   (every y, row in rows {
@@ -60,6 +86,13 @@ spec fn Writer.has_written(self, bands: Int) -> Bool {
     and holds_tiles(@index.entries, @files, @added, @columns, side)
 }
 
+// The record has been told just which cells are blank. Without a fill, none is.
+spec fn Writer.has_flags(self) -> Bool {
+  cells = cut(@added, 0, @columns)
+  (@fill is none or @record.flags.size == cells.size)
+    and every i, cell in cells { (cell is none) == (@fill is not none and @record.flags[i]) }
+}
+
 spec fn Writer.has_files(self) -> Bool {
   @files.size == @layers.size and every level, layer in @layers {
     layer.size == @files[level].size
@@ -75,6 +108,7 @@ spec fn Writer.is_same_grid(self, other: Writer) -> Bool {
     and @index.tile_side == other.index.tile_side
     and @rows == other.rows
     and @added == other.added
+    and identical(@record, other.record)
 }
 
 spec fn are_rows(rows: [List<Int?>], columns: Int) -> Bool {

@@ -42,11 +42,18 @@ pub fn split(values: [Int], blank: [Bool] = []) -> Tile {
   lowest = lowest_value(values, blank) else 0
   var offsets = values.map(value => offset_of(value, lowest))
   for i, is_blank in blank {
+    invariant offsets.size == values.size and every j in 0..values.size {
+      offsets[j] == if j < i and blank[j] { 0 } else { offset_of(values[j], lowest) }
+    }
+
     if is_blank { offsets[i] = 0 }
   }
 
+  spec cells = cells_of(values, blank)
+  prove every i in 0..values.size { offsets[i] == cell_offset(cells[i], lowest) }
   span = offsets.max() else panic("a tile has cells")
   depth = span.bit_width().ceil_div(digit_bits)
+  prove depth == 0 or cells.has(lowest)
   errors = List.filled_by(depth, level => error_without(offsets, level))
   layers = List.filled_by(depth, level => offsets.map(offset => digit(offset, level)))
   Tile { outline: Outline { lowest, span, errors }, layers }
@@ -55,10 +62,20 @@ pub fn split(values: [Int], blank: [Bool] = []) -> Tile {
 // Returns none if every cell is blank.
 fn lowest_value(values: [Int], blank: [Bool]) -> Int? {
   require blank.is_empty() or blank.size == values.size
+  claim if result is some(lowest) { cells_of(values, blank).has(lowest) }
+  claim every cell in cells_of(values, blank) {
+    cell is not some(value) or (result is some(lowest) and lowest <= value)
+  }
 
   if blank.is_empty() { return values.min() }
   var lowest: Int? = none
   for i, value in values {
+    invariant if lowest is some(found) {
+      any j in 0..i { not blank[j] and values[j] == found }
+    }
+
+    invariant every j in 0..i { blank[j] or (lowest is some(found) and found <= values[j]) }
+
     if not blank[i] { lowest = min(lowest else value, value) }
   }
 
