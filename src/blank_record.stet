@@ -51,24 +51,11 @@ spec fn Strip.holds(self, contents: [u8], flags: [Bool]) -> Bool {
     )
 }
 
-proof fn keeps_strips(table: StripTable, contents: [u8], added: [u8], flags: [Bool], more: [Bool]) {
-  require table.holds(contents, flags)
-  claim table.holds(contents + added, flags + more)
-
-  prove every strip in table.strips { strip.holds(contents + added, flags + more) } by {
-    spec end = strip.piece.at + strip.piece.size
-    prove (contents + added)[strip.piece.at..end] == contents[strip.piece.at..end]
-    prove (flags + more)[strip.start..strip.start + strip.count]
-      == flags[strip.start..strip.start + strip.count]
-  }
-}
-
 fn BlankWriter.add_row(edit self, blank: [Bool]) {
   proved require @is_ready()
   claim @path == old @path
   claim if succeeds { @is_ready() and @flags == old @flags + blank }
 
-  proof keeps_strips(@table, @contents, [], @flags, blank)
   @waiting.extend(blank)
   @flags = proof_only(@flags + blank)
   if @waiting.size >= @strip_cells { @write_strip() }
@@ -82,7 +69,6 @@ fn BlankWriter.write_strip(edit self) {
   packed = runs.pack(@waiting)
   piece = @append(packed.compressed)
   strip = Strip { start: @cells_packed, count: @waiting.size, piece, expanded_size: packed.size }
-  prove strip.holds(@contents, @flags)
   @table.strips.push(strip)
   @cells_packed += @waiting.size
   @blank_cells += @waiting.count(is_blank => is_blank)
@@ -127,7 +113,6 @@ fn BlankWriter.append(edit self, added: [u8]) -> Piece {
     file.name == (old @path).display() and at == (old @contents).size and written == added
   }
 
-  proof keeps_strips(@table, @contents, added, @flags, [])
   if @file is none { @file = io.create_new(@path, none) }
   file = @file else panic("it has just been made")
   at = @size

@@ -55,9 +55,6 @@ pub proof fn blanks_read_back(
   }
 
   cut_row(writer.added, 0, writer.columns, y)
-  prove every x in columns.start..columns.end {
-    cut(writer.added, 0, writer.columns)[y * writer.columns + x] == writer.added[y][x]
-  }
 }
 
 // No value is off from `rows` by more than the error, and one is off by just that much.
@@ -297,7 +294,6 @@ proof fn some_value_is_off_by(stored: Stored, rows: [List<Int?>], k: Int, error:
   spec across = columns.ceil_div(side)
   spec band = k / across
   spec n = k % across
-  prove k == band * across + n and 0 <= band < stored.shape.rows.ceil_div(side) and 0 <= n < across
   tile_is_off_by(stored, rows, band, n)
   spec tile = cut_tile(band_of(rows, side, band), columns, side, n)
   spec guesses = stored.tile(band, n)

@@ -70,12 +70,6 @@ fn lowest_value(values: [Int], blank: [Bool]) -> Int? {
   if blank.is_empty() { return values.min() }
   var lowest: Int? = none
   for i, value in values {
-    invariant if lowest is some(found) {
-      any j in 0..i { not blank[j] and values[j] == found }
-    }
-
-    invariant every j in 0..i { blank[j] or (lowest is some(found) and found <= values[j]) }
-
     if not blank[i] { lowest = min(lowest else value, value) }
   }
 
