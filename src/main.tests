@@ -1206,3 +1206,27 @@ test "a store that was written earlier takes a grid with blank cells" with scena
     check_earlier_grids(8)
   })
 }
+
+// The first build that knew of blank cells wrote this store. Never write it again.
+const earlier_store_with_blanks = embed "../test/stores/format-2/"
+
+test "blank cells that were stored earlier still read back" with scenarios {
+  body = List.filled_by(60, y => List.filled_by(50, x => {
+    if (x - 25).pow(2) + (y - 30).pow(2) < 400 { none } else { some(-20000 + 37 * x - 11 * y) }
+  }))
+
+  with_tool(() => {
+    for (name, contents) in earlier_store_with_blanks { write_file("db/{name}", contents) }
+    expect strata("list") == """
+      2421 of 1000000 bytes used
+      wing: requires ±10
+        body: 60x50, 2 of 3 layers, 2337 bytes, ±8, 1245 blank as -9999
+        holes: 2x2, 1 of 1 layer, 84 bytes, exact, 2 blank as nan
+
+      """
+    cells = parse_cells(strata("get wing body --fill nan"))
+    expect samples.largest_cell_difference(cells, body) == 8
+    expect strata("get wing body") == cells_text(cells, "-9999")
+    expect strata("get wing holes") == "nan,1\n2,nan\n"
+  })
+}
