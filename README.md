@@ -34,8 +34,8 @@ strata: the studies' accuracy allows freeing 0 bytes, of the 1 needed
 |-|-|
 | `init --capacity SIZE` | Makes a store. A size is written as `4096`, `500G` or `2TiB`. |
 | `study NAME --accuracy ERROR` | Adds a study, or changes the largest error that it accepts. It can't ask for precision that's already gone. |
-| `put STUDY GRID FILE` | Stores a grid (`-` is standard input), and drops layers if it needs the room. `--tile` sets the tiles' side, which is 128 by default. `--quiet` reports only the drops. |
-| `get STUDY GRID` | Prints a grid, or saves it to `--out`, and states its error on standard error. Without `--tolerance` it gives the best that's left. `--rows 0:100` and `--columns 50:60` read only a window's tiles. |
+| `put STUDY GRID FILE` | Stores a grid (`-` is standard input), and drops layers if it needs the room. `--tile` sets the tiles' side, which is 128 by default. `--fill` names what stands in blank cells. `--quiet` reports only the drops. |
+| `get STUDY GRID` | Prints a grid, or saves it to `--out`, and states its error on standard error. Without `--tolerance` it gives the best that's left. `--rows 0:100` and `--columns 50:60` read only a window's tiles. `--fill` chooses what to write in blank cells. |
 | `shed SIZE` | Frees at least that many bytes. `--dry-run` only says what would go. |
 | `capacity SIZE` | Changes the capacity, and drops layers to fit it. It has `--dry-run` too. |
 | `remove STUDY GRID` | Deletes a whole grid, whatever its study requires. |
@@ -64,9 +64,44 @@ stored in 1.1 s and read in 0.7 s, in 23 MB of memory. Memory grows with a grid'
 row of tiles is held at a time, and by a few hundred bytes for each tile, since the whole index is
 held. So very small tiles are costly.
 
+## Blank cells
+A grid around a body has cells with no pressure. `put --fill VALUE` makes every cell that equals VALUE
+*blank*, and `get` writes that fill in just those cells, whatever has been dropped. Layers, the values
+read back and every bound come from the other cells alone.
+
+```console
+$ strata flow init --capacity 1M
+$ strata flow study wing --accuracy 10
+$ printf '%s\n' -9999,-10127,-9872 -6127,-9999,-8893 > gauge.csv
+$ strata flow put wing a gauge.csv --fill -9999
+stored wing/a: 2x3, 3 of 3 layers, 117 bytes, exact, 2 blank as -9999
+$ strata flow get wing a --tolerance 200
+strata: a cell that has a value would be written as the fill, -9999: name another with --fill
+$ strata flow get wing a --tolerance 200 --fill nan
+nan,-9999,-9999
+-6159,nan,-8975
+read 1 of 3 layers: ±128
+```
+
+- **A fill** is a 64-bit integer that the format can hold, or `nan`, for text. Under `--fill nan`, a
+  cell is blank if it's `nan` or `-nan`, in any case, and it counts as a value between tabs.
+  Otherwise `nan` is refused, since it may mean that a run diverged.
+- **A true value that equals the fill is taken as blank.** The store can't tell them apart, so use a
+  fill that no pressure can be.
+- **`get` fails with 1 if a value would be written as the fill,** as an approximated one may. Earlier
+  rows may have been printed by then, but `--out` saves nothing. It fails before any output if the
+  format can't hold the grid's fill. Either way, name another with `--fill`.
+- **The record of which cells are blank** counts toward the capacity and is never dropped. `show`
+  gives its size. A solid body takes about a byte for each row that it crosses, and cells that are
+  blank at random take up to 1.5 bits for each cell of the grid. It's read in strips of whole rows,
+  of about a million cells, and a window reads only those that it touches.
+- **Earlier builds' stores take grids with blank cells.** But once this build has changed a store that
+  has grids, with a fill or not, earlier builds call its catalog damaged, and leave it alone.
+
 ## Restoring a catalog
-Each grid has a number, and its files are `grids/N.index` and `grids/N.layerK`. If grids/ has files of
-a grid that was stored after STORE/catalog was saved, every change exits with 4 and touches nothing:
+Each grid has a number, and its files are `grids/N.index`, `grids/N.layerK` and, if it has a fill,
+`grids/N.blanks`. If grids/ has files of a grid that was stored after STORE/catalog was saved, every
+change exits with 4 and touches nothing:
 
 ```console
 $ strata db shed 1
@@ -93,12 +128,18 @@ lists them, since one that has passed their numbers takes them for a removed gri
 ## What's proved
 These hold for every input, in commands that don't panic or run out of memory.
 
-- **A grid reads back as stated.** With all its layers it's exact. Without its finest, no value is
-  off by more than the recorded error, and one value of the grid is off by just that much. The proof
-  runs from the rows that the writer is given, through tiles, layers, compression and the bytes of
-  each file, to the rows that a reader gives for any window. It supposes that the reader finds the
-  bytes that were written, and the catalog's record of them. Parsing and printing the values,
-  printing the error, and that a sound grid is read to its end without a failure, are only tested.
+- **A grid reads back as stated.** With all its layers its values are exact. Without its finest, no
+  cell that has a value is off by more than the recorded error, and one of them is off by just that
+  much. The proof runs from the rows that the writer is given, through tiles, layers, compression and
+  the bytes of each file, to the rows that a reader gives for any window. It supposes that the reader
+  finds the bytes that were written, and the catalog's record of them. Parsing and printing the
+  values, printing the error, and that a sound grid is read to its end without a failure, are only
+  tested.
+- **Just the cells that were stored as blank read back as blank,** in any window and with any layers,
+  on the same supposition. Filling a row puts an integer fill in those cells and changes no other,
+  and is refused just when another cell equals the fill. Finding the blank cells in the input,
+  counting them, choosing the fill, passing each row on to be filled, writing `nan`, and that blank
+  cells add no layer and widen no bound, are only tested.
 - **Compression loses nothing.** Every piece that's encoded decodes to the same digits. The entropy
   coder doesn't panic, whatever bytes it's given to decode. How much it saves is only tested.
 - **No grid's recorded error is ever more than its study's required accuracy,** whatever the command.
@@ -107,11 +148,11 @@ These hold for every input, in commands that don't panic or run out of memory.
 - **A drop takes a grid's finest remaining layer and no other,** and the catalog can't record a gap.
   In the catalog, adding, removing or dropping from one grid changes no other grid and no accuracy,
   and setting an accuracy changes no grid.
-- **No file is deleted while the catalog lists it,** so none that a study requires. This is about the
-  catalog that was last loaded, and the names that the sweep passes to `delete`. Nothing else changes
-  files but the code that writes a new grid, the catalog, a put's marks, the spare file or `get`'s
-  output. That the lock keeps the catalog current, and that dropped files do go, finest first, are
-  only tested.
+- **No file is deleted while the catalog lists it,** so none that a study requires, and no listed
+  grid's record of blank cells. This is about the catalog that was last loaded, and the names that
+  the sweep passes to `delete`. Nothing else changes files but the code that writes a new grid, the
+  catalog, a put's marks, the spare file or `get`'s output. That the lock keeps the catalog current,
+  and that dropped files do go, finest first, are only tested.
 - **A file that's numbered past the catalog's grids is deleted only if its put is marked as
   unfinished,** and a sweep that calls the catalog older deletes nothing. Reading the number and the
   mark from file names, that a stored grid has no such mark, that its number is new, and that changes
@@ -129,13 +170,17 @@ These hold for every input, in commands that don't panic or run out of memory.
   best choice at each price of error in bytes.
 - Whole grids are written, read and measured at every depth, with values anywhere in 64 bits, fill
   values among ordinary ones, and tiles of up to 128 by 128.
+- Grids with no blank cells, a few, most or all are read at every depth and with other fills. A tile
+  with blank cells has to be split just as its values would be alone.
+- Noisy grids of 1,200 by 1,000 around a solid body have to take at most 1% more room than with their
+  fill as a value. A grid of 500 by 500 that's mostly body can take up to 2% more.
 - Random histories of commands are tested by measuring what comes back against what was put. They
   also check that no layer goes needlessly, and that a refused command changes nothing.
 - Other histories restore earlier catalogs, kill puts and move files away. Changes have to stop, and
   touch nothing, just while a grid's file is newer than the catalog.
 - Text grids are cut at each of their bytes, and have to give just their whole rows or be refused.
-- test/stores/ has a whole store that an earlier build wrote, which has to read back and take
-  changes. The proofs would allow the format to change, and this doesn't.
+- test/stores/ has whole stores that earlier builds wrote, which have to read back. The oldest has
+  to take changes too. The proofs would allow the format to change, and this doesn't.
 - Nothing is proved about crashes or damage. Kills, power cuts, failing and full disks, damaged
   files, Ctrl-C and pairs of commands at once are simulated. Scripts in test/ run the built program
   on large grids and real pipes.
