@@ -185,6 +185,9 @@ pub fn Writer.finish(edit self) -> Grid {
   spec side = @index.tile_side
   prove @rows / side * side <= @rows
   if not @band.is_empty() { @write_band() }
+
+  // Stated here, before the record changes, this keeps the last step quick.
+  prove @stored(Shape { rows: @rows, columns: @columns }, 0).holds(@added)
   index = write_index(index_path(@folder, @id), @index)
   blanks: Blanks? = if @fill is some(fill) { @record.finish(fill) } else { none }
   for layer in @layers { layer.file.sync() }
