@@ -1,13 +1,17 @@
 # Notes
 
 ## Open questions
-None.
+- Should a grid that has lost layers be able to move to a study that requires more accuracy than it
+  has left? The ticket for `move` lists no such refusal, but the study would then hold a grid that
+  breaks its accuracy. So rule 3 is kept, and the move is refused with 1, in the words that `study`
+  uses. Loosening the new study first lets it through.
 
 ## Rules that must always hold
 1. With all its layers, and its own fill if it has one, my grid reads back exactly.
 2. Otherwise no cell that has a value is off by more than the stated bound, and the bound isn't
    overstated: one of them is off by exactly that much.
-3. No layer is dropped if that would break my study's required accuracy.
+3. No layer is dropped if that would break my study's required accuracy, and no grid joins a study
+   whose accuracy it doesn't meet.
 4. No layer is dropped while a finer layer of its grid remains.
 5. I get the tolerance that I ask for, from only the layers that it needs, or else I'm refused.
 6. Precision is only given up for space that is needed, and the cheapest goes first. A command
@@ -22,8 +26,16 @@ None.
     no other, or fails.
 12. Layers, the values read back and every bound come from the cells that have values alone.
 13. The record of which cells are blank counts toward the capacity, and is never dropped.
+14. A grid that I've moved reads back just as it did before, at every tolerance, with the same fill
+    and the same stated bound.
+15. A move changes no other grid, and leaves the bytes used as they were.
 
 ## Other rules
+- A move that's wrong in several ways is refused for the first of these: the old study, the grid,
+  the new study, the new name, the new study's accuracy.
+- A move doesn't read the grid's files, so a damaged grid moves too, and stays damaged.
+- `verify` checks the grids that were there when it began, under the names that they had then. It
+  still checks one that's moved meanwhile, and may leave out one that's removed.
 - A large noisy grid with one solid body takes at most 1% more room with `--fill` than without.
 - On the command line `nan` is in lower case, with no sign. In a text grid `+nan` is refused.
 - `get --fill` fails on a value that equals it even in a grid that was put without a fill. Only the
@@ -42,7 +54,7 @@ None.
   grid's. A layer that adds no error goes before all others, even in a study that requires ±0.
 - If a large layer has to go anyway, cheaper ones are spared where the space is found without them.
 - A new grid competes for room like any other, so it may lose layers as it's stored.
-- A grid's name can't be used again until the grid is removed. A study can't be removed.
+- A grid's name can't be used again until the grid is removed or moved. A study can't be removed.
 - `init` refuses a folder that has a `catalog`, a `spare`, a `put-N.latest`, a `put-N.unfinished` or
   anything in grids/. A store leaves the folder's other files alone.
 - A name is any text that isn't empty and has no ASCII control character. One that isn't UTF-8
