@@ -124,6 +124,20 @@ pub fn Catalog.remove_grid(edit self, study: Str, name: Str) {
   owner.grids.retain((other, _) => other != name)
 }
 
+// Makes a grid the last of `new_study`, which can't require precision that's already gone. The grid
+// keeps its id, and so its files and its age.
+pub fn Catalog.move_grid(edit self, study: Str, name: Str, new_study: Str, new_name: Name) {
+  grid = copy @grid(study, name)
+  @check_can_add(new_study, new_name)
+  if grid.error() > @study(new_study).accuracy {
+    fail Refusal.already_lost(study, name, grid.error())
+  }
+
+  @remove_grid(study, name)
+  edit owner = @studies[new_study]
+  owner.grids[new_name] = grid
+}
+
 // Drops a grid's finest layer, unless that would break its study's accuracy or it has none left.
 pub fn Catalog.drop_finest(edit self, study: Str, name: Str) -> Bool {
   claim result

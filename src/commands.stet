@@ -99,6 +99,16 @@ pub fn get(folder: Path, study: Name, name: Name, options: Get) {
 // Returns false for a pipe or a device, which is written directly and not saved as a file.
 pub fn is_saved(out: Path) -> Bool { (io.stat(out)?.kind else :file) == :file }
 
+pub fn move(folder: Path, study: Name, name: Name, new_study: Name, new_name: Name) {
+  var report = ""
+  store.change(folder, (edit state) => {
+    state.move_grid(study, name, new_study, new_name)
+    report = reports.moved(state, study, name, new_study, new_name)
+  })
+
+  io.write_stdout(report)
+}
+
 pub fn shed(folder: Path, size: Size, is_dry_run: Bool) {
   make_room(folder, is_dry_run, (edit state) => shedding.shrink_to(edit state, state.used() - size))
 }

@@ -62,6 +62,9 @@ fn run(folder: Path, command: Command) {
     }
     :shed(size, trial) => commands.shed(folder, size.bytes, trial.dry_run)
     :capacity(size, trial) => commands.set_capacity(folder, size.bytes, trial.dry_run)
+    :move(study, grid, new_study, move) => {
+      commands.move(folder, study, grid, new_study, move.new_name else grid)
+    }
     :remove(study, grid) => store.change(folder, (edit state) => state.remove_grid(study, grid))
     :list => io.write_stdout(reports.listing(store.load(folder)))
     :show(study, grid) => io.write_stdout(reports.layer_listing(store.load(folder), study, grid))

@@ -25,6 +25,8 @@ pub type Command =
   | shed(size: ByteCount, Trial)
   // change the room for grids, and drop layers to fit it
   | capacity(size: ByteCount, Trial)
+  // move a grid to another study, or rename it
+  | move(study: Name, grid: Name, new_study: Name, Move)
   // delete a whole grid
   | remove(study: Name, grid: Name)
   // list the studies and their grids
@@ -61,6 +63,10 @@ pub data Get {
   fill: Fill?,  // the integer, or nan, to write in blank cells in place of the grid's own fill
 } where fill is not some(named) or format.can_hold(named), "that format can't hold that --fill"
 
+pub data Move {
+  new_name: Name?,  // the grid's new name. Without it, the grid keeps its name
+}
+
 pub data Trial {
   dry_run: Bool,  // only say what would be dropped
 }
@@ -78,6 +84,7 @@ pub Put is cli.Cli {
   fill as "--fill VALUE"
 }
 
+pub Move is cli.Cli { new_name as "--as NAME" }
 pub Trial is cli.Cli { dry_run as "-n --dry-run" }
 
 pub Get is cli.Cli {

@@ -39,6 +39,11 @@ pub fn stored(catalog: Catalog, study: Str, name: Str) -> Text {
   "stored {study}/{name}: {summary(catalog.grid(study, name))}\n"
 }
 
+pub fn moved(catalog: Catalog, study: Str, name: Str, new_study: Str, new_name: Str) -> Text {
+  grid = catalog.grid(new_study, new_name)
+  "moved {study}/{name} to {new_study}/{new_name}: {summary(grid)}\n"
+}
+
 pub fn shed(catalog: Catalog, drops: [Drop]) -> Text { "{losses(drops)}{usage(catalog)}\n" }
 
 pub fn precision(reader: Reader) -> Text {
