@@ -340,7 +340,14 @@ test "whatever fails, space is freed whole or not at all" with scenarios {
 }
 
 type Slot = Int where 0 <= it < 4  // Slot n is the grid gn, in the study s0 or s1.
-type Step = put(Slot, seed: u8) | remove(Slot) | accuracy(Slot, u16) | shed(u8) | capacity(u8)
+
+type Step =
+  | put(Slot, seed: u8)
+  | move(from: Slot, to: Slot)
+  | remove(Slot)
+  | accuracy(Slot, u16)
+  | shed(u8)
+  | capacity(u8)
 
 type Steps = List<Step> where it.size <= 12
 
@@ -381,6 +388,7 @@ test "after any commands, each grid is off by just what's stated, within its stu
       if step is :put(_, seed) { rows = samples.field(12, 12, seed) }
       arguments = match step {
         :put(slot, _) => "put {place(slot)} - --tile 8"
+        :move(from, to) => "move {place(from)} s{to % 2} --as g{to}"
         :remove(slot) => "remove {place(slot)}"
         :accuracy(slot, required) => "study s{slot % 2} --accuracy {required}"
         :shed(size) => "shed {size}"
@@ -397,6 +405,11 @@ test "after any commands, each grid is off by just what's stated, within its stu
 
       match step {
         :put(slot, _) => originals[slot] = rows
+        :move(from, to) => {
+          expect not originals.has(to)
+          moved = originals.swap_remove(from) else panic("only a grid that's there can move")
+          originals[to] = moved
+        }
         :remove(slot) => _ = originals.swap_remove(slot)
         :accuracy(slot, required) => accuracy[slot % 2] = required
         :shed(_) => {}
@@ -691,6 +704,7 @@ test "an older catalog stops every change, until the right one is back" with sce
     "remove wing nosuch",
     "remove wing a",
     "put wing d in",
+    "move wing a wing --as d",
     "shed 1",
     "capacity 2M",
     "study tail --accuracy 1",
@@ -1317,5 +1331,99 @@ test "a move's names follow the rules for names" with scenarios {
   arguments = each("wing --as ''", "wing --as 'b\tc'", "wing --as", "''", "")
   with_full_store(() => {
     expect run_command("db move wing a {arguments}").exit_code == 2
+  })
+}
+
+// Returns what get gives with no tolerance, with this one, and with one for each depth of layer.
+fn readings(grid: Str, tolerance: u64) -> List<CommandResult> {
+  depths = List.filled_by(16, level => "-t {u64(8) << (4 * level)}")
+  (depths + ["", "-t 0", "-t {tolerance}"]).map(option => run_command("db get {grid} {option}"))
+}
+
+test "after any drops, a move changes no grid's readings, and no file but the catalog" (
+  seed: u16,
+  drops: Slot,
+  tolerance: u64,
+  is_rename: Bool,
+) with scenarios {
+  set_time_limit(120s)
+  fill = ["nan", "-9999"][seed % 2]
+  new_study = if is_rename { "wing" } else { "tail" }
+  with_store(() => {
+    for study in ["wing", "tail"] { _ = strata("study {study} --accuracy {u64.max_value()}") }
+    text = cells_text(samples.field_with_blanks(5, 7, seed), fill)
+    _ = strata("put wing a - --fill {fill} --tile 3", text)
+    for _ in 0..drops { _ = run_command("db shed 1") }
+    _ = strata("put tail a -", small_grid)
+    _ = strata("capacity {bytes_on_disk()}")
+    before = readings("wing a", tolerance)
+    files = whole_store().filter(((name, _)) => name != "catalog")
+
+    _ = strata("move wing a {new_study} --as b")
+    expect readings("{new_study} b", tolerance) == before
+    expect run_command("db get tail a") == reading(small_grid, "3 of 3 layers: exact")
+    expect whole_store().filter(((name, _)) => name != "catalog") == files
+    expect strata("list").starts_with("{bytes_on_disk()} of {bytes_on_disk()} bytes used\n")
+  })
+}
+
+test "a move needs neither the grid's files nor room on the disk" with scenarios {
+  with_full_store(() => {
+    for name in grid_files_of_store() { remove_file("db/grids/{name}") }
+    fill_disk()
+    _ = strata("move wing a wing --as a-longer-name")
+    expect run_command("db verify").exit_code == 4
+    fill_disk()
+    _ = strata("remove wing a-longer-name")
+  })
+}
+
+const both_studies: List<Text> = ["db list", "db get wing a", "db get tail a", "db verify"]
+
+test "whatever fails, a grid is in just one of its two places" with scenarios {
+  with_full_store(() => {
+    _ = strata("study tail --accuracy 0")
+    check_all_or_nothing("db move wing a tail", reads: both_studies)
+  })
+}
+
+test "a move and another command at once act as if one ran after the other" with scenarios {
+  set_time_limit(120s)
+  move = "db move wing a tail"
+  other = each(
+    "db move wing a wing --as b",
+    "db put tail a in",
+    "db put wing a in",
+    "db shed 1",
+    "db remove wing a",
+    "db get wing a",
+    "db get tail a",
+  )
+  (first, second) = each((move, other), (other, move))
+  with_full_store(() => {
+    _ = strata("capacity 1M")
+    _ = strata("study tail --accuracy 0")
+    check_concurrent(first, second, reads: both_studies)
+  })
+}
+
+test "a catalog from before a move puts the grid back, with its files" with scenarios {
+  with_full_store(() => {
+    backup = file("db/catalog")
+    _ = strata("move wing a wing --as b")
+    write_file("db/catalog", backup)
+    _ = strata("study wing --accuracy 0")
+    expect strata("get wing a") == small_grid
+  })
+}
+
+test "a grid that was stored earlier can be moved" with scenarios {
+  with_earlier_store(() => {
+    expect run_command("db move wing slope höhe")
+      == failure(1, "grid slope of study wing has lost layers, and is off by up to 8")
+    expect strata("move höhe flat wing --as 'flach/groß 1'")
+      == "moved höhe/flat to wing/flach/groß 1: 1x2, 0 of 0 layers, 24 bytes, exact\n"
+    _ = strata("move wing 'flach/groß 1' höhe --as flat")
+    check_earlier_grids(8)
   })
 }

@@ -28,6 +28,14 @@ wait "$reader"
 test ! -e db/grids/1.layer0
 "$PROGRAM" db verify
 
+# A move leaves even a large grid's files as they are.
+ls -il --full-time db/grids > files
+"$PROGRAM" db get wing noise --format i64 | cksum > sum
+"$PROGRAM" db move wing noise wing --as renamed
+"$PROGRAM" db get wing renamed --format i64 | cksum | cmp - sum
+"$PROGRAM" db move wing renamed wing --as noise
+ls -il --full-time db/grids | cmp - files
+
 # Values that are off don't count as read unless their error was stated.
 code=0
 "$PROGRAM" db get wing noise --rows 0:1 > row 2> /dev/full || code=$?
