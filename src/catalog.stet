@@ -50,6 +50,10 @@ pub fn Catalog.grid(self, study: Str, name: Str) -> read Grid {
   @study(study).grids.get(name) else fail Refusal.no_grid(study, name)
 }
 
+pub fn Catalog.grids_by_id(self) -> Map<Size, Grid> {
+  Map.of(@studies.values().flat_map(study => study.grids.values()), grid => (grid.id, grid))
+}
+
 // Returns the size of all the grids' files.
 pub fn Catalog.used(self) -> Int {
   claim result == @room()

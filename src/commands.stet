@@ -146,15 +146,16 @@ pub Unsound is Shown {
 }
 
 pub fn verify(folder: Path) {
-  var state = store.load(folder), unsound = 0, has_damage = false
-  for study_name, study in copy state.studies {
-    for name, _ in study.grids {
+  state = store.load(folder)
+  var listed = state.grids_by_id(), unsound = 0, has_damage = false
+  for study_name, study in state.studies {
+    for name, grid in study.grids {
       verdict = {
-        reader = store.open_grid(folder, edit state, study_name, name, :all_that_remain)
+        // Another command may have moved it since, or removed it.
+        reader = store.open_by_id(folder, edit listed, grid.id) else continue
         reader.each_row(Window.whole(reader.grid.shape), (_, _) => {})
         copy "sound"
       } catch e {
-        if e is catalog.Refusal(_) { continue }  // Another command has removed it since.
         unsound += 1
         if e is grid_files.Damaged(_) { has_damage = true }
         "{e}"

@@ -1427,3 +1427,14 @@ test "a grid that was stored earlier can be moved" with scenarios {
     check_earlier_grids(8)
   })
 }
+
+// The missing file makes verify load the catalog again, where either grid may have another name.
+test "verify doesn't overlook a damaged grid that's moved while it runs" with scenarios {
+  moved = each("a", "b")
+  with_full_store(() => {
+    _ = strata("put wing b in")
+    remove_file("db/grids/1.layer1")
+    write_file("db/grids/2.layer1", "bad")
+    check_concurrent("db verify", "db move wing {moved} wing --as c", reads: ["db list"])
+  })
+}

@@ -191,6 +191,23 @@ pub fn open_grid(folder: Path, edit catalog: Catalog, study: Str, name: Str, nee
   }
 }
 
+// Opens all that remains of a grid, whatever it's called by now, or returns none if it has been
+// removed. Like `open_grid`, it loads the `listed` grids again if a file has gone.
+pub fn open_by_id(folder: Path, edit listed: Map<Size, Grid>, id: Size) -> Reader? {
+  loop {
+    grid = copy try listed.get(id)
+    return Reader.open(
+      grid_folder(folder),
+      grid,
+      grid.dropped,
+    ) catch io.Error { reason: :missing, path, .. } {
+      listed = load(folder).grids_by_id()
+      if listed.get(id) == grid { fail Damaged { file: path, is_missing: true } }
+      continue
+    }
+  }
+}
+
 pub fn grid_folder(folder: Path) -> Path { "{folder}/grids" }
 
 // Deletes the grid files that the saved catalog doesn't list: those that were dropped, and those
