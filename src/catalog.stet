@@ -124,20 +124,48 @@ pub fn Catalog.remove_grid(edit self, study: Str, name: Str) {
   claim @find(study, name) is none and @keeps_other_grids(old self, study, name)
 
   _ = @grid(study, name)
-  edit owner = @studies[study]
-  owner.grids.retain((other, _) => other != name)
+  @studies[study].remove(name)
+}
+
+fn Study.remove(edit self, name: Str) {
+  claim if (old @grids).get(name) is some(gone) { @room() == (old self).room() - gone.room() }
+
+  @grids.retain((other, _) => other != name)
 }
 
 // Makes a grid the last of `new_study`, which can't require precision that's already gone. The grid
 // keeps its id, and so its files and its age.
 pub fn Catalog.move_grid(edit self, study: Str, name: Str, new_study: Str, new_name: Name) {
+  claim succeeds
+    == ((old self).find(study, name) is some(moved)
+      and (old @studies).get(new_study) is some(required)
+      and not required.grids.has(new_name)
+      and moved.error() <= required.accuracy)
+  claim if fails { identical(self, old self) }
+  claim if succeeds {
+    @find(new_study, new_name) == (old self).find(study, name) and @find(study, name) is none
+  }
+
+  // No other grid is lost, changed or made, and no accuracy gives way.
+  claim every other_study: Text {
+    @studies.get(other_study)?.accuracy == (old @studies).get(other_study)?.accuracy
+      and every other: Text {
+        (other_study == study and other == name)
+          or (other_study == new_study and other == new_name)
+          or @find(other_study, other) == (old self).find(other_study, other)
+      }
+  }
+
+  // It takes no room, so it can't cost any grid a layer.
+  claim @room() == (old self).room() and @capacity == old @capacity and @next_id == old @next_id
+
   grid = copy @grid(study, name)
   @check_can_add(new_study, new_name)
   if grid.error() > @study(new_study).accuracy {
     fail Refusal.already_lost(study, name, grid.error())
   }
 
-  @remove_grid(study, name)
+  @studies[study].remove(name)
   edit owner = @studies[new_study]
   owner.grids[new_name] = grid
 }

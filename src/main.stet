@@ -36,13 +36,29 @@ const io_failed = 3
 const damaged = 4
 
 fn run(folder: Path, command: Command) {
-  // No command can get around a study's accuracy, by changing it or by removing a grid unasked.
+  // No command can get around a study's accuracy, by changing it or by moving or removing a grid
+  // unasked.
   claim before catalog.Catalog.set_accuracy(_, changed, accuracy) {
     command is :study(asked, wanted) and changed == asked and accuracy == wanted.accuracy
   }
 
   claim before catalog.Catalog.remove_grid(_, owner, removed) {
     command is :remove(asked_study, asked_grid) and owner == asked_study and removed == asked_grid
+  }
+
+  claim before catalog.Catalog.move_grid(_, owner, moved, new_owner, new_name) {
+    command is :move(asked_study, asked_grid, wanted_study, wanted)
+      and owner == asked_study
+      and moved == asked_grid
+      and new_owner == wanted_study
+      and new_name == (wanted.new_name else asked_grid)
+  }
+
+  // A move writes no grid's files, and drops no layer.
+  claim if command is :move(_, _, _, _) {
+    grid_files.Writer.add_row never called
+      and grid_files.Writer.finish never called
+      and catalog.Catalog.drop_finest never called
   }
 
   claim if command is :shed(_, asked) | :capacity(_, asked) and asked.dry_run {
