@@ -38,6 +38,7 @@ strata: the studies' accuracy allows freeing 0 bytes, of the 1 needed
 | `get STUDY GRID` | Prints a grid, or saves it to `--out`, and states its error on standard error. Without `--tolerance` it gives the best that's left. `--rows 0:100` and `--columns 50:60` read only a window's tiles. `--fill` chooses what to write in blank cells. |
 | `shed SIZE` | Frees at least that many bytes. `--dry-run` only says what would go. |
 | `capacity SIZE` | Changes the capacity, and drops layers to fit it. It has `--dry-run` too. |
+| `move STUDY GRID NEW_STUDY` | Moves a grid to another study. `--as NAME` gives it another name, there or in its own study. |
 | `remove STUDY GRID` | Deletes a whole grid, whatever its study requires. |
 | `list`, `show STUDY GRID` | Lists the grids, or one grid's layers, with their sizes and errors. |
 | `verify` | Reads every grid and reports any damage. |
@@ -98,6 +99,25 @@ read 1 of 3 layers: ±128
 - **Earlier builds' stores take grids with blank cells.** But once this build has changed a store that
   has grids, with a fill or not, earlier builds call its catalog damaged, and leave it alone.
 
+## Moving and renaming
+`move` changes only the catalog. So a large grid moves as quickly as a small one, it needs none of
+the capacity, and it reads back just as it did. To go on with the full store from the first example:
+
+```console
+$ strata db move wing a wing --as run-1
+moved wing/a to wing/run-1: 2x3, 2 of 3 layers, 70 bytes, ±8
+$ strata db study tail --accuracy 0
+$ strata db move wing run-1 tail
+strata: grid run-1 of study wing has lost layers, and is off by up to 8
+```
+
+- **The new study's accuracy applies from then on.** In a looser study the grid may lose more layers
+  when space is next needed. A study that requires more than the grid has left refuses it, with 1.
+- **The new study has to exist, and the name has to be free in it,** so nothing is overwritten. The
+  old name is free at once, and the old study stays.
+- **The grid is listed last in its study,** even after a rename, but keeps its age for ties between
+  drops.
+
 ## Restoring a catalog
 Each grid has a number, and its files are `grids/N.index`, `grids/N.layerK` and, if it has a fill,
 `grids/N.blanks`. If grids/ has files of a grid that was stored after STORE/catalog was saved, every
@@ -117,9 +137,9 @@ lists them, since one that has passed their numbers takes them for a removed gri
   `put-N.unfinished` beside the catalog. Without that file the store can't tell, so it keeps the
   grid's files and refuses as above. That's so for what a killed `put` of an earlier build left.
 - **An older catalog goes unnoticed if no grid that was stored since has files in grids/:** none was
-  stored, or all were removed or moved away. The studies, their accuracies and the capacity then go
-  back to what they were, without a word. Layers and grids that have gone since are reported as
-  missing by `verify` and `get`, but don't stop a change.
+  stored, or all were removed or moved away. The studies, their accuracies, the capacity and each
+  grid's study and name then go back to what they were, without a word. Layers and grids that have
+  gone since are reported as missing by `verify` and `get`, but don't stop a change.
 - **Restore the catalog alone, or the whole folder in place of the old one.** The `put-N` files belong
   to the store. `put-N.latest` keeps a number from being used twice, which would let a catalog take a
   newer grid for its own. Earlier builds didn't write it, so until this build has stored a grid, going
@@ -143,8 +163,14 @@ These hold for every input, in commands that don't panic or run out of memory.
 - **Compression loses nothing.** Every piece that's encoded decodes to the same digits. The entropy
   coder doesn't panic, whatever bytes it's given to decode. How much it saves is only tested.
 - **No grid's recorded error is ever more than its study's required accuracy,** whatever the command.
-  Only `study` sets an accuracy and only `remove` removes a grid, each for the name that it's given.
-  A dry run of `shed` or `capacity` never starts a change.
+  Only `study` sets an accuracy, only `move` moves a grid and only `remove` removes one, each for the
+  names that it's given. A dry run of `shed` or `capacity` never starts a change.
+- **A move changes only where the catalog lists its grid.** The grid's number, layers, errors and
+  fill stay as they were, and so do every other grid, every accuracy and the bytes used. The catalog
+  refuses it, and is unchanged, just when the grid or the new study is missing, the name is taken, or
+  the grid is off by more than that study accepts. `move` never calls the code that writes a grid or
+  drops a layer. That `get` then prints the same, the order in `list` and `verify`, and ties between
+  drops, are only tested.
 - **A drop takes a grid's finest remaining layer and no other,** and the catalog can't record a gap.
   In the catalog, adding, removing or dropping from one grid changes no other grid and no accuracy,
   and setting an accuracy changes no grid.
@@ -176,6 +202,8 @@ These hold for every input, in commands that don't panic or run out of memory.
   fill as a value. A grid of 500 by 500 that's mostly body can take up to 2% more.
 - Random histories of commands are tested by measuring what comes back against what was put. They
   also check that no layer goes needlessly, and that a refused command changes nothing.
+- Grids that have lost layers are read at every depth before and after a move, in a full store, and
+  no file but the catalog may differ.
 - Other histories restore earlier catalogs, kill puts and move files away. Changes have to stop, and
   touch nothing, just while a grid's file is newer than the catalog.
 - Text grids are cut at each of their bytes, and have to give just their whole rows or be refused.
