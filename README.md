@@ -148,20 +148,23 @@ lists them, since one that has passed their numbers takes them for a removed gri
 ## What's proved
 These hold for every input, in commands that don't panic or run out of memory.
 
+They all suppose that the store has the right catalog, and that a file reads back as it was written.
+So they don't cover crashes, damage or restoring a backup. The rules about the catalog are proved of
+the copy that a command holds in memory. That each command makes the change that you asked for, saves
+it and reports it, that commands take turns, and that `init` never replaces a store, are only tested.
+
 - **A grid reads back as stated.** With all its layers its values are exact. Without its finest, no
   cell that has a value is off by more than the recorded error, and one of them is off by just that
-  much. The proof runs from the rows that the writer is given, through tiles, layers, compression and
-  the bytes of each file, to the rows that a reader gives for any window. It supposes that the reader
-  finds the bytes that were written, and the catalog's record of them. Parsing and printing the
-  values, printing the error, and that a sound grid is read to its end without a failure, are only
+  much. The proof follows each row through tiles, layers, compression and the bytes of each file, and
+  back out for any window. Parsing and printing the values, printing the error, and that a sound grid
+  is read to its end without a failure, are only tested.
+- **Just the cells that were stored as blank read back as blank,** in any window and with any layers.
+  An integer fill goes in those cells of a row and no other, and the row is refused just when another
+  cell equals the fill. Finding and counting the blank cells in the input, that `get` fills every row
+  with the right fill, writing `nan`, and that blank cells add no layer and widen no bound, are only
   tested.
-- **Just the cells that were stored as blank read back as blank,** in any window and with any layers,
-  on the same supposition. Filling a row puts an integer fill in those cells and changes no other,
-  and is refused just when another cell equals the fill. Finding the blank cells in the input,
-  counting them, choosing the fill, passing each row on to be filled, writing `nan`, and that blank
-  cells add no layer and widen no bound, are only tested.
-- **Compression loses nothing.** Every piece that's encoded decodes to the same digits. The entropy
-  coder doesn't panic, whatever bytes it's given to decode. How much it saves is only tested.
+- **Compression loses nothing,** and its entropy coder doesn't panic, whatever bytes it's given to
+  decode. How much it saves is only tested.
 - **No grid's recorded error is ever more than its study's required accuracy,** whatever the command.
   Only `study` sets an accuracy, only `move` moves a grid and only `remove` removes one, each for the
   names that it's given. A dry run of `shed` or `capacity` never starts a change.
@@ -173,20 +176,21 @@ These hold for every input, in commands that don't panic or run out of memory.
   drops, are only tested.
 - **A drop takes a grid's finest remaining layer and no other,** and the catalog can't record a gap.
   In the catalog, adding, removing or dropping from one grid changes no other grid and no accuracy,
-  and setting an accuracy changes no grid.
-- **No file is deleted while the catalog lists it,** so none that a study requires, and no listed
-  grid's record of blank cells. This is about the catalog that was last loaded, and the names that
-  the sweep passes to `delete`. Nothing else changes files but the code that writes a new grid, the
-  catalog, a put's marks, the spare file or `get`'s output. That the lock keeps the catalog current,
-  and that dropped files do go, finest first, are only tested.
-- **A file that's numbered past the catalog's grids is deleted only if its put is marked as
-  unfinished,** and a sweep that calls the catalog older deletes nothing. Reading the number and the
-  mark from file names, that a stored grid has no such mark, that its number is new, and that changes
-  and `verify` do notice an older catalog, are only tested.
-- **Shedding gets the grids under its limit, or drops nothing.** It drops nothing if they already
-  fit, no grid could have kept the last layer that it lost, and the drops that it returns are just
-  those that it made. That the cheapest go first, that it's refused only when it has to be, and the
-  limit that each command gives it, are only tested.
+  and setting an accuracy changes no grid. That the dropped files do go, finest first, is only tested.
+- **Clearing out grids/ never deletes a file that the catalog lists.** So each listed grid keeps its
+  index, its record of blank cells and the layers that its study requires. The only other code that
+  changes files is what writes a new grid, the catalog, the `put-N` files, the spare file and `get`'s
+  output. That those leave stored grids alone, wherever `--out` points, is only tested.
+- **A file whose number the catalog hasn't reached is deleted only if its put is marked as
+  unfinished,** and nothing is cleared out once the catalog is found to be older. This alone doesn't
+  make an older catalog safe. Reading numbers and marks from file names, noticing an older catalog,
+  and that a stored grid has no such mark and a new number, are only tested. A number *is* used again
+  after the whole folder is restored, and a catalog that had it then deletes the newer grid's files
+  (bug 1 in REVIEWS.md).
+- **Shedding frees the room that it's asked for, or drops nothing.** It drops nothing if the grids
+  already fit, no grid could have kept the last layer that it lost, and its list of drops is just
+  those that it made. That the cheapest go first, that it's refused only when it has to be, and that
+  each command asks for the right amount, are only tested.
 - **A read with a tolerance uses the fewest layers that meet it,** and opens no other layer's file.
   It's refused as too coarse only if the layers that remain can't meet it. Without a tolerance it
   uses all that remain. `get` succeeds only if its write to standard error does.
