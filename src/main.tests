@@ -1438,3 +1438,45 @@ test "verify doesn't overlook a damaged grid that's moved while it runs" with sc
     check_concurrent("db verify", "db move wing {moved} wing --as c", reads: ["db list"])
   })
 }
+
+// Empties the store's folder, and fills it with the files that `whole_store` returned.
+fn restore(backup: [(Text, List<u8>)]) {
+  for name in files_in("db") { remove_file("db/{name}") }
+  for (name, contents) in backup { write_file("db/{name}", contents) }
+}
+
+// Runs a command once for each change that it makes to the disk, with that one failing. Each run
+// starts from the store as it is now.
+fn with_each_failure(command: Str, check: fn(CommandResult)) {
+  backup = whole_store()
+  var passed = 0
+  loop {
+    restore(backup)
+    scenarios.main_host().edit_disk((edit disk) => disk.failing_changes = [passed])
+    result = run_command("db {command}")
+    unused = scenarios.main_host().edit_disk((edit disk) => disk.failing_changes.pop())
+    if unused is not none { return }
+    check(result)
+    passed += 1
+  }
+}
+
+test "a put reports its drops even if it can't delete their files" with scenarios {
+  with_full_store(() => {
+    var results = List<CommandResult>()
+    with_each_failure("put wing b in", result => results.push(result))
+    expect results.first_where(result => result.stderr.contains("1.layer0")) == CommandResult {
+      ..failure(
+        3,
+        "the change was made, but old files remain until the next one: "
+          + `"db/grids/1.layer0": the system reported an error`,
+      ),
+      stdout: """
+        dropped layer 0 of wing/a: 3 bytes, exact -> ±8
+        dropped layer 0 of wing/b: 3 bytes, exact -> ±8
+        stored wing/b: 2x3, 2 of 3 layers, 70 bytes, ±8
+
+        """,
+    }
+  })
+}
