@@ -1480,3 +1480,26 @@ test "a put reports its drops even if it can't delete their files" with scenario
     }
   })
 }
+
+test "whatever fails, a command prints its report just if its change is made" with scenarios {
+  command = each(
+    "put wing b in",
+    "put wing b in --quiet",
+    "shed 1",
+    "capacity 72",
+    "move wing a wing --as b",
+    "remove wing a",
+  )
+  with_full_store(() => {
+    (backup, before) = (whole_store(), strata("list"))
+    report = strata(command)
+    restore(backup)
+    with_each_failure(command, result => {
+      is_made = strata("list") != before
+      expect result.stdout == if is_made { report } else { "" }
+      expect result.exit_code == 3 or (result.exit_code == 0 and is_made)
+      expect is_made or not result.stderr.contains("was made")
+      expect not result.stderr.has('\\')
+    })
+  })
+}
