@@ -15,12 +15,33 @@ pub table Refusal | message: LogLine {
   outside_grid    | "those rows or columns go past the edge of the grid"
 }
 
+// Makes a change, and prints the report that `work` returns, even if the disk fails afterward.
+fn change<E>(folder: Path, work: fn(edit Catalog) -> Text fails E) {
+  var report = ""
+  late = store.change(folder, (edit state) => { report = work(edit state) })
+  io.write_stdout(report)
+  if late is some(failure) { fail failure }
+}
+
+pub fn set_accuracy(folder: Path, study: Name, accuracy: u64) {
+  change(folder, (edit state) => {
+    state.set_accuracy(study, accuracy)
+    ""
+  })
+}
+
+pub fn remove(folder: Path, study: Name, name: Name) {
+  change(folder, (edit state) => {
+    state.remove_grid(study, name)
+    ""
+  })
+}
+
 // The new grid competes with the others for room, so it may lose layers at once.
 pub fn put(folder: Path, study: Name, name: Name, input: Path?, options: Put) {
   claim before Writer.new(_, id, _, _, _) { last store.begin_put returned id }
 
-  var report = ""
-  store.change(folder, (edit state) => {
+  change(folder, (edit state) => {
     state.check_can_add(study, name)
     var rows =
       RowReader.open(io.reader_or_stdin(input), options.format, options.shape, options.fill)
@@ -31,11 +52,10 @@ pub fn put(folder: Path, study: Name, name: Name, input: Path?, options: Put) {
     while rows.advance() { writer.add_row(rows.current(), rows.current_blank()) }
     state.add_grid(study, name, writer.finish())
     drops = shedding.shrink_to(edit state, state.capacity)
-    report = reports.losses(drops)
+    var report = reports.losses(drops)
     if not options.quiet { report.add(reports.stored(state, study, name)) }
+    report
   })
-
-  io.write_stdout(report)
 }
 
 pub fn get(folder: Path, study: Name, name: Name, options: Get) {
@@ -100,13 +120,10 @@ pub fn get(folder: Path, study: Name, name: Name, options: Get) {
 pub fn is_saved(out: Path) -> Bool { (io.stat(out)?.kind else :file) == :file }
 
 pub fn move(folder: Path, study: Name, name: Name, new_study: Name, new_name: Name) {
-  var report = ""
-  store.change(folder, (edit state) => {
+  change(folder, (edit state) => {
     state.move_grid(study, name, new_study, new_name)
-    report = reports.moved(state, study, name, new_study, new_name)
+    reports.moved(state, study, name, new_study, new_name)
   })
-
-  io.write_stdout(report)
 }
 
 pub fn shed(folder: Path, size: Size, is_dry_run: Bool) {
@@ -123,19 +140,16 @@ pub fn set_capacity(folder: Path, capacity: Size, is_dry_run: Bool) {
 fn make_room(folder: Path, is_dry_run: Bool, shrink: fn(edit Catalog) -> List<Drop> fails NoRoom) {
   claim if is_dry_run { store.change never called }
 
-  var report = ""
   if is_dry_run {
     var state = store.load(folder)
     drops = shrink(edit state)
-    report = "{reports.shed(state, drops)}this was a dry run, so nothing has changed\n"
+    io.write_stdout("{reports.shed(state, drops)}this was a dry run, so nothing has changed\n")
   } else {
-    store.change(folder, (edit state) => {
+    change(folder, (edit state) => {
       drops = shrink(edit state)
-      report = reports.shed(state, drops)
+      reports.shed(state, drops)
     })
   }
-
-  io.write_stdout(report)
 }
 
 // If no damage was found, it's only that reading failed.

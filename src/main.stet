@@ -67,9 +67,7 @@ fn run(folder: Path, command: Command) {
 
   match command {
     :init(init) => store.create(folder, init.capacity.bytes)
-    :study(name, required) => {
-      store.change(folder, (edit state) => state.set_accuracy(name, required.accuracy))
-    }
+    :study(name, required) => commands.set_accuracy(folder, name, required.accuracy)
     :put(study, grid, file, put) => commands.put(folder, study, grid, file.path(), put)
     :get(study, grid, get) => if get.out is some(out) and commands.is_saved(out.path()) {
       cancel_on_signal(() => commands.get(folder, study, grid, get))
@@ -81,7 +79,7 @@ fn run(folder: Path, command: Command) {
     :move(study, grid, new_study, move) => {
       commands.move(folder, study, grid, new_study, move.new_name else grid)
     }
-    :remove(study, grid) => store.change(folder, (edit state) => state.remove_grid(study, grid))
+    :remove(study, grid) => commands.remove(folder, study, grid)
     :list => io.write_stdout(reports.listing(store.load(folder)))
     :show(study, grid) => io.write_stdout(reports.layer_listing(store.load(folder), study, grid))
     :verify => commands.verify(folder)
@@ -105,7 +103,7 @@ fn main() -> u8 {
       store.TooCoarse(refusal) => io.report(refused, "strata: {refusal}")
       shedding.NoRoom(shortage) => io.report(refused, "strata: {shortage}")
       formats.Problem(problem) => io.report(refused, "strata: {problem}")
-      store.Unswept(problem) => io.report(io_failed, "strata: {problem}")
+      store.LateFailure(problem) => io.report(io_failed, "strata: {problem}")
       io.Error(error) => io.report(io_failed, "strata: {error}")
       commands.Unsound(found) => {
         io.report(if found.has_damage { damaged } else { io_failed }, "strata: {found}")

@@ -39,11 +39,15 @@ pub OlderCatalog is Shown {
   }
 }
 
-pub data Unswept { reason: Text }
+// What went wrong after a change had been made.
+pub type LateFailure = unsynced(io.Error) | unswept(io.Error)
 
-pub Unswept is Shown {
+pub LateFailure is Shown {
   fn text(self) -> LogLine {
-    "the change was made, but old files remain until the next one: {@reason}"
+    match self {
+      :unsynced(cause) => "the change was made, but a power cut may undo it: {cause}"
+      :unswept(cause) => "the change was made, but old files remain until the next one: {cause}"
+    }
   }
 }
 
@@ -109,31 +113,46 @@ pub fn check_catalog_age(folder: Path, loaded: Catalog) {
   }
 }
 
-// Every command that changes the store goes through here. If `work` fails, nothing changes.
-pub fn change<E>(folder: Path, work: fn(edit Catalog) fails E) {
+// Every command that changes the store goes through here. If `work` fails, nothing changes. Once
+// the change is known to be made, a failure is returned instead, so that the caller can report
+// both.
+pub fn change<E>(folder: Path, work: fn(edit Catalog) fails E) -> LateFailure? {
   _lock = io.lock("{folder}/") catch io.Error { reason: :missing, .. } { fail Refusal.no_store }
   var catalog = sweep(folder)
-  {
+  unsynced = {
     used_before = catalog.used()
     work(edit catalog)
     if catalog.used() > catalog.capacity { panic("a command has to make room for what it adds") }
-    if catalog.used() > used_before {
-      // A new grid mustn't take the room that's needed to get rid of it again.
-      spare.keep(folder, seal(catalog).size)
-      save(folder, catalog)
-    } else {
-      save_even_if_full(folder, catalog)
-    }
+    commit(folder, catalog, has_grown: catalog.used() > used_before)
   } catch e {
     // The first failure is the one to report, and the next change sweeps.
     _ = sweep(folder) catch _ {}
     fail e
   }
 
-  _ = sweep(folder) catch e { fail Unswept { reason: "{e}" } }
+  if unsynced is some(cause) { return :unsynced(cause) }
+  _ = sweep(folder) catch e {
+    // Any other failure is about a catalog that has been put in place since.
+    if e is io.Error(cause) { return :unswept(cause) }
+  }
 
   // The change is made, and the next tries again.
   spare.keep(folder, seal(catalog).size) catch _ {}
+  none
+}
+
+// Saves the catalog, and returns any failure that came after it had taken the old one's place.
+fn commit(folder: Path, catalog: Catalog, has_grown: Bool) -> io.Error? {
+  // A new grid mustn't take the room that's needed to get rid of it again.
+  if has_grown { spare.keep(folder, seal(catalog).size) }
+  {
+    if has_grown { save(folder, catalog) } else { save_even_if_full(folder, catalog) }
+  } catch e {
+    if (io.read("{folder}/catalog") catch _ { fail e }) == seal(catalog) { return e }
+    fail e
+  }
+
+  none
 }
 
 // Returns the id for a new grid's files. Call it inside a change, before writing any of them.
