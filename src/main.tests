@@ -1503,3 +1503,29 @@ test "whatever fails, a command prints its report just if its change is made" wi
     })
   })
 }
+
+fn catalog_reads() -> Int {
+  Fs.read.calls.count(call => call.result is some(:ok(found)) and found.starts_with("strata 1\n"))
+}
+
+// Returns what verify gives, and how many times it reads the catalog, whose size grows with the
+// number of grids.
+fn counted_verify() -> (CommandResult, Int) {
+  before = catalog_reads()
+  result = run_command("db verify")
+  expect catalog_reads() > before
+  (result, catalog_reads() - before)
+}
+
+test "verify doesn't read the catalog again for each grid that lacks a layer" with scenarios {
+  with_store(() => {
+    for n in 0..20 { _ = strata("put wing g{n} -", small_grid) }
+    (_, sound_reads) = counted_verify()
+    backup = file("db/catalog")
+    _ = strata("shed 60")
+    write_file("db/catalog", backup)
+    (result, reads) = counted_verify()
+    expect result.stdout.count("layer0 is missing") == 20
+    expect reads == sound_reads
+  })
+}
