@@ -1529,3 +1529,29 @@ test "verify doesn't read the catalog again for each grid that lacks a layer" wi
     expect reads == sound_reads
   })
 }
+
+// For each grid, a bit for each of its five files says whether that's spoiled.
+type Spoiled = List<u8> where it.size <= 6
+
+test "whichever files are lost or damaged, verify reads the catalog once" (
+  grids: Spoiled,
+  is_lost: Bool,
+) with scenarios {
+  set_time_limit(120s)
+  with_store(() => {
+    for n in 0..grids.size { _ = strata("put wing g{n} - --fill -9999", gauge_grid) }
+    _ = kill_put()
+    for n, bits in grids {
+      for bit, kind in ["index", "blanks", "layer0", "layer1", "layer2"] {
+        if ((bits >> bit) & 1) == 0 { continue }
+        path = "db/grids/{n + 1}.{kind}"
+        if is_lost { remove_file(path) } else { write_file(path, "bad") }
+      }
+    }
+
+    (result, reads) = counted_verify()
+    expect result.stdout.lines().map(line => line.ends_with(": sound"))
+      == grids.map(bits => (bits & 31) == 0)
+    expect reads == 1
+  })
+}
