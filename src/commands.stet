@@ -160,13 +160,12 @@ pub Unsound is Shown {
 }
 
 pub fn verify(folder: Path) {
-  state = store.load(folder)
-  var listed = state.grids_by_id(), unsound = 0, has_damage = false
-  for study_name, study in state.studies {
+  var latest = store.Snapshot.of(folder), unsound = 0, has_damage = false
+  for study_name, study in copy latest.catalog.studies {
     for name, grid in study.grids {
       verdict = {
         // Another command may have moved it since, or removed it.
-        reader = store.open_by_id(folder, edit listed, grid.id) else continue
+        reader = store.open_by_id(folder, edit latest, grid.id) else continue
         reader.each_row(Window.whole(reader.grid.shape), (_, _) => {})
         copy "sound"
       } catch e {
@@ -180,7 +179,7 @@ pub fn verify(folder: Path) {
   }
 
   // A failure to look mustn't hide damage that has been found.
-  store.check_catalog_age(folder, state) catch io.Error(error) {
+  store.check_catalog_age(folder, edit latest) catch io.Error(error) {
     if unsound == 0 { fail error }
   }
 

@@ -77,6 +77,28 @@ pub fn load(folder: Path) -> Catalog {
   unseal(saved) else fail Damaged { file: "catalog" }
 }
 
+// The catalog as a command that takes no lock last saw it. Its file is held open, so that no later
+// catalog can get the same inode and pass for it.
+pub type Snapshot {
+  pub readonly catalog: Catalog,
+  listed: Map<Size, Grid>,
+  file: io.File?,
+  stat: io.Stat?,
+}
+
+pub fn Snapshot.of(folder: Path) -> Snapshot {
+  // If there's none, `load` says why.
+  file: io.File? = io.open("{folder}/catalog") catch io.Error { reason: :missing, .. } { none }
+  stat = file.map(opened => opened.stat())
+  catalog = load(folder)
+  Snapshot { listed: catalog.grids_by_id(), catalog, file, stat }
+}
+
+// This is quick unless the catalog has changed, so it can be called for each file.
+fn Snapshot.refresh(edit self, folder: Path) {
+  if io.stat("{folder}/catalog") != @stat { self = Snapshot.of(folder) }
+}
+
 fn has_grid_files(folder: Path) -> Bool {
   names_in_grids(folder).any(name => grid_files.level_of(name) is not none)
 }
@@ -99,16 +121,16 @@ fn is_newer(name: Str, catalog: Catalog, found: [Mark]) -> Bool {
 
 // Fails if a change would be refused for an older catalog. It takes no lock, so it has to allow for
 // a put that ends, or is swept away and begun again, while it looks.
-pub fn check_catalog_age(folder: Path, loaded: Catalog) {
-  for name in names_in_grids(folder).filter(name => is_newer(name, loaded, [])) {
+pub fn check_catalog_age(folder: Path, edit latest: Snapshot) {
+  for name in names_in_grids(folder).filter(name => is_newer(name, latest.catalog, [])) {
     path: Path = "{grid_folder(folder)}/{name}"
     seen = io.stat(path) else continue
 
     // In this order, a put that stores its grid is found in one or the other.
     found = marks.list(folder)
-    catalog = load(folder)
-    if is_newer(name, catalog, found) and io.stat(path) == seen {
-      fail OlderCatalog { next_id: catalog.next_id }
+    latest.refresh(folder)
+    if is_newer(name, latest.catalog, found) and io.stat(path) == seen {
+      fail OlderCatalog { next_id: latest.catalog.next_id }
     }
   }
 }
@@ -211,17 +233,17 @@ pub fn open_grid(folder: Path, edit catalog: Catalog, study: Str, name: Str, nee
 }
 
 // Opens all that remains of a grid, whatever it's called by now, or returns none if it has been
-// removed. Like `open_grid`, it loads the `listed` grids again if a file has gone.
-pub fn open_by_id(folder: Path, edit listed: Map<Size, Grid>, id: Size) -> Reader? {
+// removed. Like `open_grid`, it looks for a newer catalog if a file has gone.
+pub fn open_by_id(folder: Path, edit latest: Snapshot, id: Size) -> Reader? {
   loop {
-    grid = copy try listed.get(id)
+    grid = copy try latest.listed.get(id)
     return Reader.open(
       grid_folder(folder),
       grid,
       grid.dropped,
     ) catch io.Error { reason: :missing, path, .. } {
-      listed = load(folder).grids_by_id()
-      if listed.get(id) == grid { fail Damaged { file: path, is_missing: true } }
+      latest.refresh(folder)
+      if latest.listed.get(id) == grid { fail Damaged { file: path, is_missing: true } }
       continue
     }
   }
