@@ -1555,3 +1555,28 @@ test "whichever files are lost or damaged, verify reads the catalog once" (
     expect reads == 1
   })
 }
+
+// It's too long to be read at one go.
+fn solver_step(value: Int, rows: Size = 1000) -> Text { "{value},{value + 1}\n".repeat(rows) }
+
+fn changed_input() -> CommandResult {
+  failure(3, "the file in changed while it was being read, so nothing was stored")
+}
+
+test "a file that's rewritten during a put isn't stored" with scenarios {
+  with_store(() => {
+    before = whole_store()
+    write_file("in", solver_step(100_000))
+    scenarios.set_disk_fault(:slow(100ms))
+    process = scenarios.start_command("db put wing a in")
+    scenarios.wait(50ms)
+    write_file("in", solver_step(200_000))
+    expect result_of(process) == changed_input()
+    expect whole_store() == before
+  })
+}
+
+fn result_of(process: scenarios.HostProcess) -> CommandResult {
+  exit_code = process.wait_for_exit(1h) else panic("the command ends")
+  CommandResult { exit_code, stdout: process.stdout(), stderr: process.stderr() }
+}
