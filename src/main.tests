@@ -1580,3 +1580,42 @@ fn result_of(process: scenarios.HostProcess) -> CommandResult {
   exit_code = process.wait_for_exit(1h) else panic("the command ends")
   CommandResult { exit_code, stdout: process.stdout(), stderr: process.stderr() }
 }
+
+test "whenever and however its file is rewritten, a put stores one whole version or nothing"
+    with scenarios {
+  set_time_limit(120s)
+  first = solver_step(100_000)
+  second = each(
+    solver_step(200_000),
+    solver_step(200_000, rows: 10),
+    solver_step(100_000, rows: 1001),
+    solver_step(3_000_000_000),
+  )
+  with_store(() => {
+    before = whole_store()
+    var outcomes = List<Text>(), operation = 1
+    loop {
+      restore(before)
+      write_file("in", first)
+      scenarios.wait(1s)
+      (result, some(_)) = sim.pause_at_file_operation(
+        operation,
+        1m,
+        () => run_command("db put wing a in"),
+        _ => write_file("in", second),
+      ) else break
+
+      if result.exit_code == 0 {
+        outcomes.push(strata("get wing a"))
+      } else {
+        expect result == changed_input() and whole_store() == before
+        outcomes.push("changed")
+      }
+
+      operation += 1
+    }
+
+    outcomes.dedup()
+    expect outcomes.map(outcome => [second, "changed", first].find(outcome)) == [0, 1, 2]
+  })
+}
