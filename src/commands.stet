@@ -5,6 +5,7 @@ import tasks
 import ./catalog { Catalog, Name }
 import ./formats { RowReader }
 import ./grid_files { Window, Writer }
+import ./input { Input }
 import ./options { Get, Put }
 import ./reports
 import ./shedding { Drop, NoRoom }
@@ -38,24 +39,35 @@ pub fn remove(folder: Path, study: Name, name: Name) {
 }
 
 // The new grid competes with the others for room, so it may lose layers at once.
-pub fn put(folder: Path, study: Name, name: Name, input: Path?, options: Put) {
+pub fn put(folder: Path, study: Name, name: Name, path: Path?, options: Put) {
   claim before Writer.new(_, id, _, _, _) { last store.begin_put returned id }
 
   change(folder, (edit state) => {
     state.check_can_add(study, name)
-    var rows =
-      RowReader.open(io.reader_or_stdin(input), options.format, options.shape, options.fill)
-    id = store.begin_put(folder, state)
-    columns = rows.current().size
-    var writer = Writer.new(store.grid_folder(folder), id, columns, options.tile, options.fill)
-    writer.add_row(rows.current(), rows.current_blank())
-    while rows.advance() { writer.add_row(rows.current(), rows.current_blank()) }
+    source = Input.open(path)
+    var writer = write_rows(source, folder, state, options) catch e {
+      // A file that's being rewritten may well seem cut off or garbled.
+      source.check_unchanged()
+      fail e
+    }
+
+    source.check_unchanged()
     state.add_grid(study, name, writer.finish())
     drops = shedding.shrink_to(edit state, state.capacity)
     var report = reports.losses(drops)
     if not options.quiet { report.add(reports.stored(state, study, name)) }
     report
   })
+}
+
+fn write_rows(source: Input, folder: Path, state: Catalog, options: Put) -> Writer {
+  var rows = RowReader.open(source.reader(), options.format, options.shape, options.fill)
+  id = store.begin_put(folder, state)
+  columns = rows.current().size
+  var writer = Writer.new(store.grid_folder(folder), id, columns, options.tile, options.fill)
+  writer.add_row(rows.current(), rows.current_blank())
+  while rows.advance() { writer.add_row(rows.current(), rows.current_blank()) }
+  writer
 }
 
 pub fn get(folder: Path, study: Name, name: Name, options: Get) {

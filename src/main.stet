@@ -8,6 +8,7 @@ import ./catalog
 import ./commands
 import ./formats
 import ./grid_files
+import ./input
 import ./marks
 import ./options { Command, Options }
 import ./reports
@@ -103,6 +104,7 @@ fn main() -> u8 {
       store.TooCoarse(refusal) => io.report(refused, "strata: {refusal}")
       shedding.NoRoom(shortage) => io.report(refused, "strata: {shortage}")
       formats.Problem(problem) => io.report(refused, "strata: {problem}")
+      input.Changed(problem) => io.report(io_failed, "strata: {problem}")
       store.LateFailure(problem) => io.report(io_failed, "strata: {problem}")
       io.Error(error) => io.report(io_failed, "strata: {error}")
       commands.Unsound(found) => {

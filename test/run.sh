@@ -77,6 +77,20 @@ exec 3>&-
 "$PROGRAM" db study wing --accuracy 10
 ls -R db | cmp - before
 
+# A file that keeps changing isn't stored, even as standard input. A named pipe's times don't count.
+while [ ! -e stop ]; do touch noise; done &
+toucher=$!
+named=0
+"$PROGRAM" db put wing mixed noise --format i64 --shape 5000x5000 2> error || named=$?
+redirected=0
+"$PROGRAM" db put wing mixed - --format i64 --shape 5000x5000 < noise 2>> error || redirected=$?
+touch stop
+wait "$toucher"
+test "$named $redirected $(grep -c changed error)" = '3 3 2'
+ls -R db | cmp - before
+{ echo 1,2; sleep 0.1; echo 3,4; } > pipe &
+"$PROGRAM" db put wing piped pipe
+
 # A put keeps the catalog's permissions, and its grid is safe from an older catalog.
 chmod 640 db/catalog
 echo 1,2 | "$PROGRAM" db put wing newer -
