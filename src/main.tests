@@ -1619,3 +1619,30 @@ test "whenever and however its file is rewritten, a put stores one whole version
     expect outcomes.map(outcome => [second, "changed", first].find(outcome)) == [0, 1, 2]
   })
 }
+
+// It has five layers, where `small_grid` has three.
+const deep_grid = "1,70000,3\n4,5,999999\n"
+
+fn on_disk(work: fn()) { scenarios.main_host().run_function(work) }
+
+fn replaced() -> CommandResult {
+  failure(3, "the store or its catalog was replaced while this command ran, so no change was made")
+}
+
+test "a waiting put spares the store that takes its store's place" with scenarios {
+  with_store(() => {
+    put = scenarios.start_command("db put wing a -")
+    scenarios.wait(1s)
+    on_disk(() => io.rename("db", "old"))
+    _ = strata("init --capacity 1M")
+    _ = strata("study wing --accuracy 0")
+    _ = strata("put wing c -", deep_grid)
+    before = whole_store()
+
+    put.type_text(small_grid)
+    put.close_input()
+    result = result_of(put)
+    expect run_command("db get wing c") == reading(deep_grid, "5 of 5 layers: exact")
+    expect result == replaced() and whole_store() == before
+  })
+}
