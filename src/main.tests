@@ -1,9 +1,11 @@
 // These tests run the real main on a simulated machine, with its store in the folder db.
+import file_details
 import server/scenarios {
   CommandResult, check_all_or_nothing, check_concurrent, read_file, read_file_bytes, remove_file,
   run_command, write_file,
 }
 import sim
+import system
 import unix
 import ./samples
 
@@ -1644,5 +1646,94 @@ test "a waiting put spares the store that takes its store's place" with scenario
     result = result_of(put)
     expect run_command("db get wing c") == reading(deep_grid, "5 of 5 layers: exact")
     expect result == replaced() and whole_store() == before
+  })
+}
+
+// How the store in the folder `new` takes the place of the one in `old`, which `db` links to.
+type Swap = switch_link | rename | delete_and_rename
+
+// Returns where the old store is afterward, if it's anywhere.
+fn swap_stores(how: Swap) -> Str? {
+  on_disk(() => match how {
+    :switch_link => {
+      io.remove("db", durable: false)
+      file_details.make_symlink("new", "db")
+    }
+    :rename | :delete_and_rename => {
+      io.rename("old", "aside", durable: false)
+      if how == :delete_and_rename { io.remove_tree("aside", durable: false) }
+      io.rename("new", "old", durable: false)
+    }
+  })
+
+  match how {
+    :switch_link => "old"
+    :rename => "aside"
+    :delete_and_rename => none
+  }
+}
+
+fn set_up_swap(old_store: [(Text, List<u8>)], new_store: [(Text, List<u8>)]) {
+  on_disk(() => for name in ["db", "old", "new", "aside"] { io.remove_tree("./{name}") })
+  for (name, contents) in old_store { write_file("old/{name}", contents) }
+  for (name, contents) in new_store { write_file("new/{name}", contents) }
+  on_disk(() => file_details.make_symlink("old", "db"))
+}
+
+// Returns a store's listing, or none unless it's sound and takes a change.
+fn working_state(folder: Str) -> Text? {
+  for command in ["verify", "study wing --accuracy 10"] {
+    if run_command("{folder} {command}").exit_code != 0 { return none }
+  }
+
+  run_command("{folder} list").stdout
+}
+
+// A store's files, and its listing before and after a command.
+data Trial { files: List<(Text, List<u8>)>, before: Text, after: Text }
+
+fn trial_of(command: Str) -> Trial {
+  (files, before) = (whole_store(), strata("list"))
+  _ = strata(command)
+  Trial { files, before, after: strata("list") }
+}
+
+test "whenever the store is replaced, a change is made whole in one store or in neither"
+    with scenarios {
+  set_time_limit(120s)
+  how = each(Swap.all)
+  command = each("put wing b in", "shed 1", "remove wing a")
+  is_backup = each(false, true)
+  with_full_store(() => {
+    first = trial_of(command)
+    restore([])
+    for step in ["init --capacity 1M", "study exact --accuracy 0", "study wing --accuracy 10"] {
+      _ = strata(step)
+    }
+
+    for grid in ["exact c", "wing a"] { _ = strata("put {grid} -", deep_grid) }
+    second = if is_backup { first } else { trial_of(command) }
+    var operation = 1
+    loop {
+      set_up_swap(first.files, second.files)
+      (result, some(aside)) = sim.pause_at_file_operation(
+        operation,
+        1m,
+        () => run_command("db {command}"),
+        _ => swap_stores(how),
+      ) else break
+
+      in_new = working_state("db")
+      is_in_old = result != replaced() and in_new != second.after
+      expect result == replaced() or result.exit_code == 0
+      expect in_new == second.before or (in_new == second.after and result.exit_code == 0)
+      if aside is some(folder) {
+        expect working_state(folder) == if is_in_old { first.after } else { first.before }
+      }
+
+      operation += 1
+    }
+
+    expect operation > 10
   })
 }
