@@ -15,7 +15,8 @@ data StripTable { strips: List<Strip> = [] }
 StripTable is Bytes { is_saved = true }
 
 type BlankWriter {
-  path: Path,
+  turn: read Turn,
+  name: Text,
   strip_cells: Positive = usual_strip_cells,  // a strip ends with the row that reaches this
   file: io.File? = none,
   size: Size = 0,
@@ -27,10 +28,12 @@ type BlankWriter {
   contents: ProofOnly<List<u8>> = proof_only([]),  // what it has written to the file
 }
 
+spec fn BlankWriter.path(self) -> Text { @turn.grids.name_of(@name) }
+
 // Every flag so far is in a strip of the file, or is waiting for one.
 spec fn BlankWriter.is_ready(self) -> Bool {
   @size == @contents.size
-    and (@file is not some(file) or file.name == @path.display())
+    and (@file is not some(file) or file.name == @path())
     and @cells_packed <= @flags.size
     and @waiting == @flags[@cells_packed..]
     and @table.holds(@contents, @flags)
@@ -53,7 +56,7 @@ spec fn Strip.holds(self, contents: [u8], flags: [Bool]) -> Bool {
 
 fn BlankWriter.add_row(edit self, blank: [Bool]) {
   proved require @is_ready()
-  claim @path == old @path
+  claim @path() == (old self).path()
   claim if succeeds { @is_ready() and @flags == old @flags + blank }
 
   @waiting.extend(blank)
@@ -63,7 +66,7 @@ fn BlankWriter.add_row(edit self, blank: [Bool]) {
 
 fn BlankWriter.write_strip(edit self) {
   proved require @is_ready()
-  claim @path == old @path and @flags == old @flags
+  claim @path() == (old self).path() and @flags == old @flags
   claim if succeeds { @is_ready() }
 
   packed = runs.pack(@waiting)
@@ -98,7 +101,7 @@ fn BlankWriter.finish(edit self, fill: Fill) -> Blanks {
 // The file is made when it's first needed.
 fn BlankWriter.append(edit self, added: [u8]) -> Piece {
   proved require @is_ready()
-  claim @path == old @path and @flags == old @flags and @table == old @table
+  claim @path() == (old self).path() and @flags == old @flags and @table == old @table
   claim @waiting == old @waiting and @cells_packed == old @cells_packed
   claim if succeeds {
     @is_ready() and result.at == (old @contents).size and result.size == added.size
@@ -110,10 +113,10 @@ fn BlankWriter.append(edit self, added: [u8]) -> Piece {
   }
 
   claim before io.File.write_at(file, at, written) {
-    file.name == (old @path).display() and at == (old @contents).size and written == added
+    file.name == (old self).path() and at == (old @contents).size and written == added
   }
 
-  if @file is none { @file = io.create_new(@path, none) }
+  if @file is none { @file = @turn.create_grid_file(@name) }
   file = @file else panic("it has just been made")
   at = @size
   file.write_at(at, added)

@@ -10,6 +10,7 @@ import ./options { Get, Put }
 import ./reports
 import ./shedding { Drop, NoRoom }
 import ./store
+import ./turns { Turn }
 
 pub table Refusal | message: LogLine {
   out_in_store    | "the output can't go in the store's folder"
@@ -17,22 +18,22 @@ pub table Refusal | message: LogLine {
 }
 
 // Makes a change, and prints the report that `work` returns, even if the disk fails afterward.
-fn change<E>(folder: Path, work: fn(edit Catalog) -> Text fails E) {
+fn change<E>(folder: Path, work: fn(edit Catalog, Turn) -> Text fails E | io.Error) {
   var report = ""
-  late = store.change(folder, (edit state) => { report = work(edit state) })
+  late = store.change(folder, (edit state, turn) => { report = work(edit state, turn) })
   io.write_stdout(report)
   if late is some(failure) { fail failure }
 }
 
 pub fn set_accuracy(folder: Path, study: Name, accuracy: u64) {
-  change(folder, (edit state) => {
+  change(folder, (edit state, _) => {
     state.set_accuracy(study, accuracy)
     ""
   })
 }
 
 pub fn remove(folder: Path, study: Name, name: Name) {
-  change(folder, (edit state) => {
+  change(folder, (edit state, _) => {
     state.remove_grid(study, name)
     ""
   })
@@ -42,10 +43,10 @@ pub fn remove(folder: Path, study: Name, name: Name) {
 pub fn put(folder: Path, study: Name, name: Name, path: Path?, options: Put) {
   claim before Writer.new(_, id, _, _, _) { last store.begin_put returned id }
 
-  change(folder, (edit state) => {
+  change(folder, (edit state, turn) => {
     state.check_can_add(study, name)
     source = Input.open(path)
-    var writer = write_rows(source, folder, state, options) catch e {
+    var writer = write_rows(source, turn, state, options) catch e {
       // A file that's being rewritten may well seem cut off or garbled.
       source.check_unchanged()
       fail e
@@ -60,11 +61,11 @@ pub fn put(folder: Path, study: Name, name: Name, path: Path?, options: Put) {
   })
 }
 
-fn write_rows(source: Input, folder: Path, state: Catalog, options: Put) -> Writer {
+fn write_rows(source: Input, turn: Turn, state: Catalog, options: Put) -> Writer {
   var rows = RowReader.open(source.reader(), options.format, options.shape, options.fill)
-  id = store.begin_put(folder, state)
+  id = store.begin_put(turn, state)
   columns = rows.current().size
-  var writer = Writer.new(store.grid_folder(folder), id, columns, options.tile, options.fill)
+  var writer = Writer.new(turn, id, columns, options.tile, options.fill)
   writer.add_row(rows.current(), rows.current_blank())
   while rows.advance() { writer.add_row(rows.current(), rows.current_blank()) }
   writer
@@ -132,7 +133,7 @@ pub fn get(folder: Path, study: Name, name: Name, options: Get) {
 pub fn is_saved(out: Path) -> Bool { (io.stat(out)?.kind else :file) == :file }
 
 pub fn move(folder: Path, study: Name, name: Name, new_study: Name, new_name: Name) {
-  change(folder, (edit state) => {
+  change(folder, (edit state, _) => {
     state.move_grid(study, name, new_study, new_name)
     reports.moved(state, study, name, new_study, new_name)
   })
@@ -157,7 +158,7 @@ fn make_room(folder: Path, is_dry_run: Bool, shrink: fn(edit Catalog) -> List<Dr
     drops = shrink(edit state)
     io.write_stdout("{reports.shed(state, drops)}this was a dry run, so nothing has changed\n")
   } else {
-    change(folder, (edit state) => {
+    change(folder, (edit state, _) => {
       drops = shrink(edit state)
       reports.shed(state, drops)
     })

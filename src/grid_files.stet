@@ -14,6 +14,7 @@ import ./grids { Blanks, Fill, Grid, Index, Layer, Positive, Shape }
 import ./pieces
 import ./runs
 import ./tiles { Outline }
+import ./turns { Turn }
 
 part blank_record, grid_format, grid_proofs
 
@@ -94,7 +95,7 @@ fn tile_span(n: Size, tile_side: Positive, grid_side: Size) -> Span {
 type LayerFile { file: io.File, size: Size }
 
 pub type Writer {
-  folder: Path,
+  turn: read Turn,
   id: Size,
   pub readonly columns: Positive,
   pub readonly fill: Fill?,
@@ -109,7 +110,7 @@ pub type Writer {
 }
 
 pub fn Writer.new(
-  folder: Path,
+  turn: Turn,
   id: Size,
   columns: Positive,
   tile_side: Positive,
@@ -117,8 +118,8 @@ pub fn Writer.new(
 ) -> Writer {
   claim result.is_ready() and result.added.is_empty()
 
-  record = BlankWriter { path: blanks_path(folder, id) }
-  Writer { folder, id, columns, fill, index: TileIndex { tile_side, entries: [] }, record }
+  record = BlankWriter { turn, name: blanks_name(id) }
+  Writer { turn, id, columns, fill, index: TileIndex { tile_side, entries: [] }, record }
 }
 
 // It can take another row. No caller can prove that of a writer that has failed or finished.
@@ -126,7 +127,7 @@ pub spec fn Writer.is_ready(self) -> Bool {
   @has_written(@rows / @index.tile_side)
     and @has_flags()
     and @record.is_ready()
-    and @record.path == blanks_path(@folder, @id)
+    and @record.path() == @turn.grids.name_of(blanks_name(@id))
 }
 
 // If there's a fill, `blank` says which cells are blank, and what `row` has in those is ignored.
@@ -172,13 +173,13 @@ pub fn Writer.finish(edit self) -> Grid {
   claim if succeeds { @has_stored(result) and @added == old @added }
   claim if succeeds and result.blanks is some(blanks) {
     any BlankWriter.finish(record, _) returned written {
-      record.path == blanks_path(@folder, result.id) and written == blanks
+      record.path() == @turn.grids.name_of(blanks_name(result.id)) and written == blanks
     }
   }
 
   claim if succeeds {
-    any write_index(path, index) returned _ {
-      path == index_path(@folder, result.id) and index == @index
+    any write_index(turn, id, index) returned _ {
+      turn.grids.name == @turn.grids.name and id == result.id and index == @index
     }
   }
 
@@ -188,10 +189,10 @@ pub fn Writer.finish(edit self) -> Grid {
 
   // Stated here, before the record changes, this keeps the last step quick.
   prove @stored(Shape { rows: @rows, columns: @columns }, 0).holds(@added)
-  index = write_index(index_path(@folder, @id), @index)
+  index = write_index(@turn, @id, @index)
   blanks: Blanks? = if @fill is some(fill) { @record.finish(fill) } else { none }
   for layer in @layers { layer.file.sync() }
-  io.sync(@folder)
+  @turn.grids.sync()
 
   layers = List.filled_by(@layers.size, level => {
     Layer { bytes: @layers[level].size, error_without: worst_error(@index.entries, level + 1) }
@@ -207,14 +208,15 @@ pub fn Writer.finish(edit self) -> Grid {
   grid
 }
 
-fn write_index(path: Path, index: TileIndex) -> Index {
+fn write_index(turn: Turn, id: Size, index: TileIndex) -> Index {
   claim if succeeds { io.File.add.calls.size == 1 }
   claim before io.File.add(file, encoded) {
-    file.name == path.display() and bytes.try_decode<TileIndex>(encoded) == index
+    file.name == turn.grids.name_of(index_name(id))
+      and bytes.try_decode<TileIndex>(encoded) == index
   }
 
   encoded = bytes.encode(index)
-  file = io.create_new(path, none)
+  file = turn.create_grid_file(index_name(id))
   file.add(encoded)
   file.sync()
   Index { bytes: encoded.size, checksum: crc.crc32c(0, encoded) }
@@ -280,13 +282,13 @@ fn Writer.write_piece(edit self, level: Size, piece: [u8]) -> Piece {
   }
 
   claim before io.File.write_at(file, at, written) {
-    file.name == layer_path(old @folder, old @id, level).display()
+    file.name == (old self).turn.grids.name_of(layer_name(old @id, level))
       and at == ((old @files).get(level) else []).size
       and written == piece
   }
 
   if level == @layers.size {
-    file = io.create_new(layer_path(@folder, @id, level), none)
+    file = @turn.create_grid_file(layer_name(@id, level))
     @layers.push(LayerFile { file, size: 0 })
     @files = proof_only(@files + [[]])
   }

@@ -6,9 +6,15 @@ type Side = Int where 1 <= it <= 12
 
 with Fs, Disk, FileInfo, FileControl = FakeDisk.new()
 
-fn write(rows: [List<Int>], tile_side: Positive) -> Grid {
+fn turn_here() -> Turn {
   io.make_folders("grids")
-  var writer = Writer.new("grids", 7, rows[0].size, tile_side)
+  io.save("catalog", "")
+  Turn.begin(".")
+}
+
+fn write(rows: [List<Int>], tile_side: Positive) -> Grid {
+  turn = turn_here()
+  var writer = Writer.new(turn, 7, rows[0].size, tile_side)
   for row in rows { writer.add_row(row) }
   writer.finish()
 }
@@ -134,8 +140,8 @@ test "a finished grid survives a power cut" {
 
 // Each blank cell is given a value that would spoil its tile if it were used.
 fn write_cells(rows: [List<Int?>], tile_side: Positive, strip_cells: Positive) -> Grid {
-  io.make_folders("grids")
-  var writer = Writer.new("grids", 7, rows[0].size, tile_side, :nan)
+  turn = turn_here()
+  var writer = Writer.new(turn, 7, rows[0].size, tile_side, :nan)
   writer.record.strip_cells = strip_cells
   for y, row in rows {
     junk = if y % 2 == 0 { Int.min_value() } else { Int.max_value() }

@@ -93,12 +93,12 @@ spec fn Writer.has_flags(self) -> Bool {
 spec fn Writer.has_files(self) -> Bool {
   @files.size == @layers.size and every level, layer in @layers {
     layer.size == @files[level].size
-      and layer.file.name == layer_path(@folder, @id, level).display()
+      and layer.file.name == @turn.grids.name_of(layer_name(@id, level))
   }
 }
 
 spec fn Writer.is_same_grid(self, other: Writer) -> Bool {
-  @folder == other.folder
+  @turn.grids.name == other.turn.grids.name
     and @id == other.id
     and @columns == other.columns
     and @fill == other.fill

@@ -15,11 +15,15 @@ import ./reports
 import ./shedding
 import ./spare
 import ./store
+import ./turns
 
 // Nothing else can change or delete a file, so the sweep's claims cover every command.
 claim never uses files except [
   files.read,
-  io.lock,
+  io.Folder.open_to_edit,
+  io.Folder.open_or_create,
+  io.Folder.lock,
+  io.Folder.save_new,
   io.make_folders,
   io.save_or_print,
   marks.add,
@@ -105,6 +109,7 @@ fn main() -> u8 {
       shedding.NoRoom(shortage) => io.report(refused, "strata: {shortage}")
       formats.Problem(problem) => io.report(refused, "strata: {problem}")
       input.Changed(problem) => io.report(io_failed, "strata: {problem}")
+      turns.Replaced(problem) => io.report(io_failed, "strata: {problem}")
       store.LateFailure(problem) => io.report(io_failed, "strata: {problem}")
       io.Error(error) => io.report(io_failed, "strata: {error}")
       commands.Unsound(found) => {

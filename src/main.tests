@@ -1725,7 +1725,7 @@ test "whenever the store is replaced, a change is made whole in one store or in 
 
       in_new = working_state("db")
       is_in_old = result != replaced() and in_new != second.after
-      expect result == replaced() or result.exit_code == 0
+      if result.exit_code != 0 { expect result == replaced() }
       expect in_new == second.before or (in_new == second.after and result.exit_code == 0)
       if aside is some(folder) {
         expect working_state(folder) == if is_in_old { first.after } else { first.before }

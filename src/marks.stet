@@ -7,13 +7,13 @@
 // Both are empty, and are made before any of the grid's files. The new catalog is written into the
 // first, which is then renamed to `catalog`, so it goes at the very moment when the grid is stored.
 import io
+import ./turns { Turn }
 
 pub type Kind = unfinished | latest
 
 pub data Mark { kind: Kind, id: Size }
 
 pub fn Mark.name(self) -> Text { "put-{@id}.{@kind.name}" }
-pub fn Mark.path(self, folder: Path) -> Path { "{folder}/{@name()}" }
 
 fn Mark.named(name: Str) -> Mark? {
   (id, kind) = (try name.strip_prefix("put-")).cut('.')
@@ -35,12 +35,12 @@ pub fn spent(found: [Mark]) -> List<Mark> {
   found.filter(mark => mark.id != last)
 }
 
-pub fn list(folder: Path) -> List<Mark> { io.list_names(folder).filter_map(Mark.named) }
+pub fn list(folder: io.Folder) -> List<Mark> { folder.list_names().filter_map(Mark.named) }
 
 // Returns once the mark is durable. It has the catalog's permissions, as it may take its place.
-pub fn add(folder: Path, mark: Mark) {
-  _ = io.create_new(mark.path(folder), "{folder}/catalog")
-  io.sync(folder)
+pub fn add(turn: Turn, mark: Mark) {
+  _ = turn.folder.create_new(mark.name(), turn.catalog_name)
+  turn.folder.sync()
 }
 
-pub fn remove(folder: Path, mark: Mark) { io.remove(mark.path(folder)) }
+pub fn remove(turn: Turn, mark: Mark) { turn.folder.remove(mark.name()) }

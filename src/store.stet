@@ -4,7 +4,6 @@
 // Commands that change the store take turns, and those that read it take no lock.
 import bytes
 import crc
-import file_details
 import io
 import ./catalog { Catalog, Study }
 import ./grid_files { Damaged, Reader }
@@ -12,6 +11,7 @@ import ./grids { Grid }
 import ./marks { Mark }
 import ./spare
 import ./tiles
+import ./turns { Turn }
 
 // The catalog's file is this line, the encoded catalog, and a CRC-32C of both.
 const signature = "strata 1\n"
@@ -51,17 +51,17 @@ pub LateFailure is Shown {
   }
 }
 
-pub fn create(folder: Path, capacity: Size) {
-  io.make_folders(folder)
-  _lock = io.lock("{folder}/")
-  if io.exists("{folder}/catalog") { fail Refusal.already_exists }
-  io.make_folders(grid_folder(folder))
+pub fn create(path: Path, capacity: Size) {
+  folder = io.Folder.open_or_create(path)
+  _lock = folder.lock()
+  if folder.exists("catalog") { fail Refusal.already_exists }
+  io.make_folders(grid_folder(path))
 
   // These would be the grids of a store that has lost its catalog. A new one would delete them.
-  if not io.list_names(grid_folder(folder)).is_empty() { fail Refusal.already_exists }
-  if io.exists(spare.path(folder)) { fail Refusal.spare_exists }
+  if not io.list_names(grid_folder(path)).is_empty() { fail Refusal.already_exists }
+  if folder.exists(spare.name) { fail Refusal.spare_exists }
   if not marks.list(folder).is_empty() { fail Refusal.mark_exists }
-  save(folder, Catalog.new(capacity))
+  folder.save_new("catalog", seal(Catalog.new(capacity)))
 }
 
 pub fn load(folder: Path) -> Catalog {
@@ -74,6 +74,11 @@ pub fn load(folder: Path) -> Catalog {
     fail Refusal.no_store
   }
 
+  unseal(saved) else fail Damaged { file: "catalog" }
+}
+
+fn load_in_turn(turn: Turn) -> Catalog {
+  saved = turn.folder.read(turn.catalog_name)
   unseal(saved) else fail Damaged { file: "catalog" }
 }
 
@@ -127,7 +132,7 @@ pub fn check_catalog_age(folder: Path, edit latest: Snapshot) {
     seen = io.stat(path) else continue
 
     // In this order, a put that stores its grid is found in one or the other.
-    found = marks.list(folder)
+    found = marks.list(io.Folder.open_to_read(folder))
     latest.refresh(folder)
     if is_newer(name, latest.catalog, found) and io.stat(path) == seen {
       fail OlderCatalog { next_id: latest.catalog.next_id }
@@ -138,51 +143,62 @@ pub fn check_catalog_age(folder: Path, edit latest: Snapshot) {
 // Every command that changes the store goes through here. If `work` fails, nothing changes. Once
 // the change is known to be made, a failure is returned instead, so that the caller can report
 // both.
-pub fn change<E>(folder: Path, work: fn(edit Catalog) fails E) -> LateFailure? {
-  _lock = io.lock("{folder}/") catch io.Error { reason: :missing, .. } { fail Refusal.no_store }
-  var catalog = sweep(folder)
+pub fn change<E>(folder: Path, work: fn(edit Catalog, Turn) fails E | io.Error) -> LateFailure? {
+  turn = Turn.begin(folder) catch e {
+    if e.reason == :missing {
+      // This fails if there's no store, or no catalog. If all is there by now, it's a new store.
+      _ = load(folder)
+      if io.stat(grid_folder(folder)) is not none { fail turns.Replaced {} }
+    }
+
+    fail e
+  }
+
+  change_in_turn(turn, work) catch io.Error(cause) {
+    // This is the likely reason for a file's being missing, or in the way.
+    turn.check_in_place() catch io.Error(_) {}
+    fail cause
+  }
+}
+
+fn change_in_turn<E>(turn: Turn, work: fn(edit Catalog, Turn) fails E | io.Error) -> LateFailure? {
+  var catalog = sweep(turn)
   unsynced = {
     used_before = catalog.used()
-    work(edit catalog)
+    work(edit catalog, turn)
     if catalog.used() > catalog.capacity { panic("a command has to make room for what it adds") }
-    commit(folder, catalog, has_grown: catalog.used() > used_before)
+    if catalog.used() > used_before {
+      // A new grid mustn't take the room that's needed to get rid of it again.
+      spare.keep(turn, seal(catalog).size)
+      save(turn, catalog)
+    } else {
+      save_even_if_full(turn, catalog)
+    }
   } catch e {
     // The first failure is the one to report, and the next change sweeps.
-    _ = sweep(folder) catch _ {}
+    _ = sweep(turn) catch _ {}
     fail e
   }
 
   if unsynced is some(cause) { return :unsynced(cause) }
-  _ = sweep(folder) catch e {
+  _ = sweep(turn) catch e {
     // Any other failure is about a catalog that has been put in place since.
-    if e is io.Error(cause) { return :unswept(cause) }
+    if e is io.Error(cause) and cause.reason != :missing { return :unswept(cause) }
   }
 
   // The change is made, and the next tries again.
-  spare.keep(folder, seal(catalog).size) catch _ {}
+  spare.keep(turn, seal(catalog).size) catch _ {}
   none
 }
 
-// Saves the catalog, and returns any failure that came after it had taken the old one's place.
-fn commit(folder: Path, catalog: Catalog, has_grown: Bool) -> io.Error? {
-  // A new grid mustn't take the room that's needed to get rid of it again.
-  if has_grown { spare.keep(folder, seal(catalog).size) }
-  {
-    if has_grown { save(folder, catalog) } else { save_even_if_full(folder, catalog) }
-  } catch e {
-    if (io.read("{folder}/catalog") catch _ { fail e }) == seal(catalog) { return e }
-    fail e
-  }
+// Returns the id for a new grid's files. Call it before writing any of them.
+pub fn begin_put(turn: Turn, catalog: Catalog) -> Size {
+  turn.check_in_place()
 
-  none
-}
-
-// Returns the id for a new grid's files. Call it inside a change, before writing any of them.
-pub fn begin_put(folder: Path, catalog: Catalog) -> Size {
   // A catalog that was restored may not know of every id that has been used.
-  id = max(catalog.next_id, (marks.last_stored(marks.list(folder)) else 0) + 1)
-  marks.add(folder, marks.unfinished(id))
-  marks.add(folder, marks.latest(id))
+  id = max(catalog.next_id, (marks.last_stored(marks.list(turn.folder)) else 0) + 1)
+  marks.add(turn, marks.unfinished(id))
+  marks.add(turn, marks.latest(id))
   id
 }
 
@@ -249,19 +265,21 @@ pub fn open_by_id(folder: Path, edit latest: Snapshot, id: Size) -> Reader? {
   }
 }
 
-pub fn grid_folder(folder: Path) -> Path { "{folder}/grids" }
+fn grid_folder(folder: Path) -> Path { "{folder}/grids" }
 
 // Deletes the grid files that the saved catalog doesn't list: those that were dropped, and those
 // of a put that didn't finish. It reads the catalog afresh, as a save that failed may have
 // happened, and returns it. If the catalog is older than any grid, it fails and deletes nothing.
-fn sweep(folder: Path) -> Catalog {
+fn sweep(turn: Turn) -> Catalog {
   claim before delete(_, name) {
-    io.sync returned _ and last load returned catalog and not is_listed(catalog, name)
+    io.Folder.sync returned _
+      and last load_in_turn returned catalog
+      and not is_listed(catalog, name)
   }
 
   // No file goes if a study needs it to meet its accuracy.
   claim before delete(_, name) {
-    last load returned catalog and every _, study in catalog.studies {
+    last load_in_turn returned catalog and every _, study in catalog.studies {
       every _, grid in study.grids {
         name != grid_files.index_name(grid.id) and every level, layer in grid.layers {
           layer.error_without <= study.accuracy or name != grid_files.layer_name(grid.id, level)
@@ -272,7 +290,7 @@ fn sweep(folder: Path) -> Catalog {
 
   // Nor does the record of a grid's blank cells.
   claim before delete(_, name) {
-    last load returned catalog and every _, study in catalog.studies {
+    last load_in_turn returned catalog and every _, study in catalog.studies {
       every _, grid in study.grids {
         grid.blanks is none or name != grid_files.blanks_name(grid.id)
       }
@@ -281,7 +299,7 @@ fn sweep(folder: Path) -> Catalog {
 
   // A file that's numbered past the catalog's grids goes only if its put is marked as unfinished.
   claim before delete(_, name) {
-    last load returned catalog
+    last load_in_turn returned catalog
       and last marks.list returned marked
       and (grid_files.id_of(name) is not some(id)
         or id < catalog.next_id
@@ -289,12 +307,12 @@ fn sweep(folder: Path) -> Catalog {
   }
 
   claim if fails OlderCatalog(_) { delete never called and marks.remove never called }
-  claim never uses files except [files.read, io.sync, delete, marks.remove]
+  claim never uses files except [files.read, io.Folder.sync, delete, marks.remove]
 
-  saved = load(folder)
-  found = marks.list(folder)
+  saved = load_in_turn(turn)
+  found = marks.list(turn.folder)
   listed = listed_files(saved)
-  unlisted = io.list_names(grid_folder(folder)).filter(name => not listed.has(name))
+  unlisted = turn.grids.list_names().filter(name => not listed.has(name))
   if unlisted.any(name => is_newer(name, saved, found)) {
     fail OlderCatalog { next_id: saved.next_id }
   }
@@ -303,22 +321,22 @@ fn sweep(folder: Path) -> Catalog {
   if unlisted.is_empty() and spent.is_empty() { return saved }
 
   // If a power cut could still bring back the previous catalog, its files would be needed.
-  io.sync(folder)
+  turn.folder.sync()
 
   // Even on the disk, a layer never goes before a finer one.
   for level in 0..=tiles.max_layers {
     names = unlisted.filter(name => grid_files.level_of(name) == level)
-    for name in names { delete(folder, name) }
-    if not names.is_empty() { io.sync(grid_folder(folder)) }
+    for name in names { delete(turn, name) }
+    if not names.is_empty() { turn.grids.sync() }
   }
 
   // A put's files mustn't outlast its mark, even if a sweep that was killed deleted them.
-  if spent.any(mark => mark.kind == :unfinished) { io.sync(grid_folder(folder)) }
-  for mark in spent { marks.remove(folder, mark) }
+  if spent.any(mark => mark.kind == :unfinished) { turn.grids.sync() }
+  for mark in spent { marks.remove(turn, mark) }
   saved
 }
 
-fn delete(folder: Path, name: Str) { io.remove("{grid_folder(folder)}/{name}", durable: false) }
+fn delete(turn: Turn, name: Str) { turn.grids.remove(name, durable: false) }
 
 spec fn is_listed(catalog: Catalog, name: Str) -> Bool {
   any _, study in catalog.studies { is_in_study(study, name) }
@@ -362,23 +380,35 @@ fn add_grid_files(grid: Grid, edit names: Set<Text>) {
   for level in grid.dropped..grid.layers.size { names.add(grid_files.layer_name(grid.id, level)) }
 }
 
-fn save(folder: Path, catalog: Catalog) {
-  // If this change has added a grid, one rename both stores it and takes away its mark.
-  mark = marks.unfinished(catalog.next_id - 1).path(folder)
-  if io.exists(mark) {
-    file = io.open_to_write(mark, create: false)
-    file.write_at(0, seal(catalog))
-    file.close()
-    io.rename(mark, file_details.resolve_link("{folder}/catalog"))
-  } else {
-    io.save("{folder}/catalog", seal(catalog))
+// Saves the catalog, and returns any failure that came after it had taken the old one's place.
+fn save(turn: Turn, catalog: Catalog) -> io.Error? {
+  sealed = seal(catalog)
+  mark = marks.unfinished(catalog.next_id - 1).name()
+  {
+    // If this change has added a grid, one rename both stores it and takes away its mark.
+    if turn.folder.exists(mark) {
+      file = turn.folder.open_to_write(mark, create: false)
+      file.write_at(0, sealed)
+      file.sync()
+      turn.check_in_place()
+      turn.folder.rename(mark, turn.catalog_name)
+    } else {
+      turn.check_in_place()
+      turn.folder.save(turn.catalog_name, sealed)
+    }
+  } catch io.Error(cause) {
+    found = turn.folder.read(turn.catalog_name) catch _ { fail cause }
+    if found != sealed or found == turn.first_catalog { fail cause }
+    return cause
   }
+
+  none
 }
 
-fn save_even_if_full(folder: Path, catalog: Catalog) {
-  save(folder, catalog) catch io.Error { reason: :full, .. } {
-    spare.give_up(folder)
-    save(folder, catalog)
+fn save_even_if_full(turn: Turn, catalog: Catalog) -> io.Error? {
+  save(turn, catalog) catch io.Error { reason: :full, .. } {
+    spare.give_up(turn)
+    save(turn, catalog)
   }
 }
 
