@@ -1737,3 +1737,66 @@ test "whenever the store is replaced, a change is made whole in one store or in 
     expect operation > 10
   })
 }
+
+fn mismatch(number: Int) -> CommandResult {
+  failure(
+    4,
+    "the catalog doesn't match the grids, and the files with number {number} may be another "
+      + "grid's: put the right catalog back, or move those files out of grids/",
+  )
+}
+
+test "a catalog deletes nothing of a grid that got its number after the folder was restored"
+    with scenarios {
+  // The two grids may even have the same values.
+  text = each(deep_grid, "200000,200015,200255\n204000,201234,200078\n", small_grid)
+  (has_shed, command) = each(
+    (true, "remove wing nosuch"),
+    (false, "shed 1"),
+    (false, "remove wing b"),
+    (false, "put wing d in"),
+  )
+  with_store(() => {
+    write_file("in", small_grid)
+    _ = strata("study exact --accuracy 0")
+    _ = strata("capacity 140")
+    monday = whole_store()
+    _ = strata("put wing b in")
+    if has_shed { _ = strata("shed 1") }
+    tuesday = file("db/catalog")
+    restore(monday)
+    _ = strata("put exact c -", text)
+    right = file("db/catalog")
+
+    write_file("db/catalog", tuesday)
+    before = whole_store()
+    expect run_command("db {command}") == mismatch(1)
+    expect whole_store() == before
+    expect run_command("db verify")
+      == CommandResult { ..mismatch(1), stdout: "wing/b: the file 1.index is damaged\n" }
+    expect strata("list").contains("  b: 2x3")
+
+    write_file("db/catalog", right)
+    _ = strata("study wing --accuracy 11")
+    expect strata("verify") == "exact/c: sound\n" and strata("get exact c") == text
+  })
+}
+
+test "files with a removed grid's number are kept unless they're its own" with scenarios {
+  with_store(() => {
+    _ = strata("put wing a -", small_grid)
+    expect strata("put wing c -", deep_grid)
+      == "stored wing/c: 2x3, 5 of 5 layers, 105 bytes, exact\n"
+    _ = strata("remove wing a")
+    for name in ["1.index", "1.layer0"] { write_file("db/grids/{name}", "another grid\n") }
+    before = whole_store()
+    expect run_command("db remove wing nosuch") == mismatch(1)
+    expect run_command("db verify") == CommandResult { ..mismatch(1), stdout: "wing/c: sound\n" }
+    expect run_command("db get wing c") == reading(deep_grid, "5 of 5 layers: exact")
+    expect whole_store() == before
+
+    for name in ["1.index", "1.layer0"] { remove_file("db/grids/{name}") }
+    _ = strata("verify")
+    _ = strata("remove wing c")
+  })
+}
