@@ -1800,3 +1800,115 @@ test "files with a removed grid's number are kept unless they're its own" with s
     _ = strata("remove wing c")
   })
 }
+
+// Each restore goes back this many backups. `swap_files` takes a number's files from one.
+type Restore =
+  | put(Slot)
+  | killed_put
+  | shed
+  | remove(Slot)
+  | folder(Slot)
+  | catalog(Slot)
+  | swap_files(Slot, is_second: Bool)
+
+type Restores = List<Restore> where it.size <= 14
+
+fn number_of(file_name: Str) -> Text { copy file_name.trim_prefix("grids/").cut('.').0 }
+
+// A store's files, and the truth about them. Each grid has a name that no other ever gets.
+data Backup {
+  files: List<(Text, List<u8>)>,
+  owners: Map<Text, Text> = Map(),  // whose each file is, unless it's a killed put's
+  meant: Map<Text, Text> = Map(),   // the grid that the catalog means by each number
+  listed: List<Text> = [],
+}
+
+fn Backup.swap_catalog(edit self, from: Backup) {
+  expect @files[0].0 == "catalog"
+  (@files[0], @meant, @listed) = (from.files[0], from.meant, from.listed)
+}
+
+fn Backup.swap_files(edit self, number: Str, from: Backup) {
+  @files.retain(((name, _)) => number_of(name) != number)
+  @owners.retain((name, _) => number_of(name) != number)
+  for (name, contents) in from.files {
+    if number_of(name) == number and from.owners.get(name) is some(owner) {
+      @files.push((name, contents))
+      @owners[name] = owner
+    }
+  }
+}
+
+// Runs the command for a step, if it has one, and checks what became of the stored grids' files.
+fn Backup.run(edit self, step: Restore, new_name: Str) {
+  restore(@files)
+  chosen = if step is :remove(slot) { copy (@listed.get(slot) else "nosuch") } else { copy "" }
+  outcome = match step {
+    :put(slot) => run_command(
+      "db put wing {new_name} - {if slot == 3 { "--fill -9999" } else { "" }}",
+      [small_grid, small_grid, deep_grid, gauge_grid][slot],
+    )
+    :killed_put => kill_put()
+    :shed => run_command("db shed 1")
+    :remove(_) => run_command("db remove wing {chosen}")
+    :folder(_) | :catalog(_) | :swap_files(_, _) => return
+  }
+
+  for (name, contents) in @files {
+    if @owners.get(name) is some(owner) and @meant.get(number_of(name)) != owner {
+      expect read_file_bytes("db/{name}") == contents
+    }
+  }
+
+  is_right = @owners.all((_, owner) => @listed.has(owner))
+  expect outcome.exit_code is 0 | 1 or (outcome.exit_code == 4 and not is_right)
+  if outcome.exit_code == 4 {
+    expect run_command("db verify").stderr.contains("the catalog")
+  }
+
+  @files = whole_store()
+  @owners.retain((name, _) => read_file_bytes("db/{name}") is not none)
+  if outcome.exit_code != 0 { return }
+  @listed.retain(name => name != chosen)
+  if step is :put(_) {
+    @listed.push(new_name)
+    added = grid_files_of_store().filter(name => not @owners.has("grids/{name}"))
+    number = added.map(number_of).max_by(number => number.to_int() else 0) else panic("it has one")
+    @meant[number] = new_name
+    for name in added.filter(name => number_of(name) == number) {
+      @owners["grids/{name}"] = new_name
+    }
+  }
+}
+
+test "whatever is restored, no command deletes or overwrites one grid's files as another's" (
+  steps: Restores,
+) with scenarios {
+  set_time_limit(120s)
+  with_store(() => {
+    var now = Backup { files: whole_store() }, backups = [copy now].list()
+
+    // Every history begins with two grids that have had the same number.
+    start: List<Restore> = [:put(0), :folder(1), :put(1)]
+    for n, step in start + steps {
+      if step is :folder(back) | :catalog(back) | :swap_files(back, _) {
+        from = backups[backups.size - 1 - back % backups.size]
+        match step {
+          :folder(_) => now = from
+          :swap_files(_, is_second) => now.swap_files(if is_second { "2" } else { "1" }, from)
+          else => now.swap_catalog(from)
+        }
+      } else {
+        now.run(step, "g{n}")
+        backups.push(now)
+      }
+    }
+
+    // And it ends with a trial of each catalog that there has been.
+    for from in backups {
+      var trial = copy now
+      trial.swap_catalog(from)
+      for step in [Restore.shed, :remove(0)] { trial.run(step, "") }
+    }
+  })
+}
