@@ -6,6 +6,9 @@
 //
 // A file is written once, under a name that the catalog has never used, and is never changed. The
 // catalog has the index's checksum, so every byte that's read has been checked.
+//
+// Two grids may have the same values and, after a backup is restored, the same id. So each has a
+// random tag that's mixed into its index, and the index's checksum then says whose it is.
 import bytes { Bytes }
 import crc
 import io
@@ -178,8 +181,11 @@ pub fn Writer.finish(edit self) -> Grid {
   }
 
   claim if succeeds {
-    any write_index(turn, id, index) returned _ {
-      turn.grids.name == @turn.grids.name and id == result.id and index == @index
+    any write_index(turn, id, index, tag) returned _ {
+      turn.grids.name == @turn.grids.name
+        and id == result.id
+        and index == @index
+        and tag == result.tag
     }
   }
 
@@ -189,7 +195,8 @@ pub fn Writer.finish(edit self) -> Grid {
 
   // Stated here, before the record changes, this keeps the last step quick.
   prove @stored(Shape { rows: @rows, columns: @columns }, 0).holds(@added)
-  index = write_index(@turn, @id, @index)
+  tag = u32(1 + Random.below(u32.max_value()))
+  index = write_index(@turn, @id, @index, tag)
   blanks: Blanks? = if @fill is some(fill) { @record.finish(fill) } else { none }
   for layer in @layers { layer.file.sync() }
   @turn.grids.sync()
@@ -198,7 +205,7 @@ pub fn Writer.finish(edit self) -> Grid {
     Layer { bytes: @layers[level].size, error_without: worst_error(@index.entries, level + 1) }
   })
 
-  grid = Grid.new(@id, Shape { rows: @rows, columns: @columns }, index, layers, blanks)
+  grid = Grid.new(@id, Shape { rows: @rows, columns: @columns }, index, layers, blanks, tag)
   prove every skipped in 0..=grid.layers.size {
     @stored(grid.shape, skipped).is_off_by(@added, grid.error_skipping(skipped))
   } by {
@@ -208,18 +215,34 @@ pub fn Writer.finish(edit self) -> Grid {
   grid
 }
 
-fn write_index(turn: Turn, id: Size, index: TileIndex) -> Index {
+fn write_index(turn: Turn, id: Size, index: TileIndex, tag: u32) -> Index {
   claim if succeeds { io.File.add.calls.size == 1 }
   claim before io.File.add(file, encoded) {
     file.name == turn.grids.name_of(index_name(id))
-      and bytes.try_decode<TileIndex>(encoded) == index
+      and bytes.try_decode<TileIndex>(toggle_tag(encoded, tag)) == index
   }
 
-  encoded = bytes.encode(index)
+  encoded = toggle_tag(bytes.encode(index), tag)
   file = turn.create_grid_file(index_name(id))
   file.add(encoded)
   file.sync()
   Index { bytes: encoded.size, checksum: crc.crc32c(0, encoded) }
+}
+
+// Returns none if the index is damaged, or is another grid's.
+fn decode_index(take encoded: List<u8>, grid: Grid) -> TileIndex? {
+  if crc.crc32c(0, encoded) != grid.index.checksum { return none }
+  bytes.try_decode<TileIndex>(toggle_tag(encoded, grid.tag))
+}
+
+// Mixes a tag into an index's first bytes, or takes it out again. Those bytes are otherwise the
+// same in every index, so the tag takes no room.
+fn toggle_tag(take encoded: List<u8>, tag: u32) -> List<u8> {
+  for at, byte in tag.le_bytes() {
+    if at < encoded.size { encoded[at] ^= byte }
+  }
+
+  encoded
 }
 
 fn worst_error(entries: [Entry], dropped: Size) -> u64 {
@@ -377,7 +400,7 @@ pub fn Reader.open(folder: Path, grid: Grid, skipped: Size) -> Reader {
   claim if succeeds {
     last io.read(path, _) returned encoded
       and path == index_path(folder, grid.id)
-      and bytes.try_decode<TileIndex>(encoded) == result.index
+      and bytes.try_decode<TileIndex>(toggle_tag(encoded, grid.tag)) == result.index
   }
 
   claim if succeeds { (result.record is none) == (grid.blanks is none) }
@@ -397,10 +420,8 @@ pub fn Reader.open(folder: Path, grid: Grid, skipped: Size) -> Reader {
       or any level in skipped..grid.layers.size { path == layer_path(folder, grid.id, level) }
   }
 
-  name = index_name(grid.id)
-  encoded = io.read(index_path(folder, grid.id))
-  if crc.crc32c(0, encoded) != grid.index.checksum { fail Damaged { file: name } }
-  index = bytes.try_decode<TileIndex>(encoded) else fail Damaged { file: name }
+  index = decode_index(io.read(index_path(folder, grid.id)), grid)
+    else fail Damaged { file: index_name(grid.id) }
   var files = List<io.File>()
   for level in skipped..grid.layers.size {
     file = io.open(layer_path(folder, grid.id, level))

@@ -210,3 +210,11 @@ test "a finished grid's blank cells survive a power cut" {
   Disk.restart(each(0..10))
   expect cells_of(grid, 0, Window.whole(grid.shape)) == holed
 }
+
+test "a grid can't be read through the index of another that has the same values" {
+  first = write([[5, 5]], 2)
+  io.remove("grids/7.index")
+  second = write([[5, 5]], 2)
+  expect first.bytes() == second.bytes()
+  expect rows_of(first, 0, Window.whole(first.shape)) fails Damaged { file: "7.index", .. }
+}

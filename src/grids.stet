@@ -60,6 +60,8 @@ pub type Grid {
   pub readonly layers: Layers,
   pub readonly dropped: Size,
   pub readonly blanks: Blanks? = none,  // none if it was put without a fill
+  // a random number that's mixed into its index, or 0 from earlier builds
+  pub readonly tag: u32 = 0,
 } where dropped <= layers.size
   // Nothing changes a grid but the loss of its finest remaining layer.
   claim every method {
@@ -74,10 +76,11 @@ pub fn Grid.new(
   index: Index,
   take layers: Layers,
   blanks: Blanks? = none,
+  tag: u32 = 0,
 ) -> Grid {
   claim result.dropped == 0 and result.error() == 0
 
-  Grid { id, shape, index, layers, dropped: 0, blanks }
+  Grid { id, shape, index, layers, dropped: 0, blanks, tag }
 }
 
 // Returns the largest error of any value when the `skipped` finest layers aren't used.
@@ -108,6 +111,7 @@ pub spec fn Grid.is_after_losing(self, before: Grid, count: Int) -> Bool {
     and @shape == before.shape
     and @index == before.index
     and @blanks == before.blanks
+    and @tag == before.tag
     and @layers == before.layers
     and @dropped == before.dropped + count
 }
