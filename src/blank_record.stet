@@ -140,14 +140,20 @@ fn BlankReader.open(folder: Path, id: Size, blanks: Blanks) -> BlankReader {
     }
   }
 
-  name = blanks_name(id)
   file = io.open(blanks_path(folder, id))
-  if file.size() != blanks.bytes { fail Damaged { file: name } }
-  Index { bytes: size, checksum } = blanks.table
-  encoded = read_checked(file, Piece { at: blanks.bytes - size, size, checksum })
-    else fail Damaged { file: name }
-  table = bytes.try_decode<StripTable>(encoded) else fail Damaged { file: name }
+  table = read_table(file, blanks) else fail Damaged { file: blanks_name(id) }
   BlankReader { id, file, table }
+}
+
+// Returns none if the file isn't the one that `blanks` describes.
+fn read_table(file: io.File, blanks: Blanks) -> StripTable? {
+  if file.size() != blanks.bytes { return none }
+  Index { bytes: size, checksum } = blanks.table
+  bytes.try_decode<StripTable>(try read_checked(file, Piece {
+    at: blanks.bytes - size,
+    size,
+    checksum,
+  }))
 }
 
 // Every read so far has agreed with `contents`, which hold the `flags`.

@@ -10,12 +10,13 @@ pub type Name = Text
 pub type Study { pub readonly accuracy: u64, pub readonly grids: Map<Name, Grid> = Map() }
   claim every _, grid in @grids { grid.error() <= @accuracy }
 
-// A grid's id names its files. It's never used again, so a reader can't open another grid's by
-// mistake, and a grid that's stored later has an id of at least `next_id`.
+// A grid's id names its files, and a grid that's stored later has an id of at least `next_id`. A
+// grid stays in `removed` until its files are known to be gone, so that they can be recognized.
 pub type Catalog {
   pub capacity: Size,
   pub readonly next_id: Size = 1,
   pub readonly studies: Map<Name, Study> = Map(),
+  pub readonly removed: List<Grid> = [],
 }
 
 pub Study is Bytes
@@ -50,8 +51,10 @@ pub fn Catalog.grid(self, study: Str, name: Str) -> read Grid {
   @study(study).grids.get(name) else fail Refusal.no_grid(study, name)
 }
 
-pub fn Catalog.grids_by_id(self) -> Map<Size, Grid> {
-  Map.of(@studies.values().flat_map(study => study.grids.values()), grid => (grid.id, grid))
+// This includes the grids in `removed`.
+pub fn Catalog.grids_by_id(self) -> Map<u64, Grid> {
+  listed = @studies.values().flat_map(study => study.grids.values())
+  Map.of(listed + @removed, grid => (u64(grid.id), grid))
 }
 
 // Returns the size of all the grids' files.
@@ -123,9 +126,11 @@ pub fn Catalog.add_grid(edit self, study: Str, name: Name, take grid: Grid) {
 pub fn Catalog.remove_grid(edit self, study: Str, name: Str) {
   claim @find(study, name) is none and @keeps_other_grids(old self, study, name)
 
-  _ = @grid(study, name)
+  @removed.push(@grid(study, name))
   @studies[study].remove(name)
 }
+
+pub fn Catalog.forget_removed(edit self) { @removed.clear() }
 
 fn Study.remove(edit self, name: Str) {
   claim if (old @grids).get(name) is some(gone) { @room() == (old self).room() - gone.room() }

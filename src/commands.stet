@@ -6,6 +6,7 @@ import ./catalog { Catalog, Name }
 import ./formats { RowReader }
 import ./grid_files { Window, Writer }
 import ./input { Input }
+import ./leftovers { WrongCatalog }
 import ./options { Get, Put }
 import ./reports
 import ./shedding { Drop, NoRoom }
@@ -174,6 +175,7 @@ pub Unsound is Shown {
 
 pub fn verify(folder: Path) {
   var latest = store.Snapshot.of(folder), unsound = 0, has_damage = false
+  var mismatched: Size? = none
   for study_name, study in copy latest.catalog.studies {
     for name, grid in study.grids {
       verdict = {
@@ -183,7 +185,11 @@ pub fn verify(folder: Path) {
         copy "sound"
       } catch e {
         unsound += 1
-        if e is grid_files.Damaged(_) { has_damage = true }
+        if e is grid_files.Damaged(damage) {
+          has_damage = true
+          if damage.file == grid_files.index_name(grid.id) { mismatched = grid.id }
+        }
+
         "{e}"
       }
 
@@ -192,9 +198,10 @@ pub fn verify(folder: Path) {
   }
 
   // A failure to look mustn't hide damage that has been found.
-  store.check_catalog_age(folder, edit latest) catch io.Error(error) {
+  store.check_leftovers(folder, edit latest) catch io.Error(error) {
     if unsound == 0 { fail error }
   }
 
+  if mismatched is some(id) { fail WrongCatalog.mismatch(u64(id)) }
   if unsound > 0 { fail Unsound { grids: unsound, has_damage } }
 }

@@ -19,7 +19,7 @@ import ./runs
 import ./tiles { Outline }
 import ./turns { Turn }
 
-part blank_record, grid_format, grid_proofs
+part blank_record, grid_format, grid_proofs, ownership
 
 // The positions from `start` up to but not including `end`.
 pub data Span { start: Size, end: Size } where start < end
@@ -48,18 +48,23 @@ fn index_path(folder: Path, id: Size) -> Path { "{folder}/{index_name(id)}" }
 fn blanks_path(folder: Path, id: Size) -> Path { "{folder}/{blanks_name(id)}" }
 fn layer_path(folder: Path, id: Size, level: Size) -> Path { "{folder}/{layer_name(id, level)}" }
 
-// Returns which layer a file holds, counting those that are always kept as the coarsest of all, or
-// none if the file isn't a grid's.
-pub fn level_of(name: Str) -> Int? {
+pub const index_rank = tiles.max_layers + 1
+
+// Returns a file's place in the order of deletion, which for a layer is its level. Returns none if
+// the file isn't a grid's.
+pub fn rank_of(name: Str) -> Int? {
   (id, kind) = name.cut('.')
   _ = try id.to_u64()
-  if kind == "index" or kind == "blanks" { return tiles.max_layers }
-  (try (try kind).strip_prefix("layer")).to_int()
+  if kind == "index" { return index_rank }
+  if kind == "blanks" { return tiles.max_layers }
+  level = try (try (try kind).strip_prefix("layer")).to_int()
+  if 0 <= level < tiles.max_layers { level } else { none }
 }
 
 // Returns the id of the grid that a file belongs to, or none if it isn't a grid's.
 pub fn id_of(name: Str) -> u64? {
-  if 0 <= (try level_of(name)) <= tiles.max_layers { name.cut('.').0.to_u64() } else { none }
+  _ = try rank_of(name)
+  name.cut('.').0.to_u64()
 }
 
 pub Span is Shown {

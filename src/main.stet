@@ -9,6 +9,7 @@ import ./commands
 import ./formats
 import ./grid_files
 import ./input
+import ./leftovers
 import ./marks
 import ./options { Command, Options }
 import ./reports
@@ -115,7 +116,7 @@ fn main() -> u8 {
       commands.Unsound(found) => {
         io.report(if found.has_damage { damaged } else { io_failed }, "strata: {found}")
       }
-      store.OlderCatalog(damage) => io.report(damaged, "strata: {damage}")
+      leftovers.WrongCatalog(damage) => io.report(damaged, "strata: {damage}")
       grid_files.Damaged(damage) => io.report(damaged, "strata: {damage}")
     }
   }

@@ -1912,3 +1912,61 @@ test "whatever is restored, no command deletes or overwrites one grid's files as
     }
   })
 }
+
+test "a file that's damaged anywhere is kept until I delete it, and stops no other change"
+    with scenarios {
+  set_time_limit(120s)
+  name = each("1.index", "1.blanks", "1.layer0", "1.layer2")
+  with_store(() => {
+    _ = strata("put wing a - --fill -9999 --tile 2", gauge_grid)
+    good = file("db/grids/{name}")
+    for at in 0..=good.size {
+      var bad = copy good
+      if at < good.size { bad[at] ^= 1 } else { bad.push(0) }
+      write_file("db/grids/{name}", bad)
+      before = whole_store()
+      expect run_command("db remove wing a") == mismatch(1) and whole_store() == before
+    }
+
+    _ = strata("move wing a wing --as damaged")
+    _ = strata("put wing b -", "5\n")
+    for lost in grid_files_of_store().filter(other => number_of(other) == "1") {
+      remove_file("db/grids/{lost}")
+    }
+
+    _ = strata("remove wing damaged")
+    expect strata("verify") == "wing/b: sound\n"
+  })
+}
+
+test "a grid's layers are kept if its index is lost" with scenarios {
+  with_full_store(() => {
+    remove_file("db/grids/1.index")
+    before = whole_store()
+    expect run_command("db {each("shed 1", "remove wing a")}") == mismatch(1)
+    expect whole_store() == before
+  })
+}
+
+test "whatever fails in two changes running, the next clears what they left" with scenarios {
+  set_time_limit(120s)
+  command = each("remove wing a", "shed 6", "put wing b in --fill -9999")
+  with_store(() => {
+    write_file("in", gauge_grid)
+    for step in ["study wing --accuracy 200", "capacity 225", "put wing a in --fill -9999"] {
+      _ = strata(step)
+    }
+
+    simulate(() => {
+      _ = run_command("db {command}")
+      _ = run_command("db study tail --accuracy 1")
+    })
+
+    if each(false, true) { scenarios.power_loss() }
+    _ = strata("verify")
+
+    // The simulation may cut the power after the first of these, and bring back a dropped layer.
+    for accuracy in [2, 3] { _ = strata("study tail --accuracy {accuracy}") }
+    expect strata("list").starts_with("{bytes_on_disk()} of 225 bytes")
+  })
+}

@@ -8,6 +8,7 @@ import io
 import ./catalog { Catalog, Study }
 import ./grid_files { Damaged, Reader }
 import ./grids { Grid }
+import ./leftovers { Leftovers, WrongCatalog }
 import ./marks { Mark }
 import ./spare
 import ./tiles
@@ -28,14 +29,6 @@ pub data TooCoarse { error: u64 }
 pub TooCoarse is Shown {
   fn text(self) -> LogLine {
     "that grid has lost layers, and the best that's left is ±{@error}"
-  }
-}
-
-pub data OlderCatalog { next_id: Size }
-
-pub OlderCatalog is Shown {
-  fn text(self) -> LogLine {
-    "the catalog is older than the grids, and their files from number {@next_id} on are unknown to it: put the right catalog back, or move those files out of grids/"
   }
 }
 
@@ -86,7 +79,7 @@ fn load_in_turn(turn: Turn) -> Catalog {
 // catalog can get the same inode and pass for it.
 pub type Snapshot {
   pub readonly catalog: Catalog,
-  listed: Map<Size, Grid>,
+  known: Map<u64, Grid>,
   file: io.File?,
   stat: io.Stat?,
 }
@@ -96,16 +89,22 @@ pub fn Snapshot.of(folder: Path) -> Snapshot {
   file: io.File? = io.open("{folder}/catalog") catch io.Error { reason: :missing, .. } { none }
   stat = file.map(opened => opened.stat())
   catalog = load(folder)
-  Snapshot { listed: catalog.grids_by_id(), catalog, file, stat }
+  Snapshot { known: catalog.grids_by_id(), catalog, file, stat }
+}
+
+fn Snapshot.is_current(self, folder: Path) -> Bool { io.stat("{folder}/catalog") == @stat }
+
+fn Snapshot.listed_grid(self, id: Size) -> read Grid? {
+  if @catalog.removed.any(grid => grid.id == id) { none } else { @known.get(u64(id)) }
 }
 
 // This is quick unless the catalog has changed, so it can be called for each file.
 fn Snapshot.refresh(edit self, folder: Path) {
-  if io.stat("{folder}/catalog") != @stat { self = Snapshot.of(folder) }
+  if not @is_current(folder) { self = Snapshot.of(folder) }
 }
 
 fn has_grid_files(folder: Path) -> Bool {
-  names_in_grids(folder).any(name => grid_files.level_of(name) is not none)
+  names_in_grids(folder).any(name => grid_files.id_of(name) is not none)
 }
 
 fn names_in_grids(folder: Path) -> List<Text> {
@@ -116,26 +115,17 @@ fn names_in_grids(folder: Path) -> List<Text> {
   }
 }
 
-// Returns true for a file of a grid that was stored after the catalog was saved. A put that left no
-// mark may have finished, so its files count too.
-fn is_newer(name: Str, catalog: Catalog, found: [Mark]) -> Bool {
-  grid_files.id_of(name) is some(id)
-    and id >= u64(catalog.next_id)
-    and not found.any(mark => mark.kind == :unfinished and u64(mark.id) == id)
-}
-
-// Fails if a change would be refused for an older catalog. It takes no lock, so it has to allow for
-// a put that ends, or is swept away and begun again, while it looks.
-pub fn check_catalog_age(folder: Path, edit latest: Snapshot) {
-  for name in names_in_grids(folder).filter(name => is_newer(name, latest.catalog, [])) {
-    path: Path = "{grid_folder(folder)}/{name}"
-    seen = io.stat(path) else continue
-
-    // In this order, a put that stores its grid is found in one or the other.
-    found = marks.list(io.Folder.open_to_read(folder))
+// Fails if every change would be refused because the catalog is wrong. It takes no lock, so it has
+// to allow for a change that ends, or a put that's swept away and begun again, while it looks.
+pub fn check_leftovers(folder: Path, edit latest: Snapshot) {
+  for id, names in leftovers.by_id(unlisted(names_in_grids(folder), latest.catalog)) {
+    grids = io.Folder.open_to_read(grid_folder(folder))
     latest.refresh(folder)
-    if is_newer(name, latest.catalog, found) and io.stat(path) == seen {
-      fail OlderCatalog { next_id: latest.catalog.next_id }
+    found = Leftovers.find(grids, id, names, latest.known.get(id))
+    marked = marks.list(io.Folder.open_to_read(folder))
+    objection = found.objection(grids, latest.catalog.next_id, marked) else continue
+    if Leftovers.find(grids, id, names, found.meant) == found and latest.is_current(folder) {
+      fail objection
     }
   }
 }
@@ -154,20 +144,25 @@ pub fn change<E>(folder: Path, work: fn(edit Catalog, Turn) fails E | io.Error) 
     fail e
   }
 
-  change_in_turn(turn, work) catch io.Error(cause) {
+  change_in_turn(turn, work) catch e {
     // This is the likely reason for a file's being missing, or in the way.
-    turn.check_in_place() catch io.Error(_) {}
-    fail cause
+    if e is io.Error(_) | WrongCatalog(_) {
+      turn.check_in_place() catch io.Error(_) {}
+    }
+
+    fail e
   }
 }
 
 fn change_in_turn<E>(turn: Turn, work: fn(edit Catalog, Turn) fails E | io.Error) -> LateFailure? {
-  var catalog = sweep(turn)
+  before = sweep(turn)
+  var catalog = copy before, approved = Map<u64, Leftovers>()
+  catalog.forget_removed()
   unsynced = {
-    used_before = catalog.used()
     work(edit catalog, turn)
     if catalog.used() > catalog.capacity { panic("a command has to make room for what it adds") }
-    if catalog.used() > used_before {
+    approved = approve(turn, catalog, marks.list(turn.folder), given_up(before, catalog))
+    if catalog.used() > before.used() {
       // A new grid mustn't take the room that's needed to get rid of it again.
       spare.keep(turn, seal(catalog).size)
       save(turn, catalog)
@@ -181,14 +176,53 @@ fn change_in_turn<E>(turn: Turn, work: fn(edit Catalog, Turn) fails E | io.Error
   }
 
   if unsynced is some(cause) { return :unsynced(cause) }
-  _ = sweep(turn) catch e {
-    // Any other failure is about a catalog that has been put in place since.
+  _ = sweep(turn, approved) catch e {
+    // Any other failure is about something that has been restored since.
     if e is io.Error(cause) and cause.reason != :missing { return :unswept(cause) }
   }
 
   // The change is made, and the next tries again.
   spare.keep(turn, seal(catalog).size) catch _ {}
   none
+}
+
+// Returns the names of the stored files that a change has removed or dropped.
+fn given_up(before: Catalog, after: Catalog) -> List<Text> {
+  var names = Set<Text>()
+  for grid in after.removed { add_grid_files(grid, edit names) }
+  for study_name, study in before.studies {
+    for name, grid in study.grids {
+      now = after.studies[study_name].grids.get(name) else continue
+      for level in grid.dropped..now.dropped { names.add(grid_files.layer_name(grid.id, level)) }
+    }
+  }
+
+  names.keys()
+}
+
+// Fails unless each of these files may be deleted. That takes reading them, apart from those that
+// were approved `earlier` and haven't changed.
+fn approve(
+  turn: Turn,
+  catalog: Catalog,
+  marked: [Mark],
+  names: [Text],
+  earlier: Map<u64, Leftovers> = Map(),
+) -> Map<u64, Leftovers> {
+  var approved = Map<u64, Leftovers>()
+  if names.is_empty() { return approved }
+  known = catalog.grids_by_id()
+  for id, group in leftovers.by_id(names) {
+    found = Leftovers.find(turn.grids, id, group, known.get(id))
+    if earlier.get(id) != found
+        and found.objection(turn.grids, catalog.next_id, marked) is some(objection) {
+      fail objection
+    }
+
+    approved[id] = found
+  }
+
+  approved
 }
 
 // Returns the id for a new grid's files. Call it before writing any of them.
@@ -252,14 +286,14 @@ pub fn open_grid(folder: Path, edit catalog: Catalog, study: Str, name: Str, nee
 // removed. Like `open_grid`, it looks for a newer catalog if a file has gone.
 pub fn open_by_id(folder: Path, edit latest: Snapshot, id: Size) -> Reader? {
   loop {
-    grid = copy try latest.listed.get(id)
+    grid = copy try latest.listed_grid(id)
     return Reader.open(
       grid_folder(folder),
       grid,
       grid.dropped,
     ) catch io.Error { reason: :missing, path, .. } {
       latest.refresh(folder)
-      if latest.listed.get(id) == grid { fail Damaged { file: path, is_missing: true } }
+      if latest.listed_grid(id) == grid { fail Damaged { file: path, is_missing: true } }
       continue
     }
   }
@@ -269,8 +303,8 @@ fn grid_folder(folder: Path) -> Path { "{folder}/grids" }
 
 // Deletes the grid files that the saved catalog doesn't list: those that were dropped, and those
 // of a put that didn't finish. It reads the catalog afresh, as a save that failed may have
-// happened, and returns it. If the catalog is older than any grid, it fails and deletes nothing.
-fn sweep(turn: Turn) -> Catalog {
+// happened, and returns it. If any may be another grid's, it fails and deletes nothing.
+fn sweep(turn: Turn, earlier: Map<u64, Leftovers> = Map()) -> Catalog {
   claim before delete(_, name) {
     io.Folder.sync returned _
       and last load_in_turn returned catalog
@@ -306,37 +340,51 @@ fn sweep(turn: Turn) -> Catalog {
         or any mark in marked { mark.kind == :unfinished and mark.id == id })
   }
 
-  claim if fails OlderCatalog(_) { delete never called and marks.remove never called }
+  claim if fails WrongCatalog(_) { delete never called and marks.remove never called }
   claim never uses files except [files.read, io.Folder.sync, delete, marks.remove]
 
+  catalog_stat = turn.folder.stat(turn.catalog_name)
   saved = load_in_turn(turn)
-  found = marks.list(turn.folder)
-  listed = listed_files(saved)
-  unlisted = turn.grids.list_names().filter(name => not listed.has(name))
-  if unlisted.any(name => is_newer(name, saved, found)) {
-    fail OlderCatalog { next_id: saved.next_id }
-  }
-
-  spent = marks.spent(found)
-  if unlisted.is_empty() and spent.is_empty() { return saved }
+  marked = marks.list(turn.folder)
+  names = unlisted(turn.grids.list_names(), saved)
+  approved = approve(turn, saved, marked, names, earlier)
+  spent = marks.spent(marked)
+  if approved.is_empty() and spent.is_empty() and saved.removed.is_empty() { return saved }
 
   // If a power cut could still bring back the previous catalog, its files would be needed.
   turn.folder.sync()
 
-  // Even on the disk, a layer never goes before a finer one.
-  for level in 0..=tiles.max_layers {
-    names = unlisted.filter(name => grid_files.level_of(name) == level)
-    for name in names { delete(turn, name) }
-    if not names.is_empty() { turn.grids.sync() }
+  // What a killed sweep deleted mustn't come back once the evidence of whose it was has gone.
+  turn.grids.sync()
+
+  // Even on the disk, a layer never goes before a finer one, and the index goes last.
+  for rank in 0..=grid_files.index_rank {
+    var has_deleted = false
+    for _, found in approved {
+      for name, stat in found.files {
+        if grid_files.rank_of(name) != rank { continue }
+        if turn.folder.stat(turn.catalog_name) != catalog_stat or turn.grids.stat(name) != stat {
+          fail turns.Replaced {}
+        }
+
+        delete(turn, name)
+        has_deleted = true
+      }
+    }
+
+    if has_deleted { turn.grids.sync() }
   }
 
-  // A put's files mustn't outlast its mark, even if a sweep that was killed deleted them.
-  if spent.any(mark => mark.kind == :unfinished) { turn.grids.sync() }
   for mark in spent { marks.remove(turn, mark) }
   saved
 }
 
 fn delete(turn: Turn, name: Str) { turn.grids.remove(name, durable: false) }
+
+fn unlisted(names: [Text], catalog: Catalog) -> List<Text> {
+  listed = listed_files(catalog)
+  names.filter(name => not listed.has(name))
+}
 
 spec fn is_listed(catalog: Catalog, name: Str) -> Bool {
   any _, study in catalog.studies { is_in_study(study, name) }

@@ -1,0 +1,57 @@
+// Decides whether the files that a catalog doesn't list may be deleted.
+//
+// The catalog may have come from anywhere, so that takes evidence. A file has to match the
+// catalog's record of the grid with its number, or be marked as an unfinished put's.
+import io
+import ./grid_files
+import ./grids { Grid }
+import ./marks { Mark }
+
+pub type WrongCatalog = older(next_id: Size) | mismatch(id: u64)
+
+pub WrongCatalog is Shown {
+  fn text(self) -> LogLine {
+    cure: LogLine = "put the right catalog back, or move those files out of grids/"
+    match self {
+      :older(next_id) => {
+        "the catalog is older than the grids, and their files from number {next_id} on are unknown to it: {cure}"
+      }
+      :mismatch(id) => {
+        "the catalog doesn't match the grids, and the files with number {id} may be another grid's: {cure}"
+      }
+    }
+  }
+}
+
+// Some files that have one id, as they were when they were found, and the grid that the catalog
+// means by that id.
+pub data Leftovers { id: u64, files: Map<Text, io.Stat>, meant: Grid? }
+
+pub fn Leftovers.find(grids: io.Folder, id: u64, names: [Text], meant: read Grid?) -> Leftovers {
+  var files = Map<Text, io.Stat>()
+  for name in names {
+    if grids.stat(name) is some(stat) { files[name] = stat }
+  }
+
+  Leftovers { id, files, meant }
+}
+
+// Returns the reason to keep them, if there is one.
+pub fn Leftovers.objection(self, grids: io.Folder, next_id: Size, marked: [Mark]) -> WrongCatalog? {
+  if @files.is_empty() { return none }
+  if marked.any(mark => mark.kind == :unfinished and u64(mark.id) == @id) { return none }
+  if @id >= u64(next_id) { return :older(next_id) }
+  if @meant is some(grid) and grid_files.are_files_of(grid, grids, @files.keys()) { return none }
+  :mismatch(@id)
+}
+
+// Groups the names of grids' files. The highest id is first, so an older catalog is found to be
+// that before it's found not to match.
+pub fn by_id(names: [Text]) -> Map<u64, List<Text>> {
+  var groups = Map<u64, List<Text>>()
+  for name in reverse names.sorted_by(name => grid_files.id_of(name) else 0) {
+    if grid_files.id_of(name) is some(id) { groups.get_or_insert(id, []).push(name) }
+  }
+
+  groups
+}
