@@ -1881,10 +1881,7 @@ fn Backup.run(edit self, step: Restore, new_name: Str) {
   }
 }
 
-test "whatever is restored, no command deletes or overwrites one grid's files as another's" (
-  steps: Restores,
-) with scenarios {
-  set_time_limit(120s)
+fn check_restores(steps: [Restore]) {
   with_store(() => {
     var now = Backup { files: whole_store() }, backups = [copy now].list()
 
@@ -1910,6 +1907,36 @@ test "whatever is restored, no command deletes or overwrites one grid's files as
       trial.swap_catalog(from)
       for step in [Restore.shed, :remove(0)] { trial.run(step, "") }
     }
+  })
+}
+
+test "whatever is restored, no command deletes or overwrites one grid's files as another's" (
+  steps: Restores,
+) with scenarios {
+  set_time_limit(120s)
+  check_restores(steps)
+}
+
+test "a killed put's mark covers its own files, and no other grid's with that number"
+    with scenarios {
+  check_restores(
+    each<List<Restore>>(
+      [:folder(2), :killed_put, :swap_files(1, false), :shed],
+      [:folder(2), :killed_put, :catalog(1), :remove(3), :catalog(1), :shed],
+    )
+  )
+}
+
+test "a backup from the middle of a put, copied over the store, doesn't delete that grid"
+    with scenarios {
+  with_store(() => {
+    put = stalled_put("a")
+    backup = whole_store()
+    put.close_input()
+    expect result_of(put).exit_code == 0
+    for (name, contents) in backup { write_file("db/{name}", contents) }
+    before = whole_store()
+    expect run_command("db remove wing nosuch") == older(1) and whole_store() == before
   })
 }
 
