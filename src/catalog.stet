@@ -51,10 +51,13 @@ pub fn Catalog.grid(self, study: Str, name: Str) -> read Grid {
   @study(study).grids.get(name) else fail Refusal.no_grid(study, name)
 }
 
+pub fn Catalog.listed_grids(self) -> List<Grid> {
+  @studies.values().flat_map(study => study.grids.values())
+}
+
 // This includes the grids in `removed`.
 pub fn Catalog.grids_by_id(self) -> Map<u64, Grid> {
-  listed = @studies.values().flat_map(study => study.grids.values())
-  Map.of(listed + @removed, grid => (u64(grid.id), grid))
+  Map.of(@listed_grids() + @removed, grid => (u64(grid.id), grid))
 }
 
 // Returns the size of all the grids' files.

@@ -14,6 +14,7 @@ import crc
 import io
 import parallel
 import ./grids { Blanks, Fill, Grid, Index, Layer, Positive, Shape }
+import ./marks
 import ./pieces
 import ./runs
 import ./tiles { Outline }
@@ -200,10 +201,12 @@ pub fn Writer.finish(edit self) -> Grid {
 
   // Stated here, before the record changes, this keeps the last step quick.
   prove @stored(Shape { rows: @rows, columns: @columns }, 0).holds(@added)
-  tag = u32(1 + Random.below(u32.max_value()))
-  index = write_index(@turn, @id, @index, tag)
   blanks: Blanks? = if @fill is some(fill) { @record.finish(fill) } else { none }
   for layer in @layers { layer.file.sync() }
+
+  // The index comes last, so that a backup is unlikely to catch its checksum in the put's mark.
+  tag = u32(1 + Random.below(u32.max_value()))
+  index = write_index(@turn, @id, @index, tag)
   @turn.grids.sync()
 
   layers = List.filled_by(@layers.size, level => {
@@ -228,10 +231,12 @@ fn write_index(turn: Turn, id: Size, index: TileIndex, tag: u32) -> Index {
   }
 
   encoded = toggle_tag(bytes.encode(index), tag)
+  checksum = crc.crc32c(0, encoded)
+  marks.record_checksum(turn, id, checksum)
   file = turn.create_grid_file(index_name(id))
   file.add(encoded)
   file.sync()
-  Index { bytes: encoded.size, checksum: crc.crc32c(0, encoded) }
+  Index { bytes: encoded.size, checksum }
 }
 
 // Returns none if the index is damaged, or is another grid's.

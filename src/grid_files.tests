@@ -8,9 +8,11 @@ with Fs, Disk, FileInfo, FileControl = FakeDisk.new()
 
 fn turn_here() -> Turn {
   io.make_folders("grids")
-  io.save("catalog", "")
+  for name in ["catalog", "put-7.unfinished", "put-7.latest"] { io.save("./{name}", "") }
   Turn.begin(".")
 }
+
+fn bytes_on_disk() -> Int { io.list("grids").sum(entry => entry.stat.size) }
 
 fn write(rows: [List<Int>], tile_side: Positive) -> Grid {
   turn = turn_here()
@@ -32,7 +34,7 @@ fn any_span(size: Positive) -> Span {
 
 fn check_every_depth(rows: [List<Int>], tile_side: Positive) {
   grid = write(rows, tile_side)
-  expect grid.bytes() == Fs.files.values().sum(file => file.size)
+  expect grid.bytes() == bytes_on_disk()
   expect rows_of(grid, 0, Window.whole(grid.shape)) == rows
   for level, layer in grid.layers {
     io.remove("grids/{layer_name(7, level)}")
@@ -169,7 +171,7 @@ test "at each depth just the blank cells are blank, and the others have the stat
 ) {
   rows = samples.field_with_blanks(height, width, seed)
   grid = write_cells(rows, tile_side, 1 + Sim.below(height * width + 1))
-  expect grid.bytes() == Fs.files.values().sum(file => file.size)
+  expect grid.bytes() == bytes_on_disk()
   expect grid.blanks?.count == rows.sum(row => row.count(cell => cell is none))
   for skipped in 0..=grid.layers.size {
     whole = cells_of(grid, skipped, Window.whole(grid.shape))

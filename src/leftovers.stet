@@ -36,13 +36,29 @@ pub fn Leftovers.find(grids: io.Folder, id: u64, names: [Text], meant: read Grid
   Leftovers { id, files, meant }
 }
 
-// Returns the reason to keep them, if there is one.
-pub fn Leftovers.objection(self, grids: io.Folder, next_id: Size, marked: [Mark]) -> WrongCatalog? {
+// Returns the reason to keep them, if there is one. The `marked` puts are those in the `store`.
+pub fn Leftovers.objection(
+  self,
+  store: io.Folder,
+  grids: io.Folder,
+  next_id: Size,
+  marked: [Mark],
+) -> WrongCatalog? {
   if @files.is_empty() { return none }
-  if marked.any(mark => mark.kind == :unfinished and u64(mark.id) == @id) { return none }
+  put = marked.first_where(mark => mark.kind == :unfinished and u64(mark.id) == @id)
+  if put is some(mark) and not is_displaced(mark, store, grids) { return none }
   if @id >= u64(next_id) { return :older(next_id) }
-  if @meant is some(grid) and grid_files.are_files_of(grid, grids, @files.keys()) { return none }
-  :mismatch(@id)
+  grid = @meant else return :mismatch(@id)
+
+  // If the grid was moved in over a put's files, those that aren't its own are the put's.
+  to_match: List<Text> = if put is none { @files.keys() } else { [] }
+  if grid_files.are_files_of(grid, grids, to_match) { none } else { :mismatch(@id) }
+}
+
+// Returns true if another grid has taken the put's id. A stored grid always has a whole index.
+fn is_displaced(put: Mark, store: io.Folder, grids: io.Folder) -> Bool {
+  grid_files.index_checksum(grids, put.id) is some(checksum)
+    and marks.recorded_checksum(store, put.id) != checksum
 }
 
 // Groups the names of grids' files. The highest id is first, so an older catalog is found to be

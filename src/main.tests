@@ -205,8 +205,13 @@ test "a change clears away an unfinished put, and nobody else's files" with scen
 
 const whole_state: List<Text> = ["db list", "db get wing a", "db get wing b"]
 
+// It holds a checksum that depends on the new grid's random tag.
+const random_mark: List<Text> = ["db/put-2.latest"]
+
 test "whatever fails, a put and its drops happen together or not at all" with scenarios {
-  with_full_store(() => check_all_or_nothing("db put wing b in", reads: whole_state))
+  with_full_store(
+    () => check_all_or_nothing("db put wing b in", reads: whole_state, ignored_files: random_mark)
+  )
 }
 
 fn reading(stdout: Str, precision: Str) -> CommandResult {
@@ -1184,7 +1189,7 @@ test "whatever fails, a grid with blank cells is stored or removed whole or not 
     write_file("in", gauge_grid)
     _ = strata("put wing a in --fill -9999")
     command = each("db put wing b in --fill -9999", "db remove wing a")
-    check_all_or_nothing(command, reads: whole_state)
+    check_all_or_nothing(command, reads: whole_state, ignored_files: random_mark)
   })
 }
 
@@ -1991,9 +1996,11 @@ test "whatever fails in two changes running, the next clears what they left" wit
 
     if each(false, true) { scenarios.power_loss() }
     _ = strata("verify")
+    _ = strata("study tail --accuracy 2")
 
-    // The simulation may cut the power after the first of these, and bring back a dropped layer.
-    for accuracy in [2, 3] { _ = strata("study tail --accuracy {accuracy}") }
+    // This may bring back a dropped layer that a killed command had deleted.
+    scenarios.power_loss()
+    _ = strata("study tail --accuracy 3")
     expect strata("list").starts_with("{bytes_on_disk()} of 225 bytes")
   })
 }

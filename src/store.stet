@@ -122,8 +122,9 @@ pub fn check_leftovers(folder: Path, edit latest: Snapshot) {
     grids = io.Folder.open_to_read(grid_folder(folder))
     latest.refresh(folder)
     found = Leftovers.find(grids, id, names, latest.known.get(id))
-    marked = marks.list(io.Folder.open_to_read(folder))
-    objection = found.objection(grids, latest.catalog.next_id, marked) else continue
+    store = io.Folder.open_to_read(folder)
+    objection =
+      found.objection(store, grids, latest.catalog.next_id, marks.list(store)) else continue
     if Leftovers.find(grids, id, names, found.meant) == found and latest.is_current(folder) {
       fail objection
     }
@@ -162,12 +163,13 @@ fn change_in_turn<E>(turn: Turn, work: fn(edit Catalog, Turn) fails E | io.Error
     work(edit catalog, turn)
     if catalog.used() > catalog.capacity { panic("a command has to make room for what it adds") }
     approved = approve(turn, catalog, marks.list(turn.folder), given_up(before, catalog))
+    has_new_grid = catalog.next_id > before.next_id
     if catalog.used() > before.used() {
       // A new grid mustn't take the room that's needed to get rid of it again.
       spare.keep(turn, seal(catalog).size)
-      save(turn, catalog)
+      save(turn, catalog, has_new_grid)
     } else {
-      save_even_if_full(turn, catalog)
+      save_even_if_full(turn, catalog, has_new_grid)
     }
   } catch e {
     // The first failure is the one to report, and the next change sweeps.
@@ -215,7 +217,7 @@ fn approve(
   for id, group in leftovers.by_id(names) {
     found = Leftovers.find(turn.grids, id, group, known.get(id))
     if earlier.get(id) != found
-        and found.objection(turn.grids, catalog.next_id, marked) is some(objection) {
+        and found.objection(turn.folder, turn.grids, catalog.next_id, marked) is some(objection) {
       fail objection
     }
 
@@ -348,7 +350,7 @@ fn sweep(turn: Turn, earlier: Map<u64, Leftovers> = Map()) -> Catalog {
   marked = marks.list(turn.folder)
   names = unlisted(turn.grids.list_names(), saved)
   approved = approve(turn, saved, marked, names, earlier)
-  spent = marks.spent(marked)
+  spent = marks.spent(marked).filter(mark => not may_hide_put(turn, saved, marked, mark.id))
   if approved.is_empty() and spent.is_empty() and saved.removed.is_empty() { return saved }
 
   // If a power cut could still bring back the previous catalog, its files would be needed.
@@ -377,6 +379,14 @@ fn sweep(turn: Turn, earlier: Map<u64, Leftovers> = Map()) -> Catalog {
 
   for mark in spent { marks.remove(turn, mark) }
   saved
+}
+
+// Returns true if an unfinished put's files may be staying because the catalog lists their names,
+// for a grid that isn't here. Its marks have to stay with them.
+fn may_hide_put(turn: Turn, catalog: Catalog, marked: [Mark], id: Size) -> Bool {
+  marked.has(marks.unfinished(id))
+    and catalog.listed_grids().first_where(grid => grid.id == id) is some(listed)
+    and not grid_files.has_index(listed, turn.grids)
 }
 
 fn delete(turn: Turn, name: Str) { turn.grids.remove(name, durable: false) }
@@ -429,12 +439,12 @@ fn add_grid_files(grid: Grid, edit names: Set<Text>) {
 }
 
 // Saves the catalog, and returns any failure that came after it had taken the old one's place.
-fn save(turn: Turn, catalog: Catalog) -> io.Error? {
+fn save(turn: Turn, catalog: Catalog, has_new_grid: Bool) -> io.Error? {
   sealed = seal(catalog)
-  mark = marks.unfinished(catalog.next_id - 1).name()
   {
     // If this change has added a grid, one rename both stores it and takes away its mark.
-    if turn.folder.exists(mark) {
+    if has_new_grid {
+      mark = marks.unfinished(catalog.next_id - 1).name()
       file = turn.folder.open_to_write(mark, create: false)
       file.write_at(0, sealed)
       file.sync()
@@ -453,10 +463,10 @@ fn save(turn: Turn, catalog: Catalog) -> io.Error? {
   none
 }
 
-fn save_even_if_full(turn: Turn, catalog: Catalog) -> io.Error? {
-  save(turn, catalog) catch io.Error { reason: :full, .. } {
+fn save_even_if_full(turn: Turn, catalog: Catalog, has_new_grid: Bool) -> io.Error? {
+  save(turn, catalog, has_new_grid) catch io.Error { reason: :full, .. } {
     spare.give_up(turn)
-    save(turn, catalog)
+    save(turn, catalog, has_new_grid)
   }
 }
 
