@@ -1703,6 +1703,16 @@ fn trial_of(command: Str) -> Trial {
   Trial { files, before, after: strata("list") }
 }
 
+fn trial_of_second_store(command: Str) -> Trial {
+  restore([])
+  for step in ["init --capacity 1M", "study exact --accuracy 0", "study wing --accuracy 10"] {
+    _ = strata(step)
+  }
+
+  for grid in ["exact c", "wing a"] { _ = strata("put {grid} -", deep_grid) }
+  trial_of(command)
+}
+
 test "whenever the store is replaced, a change is made whole in one store or in neither"
     with scenarios {
   set_time_limit(120s)
@@ -1711,13 +1721,7 @@ test "whenever the store is replaced, a change is made whole in one store or in 
   is_backup = each(false, true)
   with_full_store(() => {
     first = trial_of(command)
-    restore([])
-    for step in ["init --capacity 1M", "study exact --accuracy 0", "study wing --accuracy 10"] {
-      _ = strata(step)
-    }
-
-    for grid in ["exact c", "wing a"] { _ = strata("put {grid} -", deep_grid) }
-    second = if is_backup { first } else { trial_of(command) }
+    second = if is_backup { first } else { trial_of_second_store(command) }
     var operation = 1
     loop {
       set_up_swap(first.files, second.files)
@@ -2002,5 +2006,100 @@ test "whatever fails in two changes running, the next clears what they left" wit
     scenarios.power_loss()
     _ = strata("study tail --accuracy 3")
     expect strata("list").starts_with("{bytes_on_disk()} of 225 bytes")
+  })
+}
+
+test "a waiting put leaves files that are restored inside its folder as they are" with scenarios {
+  has_begun = each(false, true)
+  with_store(() => {
+    _ = strata("put wing c -", deep_grid)
+    backup = whole_store()
+    if each(false, true) { _ = strata("remove wing c") }
+    is_same_catalog = backup.has(("catalog", file("db/catalog")))
+    put = scenarios.start_command("db put wing a - --tile 2")
+    if has_begun { put.type_text(small_grid) }
+    scenarios.wait(1s)
+
+    restore(backup)
+    put.type_text(deep_grid)
+    put.close_input()
+    if is_same_catalog and not has_begun {
+      expect result_of(put).exit_code == 0 and strata("get wing a") == deep_grid
+    } else {
+      expect result_of(put) == replaced() and whole_store() == backup
+    }
+
+    expect working_state("db") is not none and strata("get wing c") == deep_grid
+  })
+}
+
+test "a waiting put spares files that are moved back with their catalog" with scenarios {
+  with_store(() => {
+    empty = whole_store()
+    _ = strata("put wing c -", "0,255\n")
+    moved = whole_store().filter(((name, _)) => name == "catalog" or name.starts_with("grids/"))
+
+    // Without this mark, the put takes their number.
+    restore(
+      empty + whole_store().filter(((name, _)) => name == "put-1.latest" and each(true, false))
+    )
+    put = stalled_put("a")
+    for (name, contents) in moved {
+      remove_file("db/{name}")
+      write_file("db/{name}", contents)
+    }
+
+    put.type_text(deep_grid)
+    put.close_input()
+    expect result_of(put) == replaced()
+    expect working_state("db") is not none and strata("get wing c") == "0,255\n"
+    expect grid_files_of_store() == ["1.index", "1.layer0", "1.layer1"]
+  })
+}
+
+test "a put isn't stored if its own files go back to an earlier moment" with scenarios {
+  with_store(() => {
+    put = stalled_put("a")
+    backup = whole_store()
+    put.type_text(small_grid)
+    scenarios.wait(1s)
+    if each(false, true) { restore([]) }
+    for (name, contents) in backup { write_file("db/{name}", contents) }
+    put.type_text(small_grid)
+    put.close_input()
+    expect result_of(put) == replaced()
+    expect working_state("db") is not none and grid_files_of_store().is_empty()
+  })
+}
+
+// No system call can both check a file and delete or replace it. So there's an instant before each
+// deletion, and two while any command but put saves the catalog.
+test "whenever another store's files fill the folder, it's unharmed but for the known instants"
+    with scenarios {
+  set_time_limit(120s)
+  (command, instants) = each(("put wing b in", 2), ("shed 1", 1 + 2), ("remove wing a", 4 + 2))
+  with_full_store(() => {
+    first = whole_store()
+    second = trial_of_second_store(command)
+    var operation = 1, uncovered = 0
+    loop {
+      restore(first)
+      (result, some(_)) = sim.pause_at_file_operation(
+        operation,
+        1m,
+        () => run_command("db {command}"),
+        _ => restore(second.files),
+      ) else break
+
+      if result.exit_code != 0 and not result.stderr.contains("the change was made") {
+        expect result == replaced()
+      }
+
+      state = working_state("db")
+      if state != second.before and state != second.after { uncovered += 1 }
+      operation += 1
+    }
+
+    expect uncovered == instants
   })
 }
