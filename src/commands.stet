@@ -19,9 +19,9 @@ pub table Refusal | message: LogLine {
 }
 
 // Makes a change, and prints the report that `work` returns, even if the disk fails afterward.
-fn change<E>(folder: Path, work: fn(edit Catalog, Turn) -> Text fails E | io.Error) {
+fn change<E>(folder: Path, work: fn(edit Catalog, edit Turn) -> Text fails E | io.Error) {
   var report = ""
-  late = store.change(folder, (edit state, turn) => { report = work(edit state, turn) })
+  late = store.change(folder, (edit state, edit turn) => { report = work(edit state, edit turn) })
   io.write_stdout(report)
   if late is some(failure) { fail failure }
 }
@@ -44,17 +44,23 @@ pub fn remove(folder: Path, study: Name, name: Name) {
 pub fn put(folder: Path, study: Name, name: Name, path: Path?, options: Put) {
   claim before Writer.new(_, id, _, _, _) { last store.begin_put returned id }
 
-  change(folder, (edit state, turn) => {
+  change(folder, (edit state, edit turn) => {
     state.check_can_add(study, name)
     source = Input.open(path)
-    var writer = write_rows(source, turn, state, options) catch e {
+    var writer = {
+      var rows = RowReader.open(source.reader(), options.format, options.shape, options.fill)
+      id = store.begin_put(edit turn, state)
+      write_rows(edit rows, turn, id, options)
+    } catch e {
       // A file that's being rewritten may well seem cut off or garbled.
       source.check_unchanged()
       fail e
     }
 
     source.check_unchanged()
-    state.add_grid(study, name, writer.finish())
+    grid = writer.finish()
+    store.check_written(turn, grid)
+    state.add_grid(study, name, grid)
     drops = shedding.shrink_to(edit state, state.capacity)
     var report = reports.losses(drops)
     if not options.quiet { report.add(reports.stored(state, study, name)) }
@@ -62,9 +68,7 @@ pub fn put(folder: Path, study: Name, name: Name, path: Path?, options: Put) {
   })
 }
 
-fn write_rows(source: Input, turn: Turn, state: Catalog, options: Put) -> Writer {
-  var rows = RowReader.open(source.reader(), options.format, options.shape, options.fill)
-  id = store.begin_put(turn, state)
+fn write_rows(edit rows: RowReader, turn: Turn, id: Size, options: Put) -> Writer {
   columns = rows.current().size
   var writer = Writer.new(turn, id, columns, options.tile, options.fill)
   writer.add_row(rows.current(), rows.current_blank())

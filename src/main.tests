@@ -2072,6 +2072,26 @@ test "a put isn't stored if its own files go back to an earlier moment" with sce
   })
 }
 
+test "a put doesn't apply a new catalog to grids that have been moved aside" with scenarios {
+  with_full_store(() => {
+    before = whole_store()
+    _ = strata("remove wing a")
+    later = file("db/catalog")
+    restore(before)
+    put = stalled_put("b")
+    on_disk(() => {
+      io.rename("db/grids", "aside")
+      io.make_folders("db/grids")
+    })
+
+    write_file("db/catalog", later)
+    aside = files_in("aside")
+    put.close_input()
+    expect result_of(put) == replaced() and files_in("aside") == aside
+    expect working_state("db") is not none
+  })
+}
+
 // No system call can both check a file and delete or replace it. So there's an instant before each
 // deletion, and two while any command but put saves the catalog.
 test "whenever another store's files fill the folder, it's unharmed but for the known instants"

@@ -47,6 +47,7 @@ pub fn add(turn: Turn, mark: Mark) {
 
 // Returns once the record is durable.
 pub fn record_checksum(turn: Turn, id: Size, checksum: u32) {
+  turn.check_in_place()
   file = turn.folder.open_to_write(latest(id).name(), create: false)
   file.write_at(0, checksum.le_bytes())
   file.sync()

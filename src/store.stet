@@ -12,7 +12,7 @@ import ./leftovers { Leftovers, WrongCatalog }
 import ./marks { Mark }
 import ./spare
 import ./tiles
-import ./turns { Turn }
+import ./turns { Replaced, Turn }
 
 // The catalog's file is this line, the encoded catalog, and a CRC-32C of both.
 const signature = "strata 1\n"
@@ -134,46 +134,33 @@ pub fn check_leftovers(folder: Path, edit latest: Snapshot) {
 // Every command that changes the store goes through here. If `work` fails, nothing changes. Once
 // the change is known to be made, a failure is returned instead, so that the caller can report
 // both.
-pub fn change<E>(folder: Path, work: fn(edit Catalog, Turn) fails E | io.Error) -> LateFailure? {
-  turn = Turn.begin(folder) catch e {
-    if e.reason == :missing {
-      // This fails if there's no store, or no catalog. If all is there by now, it's a new store.
-      _ = load(folder)
-      if io.stat(grid_folder(folder)) is not none { fail turns.Replaced {} }
-    }
-
-    fail e
-  }
-
-  change_in_turn(turn, work) catch e {
-    // This is the likely reason for a file's being missing, or in the way.
-    if e is io.Error(_) | WrongCatalog(_) {
-      turn.check_in_place() catch io.Error(_) {}
-    }
-
-    fail e
-  }
-}
-
-fn change_in_turn<E>(turn: Turn, work: fn(edit Catalog, Turn) fails E | io.Error) -> LateFailure? {
-  before = sweep(turn)
-  var catalog = copy before, approved = Map<u64, Leftovers>()
-  catalog.forget_removed()
-  unsynced = {
-    work(edit catalog, turn)
-    if catalog.used() > catalog.capacity { panic("a command has to make room for what it adds") }
-    approved = approve(turn, catalog, marks.list(turn.folder), given_up(before, catalog))
-    has_new_grid = catalog.next_id > before.next_id
-    if catalog.used() > before.used() {
-      // A new grid mustn't take the room that's needed to get rid of it again.
-      spare.keep(turn, seal(catalog).size)
-      save(turn, catalog, has_new_grid)
-    } else {
-      save_even_if_full(turn, catalog, has_new_grid)
-    }
+pub fn change<E>(
+  folder: Path,
+  work: fn(edit Catalog, edit Turn) fails E | io.Error,
+) -> LateFailure? {
+  var turn = begin_turn(folder)
+  (catalog, approved, unsynced) = {
+    before = sweep(turn)
+    var after = copy before
+    after.forget_removed()
+    work(edit after, edit turn)
+    if after.used() > after.capacity { panic("a command has to make room for what it adds") }
+    to_delete = approve(turn, after, marks.list(turn.folder), given_up(before, after))
+    (after, to_delete, commit(turn, after))
   } catch e {
+    is_replaced = match e {
+      // Only a restore takes away one of a put's files, or puts another in its way.
+      io.Error { reason: :missing | :exists, .. } if turn.mark is not none => true
+      io.Error(_) | WrongCatalog(_) => not (turn.is_in_place() catch _ { true })
+      else => false
+    }
+
     // The first failure is the one to report, and the next change sweeps.
-    _ = sweep(turn) catch _ {}
+    if turn.mark is not none {
+      _ = sweep(turn) catch _ {}
+    }
+
+    if is_replaced { fail Replaced {} }
     fail e
   }
 
@@ -186,6 +173,18 @@ fn change_in_turn<E>(turn: Turn, work: fn(edit Catalog, Turn) fails E | io.Error
   // The change is made, and the next tries again.
   spare.keep(turn, seal(catalog).size) catch _ {}
   none
+}
+
+fn begin_turn(folder: Path) -> Turn {
+  Turn.begin(folder) catch e {
+    if e.reason == :missing {
+      // This fails if there's no store, or no catalog. If all is there by now, it's a new store.
+      _ = load(folder)
+      if io.stat(grid_folder(folder)) is not none { fail Replaced {} }
+    }
+
+    fail e
+  }
 }
 
 // Returns the names of the stored files that a change has removed or dropped.
@@ -228,14 +227,25 @@ fn approve(
 }
 
 // Returns the id for a new grid's files. Call it before writing any of them.
-pub fn begin_put(turn: Turn, catalog: Catalog) -> Size {
+pub fn begin_put(edit turn: Turn, catalog: Catalog) -> Size {
   turn.check_in_place()
 
   // A catalog that was restored may not know of every id that has been used.
   id = max(catalog.next_id, (marks.last_stored(marks.list(turn.folder)) else 0) + 1)
   marks.add(turn, marks.unfinished(id))
+  turn.set_mark(marks.unfinished(id).name())
   marks.add(turn, marks.latest(id))
   id
+}
+
+// Fails if a restore has taken away any of a new grid's files, or written over them.
+pub fn check_written(turn: Turn, grid: Grid) {
+  var names = Set<Text>()
+  add_grid_files(grid, edit names)
+  if not (names.all(name => turn.grids.exists(name))
+      and grid_files.are_files_of(grid, turn.grids, names.keys())) {
+    fail Replaced {}
+  }
 }
 
 pub type Need = within(tolerance: u64) | all_that_remain
@@ -347,6 +357,7 @@ fn sweep(turn: Turn, earlier: Map<u64, Leftovers> = Map()) -> Catalog {
 
   catalog_stat = turn.folder.stat(turn.catalog_name)
   saved = load_in_turn(turn)
+  if not turn.has_its_grids() { fail Replaced {} }
   marked = marks.list(turn.folder)
   names = unlisted(turn.grids.list_names(), saved)
   approved = approve(turn, saved, marked, names, earlier)
@@ -366,7 +377,7 @@ fn sweep(turn: Turn, earlier: Map<u64, Leftovers> = Map()) -> Catalog {
       for name, stat in found.files {
         if grid_files.rank_of(name) != rank { continue }
         if turn.folder.stat(turn.catalog_name) != catalog_stat or turn.grids.stat(name) != stat {
-          fail turns.Replaced {}
+          fail Replaced {}
         }
 
         delete(turn, name)
@@ -439,34 +450,44 @@ fn add_grid_files(grid: Grid, edit names: Set<Text>) {
 }
 
 // Saves the catalog, and returns any failure that came after it had taken the old one's place.
-fn save(turn: Turn, catalog: Catalog, has_new_grid: Bool) -> io.Error? {
+fn commit(turn: Turn, catalog: Catalog) -> io.Error? {
   sealed = seal(catalog)
   {
-    // If this change has added a grid, one rename both stores it and takes away its mark.
-    if has_new_grid {
-      mark = marks.unfinished(catalog.next_id - 1).name()
-      file = turn.folder.open_to_write(mark, create: false)
-      file.write_at(0, sealed)
-      file.sync()
-      turn.check_in_place()
-      turn.folder.rename(mark, turn.catalog_name)
+    if turn.mark is none {
+      save_even_if_full(turn, sealed)
     } else {
-      turn.check_in_place()
-      turn.folder.save(turn.catalog_name, sealed)
+      // A new grid mustn't take the room that's needed to get rid of it again.
+      spare.keep(turn, sealed.size)
+      save(turn, sealed)
     }
-  } catch io.Error(cause) {
-    found = turn.folder.read(turn.catalog_name) catch _ { fail cause }
-    if found != sealed or found == turn.first_catalog { fail cause }
-    return cause
+  } catch e {
+    found = turn.folder.read(turn.catalog_name) catch _ { fail e }
+    if e is io.Error(cause) and found == sealed and found != turn.first_catalog { return cause }
+    fail e
   }
 
   none
 }
 
-fn save_even_if_full(turn: Turn, catalog: Catalog, has_new_grid: Bool) -> io.Error? {
-  save(turn, catalog, has_new_grid) catch io.Error { reason: :full, .. } {
+fn save(turn: Turn, sealed: [u8]) {
+  // If this change has added a grid, one rename both stores it and takes away its mark.
+  if turn.mark is some(mark) {
+    file = turn.folder.open_to_write(mark, create: false)
+    file.write_at(0, sealed)
+    file.sync()
+    turn.check_in_place()
+    turn.folder.rename(mark, turn.catalog_name)
+  } else {
+    turn.check_in_place()
+    turn.folder.save(turn.catalog_name, sealed)
+  }
+}
+
+fn save_even_if_full(turn: Turn, sealed: [u8]) {
+  save(turn, sealed) catch io.Error(cause) {
+    if cause.reason != :full or not turn.is_in_place() { fail cause }
     spare.give_up(turn)
-    save(turn, catalog, has_new_grid)
+    save(turn, sealed)
   }
 }
 

@@ -7,8 +7,8 @@ with Fs, Disk, FileInfo, FileControl = FakeDisk.new()
 // Its one grid has all sixteen layers, whose names don't sort in their order.
 fn make_store() {
   create("db", 1000)
-  _ = change("db", (edit state, turn) => {
-    id = begin_put(turn, state)
+  _ = change("db", (edit state, edit turn) => {
+    id = begin_put(edit turn, state)
     var writer = Writer.new(turn, id, 2, 2)
     writer.add_row([Int.min_value(), Int.max_value()])
     state.set_accuracy("wing", 0)

@@ -18,33 +18,50 @@ pub type Turn {
   lock: io.Lock,
   pub readonly folder: io.Folder,
   pub readonly grids: io.Folder,
+  grids_name: Text,
   pub readonly catalog_name: Text,
   pub readonly first_catalog: List<u8>,  // what that file held when the turn began
+  pub readonly mark: Text? = none,       // the file that marks its put as unfinished
 }
 
 // Waits until no other command is changing the store.
 pub fn Turn.begin(path: Path) -> Turn {
   folder = io.Folder.open_to_edit(path)
   lock = folder.lock()
-  grids = folder.subfolder(link_target(path, "{path}/grids") else "grids")
+  grids_name = link_target(path, "{path}/grids") else "grids"
+  grids = folder.subfolder(grids_name)
   catalog_name = catalog_name_in(path)
   first_catalog = folder.read(catalog_name)
-  Turn { path, lock, folder, grids, catalog_name, first_catalog }
+  Turn { path, lock, folder, grids, grids_name, catalog_name, first_catalog }
 }
 
-// Fails unless the path still leads to the same folders, with the same catalog.
-pub fn Turn.check_in_place(self) {
-  is_in_place = (leads_to(@path, @folder)
-      and leads_to("{@path}/grids", @grids)
+// Returns true if the path still leads to the same folders, with the same catalog and mark.
+pub fn Turn.is_in_place(self) -> Bool {
+  {
+    is_same_folder(io.stat(@path), @folder)
+      and @has_its_grids()
+      and (@mark is not some(name) or @folder.exists(name))
       and catalog_name_in(@path) == @catalog_name
-      and @folder.read(@catalog_name) == @first_catalog) catch io.Error { reason: :missing, .. } {
+      and @folder.read(@catalog_name) == @first_catalog
+  } catch io.Error { reason: :missing, .. } {
     false
   }
-
-  if not is_in_place { fail Replaced {} }
 }
 
-pub fn Turn.create_grid_file(self, name: Str) -> io.File { @grids.create_new(name, none) }
+// Returns false if grids/ has been moved out of the folder, whose catalog then isn't about it.
+pub fn Turn.has_its_grids(self) -> Bool { is_same_folder(@folder.stat(@grids_name), @grids) }
+
+pub fn Turn.check_in_place(self) {
+  if not @is_in_place() { fail Replaced {} }
+}
+
+pub fn Turn.set_mark(edit self, name: Str) { @mark = name }
+
+// A store that has been restored inside the same folders would have no mark to clear the file by.
+pub fn Turn.create_grid_file(self, name: Str) -> io.File {
+  @check_in_place()
+  @grids.create_new(name, none)
+}
 
 fn catalog_name_in(store: Path) -> Text { link_target(store, "{store}/catalog") else "catalog" }
 
@@ -56,6 +73,6 @@ fn link_target(store: Path, link: Path) -> Text? {
   copy (target.strip_prefix("{io.real_path(store)}/") else fail io.error(link, :link))
 }
 
-fn leads_to(path: Path, folder: io.Folder) -> Bool {
-  io.stat(path) is some(named) and folder.stat() is some(held) and named.is_same_file(held)
+fn is_same_folder(found: io.Stat?, folder: io.Folder) -> Bool {
+  found is some(named) and folder.stat() is some(held) and named.is_same_file(held)
 }
