@@ -204,8 +204,9 @@ pub fn Writer.finish(edit self) -> Grid {
   blanks: Blanks? = if @fill is some(fill) { @record.finish(fill) } else { none }
   for layer in @layers { layer.file.sync() }
 
-  // The index comes last, so that a backup is unlikely to catch its checksum in the put's mark.
+  // This comes last, since a backup's copy of the marks could condemn the grid if it had the tag.
   tag = u32(1 + Random.below(u32.max_value()))
+  marks.record_tag(@turn, @id, tag)
   index = write_index(@turn, @id, @index, tag)
   @turn.grids.sync()
 
@@ -231,12 +232,10 @@ fn write_index(turn: Turn, id: Size, index: TileIndex, tag: u32) -> Index {
   }
 
   encoded = toggle_tag(bytes.encode(index), tag)
-  checksum = crc.crc32c(0, encoded)
-  marks.record_checksum(turn, id, checksum)
   file = turn.create_grid_file(index_name(id))
   file.add(encoded)
   file.sync()
-  Index { bytes: encoded.size, checksum }
+  Index { bytes: encoded.size, checksum: crc.crc32c(0, encoded) }
 }
 
 // Returns none if the index is damaged, or is another grid's.

@@ -57,8 +57,7 @@ pub fn Leftovers.objection(
 
 // Returns true if another grid has taken the put's id. A stored grid always has a whole index.
 fn is_displaced(put: Mark, store: io.Folder, grids: io.Folder) -> Bool {
-  grid_files.index_checksum(grids, put.id) is some(checksum)
-    and marks.recorded_checksum(store, put.id) != checksum
+  grid_files.tag_in_index(grids, put.id) is some(tag) and marks.recorded_tag(store, put.id) != tag
 }
 
 // Groups the names of grids' files. The highest id is first, so an older catalog is found to be

@@ -1936,6 +1936,18 @@ test "a killed put's mark covers its own files, and no other grid's with that nu
   )
 }
 
+test "a put's index is cleared even if a power cut has only zeroed its last bytes" with scenarios {
+  with_store(() => {
+    before = whole_store()
+    _ = strata("put wing a -", small_grid)
+    index = file("db/grids/1.index")
+    for (name, contents) in before { write_file("db/{name}", contents) }
+    write_file("db/put-1.unfinished", "")
+    write_file("db/grids/1.index", index[..index.size - 2] + [0, 0])
+    expect working_state("db") is not none and whole_store() == before
+  })
+}
+
 test "a backup from the middle of a put, copied over the store, doesn't delete that grid"
     with scenarios {
   with_store(() => {

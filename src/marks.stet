@@ -4,8 +4,8 @@
 //   put-ID.unfinished   the grid with this id is being written, or its put failed or was killed
 //   put-ID.latest       no grid has had a higher id, so a put that goes past it reuses none
 //
-// Both start empty, and are made before any of the grid's files. The second is given the index's
-// checksum just before that's written, so that another grid with this id can't pass for the put's.
+// Both start empty, and are made before any of the grid's files. The second is given the grid's
+// tag just before its index is written, so that another grid with this id can't pass for the put's.
 // The new catalog is written into the first, which is then renamed to `catalog`, so it goes at the
 // very moment when the grid is stored.
 import io
@@ -46,14 +46,14 @@ pub fn add(turn: Turn, mark: Mark) {
 }
 
 // Returns once the record is durable.
-pub fn record_checksum(turn: Turn, id: Size, checksum: u32) {
+pub fn record_tag(turn: Turn, id: Size, tag: u32) {
   turn.check_in_place()
   file = turn.folder.open_to_write(latest(id).name(), create: false)
-  file.write_at(0, checksum.le_bytes())
+  file.write_at(0, tag.le_bytes())
   file.sync()
 }
 
-pub fn recorded_checksum(folder: io.Folder, id: Size) -> u32? {
+pub fn recorded_tag(folder: io.Folder, id: Size) -> u32? {
   folder.read(latest(id).name()).le32(0) catch io.Error { reason: :missing, .. } { none }
 }
 

@@ -13,14 +13,13 @@ pub fn are_files_of(grid: Grid, folder: io.Folder, names: [Text]) -> Bool {
 
 pub fn has_index(grid: Grid, folder: io.Folder) -> Bool { index_in(folder, grid) is not none }
 
-// Returns the checksum of the index with this id, whoever's it is, or none unless there's a whole
-// one.
-pub fn index_checksum(folder: io.Folder, id: Size) -> u32? {
+// Returns the tag in the index with this id, whoever's it is, or none unless there's a whole one.
+pub fn tag_in_index(folder: io.Folder, id: Size) -> u32? {
   encoded = (try regular_file(folder, index_name(id))).read_all()
   untagged = bytes.encode(TileIndex { tile_side: 1, entries: [] })
   tag = (try encoded.le32(0)) ^ untagged.load_le32(0)
   _ = try bytes.try_decode<TileIndex>(toggle_tag(encoded, tag))
-  crc.crc32c(0, encoded)
+  tag
 }
 
 // Returns none if it's missing or damaged, or is another grid's.
