@@ -69,6 +69,8 @@ pub fn put(folder: Path, study: Name, name: Name, path: Path?, options: Put) {
 }
 
 fn write_rows(edit rows: RowReader, turn: Turn, id: Size, options: Put) -> Writer {
+  claim if succeeds { result.is_ready() }
+
   columns = rows.current().size
   var writer = Writer.new(turn, id, columns, options.tile, options.fill)
   writer.add_row(rows.current(), rows.current_blank())

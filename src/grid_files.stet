@@ -247,6 +247,9 @@ fn decode_index(take encoded: List<u8>, grid: Grid) -> TileIndex? {
 // Mixes a tag into an index's first bytes, or takes it out again. Those bytes are otherwise the
 // same in every index, so the tag takes no room.
 fn toggle_tag(take encoded: List<u8>, tag: u32) -> List<u8> {
+  claim result.size == (old encoded).size
+    and every at, byte in old encoded { result[at] == byte ^ (tag.le_bytes().get(at) else 0) }
+
   for at, byte in tag.le_bytes() {
     if at < encoded.size { encoded[at] ^= byte }
   }

@@ -28,6 +28,10 @@ pub WrongCatalog is Shown {
 pub data Leftovers { id: u64, files: Map<Text, io.Stat>, meant: Grid? }
 
 pub fn Leftovers.find(grids: io.Folder, id: u64, names: [Text], meant: read Grid?) -> Leftovers {
+  claim if succeeds {
+    result.id == id and every name, _ in result.files { names.has(name) }
+  }
+
   var files = Map<Text, io.Stat>()
   for name in names {
     if grids.stat(name) is some(stat) { files[name] = stat }
@@ -44,6 +48,14 @@ pub fn Leftovers.objection(
   next_id: Size,
   marked: [Mark],
 ) -> WrongCatalog? {
+  claim if succeeds and result is none {
+    @files.is_empty()
+      or marks.is_unfinished(marked, @id)
+      or (@id < next_id and any grid_files.are_files_of(grid, _, names) returned true {
+        grid == @meant and names == @files.keys()
+      })
+  }
+
   if @files.is_empty() { return none }
   put = marked.first_where(mark => mark.kind == :unfinished and u64(mark.id) == @id)
   if put is some(mark) and not is_displaced(mark, store, grids) { return none }
@@ -63,6 +75,10 @@ fn is_displaced(put: Mark, store: io.Folder, grids: io.Folder) -> Bool {
 // Groups the names of grids' files. The highest id is first, so an older catalog is found to be
 // that before it's found not to match.
 pub fn by_id(names: [Text]) -> Map<u64, List<Text>> {
+  claim every id, group in result {
+    every name in group { names.has(name) and grid_files.id_of(name) == id }
+  }
+
   var groups = Map<u64, List<Text>>()
   for name in reverse names.sorted_by(name => grid_files.id_of(name) else 0) {
     if grid_files.id_of(name) is some(id) { groups.get_or_insert(id, []).push(name) }

@@ -26,6 +26,10 @@ fn Mark.named(name: Str) -> Mark? {
 pub fn unfinished(id: Size) -> Mark { Mark { kind: :unfinished, id } }
 pub fn latest(id: Size) -> Mark { Mark { kind: :latest, id } }
 
+pub spec fn is_unfinished(found: [Mark], id: Int) -> Bool {
+  any mark in found { mark.kind == :unfinished and mark.id == id }
+}
+
 // Returns the highest id that a stored grid is known to have had.
 pub fn last_stored(found: [Mark]) -> Size? {
   found.map(mark => mark.id).filter(id => not found.has(unfinished(id))).max()

@@ -138,6 +138,11 @@ pub fn change<E>(
   folder: Path,
   work: fn(edit Catalog, edit Turn) fails E | io.Error,
 ) -> LateFailure? {
+  // A sweep takes no file on trust unless this change has approved it.
+  claim before sweep(_, earlier) {
+    earlier.is_empty() or any approve returned found { identical(found, earlier) }
+  }
+
   var turn = begin_turn(folder)
   (catalog, approved, unsynced) = {
     before = sweep(turn)
@@ -210,12 +215,28 @@ fn approve(
   names: [Text],
   earlier: Map<u64, Leftovers> = Map(),
 ) -> Map<u64, Leftovers> {
+  claim if succeeds {
+    every id, found in result {
+      every name, _ in found.files {
+        names.has(name)
+          and grid_files.id_of(name) == id
+          and (id < catalog.next_id or marks.is_unfinished(marked, id))
+      }
+    }
+  }
+
   var approved = Map<u64, Leftovers>()
   if names.is_empty() { return approved }
   known = catalog.grids_by_id()
   for id, group in leftovers.by_id(names) {
+    invariant every done, kept in approved {
+      earlier.get(done) == kept
+        or any Leftovers.objection(asked, _, _, _, _) returned none { asked == kept }
+    }
+
     found = Leftovers.find(turn.grids, id, group, known.get(id))
-    if earlier.get(id) != found
+    is_approved = id < u64(catalog.next_id) and earlier.get(id) == found
+    if not is_approved
         and found.objection(turn.folder, turn.grids, catalog.next_id, marked) is some(objection) {
       fail objection
     }
@@ -349,7 +370,13 @@ fn sweep(turn: Turn, earlier: Map<u64, Leftovers> = Map()) -> Catalog {
       and last marks.list returned marked
       and (grid_files.id_of(name) is not some(id)
         or id < catalog.next_id
-        or any mark in marked { mark.kind == :unfinished and mark.id == id })
+        or marks.is_unfinished(marked, id))
+  }
+
+  // Whatever its number, no file goes until it has been found not to be another grid's.
+  claim before delete(_, name) {
+    (any Leftovers.objection(found, _, _, _, _) returned none { found.files.has(name) })
+      or any _, found in earlier { found.files.has(name) }
   }
 
   claim if fails WrongCatalog(_) { delete never called and marks.remove never called }

@@ -59,6 +59,8 @@ pub fn Turn.set_mark(edit self, name: Str) { @mark = name }
 
 // A store that has been restored inside the same folders would have no mark to clear the file by.
 pub fn Turn.create_grid_file(self, name: Str) -> io.File {
+  claim if succeeds { result.name == @grids.name_of(name) }
+
   @check_in_place()
   @grids.create_new(name, none)
 }
