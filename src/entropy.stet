@@ -176,7 +176,6 @@ pub fn decompress(stored: [u8], size: Size) -> List<u8>? {
     out[i] = owners[slot]
     share = shares[owners[slot]]
     proof owner_has_slot(table, table.size / 3, slot)
-    prove share.size * (state >> slot_bits) <= slots * (state >> slot_bits)
     rest = share.size * (state >> slot_bits) + (slot - share.start)
     is_low = rest < lowest_state
     word = try words.le16(at)

@@ -109,8 +109,6 @@ proof fn joins_tiles(stored: Stored, band: Int, first: Size, rebuilt: [List<Int>
     } by {
       divides(x, last, side)
     }
-
-    prove first * side <= last * side
   }
 }
 

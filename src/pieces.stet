@@ -43,13 +43,7 @@ simd fn differences(digits: [u8], width: Size) -> List<u8> {
   claim every i in 0..digits.size { result[i] == step_across(digits, width, i) }
 
   var down = copy digits
-  for i in width..digits.size {
-    invariant down.size == digits.size and every j in 0..digits.size {
-      down[j] == if j < i { step_down(digits, width, j) } else { digits[j] }
-    }
-
-    down[i] -%= digits[i - width]
-  }
+  for i in width..digits.size { down[i] -%= digits[i - width] }
 
   var across = copy down
   for start in 0..down.size by width {
@@ -74,10 +68,7 @@ simd fn add_up(edit digits: [u8], width: Size) {
       digits[j] == if j < start { restored(old digits, width, j) } else { (old digits)[j] }
     }
 
-    proof is_a_row(start, width, digits.size)
-    spec before = digits
     add_along(edit digits[start..start + width])
-    prove before[start..start + width] == (old digits)[start..start + width]
     prove every j in start..start + width { digits[j] == summed(old digits, width, j) }
 
     if start > 0 {
