@@ -2135,3 +2135,18 @@ test "whenever another store's files fill the folder, it's unharmed but for the 
     expect uncovered == instants
   })
 }
+
+// The first build that gave grids tags wrote this store, and was killed while it removed a second
+// grid. Never write it again.
+const earlier_store_with_tags = embed "../test/stores/format-3/"
+
+test "a tagged grid that was stored earlier reads back, and a removed one is cleared"
+    with scenarios {
+  with_tool(() => {
+    for (name, contents) in earlier_store_with_tags { write_file("db/{name}", contents) }
+    expect strata("get wing a") == small_grid and grid_files_of_store().has("2.index")
+    _ = strata("verify")
+    _ = strata("shed 1")
+    expect grid_files_of_store() == ["1.index", "1.layer1", "1.layer2"]
+  })
+}

@@ -110,3 +110,26 @@ ln -s real db/catalog
 echo 1,2 | "$PROGRAM" linked put wing linked -
 test -L db/catalog
 "$PROGRAM" db verify | grep -qxF 'wing/linked: sound'
+
+# A put that has written some tiles fails once its link is switched, and both stores go on working.
+"$PROGRAM" new init --capacity 1M
+"$PROGRAM" new study wing --accuracy 0
+echo 1,70000 | "$PROGRAM" new put wing own -
+ls -R db new > before
+"$PROGRAM" linked put wing late - --tile 2 < pipe 2> error &
+writer=$!
+exec 3> pipe
+printf '1,2\n3,4\n' >&3
+while [ ! -e db/grids/6.layer0 ] && kill -0 "$writer"; do sleep 0.01; done
+ln -sfn new linked
+exec 3>&-
+code=0
+wait "$writer" || code=$?
+test "$code" = 3
+grep -q replaced error
+ls -R db new | cmp - before
+"$PROGRAM" new get wing own | grep -qx 1,70000
+
+# Even a large grid's files are all recognized as its own.
+"$PROGRAM" db remove wing noise
+test ! -e db/grids/1.index
