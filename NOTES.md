@@ -1,10 +1,9 @@
 # Notes
 
 ## Open questions
-- Should a grid that has lost layers be able to move to a study that requires more accuracy than it
-  has left? The ticket for `move` lists no such refusal, but the study would then hold a grid that
-  breaks its accuracy. So rule 3 is kept, and the move is refused with 1, in the words that `study`
-  uses. Loosening the new study first lets it through.
+- Should a catalog that doesn't match a listed grid stop every change? The ticket speaks of changes
+  that would delete files, so only those are refused, and `verify` finds the rest. Stopping them all
+  would mean reading every index for each change, and one damaged index would halt the store.
 
 ## Rules that must always hold
 1. With all its layers, and its own fill if it has one, my grid reads back exactly.
@@ -29,8 +28,16 @@
 14. A grid that I've moved reads back just as it did before, at every tolerance, with the same fill
     and the same stated bound.
 15. A move changes no other grid, and leaves the bytes used as they were.
+16. Whichever catalog or whole folder I put in place, even while a `put` runs, no command deletes or
+    overwrites one grid's files by taking them for another's. Where the store can't tell whose they
+    are, it keeps them and refuses. README.md gives the limits.
+17. If the store is replaced during a change, that's made whole in one store, or fails with 3.
+18. A regular file whose size or modification time changes while `put` reads it isn't stored.
+19. A command that says its change was made has reported every layer that it dropped.
 
 ## Other rules
+- A grid that has lost layers can't move to a study that requires more accuracy than it has left.
+  Loosening that study first lets it through.
 - A move that's wrong in several ways is refused for the first of these: the old study, the grid,
   the new study, the new name, the new study's accuracy.
 - A move doesn't read the grid's files, so a damaged grid moves too, and stays damaged.
@@ -72,12 +79,20 @@
 - `get` refuses to save its output in the store's folder, even through a link.
 - `get` fails with code 3 if it can't state its error, though the values have been written by then.
 - A `put` fails with code 3, and stores nothing, if the disk has no room for the spare file too.
-- A command that fails with code 3 may still have made its change, whole. `list` shows which.
+- A command that fails with code 3 may still have made its change, whole. It says so unless it can't
+  read the catalog back or can't print its report, and `list` then shows which.
+- If `put`'s file has changed, it says that, and not what seemed wrong with the values. If its input
+  is refused, or there's no room, it says that even if the store has been replaced too.
+- If another file is renamed over `put`'s while it's read, the one that it opened is stored, whole.
+- A change that finds its store replaced fails, even if it could have finished in the old one. Putting
+  back an identical catalog doesn't count as replacing it.
 - The next change deletes any `ID.index`, `ID.blanks` or `ID.layerN` in grids/ that the catalog
-  doesn't list, if its number is one that the catalog has passed, or its put is marked as
-  unfinished. Any other such file means that the catalog is older than the grids.
+  doesn't list, if it's a dropped layer, the last removed grid's or an unfinished put's. Any other such
+  file means that the catalog is older than the grids if it hasn't reached that number, and otherwise
+  that it doesn't match them.
 - The number in the message about an older catalog is the first that the catalog hasn't reached,
-  whether or not a file has it. A change gives that message before any refusal of its own, and
-  `verify` gives it in place of its count of unreadable grids.
-- A stored grid's number isn't used again, even under an older catalog, so numbers may be skipped.
-  Earlier builds left no record of theirs, which limits rule 9 as README.md says.
+  whether or not a file has it. That message comes before the one about not matching.
+- A change reports files that the catalog doesn't list before any refusal of its own. `verify` gives
+  either message in place of its count of unreadable grids.
+- A stored grid's number isn't used again under an older catalog, so numbers may be skipped. It may be
+  once the whole folder has been restored.

@@ -57,6 +57,13 @@ strata: the studies' accuracy allows freeing 0 bytes, of the 1 needed
   keeps its layers longer, at the others' cost.
 - **Commands that change the store take turns,** so a `put` from a slow pipe holds up the others.
   Readers never wait.
+- **A file that changes while `put` reads it isn't stored.** If a regular file's size or modification
+  time changes, `put` exits with 3 and drops nothing. That includes `- < FILE`, unless part of it has
+  been read already. It can't catch what comes through a pipe, a writer that pauses for the whole
+  read, or a write that leaves both as they were: one through a memory map, within one tick of the
+  disk's clock, or that puts the time back. It's safest to write each step under a new name.
+- **A change that's made is reported,** with all its drops, even if the disk fails afterward. The
+  command then says that the change was made, and exits with 3.
 - **The exit code** is 1 for a refusal, 2 for a wrong command line, 3 if reading or writing failed,
   and 4 if the store is damaged. `verify` gives 4 only if it found damage.
 
@@ -96,8 +103,8 @@ read 1 of 3 layers: ±128
   gives its size. A solid body takes about a byte for each row that it crosses, and cells that are
   blank at random take up to 1.5 bits for each cell of the grid. It's read in strips of whole rows,
   of about a million cells, and a window reads only those that it touches.
-- **Earlier builds' stores take grids with blank cells.** But once this build has changed a store that
-  has grids, with a fill or not, earlier builds call its catalog damaged, and leave it alone.
+- **Earlier builds' stores take grids with blank cells.** But once this build has changed a store,
+  earlier builds call its catalog damaged, and leave it alone.
 
 ## Moving and renaming
 `move` changes only the catalog. So a large grid moves as quickly as a small one, it needs none of
@@ -130,20 +137,67 @@ strata: the catalog is older than the grids, and their files from number 2 on ar
 
 `verify` reports on the listed grids, then says the same and exits with 4. `get`, `list`, `show` and
 dry runs still work. Put the right catalog back, or move the files from that number on out of grids/,
-and the store works again with no further step. Only move them back in together with a catalog that
-lists them, since one that has passed their numbers takes them for a removed grid's.
+and the store works again with no further step. Move them back in together with a catalog that lists
+them.
 
 - **A failed or killed `put` is cleared by the next change,** which knows it by the file
   `put-N.unfinished` beside the catalog. Without that file the store can't tell, so it keeps the
-  grid's files and refuses as above. That's so for what a killed `put` of an earlier build left.
+  grid's files and refuses as above. It may do that for what an earlier build's killed `put` left.
 - **An older catalog goes unnoticed if no grid that was stored since has files in grids/:** none was
   stored, or all were removed or moved away. The studies, their accuracies, the capacity and each
   grid's study and name then go back to what they were, without a word. Layers and grids that have
   gone since are reported as missing by `verify` and `get`, but don't stop a change.
 - **Restore the catalog alone, or the whole folder in place of the old one.** The `put-N` files belong
-  to the store. `put-N.latest` keeps a number from being used twice, which would let a catalog take a
-  newer grid for its own. Earlier builds didn't write it, so until this build has stored a grid, going
-  back to an older catalog may reuse their numbers. After that, don't restore a catalog that had them.
+  to the store, and go wherever its grids/ goes. Don't copy a backup *over* a store. That overwrites
+  grids' files, and if the backup caught the last moment of a `put`, it brings back marks that have
+  that grid cleared as unfinished.
+
+## A catalog that doesn't match
+In another store, or once the whole folder has been restored, a number may stand for another grid.
+So a file is deleted only if its grid's index has the checksum in the catalog, and the file itself
+matches its own checksums. Each index has a random tag, so even grids with the same values differ. A
+change that would delete any other file exits with 4 and touches nothing:
+
+```console
+$ strata db shed 1
+strata: the catalog doesn't match the grids, and the files with number 1 may be another grid's: put the right catalog back, or move those files out of grids/
+```
+
+If the catalog doesn't list the file, that stops every change. If it does, it stops those that would
+drop or remove it. `verify` reports on the listed grids, then says the same of such an unlisted file,
+or of a listed grid with the wrong index. Reading and dry runs work as before. Put the right catalog
+back, or move `grids/N.*` away, and the store works again.
+
+- **A damaged file can't be told from another grid's,** and nor can any file of a grid whose index is
+  damaged or missing. They're kept, with the same refusal. **To get rid of a damaged grid,** delete or
+  move away `grids/N.*`, for the number that `remove` gives, and `remove` it again.
+- **What a failed or killed `remove` leaves is cleared by the next change,** unless an earlier build
+  left it. Until that change, the catalog also deletes a copy of those files that's put back.
+- **Earlier builds' grids have no tag,** so two of those with the same number and values count as one.
+- **Files with an unfinished `put`'s number count as that `put`'s,** unless the catalog lists them,
+  or there's a whole index among them that's neither the `put`'s nor the catalog's.
+- **Files are read once before they're deleted,** so freeing space takes as long as reading it.
+
+## Replacing a store that's in use
+A change keeps to the folder that it opened. If meanwhile a link is switched, the folder is moved or
+restored, or the catalog or a `put`'s own files are replaced, the change is either already made, whole,
+in the old store, or exits with 3. Both stores keep their other grids, and take further changes.
+
+```console
+strata: the store or its catalog was replaced while this command ran, so no change was made
+```
+
+Switching a link, or renaming a whole folder into place, is safe at any instant. Replacing files
+*inside* the folder has some that can't be covered, since no system call both checks a file and acts
+on it. To avoid those, take the store's lock while you restore, as in `flock db cp saved db/catalog`.
+
+- **Between the last check and the catalog's rename,** which may span a sync of the disk, a restored
+  catalog is overwritten. Put it back again.
+- **Between checking a file and deleting it,** a file that takes its name is deleted.
+- **Between a `put`'s check and its making a file,** a restore leaves that file with no mark. Changes
+  are then refused until it's moved away.
+- **While a grid's files arrive under a running `put`'s number,** they count as the `put`'s until
+  their index or their catalog is there too.
 
 ## What's proved
 These hold for every input, in commands that don't panic or run out of memory.
@@ -181,12 +235,12 @@ it and reports it, that commands take turns, and that `init` never replaces a st
   index, its record of blank cells and the layers that its study requires. The only other code that
   changes files is what writes a new grid, the catalog, the `put-N` files, the spare file and `get`'s
   output. That those leave stored grids alone, wherever `--out` points, is only tested.
-- **A file whose number the catalog hasn't reached is deleted only if its put is marked as
-  unfinished,** and nothing is cleared out once the catalog is found to be older. This alone doesn't
-  make an older catalog safe. Reading numbers and marks from file names, noticing an older catalog,
-  and that a stored grid has no such mark and a new number, are only tested. A number *is* used again
-  after the whole folder is restored, and a catalog that had it then deletes the newer grid's files
-  (bug 1 in REVIEWS.md).
+- **No grid's file is deleted without a check of whose it is.** That passes only if its put is marked
+  as unfinished, or the catalog has reached its number and the comparison with that grid succeeds.
+  Clearing out deletes nothing if it finds the catalog wrong. This alone doesn't make a restore safe.
+  The comparison itself, finding the grid to compare with, reading numbers and marks from file names,
+  telling a put's files from a stored grid's, refusing before the catalog is saved, and noticing that
+  a store, a file or an input has changed, are only tested.
 - **Shedding frees the room that it's asked for, or drops nothing.** It drops nothing if the grids
   already fit, no grid could have kept the last layer that it lost, and its list of drops is just
   those that it made. That the cheapest go first, that it's refused only when it has to be, and that
@@ -210,6 +264,12 @@ it and reports it, that commands take turns, and that `init` never replaces a st
   no file but the catalog may differ.
 - Other histories restore earlier catalogs, kill puts and move files away. Changes have to stop, and
   touch nothing, just while a grid's file is newer than the catalog.
+- Others restore whole folders, catalogs and single grids' files, and remember whose each file is. No
+  command may touch one that its catalog takes for another grid's.
+- The store is replaced before each file operation of `put`, `shed` and `remove`, and `put`'s input is
+  rewritten before each of its own. Each write and deletion is failed in turn, and the report has to be
+  printed just if the change is made.
+- `verify` has to read an unchanged catalog just once, whatever is lost or damaged.
 - Text grids are cut at each of their bytes, and have to give just their whole rows or be refused.
 - test/stores/ has whole stores that earlier builds wrote, which have to read back. The oldest has
   to take changes too. The proofs would allow the format to change, and this doesn't.

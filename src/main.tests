@@ -205,7 +205,7 @@ test "a change clears away an unfinished put, and nobody else's files" with scen
 
 const whole_state: List<Text> = ["db list", "db get wing a", "db get wing b"]
 
-// It holds a checksum that depends on the new grid's random tag.
+// It holds the new grid's random tag.
 const random_mark: List<Text> = ["db/put-2.latest"]
 
 test "whatever fails, a put and its drops happen together or not at all" with scenarios {

@@ -132,8 +132,7 @@ pub fn check_leftovers(folder: Path, edit latest: Snapshot) {
 }
 
 // Every command that changes the store goes through here. If `work` fails, nothing changes. Once
-// the change is known to be made, a failure is returned instead, so that the caller can report
-// both.
+// the change is known to be made, a failure is returned instead, so the caller can report both.
 pub fn change<E>(
   folder: Path,
   work: fn(edit Catalog, edit Turn) fails E | io.Error,
@@ -334,9 +333,9 @@ pub fn open_by_id(folder: Path, edit latest: Snapshot, id: Size) -> Reader? {
 
 fn grid_folder(folder: Path) -> Path { "{folder}/grids" }
 
-// Deletes the grid files that the saved catalog doesn't list: those that were dropped, and those
-// of a put that didn't finish. It reads the catalog afresh, as a save that failed may have
-// happened, and returns it. If any may be another grid's, it fails and deletes nothing.
+// Deletes the grid files that the saved catalog doesn't list: those that were dropped or removed,
+// and those of a put that didn't finish. It reads the catalog afresh, as a save that failed may
+// have happened, and returns it. If any may be another grid's, it fails and deletes nothing.
 fn sweep(turn: Turn, earlier: Map<u64, Leftovers> = Map()) -> Catalog {
   claim before delete(_, name) {
     io.Folder.sync returned _

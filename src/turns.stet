@@ -1,8 +1,7 @@
 // One command's turn at changing a store.
 //
 // The lock keeps out other commands, but not someone who switches a link or restores a backup. So
-// a turn holds the store's folders open, and every change goes through those and not through a
-// path.
+// a turn holds the store's folders open, and every change goes through those and not by a path.
 import io
 
 pub data Replaced {}
