@@ -80,6 +80,10 @@ test "only spaces may come between a value and its tab" {
     == "value 3 of row 2 isn't a 64-bit integer"
 }
 
+test "in a row without commas a space always separates values, even beside tabs" {
+  expect outcome("101 325\t101 300\n") == "[[101, 325, 101, 300]]"
+}
+
 test "in a row with commas, tabs are just padding" {
   expect outcome("\t1\t\t,\t\t2\t\t\n") == "[[1, 2]]"
 }

@@ -239,6 +239,7 @@ test "get refuses a tolerance that's no longer possible" with scenarios {
       == failure(1, "that grid has lost layers, and the best that's left is ±8")
     expect run_command("db get wing a").stderr == "read 2 of 3 layers: ±8\n"
     expect run_command("db get wing c") == failure(1, "study wing has no grid c")
+    expect run_command("db get tail a") == failure(1, "there's no study tail")
   })
 }
 
@@ -325,6 +326,39 @@ test "a smaller capacity drops layers, and a larger one doesn't bring them back"
     expect run_command("db capacity 69").exit_code == 1
     expect strata("capacity 72").ends_with("±8\n70 of 72 bytes used\n")
     expect strata("capacity 1KiB") == "70 of 1024 bytes used\n"
+  })
+}
+
+test "a dry run and a refusal after a put's drops leave both grids their other layers"
+    with scenarios {
+  with_full_store(() => {
+    _ = strata("study wing --accuracy 128")
+    expect strata("put wing b in") == """
+      dropped layer 0 of wing/a: 3 bytes, exact -> ±8
+      dropped layer 0 of wing/b: 3 bytes, exact -> ±8
+      stored wing/b: 2x3, 2 of 3 layers, 70 bytes, ±8
+
+      """
+    expect strata("capacity 137 --dry-run") == """
+      dropped layer 1 of wing/a: 3 bytes, ±8 -> ±128
+      137 of 137 bytes used
+      this was a dry run, so nothing has changed
+
+      """
+    expect run_command("db study wing --accuracy 7")
+      == failure(1, "grid a of study wing has lost layers, and is off by up to 8")
+    expect strata("show wing a") == """
+      wing/a: 2x3, 2 of 3 layers, 70 bytes, ±8
+        index: 64 bytes, always kept
+        layer 2: 3 bytes, ±2000 without it, required
+        layer 1: 3 bytes, ±128 without it, may be dropped
+        layer 0: 3 bytes, ±8 without it, dropped
+
+      """
+    expect run_command("db get wing a --tolerance 7")
+      == failure(1, "that grid has lost layers, and the best that's left is ±8")
+    expect grid_files_of_store()
+      == ["1.index", "1.layer1", "1.layer2", "2.index", "2.layer1", "2.layer2"]
   })
 }
 
@@ -1984,6 +2018,18 @@ test "a file that's damaged anywhere is kept until I delete it, and stops no oth
 
     _ = strata("remove wing damaged")
     expect strata("verify") == "wing/b: sound\n"
+  })
+}
+
+test "a damaged layer that's next to be dropped stops a put that needs the room, until it's deleted"
+    with scenarios {
+  with_full_store(() => {
+    write_file("db/grids/1.layer0", "bad")
+    before = whole_store()
+    expect run_command("db put wing b in") == mismatch(1) and whole_store() == before
+    remove_file("db/grids/1.layer0")
+    _ = strata("put wing b in")
+    expect strata("verify") == "wing/a: sound\nwing/b: sound\n"
   })
 }
 
