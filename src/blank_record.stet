@@ -196,7 +196,3 @@ fn BlankReader.read_strip(self, cells: Span) -> Unpacked? {
   flags = try runs.unpack(runs.Packed { compressed, size: strip.expanded_size }, strip.count)
   Unpacked { start: strip.start, flags }
 }
-
-fn Span.is_inside(self, start: Size, size: Size) -> Bool {
-  start <= @start and @end <= start + size
-}

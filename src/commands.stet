@@ -4,7 +4,7 @@ import io
 import tasks
 import ./catalog { Catalog, Name }
 import ./formats { RowReader }
-import ./grid_files { Window, Writer }
+import ./grid_files { Writer }
 import ./input { Input }
 import ./leftovers { WrongCatalog }
 import ./options { Get, Put }
@@ -12,6 +12,7 @@ import ./reports
 import ./shedding { Drop, NoRoom }
 import ./store
 import ./turns { Turn }
+import ./windows { Window }
 
 pub table Refusal | message: LogLine {
   out_in_store    | "the output can't go in the store's folder"

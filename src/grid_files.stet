@@ -19,13 +19,10 @@ import ./pieces
 import ./runs
 import ./tiles { Outline }
 import ./turns { Turn }
+import ./windows { Span, Window }
 
 part blank_record, grid_format, grid_proofs, ownership
 
-// The positions from `start` up to but not including `end`.
-pub data Span { start: Size, end: Size } where start < end
-
-pub data Window { rows: Span, columns: Span }
 pub data Damaged { file: Text, is_missing: Bool = false }
 
 pub Damaged is Shown {
@@ -66,34 +63,6 @@ pub fn rank_of(name: Str) -> Int? {
 pub fn id_of(name: Str) -> u64? {
   _ = try rank_of(name)
   name.cut('.').0.to_u64()
-}
-
-pub Span is Shown {
-  fn text(self) -> Text { "{@start}:{@end}" }
-}
-
-pub Span is FromText {
-  misfit = "must be START:END, where START is less than END"
-
-  fn read(text: Str) -> Span? {
-    (before, after) = text.cut(':')
-    start = try Size.of(try before.to_int())
-    end = try Size.of(try (try after).to_int())
-    if start < end { Span { start, end } } else { none }
-  }
-}
-
-pub fn Span.size(self) -> Size { @end - @start }
-
-pub fn Window.whole(shape: Shape) -> Window {
-  Window {
-    rows: Span { start: 0, end: shape.rows },
-    columns: Span { start: 0, end: shape.columns },
-  }
-}
-
-pub fn Window.fits(self, shape: Shape) -> Bool {
-  @rows.end <= shape.rows and @columns.end <= shape.columns
 }
 
 // Returns the rows or the columns of the nth tile along a side of the grid.

@@ -3,8 +3,8 @@ import cli
 import settings
 import ./catalog { Name }
 import ./formats { Format }
-import ./grid_files { Span }
 import ./grids { Fill, Shape }
+import ./windows { Span }
 
 // Stores grids of integers in layers, and frees space by dropping the finest.
 pub data Options {
