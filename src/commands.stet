@@ -3,6 +3,7 @@ import file_details
 import io
 import tasks
 import ./catalog { Catalog, Name }
+import ./file_names
 import ./formats { RowReader }
 import ./grid_files { Writer }
 import ./input { Input }
@@ -194,7 +195,7 @@ pub fn verify(folder: Path) {
         unsound += 1
         if e is grid_files.Damaged(damage) {
           has_damage = true
-          if damage.file == grid_files.index_name(grid.id) { mismatched = grid.id }
+          if damage.file == file_names.index_name(grid.id) { mismatched = grid.id }
         }
 
         "{e}"

@@ -13,6 +13,7 @@ import bytes { Bytes }
 import crc
 import io
 import parallel
+import ./file_names { blanks_name, blanks_path, index_name, index_path, layer_name, layer_path }
 import ./grids { Blanks, Fill, Grid, Index, Layer, Positive, Shape }
 import ./marks
 import ./pieces
@@ -38,32 +39,6 @@ data Entry { outline: Outline, pieces: List<Piece> } where pieces.size == outlin
 data TileIndex { tile_side: Positive, entries: List<Entry> }
 
 TileIndex is Bytes { is_saved = true }
-
-pub fn index_name(id: Size) -> Text { "{id}.index" }
-pub fn blanks_name(id: Size) -> Text { "{id}.blanks" }
-pub fn layer_name(id: Size, level: Size) -> Text { "{id}.layer{level}" }
-fn index_path(folder: Path, id: Size) -> Path { "{folder}/{index_name(id)}" }
-fn blanks_path(folder: Path, id: Size) -> Path { "{folder}/{blanks_name(id)}" }
-fn layer_path(folder: Path, id: Size, level: Size) -> Path { "{folder}/{layer_name(id, level)}" }
-
-pub const index_rank = tiles.max_layers + 1
-
-// Returns a file's place in the order of deletion, which for a layer is its level. Returns none if
-// the file isn't a grid's.
-pub fn rank_of(name: Str) -> Int? {
-  (id, kind) = name.cut('.')
-  _ = try id.to_u64()
-  if kind == "index" { return index_rank }
-  if kind == "blanks" { return tiles.max_layers }
-  level = try (try (try kind).strip_prefix("layer")).to_int()
-  if 0 <= level < tiles.max_layers { level } else { none }
-}
-
-// Returns the id of the grid that a file belongs to, or none if it isn't a grid's.
-pub fn id_of(name: Str) -> u64? {
-  _ = try rank_of(name)
-  name.cut('.').0.to_u64()
-}
 
 // Returns the rows or the columns of the nth tile along a side of the grid.
 fn tile_span(n: Size, tile_side: Positive, grid_side: Size) -> Span {

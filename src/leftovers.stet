@@ -3,6 +3,7 @@
 // The catalog may have come from anywhere, so that takes evidence. A file has to match the
 // catalog's record of the grid with its number, or be marked as an unfinished put's.
 import io
+import ./file_names
 import ./grid_files
 import ./grids { Grid }
 import ./marks { Mark }
@@ -76,12 +77,12 @@ fn is_displaced(put: Mark, store: io.Folder, grids: io.Folder) -> Bool {
 // that before it's found not to match.
 pub fn by_id(names: [Text]) -> Map<u64, List<Text>> {
   claim every id, group in result {
-    every name in group { names.has(name) and grid_files.id_of(name) == id }
+    every name in group { names.has(name) and file_names.number_of(name) == id }
   }
 
   var groups = Map<u64, List<Text>>()
-  for name in reverse names.sorted_by(name => grid_files.id_of(name) else 0) {
-    if grid_files.id_of(name) is some(id) { groups.get_or_insert(id, []).push(name) }
+  for name in reverse names.sorted_by(name => file_names.number_of(name) else 0) {
+    if file_names.number_of(name) is some(id) { groups.get_or_insert(id, []).push(name) }
   }
 
   groups

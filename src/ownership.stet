@@ -38,7 +38,7 @@ fn is_file_of(grid: Grid, index: TileIndex, folder: io.Folder, name: Str) -> Boo
     return has_pieces(file, table.strips.map(strip => strip.piece))
   }
 
-  level = rank_of(name) else return false
+  some(:layer(level)) = file_names.kind_of(name) else return false
   grid.layers.get(level)?.bytes == file.size()
     and has_pieces(file, index.entries.filter_map(entry => entry.pieces.get(level)))
 }

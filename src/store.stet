@@ -6,6 +6,7 @@ import bytes
 import crc
 import io
 import ./catalog { Catalog, Study }
+import ./file_names { Kind }
 import ./grid_files { Damaged, Reader }
 import ./grids { Grid }
 import ./leftovers { Leftovers, WrongCatalog }
@@ -104,7 +105,7 @@ fn Snapshot.refresh(edit self, folder: Path) {
 }
 
 fn has_grid_files(folder: Path) -> Bool {
-  names_in_grids(folder).any(name => grid_files.id_of(name) is not none)
+  names_in_grids(folder).any(name => file_names.number_of(name) is not none)
 }
 
 fn names_in_grids(folder: Path) -> List<Text> {
@@ -198,7 +199,7 @@ fn given_up(before: Catalog, after: Catalog) -> List<Text> {
   for study_name, study in before.studies {
     for name, grid in study.grids {
       now = after.studies[study_name].grids.get(name) else continue
-      for level in grid.dropped..now.dropped { names.add(grid_files.layer_name(grid.id, level)) }
+      for level in grid.dropped..now.dropped { names.add(file_names.layer_name(grid.id, level)) }
     }
   }
 
@@ -218,7 +219,7 @@ fn approve(
     every id, found in result {
       every name, _ in found.files {
         names.has(name)
-          and grid_files.id_of(name) == id
+          and file_names.number_of(name) == id
           and (id < catalog.next_id or marks.is_unfinished(marked, id))
       }
     }
@@ -333,6 +334,11 @@ pub fn open_by_id(folder: Path, edit latest: Snapshot, id: Size) -> Reader? {
 
 fn grid_folder(folder: Path) -> Path { "{folder}/grids" }
 
+// Even on the disk, a layer never goes before a finer one. The index goes last, since it's what
+// shows whose the other files are.
+const deletion_order: List<Kind> =
+  List.filled_by(tiles.max_layers, level => Kind.layer(level)) + [:blanks, :index]
+
 // Deletes the grid files that the saved catalog doesn't list: those that were dropped or removed,
 // and those of a put that didn't finish. It reads the catalog afresh, as a save that failed may
 // have happened, and returns it. If any may be another grid's, it fails and deletes nothing.
@@ -347,8 +353,8 @@ fn sweep(turn: Turn, earlier: Map<u64, Leftovers> = Map()) -> Catalog {
   claim before delete(_, name) {
     last load_in_turn returned catalog and every _, study in catalog.studies {
       every _, grid in study.grids {
-        name != grid_files.index_name(grid.id) and every level, layer in grid.layers {
-          layer.error_without <= study.accuracy or name != grid_files.layer_name(grid.id, level)
+        name != file_names.index_name(grid.id) and every level, layer in grid.layers {
+          layer.error_without <= study.accuracy or name != file_names.layer_name(grid.id, level)
         }
       }
     }
@@ -358,7 +364,7 @@ fn sweep(turn: Turn, earlier: Map<u64, Leftovers> = Map()) -> Catalog {
   claim before delete(_, name) {
     last load_in_turn returned catalog and every _, study in catalog.studies {
       every _, grid in study.grids {
-        grid.blanks is none or name != grid_files.blanks_name(grid.id)
+        grid.blanks is none or name != file_names.blanks_name(grid.id)
       }
     }
   }
@@ -367,7 +373,7 @@ fn sweep(turn: Turn, earlier: Map<u64, Leftovers> = Map()) -> Catalog {
   claim before delete(_, name) {
     last load_in_turn returned catalog
       and last marks.list returned marked
-      and (grid_files.id_of(name) is not some(id)
+      and (file_names.number_of(name) is not some(id)
         or id < catalog.next_id
         or marks.is_unfinished(marked, id))
   }
@@ -396,12 +402,11 @@ fn sweep(turn: Turn, earlier: Map<u64, Leftovers> = Map()) -> Catalog {
   // What a killed sweep deleted mustn't come back once the evidence of whose it was has gone.
   turn.grids.sync()
 
-  // Even on the disk, a layer never goes before a finer one, and the index goes last.
-  for rank in 0..=grid_files.index_rank {
+  for kind in deletion_order {
     var has_deleted = false
     for _, found in approved {
       for name, stat in found.files {
-        if grid_files.rank_of(name) != rank { continue }
+        if file_names.kind_of(name) != kind { continue }
         if turn.folder.stat(turn.catalog_name) != catalog_stat or turn.grids.stat(name) != stat {
           fail Replaced {}
         }
@@ -444,9 +449,9 @@ spec fn is_in_study(study: Study, name: Str) -> Bool {
 // The file is the grid's index, the record of its blank cells, or one of the layers that it still
 // has.
 spec fn is_file_of(grid: Grid, name: Str) -> Bool {
-  name == grid_files.index_name(grid.id)
-    or (grid.blanks is not none and name == grid_files.blanks_name(grid.id))
-    or any level in grid.dropped..grid.layers.size { name == grid_files.layer_name(grid.id, level) }
+  name == file_names.index_name(grid.id)
+    or (grid.blanks is not none and name == file_names.blanks_name(grid.id))
+    or any level in grid.dropped..grid.layers.size { name == file_names.layer_name(grid.id, level) }
 }
 
 fn listed_files(catalog: Catalog) -> Set<Text> {
@@ -470,9 +475,9 @@ fn add_grid_files(grid: Grid, edit names: Set<Text>) {
     names.has(name) == ((old names).has(name) or is_file_of(grid, name))
   }
 
-  names.add(grid_files.index_name(grid.id))
-  if grid.blanks is not none { names.add(grid_files.blanks_name(grid.id)) }
-  for level in grid.dropped..grid.layers.size { names.add(grid_files.layer_name(grid.id, level)) }
+  names.add(file_names.index_name(grid.id))
+  if grid.blanks is not none { names.add(file_names.blanks_name(grid.id)) }
+  for level in grid.dropped..grid.layers.size { names.add(file_names.layer_name(grid.id, level)) }
 }
 
 // Saves the catalog, and returns any failure that came after it had taken the old one's place.

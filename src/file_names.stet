@@ -1,0 +1,35 @@
+// The names of a grid's files, which are ID.index, ID.blanks and ID.layerN.
+import ./tiles { Level }
+
+pub fn index_name(id: Size) -> Text { "{id}.index" }
+pub fn blanks_name(id: Size) -> Text { "{id}.blanks" }
+pub fn layer_name(id: Size, level: Size) -> Text { "{id}.layer{level}" }
+
+pub fn index_path(folder: Path, id: Size) -> Path { "{folder}/{index_name(id)}" }
+pub fn blanks_path(folder: Path, id: Size) -> Path { "{folder}/{blanks_name(id)}" }
+
+pub fn layer_path(folder: Path, id: Size, level: Size) -> Path {
+  "{folder}/{layer_name(id, level)}"
+}
+
+pub type Kind = layer(Level) | blanks | index
+
+// Returns none if the name isn't one that a grid's file could have.
+pub fn kind_of(name: Str) -> Kind? {
+  (number, ending) = name.cut('.')
+  _ = try number.to_u64()
+  if ending == "index" { return :index }
+  if ending == "blanks" { return :blanks }
+  level = try (try ending).strip_prefix("layer")
+  :layer(try Level.of(try level.to_int()))
+}
+
+// The number in the name of a file that's found in grids/. A grid's id is always a Size, but anyone
+// can put a file there, and one whose number is too large for an id still counts as a newer grid's.
+pub type FileNumber = u64
+
+// Returns none if the name isn't one that a grid's file could have.
+pub fn number_of(name: Str) -> FileNumber? {
+  _ = try kind_of(name)
+  name.cut('.').0.to_u64()
+}
