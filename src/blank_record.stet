@@ -94,7 +94,7 @@ fn BlankWriter.finish(edit self, fill: Fill) -> Blanks {
   piece = @append(bytes.encode(@table))
   file = @file else panic("the table has been written")
   file.sync()
-  table = Index { bytes: piece.size, checksum: piece.checksum }
+  table = Digest { bytes: piece.size, checksum: piece.checksum }
   Blanks { fill, count: @blank_cells, bytes: @size, table }
 }
 
@@ -148,7 +148,7 @@ fn BlankReader.open(folder: Path, id: Size, blanks: Blanks) -> BlankReader {
 // Returns none if the file isn't the one that `blanks` describes.
 fn read_table(file: io.File, blanks: Blanks) -> StripTable? {
   if file.size() != blanks.bytes { return none }
-  Index { bytes: size, checksum } = blanks.table
+  Digest { bytes: size, checksum } = blanks.table
   bytes.try_decode<StripTable>(try read_checked(file, Piece {
     at: blanks.bytes - size,
     size,

@@ -5,17 +5,18 @@
 //   ID.index    each tile's outline, and the place and checksum of each of its pieces
 //   ID.blanks   which cells are blank, if the grid has a fill
 //
-// A file is written once, under a name that the catalog has never used, and is never changed. The
+// A file is made only where none has its name, and isn't changed once its grid is stored. The
 // catalog has the index's checksum, so every byte that's read has been checked.
 //
-// Two grids may have the same values and, after a backup is restored, the same id. So each has a
-// random tag that's mixed into its index, and the index's checksum then says whose it is.
+// A stored grid's id is used again only after the whole folder has been restored. The two grids may
+// even have the same values. So each grid has a random tag that's mixed into its index, and the
+// index's checksum then says whose it is.
 import bytes { Bytes }
 import crc
 import io
 import parallel
 import ./file_names { blanks_name, blanks_path, index_name, index_path, layer_name, layer_path }
-import ./grids { Blanks, Fill, Grid, Index, Layer, Positive, Shape }
+import ./grids { Blanks, Digest, Fill, Grid, Layer, Positive, Shape }
 import ./marks
 import ./pieces
 import ./runs

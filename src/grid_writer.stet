@@ -104,7 +104,9 @@ pub fn Writer.finish(edit self) -> Grid {
   blanks: Blanks? = if @fill is some(fill) { @record.finish(fill) } else { none }
   for layer in @layers { layer.file.sync() }
 
-  // This comes last, since a backup's copy of the marks could condemn the grid if it had the tag.
+  // A sweep deletes a whole grid if its put is marked as unfinished and the marks have its tag. A
+  // backup that's taken during the put could bring those marks back after the grid is stored. So
+  // the tag is recorded as late as it can be, and the marks in any earlier backup are harmless.
   tag = u32(1 + Random.below(u32.max_value()))
   marks.record_tag(@turn, @id, tag)
   index = write_index(@turn, @id, @index, tag)
@@ -124,7 +126,7 @@ pub fn Writer.finish(edit self) -> Grid {
   grid
 }
 
-fn write_index(turn: Turn, id: Size, index: TileIndex, tag: u32) -> Index {
+fn write_index(turn: Turn, id: Size, index: TileIndex, tag: u32) -> Digest {
   claim if succeeds { io.File.add.calls.size == 1 }
   claim before io.File.add(file, encoded) {
     file.name == turn.grids.name_of(index_name(id))
@@ -135,7 +137,7 @@ fn write_index(turn: Turn, id: Size, index: TileIndex, tag: u32) -> Index {
   file = turn.create_grid_file(index_name(id))
   file.add(encoded)
   file.sync()
-  Index { bytes: encoded.size, checksum: crc.crc32c(0, encoded) }
+  Digest { bytes: encoded.size, checksum: crc.crc32c(0, encoded) }
 }
 
 fn worst_error(entries: [Entry], dropped: Size) -> u64 {

@@ -20,7 +20,8 @@ pub Shape is FromText {
   }
 }
 
-pub data Index { bytes: Size, checksum: u32 }
+// The size and CRC-32C of some stored bytes, by which they're checked when they're read.
+pub data Digest { bytes: Size, checksum: u32 }
 
 // What stands in a blank cell, which is one that has no value.
 pub type Fill = number(Int) | nan
@@ -43,7 +44,7 @@ pub Fill is FromText {
 }
 
 // `count` cells are blank. The record of which takes `bytes`, and ends with its `table`.
-pub data Blanks { fill: Fill, count: Size, bytes: Size, table: Index } where table.bytes <= bytes
+pub data Blanks { fill: Fill, count: Size, bytes: Size, table: Digest } where table.bytes <= bytes
 
 // `error_without` is the grid's exact error once this layer and the finer ones are gone.
 pub data Layer { bytes: Positive, error_without: u64 }
@@ -56,7 +57,7 @@ pub type Layers = List<Layer>
 pub type Grid {
   pub readonly id: Size,
   pub readonly shape: Shape,
-  pub readonly index: Index,
+  pub readonly index: Digest,
   pub readonly layers: Layers,
   pub readonly dropped: Size,
   pub readonly blanks: Blanks? = none,  // none if it was put without a fill
@@ -73,7 +74,7 @@ pub Grid is Bytes
 pub fn Grid.new(
   id: Size,
   shape: Shape,
-  index: Index,
+  index: Digest,
   take layers: Layers,
   blanks: Blanks? = none,
   tag: u32 = 0,

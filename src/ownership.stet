@@ -16,10 +16,15 @@ pub fn has_index(grid: Grid, folder: io.Folder) -> Bool { index_in(folder, grid)
 // Returns the tag in the index with this id, whoever's it is, or none unless there's a whole one.
 pub fn tag_in_index(folder: io.Folder, id: Size) -> u32? {
   encoded = (try regular_file(folder, index_name(id))).read_all()
-  untagged = bytes.encode(TileIndex { tile_side: 1, entries: [] })
-  tag = (try encoded.le32(0)) ^ untagged.load_le32(0)
+  tag = (try encoded.le32(0)) ^ untagged_start()
   _ = try bytes.try_decode<TileIndex>(toggle_tag(encoded, tag))
   tag
+}
+
+// Returns the four bytes that every index starts with until its tag is mixed in. They're part of a
+// header that only names the fields of TileIndex, so encoding any index will show them.
+fn untagged_start() -> u32 {
+  bytes.encode(TileIndex { tile_side: 1, entries: [] }).load_le32(0)
 }
 
 // Returns none if it's missing or damaged, or is another grid's.
