@@ -3,6 +3,7 @@ import file_details
 import io
 import tasks
 import ./catalog { Catalog, Name }
+import ./catalog_file
 import ./file_names
 import ./formats { RowReader }
 import ./grid_files { Writer }
@@ -108,7 +109,7 @@ pub fn get(folder: Path, study: Name, name: Name, options: Get) {
     :all_that_remain
   }
 
-  var state = store.load(folder)
+  var state = catalog_file.load(folder)
   reader = store.open_grid(folder, edit state, study, name, need)
   whole = Window.whole(reader.grid.shape)
   window = Window {
@@ -163,7 +164,7 @@ fn make_room(folder: Path, is_dry_run: Bool, shrink: fn(edit Catalog) -> List<Dr
   claim if is_dry_run { store.change never called }
 
   if is_dry_run {
-    var state = store.load(folder)
+    var state = catalog_file.load(folder)
     drops = shrink(edit state)
     io.write_stdout("{reports.shed(state, drops)}this was a dry run, so nothing has changed\n")
   } else {

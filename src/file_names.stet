@@ -1,5 +1,12 @@
-// The names of a grid's files, which are ID.index, ID.blanks and ID.layerN.
+// The names of a store's catalog and of its grids' files, which are ID.index, ID.blanks and
+// ID.layerN in the folder grids/.
 import ./tiles { Level }
+
+pub const catalog_name = "catalog"
+pub const grids_name = "grids"
+
+pub fn catalog_path(store: Path) -> Path { "{store}/{catalog_name}" }
+pub fn grids_path(store: Path) -> Path { "{store}/{grids_name}" }
 
 pub fn index_name(id: Size) -> Text { "{id}.index" }
 pub fn blanks_name(id: Size) -> Text { "{id}.blanks" }

@@ -42,6 +42,12 @@ data TileIndex { tile_side: Positive, entries: List<Entry> }
 
 TileIndex is Bytes { is_saved = true }
 
+// Returns the names of all that's in a store's grids/, if it has that folder.
+pub fn names_in(store: Path) -> List<Text> {
+  folder = file_names.grids_path(store)
+  if io.stat(folder)?.kind == :folder { io.list_names(folder) } else { [] }
+}
+
 // Returns the rows or the columns of the nth tile along a side of the grid.
 fn tile_span(n: Size, tile_side: Positive, grid_side: Size) -> Span {
   Span { start: n * tile_side, end: min((n + 1) * tile_side, grid_side) }

@@ -5,6 +5,7 @@ import cli
 import io
 import sockets
 import ./catalog
+import ./catalog_file
 import ./commands
 import ./formats
 import ./grid_files
@@ -30,7 +31,7 @@ claim never uses files except [
   marks.add,
   spare.keep,
   spare.give_up,
-  store.save,
+  catalog_file.save,
   store.sweep,
   grid_files.Writer.add_row,
   grid_files.Writer.finish,
@@ -86,8 +87,9 @@ fn run(folder: Path, command: Command) {
       commands.move(folder, study, grid, new_study, move.new_name else grid)
     }
     :remove(study, grid) => commands.remove(folder, study, grid)
-    :list => io.write_stdout(reports.listing(store.load(folder)))
-    :show(study, grid) => io.write_stdout(reports.layer_listing(store.load(folder), study, grid))
+    :list => io.write_stdout(reports.listing(catalog_file.load(folder)))
+    :show(study, grid) =>
+      io.write_stdout(reports.layer_listing(catalog_file.load(folder), study, grid))
     :verify => commands.verify(folder)
   }
 }
@@ -104,6 +106,7 @@ fn main() -> u8 {
   run(given.store.path(), given.command) catch e {
     return match e {
       catalog.Refusal(refusal) => io.report(refused, "strata: {refusal}")
+      catalog_file.NoStore(refusal) => io.report(refused, "strata: {refusal}")
       store.Refusal(refusal) => io.report(refused, "strata: {refusal.message}")
       commands.Refusal(refusal) => io.report(refused, "strata: {refusal.message}")
       store.TooCoarse(refusal) => io.report(refused, "strata: {refusal}")

@@ -2,11 +2,10 @@
 //
 // Saving the catalog is what makes a change happen, so a change is made whole or not at all.
 // Commands that change the store take turns, and those that read it take no lock.
-import bytes
-import crc
 import io
 import ./catalog { Catalog, Study }
-import ./file_names { Kind }
+import ./catalog_file
+import ./file_names { Kind, catalog_name, catalog_path, grids_path }
 import ./grid_files { Damaged, Reader }
 import ./grids { Grid }
 import ./leftovers { Leftovers, WrongCatalog }
@@ -15,11 +14,7 @@ import ./spare
 import ./tiles
 import ./turns { Replaced, Turn }
 
-// The catalog's file is this line, the encoded catalog, and a CRC-32C of both.
-const signature = "strata 1\n"
-
 pub table Refusal | message: LogLine {
-  no_store        | "there's no store in that folder (make one with init)"
   already_exists  | "that folder already holds a store"
   spare_exists    | "that folder has a file named spare, which a store would overwrite"
   mark_exists     | "that folder has a file named put-N.latest or put-N.unfinished, which a store would delete"
@@ -48,32 +43,14 @@ pub LateFailure is Shown {
 pub fn create(path: Path, capacity: Size) {
   folder = io.Folder.open_or_create(path)
   _lock = folder.lock()
-  if folder.exists("catalog") { fail Refusal.already_exists }
-  io.make_folders(grid_folder(path))
+  if folder.exists(catalog_name) { fail Refusal.already_exists }
+  io.make_folders(grids_path(path))
 
   // These would be the grids of a store that has lost its catalog. A new one would delete them.
-  if not io.list_names(grid_folder(path)).is_empty() { fail Refusal.already_exists }
+  if not io.list_names(grids_path(path)).is_empty() { fail Refusal.already_exists }
   if folder.exists(spare.name) { fail Refusal.spare_exists }
   if not marks.list(folder).is_empty() { fail Refusal.mark_exists }
-  folder.save_new("catalog", seal(Catalog.new(capacity)))
-}
-
-pub fn load(folder: Path) -> Catalog {
-  saved = io.read("{folder}/catalog") catch io.Error { reason: :missing, .. } {
-    // The second look is in case the store was made, and given a grid, just after the first.
-    if has_grid_files(folder) and not io.exists("{folder}/catalog") {
-      fail Damaged { file: "catalog", is_missing: true }
-    }
-
-    fail Refusal.no_store
-  }
-
-  unseal(saved) else fail Damaged { file: "catalog" }
-}
-
-fn load_in_turn(turn: Turn) -> Catalog {
-  saved = turn.folder.read(turn.catalog_name)
-  unseal(saved) else fail Damaged { file: "catalog" }
+  folder.save_new(catalog_name, catalog_file.seal(Catalog.new(capacity)))
 }
 
 // The catalog as a command that takes no lock last saw it. Its file is held open, so that no later
@@ -87,13 +64,13 @@ pub type Snapshot {
 
 pub fn Snapshot.of(folder: Path) -> Snapshot {
   // If there's none, `load` says why.
-  file: io.File? = io.open("{folder}/catalog") catch io.Error { reason: :missing, .. } { none }
+  file: io.File? = io.open(catalog_path(folder)) catch io.Error { reason: :missing, .. } { none }
   stat = file.map(opened => opened.stat())
-  catalog = load(folder)
+  catalog = catalog_file.load(folder)
   Snapshot { known: catalog.grids_by_id(), catalog, file, stat }
 }
 
-fn Snapshot.is_current(self, folder: Path) -> Bool { io.stat("{folder}/catalog") == @stat }
+fn Snapshot.is_current(self, folder: Path) -> Bool { io.stat(catalog_path(folder)) == @stat }
 
 fn Snapshot.listed_grid(self, id: Size) -> read Grid? {
   if @catalog.removed.any(grid => grid.id == id) { none } else { @known.get(u64(id)) }
@@ -104,23 +81,11 @@ fn Snapshot.refresh(edit self, folder: Path) {
   if not @is_current(folder) { self = Snapshot.of(folder) }
 }
 
-fn has_grid_files(folder: Path) -> Bool {
-  names_in_grids(folder).any(name => file_names.number_of(name) is not none)
-}
-
-fn names_in_grids(folder: Path) -> List<Text> {
-  if io.stat(grid_folder(folder))?.kind == :folder {
-    io.list_names(grid_folder(folder))
-  } else {
-    []
-  }
-}
-
 // Fails if every change would be refused because the catalog is wrong. It takes no lock, so it has
 // to allow for a change that ends, or a put that's swept away and begun again, while it looks.
 pub fn check_leftovers(folder: Path, edit latest: Snapshot) {
-  for id, names in leftovers.by_id(unlisted(names_in_grids(folder), latest.catalog)) {
-    grids = io.Folder.open_to_read(grid_folder(folder))
+  for id, names in leftovers.by_id(unlisted(grid_files.names_in(folder), latest.catalog)) {
+    grids = io.Folder.open_to_read(grids_path(folder))
     latest.refresh(folder)
     found = Leftovers.find(grids, id, names, latest.known.get(id))
     store = io.Folder.open_to_read(folder)
@@ -151,7 +116,7 @@ pub fn change<E>(
     work(edit after, edit turn)
     if after.used() > after.capacity { panic("a command has to make room for what it adds") }
     to_delete = approve(turn, after, marks.list(turn.folder), given_up(before, after))
-    (after, to_delete, commit(turn, after))
+    (after, to_delete, catalog_file.commit(turn, after))
   } catch e {
     is_replaced = match e {
       // Only a restore takes away one of a put's files, or puts another in its way.
@@ -176,7 +141,7 @@ pub fn change<E>(
   }
 
   // The change is made, and the next tries again.
-  spare.keep(turn, seal(catalog).size) catch _ {}
+  spare.keep(turn, catalog_file.seal(catalog).size) catch _ {}
   none
 }
 
@@ -184,8 +149,8 @@ fn begin_turn(folder: Path) -> Turn {
   Turn.begin(folder) catch e {
     if e.reason == :missing {
       // This fails if there's no store, or no catalog. If all is there by now, it's a new store.
-      _ = load(folder)
-      if io.stat(grid_folder(folder)) is not none { fail Replaced {} }
+      _ = catalog_file.load(folder)
+      if io.stat(grids_path(folder)) is not none { fail Replaced {} }
     }
 
     fail e
@@ -304,11 +269,11 @@ pub fn open_grid(folder: Path, edit catalog: Catalog, study: Str, name: Str, nee
     }
 
     return Reader.open(
-      grid_folder(folder),
+      grids_path(folder),
       grid,
       skipped,
     ) catch io.Error { reason: :missing, path, .. } {
-      catalog = load(folder)
+      catalog = catalog_file.load(folder)
       if catalog.grid(study, name) == grid { fail Damaged { file: path, is_missing: true } }
       continue
     }
@@ -321,7 +286,7 @@ pub fn open_by_id(folder: Path, edit latest: Snapshot, id: Size) -> Reader? {
   loop {
     grid = copy try latest.listed_grid(id)
     return Reader.open(
-      grid_folder(folder),
+      grids_path(folder),
       grid,
       grid.dropped,
     ) catch io.Error { reason: :missing, path, .. } {
@@ -331,8 +296,6 @@ pub fn open_by_id(folder: Path, edit latest: Snapshot, id: Size) -> Reader? {
     }
   }
 }
-
-fn grid_folder(folder: Path) -> Path { "{folder}/grids" }
 
 // Even on the disk, a layer never goes before a finer one. The index goes last, since it's what
 // shows whose the other files are.
@@ -345,13 +308,13 @@ const deletion_order: List<Kind> =
 fn sweep(turn: Turn, earlier: Map<u64, Leftovers> = Map()) -> Catalog {
   claim before delete(_, name) {
     io.Folder.sync returned _
-      and last load_in_turn returned catalog
+      and last catalog_file.load_in_turn returned catalog
       and not is_listed(catalog, name)
   }
 
   // No file goes if a study needs it to meet its accuracy.
   claim before delete(_, name) {
-    last load_in_turn returned catalog and every _, study in catalog.studies {
+    last catalog_file.load_in_turn returned catalog and every _, study in catalog.studies {
       every _, grid in study.grids {
         name != file_names.index_name(grid.id) and every level, layer in grid.layers {
           layer.error_without <= study.accuracy or name != file_names.layer_name(grid.id, level)
@@ -362,7 +325,7 @@ fn sweep(turn: Turn, earlier: Map<u64, Leftovers> = Map()) -> Catalog {
 
   // Nor does the record of a grid's blank cells.
   claim before delete(_, name) {
-    last load_in_turn returned catalog and every _, study in catalog.studies {
+    last catalog_file.load_in_turn returned catalog and every _, study in catalog.studies {
       every _, grid in study.grids {
         grid.blanks is none or name != file_names.blanks_name(grid.id)
       }
@@ -371,7 +334,7 @@ fn sweep(turn: Turn, earlier: Map<u64, Leftovers> = Map()) -> Catalog {
 
   // A file that's numbered past the catalog's grids goes only if its put is marked as unfinished.
   claim before delete(_, name) {
-    last load_in_turn returned catalog
+    last catalog_file.load_in_turn returned catalog
       and last marks.list returned marked
       and (file_names.number_of(name) is not some(id)
         or id < catalog.next_id
@@ -388,7 +351,7 @@ fn sweep(turn: Turn, earlier: Map<u64, Leftovers> = Map()) -> Catalog {
   claim never uses files except [files.read, io.Folder.sync, delete, marks.remove]
 
   catalog_stat = turn.folder.stat(turn.catalog_name)
-  saved = load_in_turn(turn)
+  saved = catalog_file.load_in_turn(turn)
   if not turn.has_its_grids() { fail Replaced {} }
   marked = marks.list(turn.folder)
   names = unlisted(turn.grids.list_names(), saved)
@@ -478,58 +441,4 @@ fn add_grid_files(grid: Grid, edit names: Set<Text>) {
   names.add(file_names.index_name(grid.id))
   if grid.blanks is not none { names.add(file_names.blanks_name(grid.id)) }
   for level in grid.dropped..grid.layers.size { names.add(file_names.layer_name(grid.id, level)) }
-}
-
-// Saves the catalog, and returns any failure that came after it had taken the old one's place.
-fn commit(turn: Turn, catalog: Catalog) -> io.Error? {
-  sealed = seal(catalog)
-  {
-    if turn.mark is none {
-      save_even_if_full(turn, sealed)
-    } else {
-      // A new grid mustn't take the room that's needed to get rid of it again.
-      spare.keep(turn, sealed.size)
-      save(turn, sealed)
-    }
-  } catch e {
-    found = turn.folder.read(turn.catalog_name) catch _ { fail e }
-    if e is io.Error(cause) and found == sealed and found != turn.first_catalog { return cause }
-    fail e
-  }
-
-  none
-}
-
-fn save(turn: Turn, sealed: [u8]) {
-  // If this change has added a grid, one rename both stores it and takes away its mark.
-  if turn.mark is some(mark) {
-    file = turn.folder.open_to_write(mark, create: false)
-    file.write_at(0, sealed)
-    file.sync()
-    turn.check_in_place()
-    turn.folder.rename(mark, turn.catalog_name)
-  } else {
-    turn.check_in_place()
-    turn.folder.save(turn.catalog_name, sealed)
-  }
-}
-
-fn save_even_if_full(turn: Turn, sealed: [u8]) {
-  save(turn, sealed) catch io.Error(cause) {
-    if cause.reason != :full or not turn.is_in_place() { fail cause }
-    spare.give_up(turn)
-    save(turn, sealed)
-  }
-}
-
-fn seal(catalog: Catalog) -> List<u8> {
-  var sealed = concat([signature, bytes.encode(catalog)])
-  sealed.put_le32(crc.crc32c(0, sealed))
-  sealed
-}
-
-fn unseal(sealed: [u8]) -> Catalog? {
-  body = try sealed.slice(0, sealed.size - 4)
-  if sealed.le32(body.size) != crc.crc32c(0, body) { return none }
-  bytes.try_decode<Catalog>(try body.strip_prefix(signature))
 }

@@ -33,6 +33,6 @@ test "whatever fails, no layer's file goes while a finer one remains" {
 
   // The next change finishes any deletions, and keeps what's still listed.
   _ = change("db", (edit state, _) => state.set_accuracy("tail", 0))
-  is_kept = load("db").study("wing").grids.has("a")
+  is_kept = catalog_file.load("db").study("wing").grids.has("a")
   expect io.list_names("db/grids").size == if is_kept { 17 } else { 0 }
 }

@@ -3,6 +3,7 @@
 // The lock keeps out other commands, but not someone who switches a link or restores a backup. So
 // a turn holds the store's folders open, and every change goes through those and not by a path.
 import io
+import ./file_names
 
 pub data Replaced {}
 
@@ -27,7 +28,7 @@ pub type Turn {
 pub fn Turn.begin(path: Path) -> Turn {
   folder = io.Folder.open_to_edit(path)
   lock = folder.lock()
-  grids_name = link_target(path, "{path}/grids") else "grids"
+  grids_name = link_target(path, file_names.grids_path(path)) else file_names.grids_name
   grids = folder.subfolder(grids_name)
   catalog_name = catalog_name_in(path)
   first_catalog = folder.read(catalog_name)
@@ -64,7 +65,9 @@ pub fn Turn.create_grid_file(self, name: Str) -> io.File {
   @grids.create_new(name, none)
 }
 
-fn catalog_name_in(store: Path) -> Text { link_target(store, "{store}/catalog") else "catalog" }
+fn catalog_name_in(store: Path) -> Text {
+  link_target(store, file_names.catalog_path(store)) else file_names.catalog_name
+}
 
 // Returns where a link leads inside the store, since an open folder won't follow it. Returns none
 // if it isn't a link.
