@@ -141,7 +141,7 @@ fn BlankReader.open(folder: Path, id: Size, blanks: Blanks) -> BlankReader {
   }
 
   file = io.open(blanks_path(folder, id))
-  table = read_table(file, blanks) else fail Damaged { file: blanks_name(id) }
+  table = read_table(file, blanks) else fail Damaged.corrupt(blanks_name(id))
   BlankReader { id, file, table }
 }
 
@@ -178,7 +178,7 @@ fn BlankReader.flags(self, cells: Span, edit latest: Unpacked) -> List<Bool> {
   }
 
   if not cells.is_inside(latest.start, latest.flags.size) {
-    latest = @read_strip(cells) else fail Damaged { file: blanks_name(@id) }
+    latest = @read_strip(cells) else fail Damaged.corrupt(blanks_name(@id))
   }
 
   copy latest.flags[cells.start - latest.start..cells.end - latest.start]

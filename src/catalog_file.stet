@@ -21,18 +21,18 @@ pub fn load(folder: Path) -> Catalog {
   saved = io.read(catalog_path(folder)) catch io.Error { reason: :missing, .. } {
     // The second look is in case the store was made, and given a grid, just after the first.
     if has_grid_files(folder) and not io.exists(catalog_path(folder)) {
-      fail Damaged { file: catalog_name, is_missing: true }
+      fail Damaged.missing(catalog_name)
     }
 
     fail NoStore {}
   }
 
-  unseal(saved) else fail Damaged { file: catalog_name }
+  unseal(saved) else fail Damaged.corrupt(catalog_name)
 }
 
 pub fn load_in_turn(turn: Turn) -> Catalog {
   saved = turn.folder.read(turn.catalog_name)
-  unseal(saved) else fail Damaged { file: catalog_name }
+  unseal(saved) else fail Damaged.corrupt(catalog_name)
 }
 
 fn has_grid_files(folder: Path) -> Bool {

@@ -196,7 +196,7 @@ pub fn verify(folder: Path) {
         unsound += 1
         if e is grid_files.Damaged(damage) {
           has_damage = true
-          if damage.file == file_names.index_name(grid.id) { mismatched = grid.id }
+          if damage is :wrong_index(id) { mismatched = id }
         }
 
         "{e}"

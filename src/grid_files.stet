@@ -26,11 +26,18 @@ import ./windows { Span, Window }
 
 part blank_record, grid_format, grid_proofs, grid_reader, grid_writer, ownership
 
-pub data Damaged { file: Text, is_missing: Bool = false }
+pub type Damaged =
+  | missing(file: Text)
+  | corrupt(file: Text)
+  | wrong_index(id: Size)  // It's either corrupt or another grid's, and nothing can tell which.
 
 pub Damaged is Shown {
   fn text(self) -> LogLine {
-    if @is_missing { "the file {@file} is missing" } else { "the file {@file} is damaged" }
+    match self {
+      :missing(file) => "the file {file} is missing"
+      :corrupt(file) => "the file {file} is damaged"
+      :wrong_index(id) => "the file {index_name(id)} is damaged"
+    }
   }
 }
 

@@ -117,9 +117,10 @@ fn damaged_versions(good: [u8]) -> List<List<u8>> {
 test "a changed, missing or extra byte in any file is reported" {
   grid = write([[1, 200, 3], [40, 5, 6]], 2)
   name = each("7.index", "7.layer0", "7.layer1")
+  expected: Damaged = if name == "7.index" { :wrong_index(7) } else { :corrupt(name) }
   for bad in damaged_versions(io.read("grids/{name}")) {
     Fs.files["grids/{name}"] = bad
-    expect rows_of(grid, 0, Window.whole(grid.shape)) fails Damaged { file, .. } and file == name
+    expect rows_of(grid, 0, Window.whole(grid.shape)) fails Damaged(damage) and damage == expected
   }
 }
 
@@ -127,10 +128,7 @@ test "a file that's cut short under an open reader is reported" {
   grid = write([[1, 200, 3], [40, 5, 6]], 2)
   reader = Reader.open("grids", grid, 0)
   io.open_to_write("grids/7.layer1").resize(1)
-  expect reader.each_row(Window.whole(grid.shape), (_, _) => {}) fails Damaged {
-    file: "7.layer1",
-    ..,
-  }
+  expect reader.each_row(Window.whole(grid.shape), (_, _) => {}) fails :corrupt("7.layer1")
 }
 
 test "a finished grid survives a power cut" {
@@ -191,10 +189,7 @@ test "a changed, missing or extra byte in the record of blank cells is reported,
   for bad in damaged_versions(io.read("grids/7.blanks")) {
     Fs.files["grids/7.blanks"] = bad
     for skipped in 0..=grid.layers.size {
-      expect cells_of(grid, skipped, Window.whole(grid.shape)) fails Damaged {
-        file: "7.blanks",
-        ..,
-      }
+      expect cells_of(grid, skipped, Window.whole(grid.shape)) fails :corrupt("7.blanks")
     }
   }
 }
@@ -218,5 +213,5 @@ test "a grid can't be read through the index of another that has the same values
   io.remove("grids/7.index")
   second = write([[5, 5]], 2)
   expect first.bytes() == second.bytes()
-  expect rows_of(first, 0, Window.whole(first.shape)) fails Damaged { file: "7.index", .. }
+  expect rows_of(first, 0, Window.whole(first.shape)) fails :wrong_index(7)
 }

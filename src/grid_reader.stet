@@ -43,12 +43,12 @@ pub fn Reader.open(folder: Path, grid: Grid, skipped: Size) -> Reader {
       or any level in skipped..grid.layers.size { path == layer_path(folder, grid.id, level) }
   }
 
-  index = decode_index(io.read(index_path(folder, grid.id)), grid)
-    else fail Damaged { file: index_name(grid.id) }
+  index =
+    decode_index(io.read(index_path(folder, grid.id)), grid) else fail Damaged.wrong_index(grid.id)
   var files = List<io.File>()
   for level in skipped..grid.layers.size {
     file = io.open(layer_path(folder, grid.id, level))
-    if file.size() != grid.layers[level].bytes { fail Damaged { file: layer_name(grid.id, level) } }
+    if file.size() != grid.layers[level].bytes { fail Damaged.corrupt(layer_name(grid.id, level)) }
     files.push(file)
   }
 
@@ -237,8 +237,8 @@ fn decode_tile(
   for at, piece in stored {
     invariant layers == layers_in(stored[..at], height, width)
 
-    digits = pieces.decode(piece, height, width)
-      else fail Damaged { file: layer_name(id, skipped + at) }
+    digits =
+      pieces.decode(piece, height, width) else fail Damaged.corrupt(layer_name(id, skipped + at))
     layers.push(digits)
   }
 
@@ -259,7 +259,7 @@ fn Reader.read_pieces(self, entry: Entry) -> List<List<u8>> {
     }
 
     stored = read_checked(@files[level - @skipped], entry.pieces[level])
-      else fail Damaged { file: layer_name(@grid.id, level) }
+      else fail Damaged.corrupt(layer_name(@grid.id, level))
     found.push(stored)
   }
 

@@ -274,7 +274,7 @@ pub fn open_grid(folder: Path, edit catalog: Catalog, study: Str, name: Str, nee
       skipped,
     ) catch io.Error { reason: :missing, path, .. } {
       catalog = catalog_file.load(folder)
-      if catalog.grid(study, name) == grid { fail Damaged { file: path, is_missing: true } }
+      if catalog.grid(study, name) == grid { fail Damaged.missing(path) }
       continue
     }
   }
@@ -291,7 +291,7 @@ pub fn open_by_id(folder: Path, edit latest: Snapshot, id: Size) -> Reader? {
       grid.dropped,
     ) catch io.Error { reason: :missing, path, .. } {
       latest.refresh(folder)
-      if latest.listed_grid(id) == grid { fail Damaged { file: path, is_missing: true } }
+      if latest.listed_grid(id) == grid { fail Damaged.missing(path) }
       continue
     }
   }
