@@ -5,8 +5,10 @@ import ./tiles { Level }
 pub const catalog_name = "catalog"
 pub const grids_name = "grids"
 
-pub fn catalog_path(store: Path) -> Path { "{store}/{catalog_name}" }
-pub fn grids_path(store: Path) -> Path { "{store}/{grids_name}" }
+// These can't use the constants. A path treats a name that's put into it as data, which changes how
+// links are followed, and stops `io.make_folders` from syncing the store's own name.
+pub fn catalog_path(store: Path) -> Path { "{store}/catalog" }
+pub fn grids_path(store: Path) -> Path { "{store}/grids" }
 
 pub fn index_name(id: Size) -> Text { "{id}.index" }
 pub fn blanks_name(id: Size) -> Text { "{id}.blanks" }
