@@ -51,6 +51,11 @@ pub fn Catalog.grid(self, study: Str, name: Str) -> read Grid {
   @study(study).grids.get(name) else fail Refusal.no_grid(study, name)
 }
 
+// Returns the refusal for a grid that isn't listed.
+pub fn Catalog.why_unlisted(self, study: Str, name: Str) -> Refusal {
+  if @studies.has(study) { :no_grid(study, name) } else { :no_study(study) }
+}
+
 pub fn Catalog.listed_grids(self) -> List<Grid> {
   @studies.values().flat_map(study => study.grids.values())
 }

@@ -6,12 +6,13 @@ import ./catalog { Catalog, Name }
 import ./catalog_file
 import ./file_names
 import ./formats { RowReader }
-import ./grid_files { Writer }
+import ./grid_files { Reader, Writer }
 import ./input { Input }
 import ./leftovers { WrongCatalog }
 import ./options { Get, Put }
 import ./reports
 import ./shedding { Drop, NoRoom }
+import ./snapshots { Need, Snapshot }
 import ./store
 import ./turns { Turn }
 import ./windows { Window }
@@ -103,14 +104,7 @@ pub fn get(folder: Path, study: Name, name: Name, options: Get) {
     fail Refusal.out_in_store
   }
 
-  need: store.Need = if options.tolerance is some(tolerance) {
-    :within(tolerance)
-  } else {
-    :all_that_remain
-  }
-
-  var state = catalog_file.load(folder)
-  reader = store.open_grid(folder, edit state, study, name, need)
+  reader = open_grid(folder, study, name, options.tolerance)
   whole = Window.whole(reader.grid.shape)
   window = Window {
     rows: options.rows else whole.rows,
@@ -137,6 +131,12 @@ pub fn get(folder: Path, study: Name, name: Name, options: Get) {
   if Stderr.write("{reports.precision(reader)}\n") is :failed(reason) {
     fail io.Error { path: "standard error", reason }
   }
+}
+
+fn open_grid(folder: Path, study: Name, name: Name, tolerance: u64?) -> Reader {
+  need: Need = if tolerance is some(error) { :within(error) } else { :all_that_remain }
+  var latest = Snapshot.of(folder)
+  latest.open_grid(:named(study, name), need) else fail latest.catalog.why_unlisted(study, name)
 }
 
 // Returns false for a pipe or a device, which is written directly and not saved as a file.
@@ -183,13 +183,13 @@ pub Unsound is Shown {
 }
 
 pub fn verify(folder: Path) {
-  var latest = store.Snapshot.of(folder), unsound = 0, has_damage = false
+  var latest = Snapshot.of(folder), unsound = 0, has_damage = false
   var mismatched: Size? = none
   for study_name, study in copy latest.catalog.studies {
     for name, grid in study.grids {
       verdict = {
         // Another command may have moved it since, or removed it.
-        reader = store.open_by_id(folder, edit latest, grid.id) else continue
+        reader = latest.open_grid(:id(grid.id), :all_that_remain) else continue
         reader.each_row(Window.whole(reader.grid.shape), (_, _) => {})
         copy "sound"
       } catch e {
@@ -207,7 +207,7 @@ pub fn verify(folder: Path) {
   }
 
   // A failure to look mustn't hide damage that has been found.
-  store.check_leftovers(folder, edit latest) catch io.Error(error) {
+  latest.check_leftovers() catch io.Error(error) {
     if unsound == 0 { fail error }
   }
 

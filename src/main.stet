@@ -15,6 +15,7 @@ import ./marks
 import ./options { Command, Options }
 import ./reports
 import ./shedding
+import ./snapshots
 import ./spare
 import ./store
 import ./turns
@@ -109,7 +110,7 @@ fn main() -> u8 {
       catalog_file.NoStore(refusal) => io.report(refused, "strata: {refusal}")
       store.Refusal(refusal) => io.report(refused, "strata: {refusal.message}")
       commands.Refusal(refusal) => io.report(refused, "strata: {refusal.message}")
-      store.TooCoarse(refusal) => io.report(refused, "strata: {refusal}")
+      snapshots.TooCoarse(refusal) => io.report(refused, "strata: {refusal}")
       shedding.NoRoom(shortage) => io.report(refused, "strata: {shortage}")
       formats.Problem(problem) => io.report(refused, "strata: {problem}")
       input.Changed(problem) => io.report(io_failed, "strata: {problem}")

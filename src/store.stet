@@ -20,14 +20,6 @@ pub table Refusal | message: LogLine {
   mark_exists     | "that folder has a file named put-N.latest or put-N.unfinished, which a store would delete"
 }
 
-pub data TooCoarse { error: u64 }
-
-pub TooCoarse is Shown {
-  fn text(self) -> LogLine {
-    "that grid has lost layers, and the best that's left is ±{@error}"
-  }
-}
-
 // What went wrong after a change had been made.
 pub type LateFailure = unsynced(io.Error) | unswept(io.Error)
 
@@ -51,50 +43,6 @@ pub fn create(path: Path, capacity: Size) {
   if folder.exists(spare.name) { fail Refusal.spare_exists }
   if not marks.list(folder).is_empty() { fail Refusal.mark_exists }
   folder.save_new(catalog_name, catalog_file.seal(Catalog.new(capacity)))
-}
-
-// The catalog as a command that takes no lock last saw it. Its file is held open, so that no later
-// catalog can get the same inode and pass for it.
-pub type Snapshot {
-  pub readonly catalog: Catalog,
-  known: Map<u64, Grid>,
-  file: io.File?,
-  stat: io.Stat?,
-}
-
-pub fn Snapshot.of(folder: Path) -> Snapshot {
-  // If there's none, `load` says why.
-  file: io.File? = io.open(catalog_path(folder)) catch io.Error { reason: :missing, .. } { none }
-  stat = file.map(opened => opened.stat())
-  catalog = catalog_file.load(folder)
-  Snapshot { known: catalog.grids_by_id(), catalog, file, stat }
-}
-
-fn Snapshot.is_current(self, folder: Path) -> Bool { io.stat(catalog_path(folder)) == @stat }
-
-fn Snapshot.listed_grid(self, id: Size) -> read Grid? {
-  if @catalog.removed.any(grid => grid.id == id) { none } else { @known.get(u64(id)) }
-}
-
-// This is quick unless the catalog has changed, so it can be called for each file.
-fn Snapshot.refresh(edit self, folder: Path) {
-  if not @is_current(folder) { self = Snapshot.of(folder) }
-}
-
-// Fails if every change would be refused because the catalog is wrong. It takes no lock, so it has
-// to allow for a change that ends, or a put that's swept away and begun again, while it looks.
-pub fn check_leftovers(folder: Path, edit latest: Snapshot) {
-  for id, names in leftovers.by_id(unlisted(grid_files.names_in(folder), latest.catalog)) {
-    grids = io.Folder.open_to_read(grids_path(folder))
-    latest.refresh(folder)
-    found = Leftovers.find(grids, id, names, latest.known.get(id))
-    store = io.Folder.open_to_read(folder)
-    objection =
-      found.objection(store, grids, latest.catalog.next_id, marks.list(store)) else continue
-    if Leftovers.find(grids, id, names, found.meant) == found and latest.is_current(folder) {
-      fail objection
-    }
-  }
 }
 
 // Every command that changes the store goes through here. If `work` fails, nothing changes. Once
@@ -234,69 +182,6 @@ pub fn check_written(turn: Turn, grid: Grid) {
   }
 }
 
-pub type Need = within(tolerance: u64) | all_that_remain
-
-// Opens only the layers of a grid that are needed. If another command has dropped one of them since
-// `catalog` was loaded, it loads that again.
-pub fn open_grid(folder: Path, edit catalog: Catalog, study: Str, name: Str, need: Need) -> Reader {
-  claim if succeeds and need is :within(tolerance) {
-    result.error() <= tolerance and every level in result.skipped..result.grid.layers.size {
-      result.grid.layers[level].error_without > tolerance
-    }
-  }
-
-  claim if succeeds { catalog.find(study, name) == result.grid }
-
-  // Without a tolerance it's the best that's left, which meets the study's accuracy.
-  claim if succeeds and need is :all_that_remain {
-    result.skipped == result.grid.dropped
-      and catalog.studies.get(study) is some(owner)
-      and result.error() <= owner.accuracy
-  }
-
-  claim if fails TooCoarse(_) {
-    need is :within(tolerance)
-      and catalog.find(study, name) is some(best)
-      and best.error() > tolerance
-  }
-
-  loop {
-    grid = copy catalog.grid(study, name)
-    skipped = match need {
-      :within(tolerance) => grid.layers_to_skip(tolerance)
-        else fail TooCoarse { error: grid.error() }
-      :all_that_remain => grid.dropped
-    }
-
-    return Reader.open(
-      grids_path(folder),
-      grid,
-      skipped,
-    ) catch io.Error { reason: :missing, path, .. } {
-      catalog = catalog_file.load(folder)
-      if catalog.grid(study, name) == grid { fail Damaged.missing(path) }
-      continue
-    }
-  }
-}
-
-// Opens all that remains of a grid, whatever it's called by now, or returns none if it has been
-// removed. Like `open_grid`, it looks for a newer catalog if a file has gone.
-pub fn open_by_id(folder: Path, edit latest: Snapshot, id: Size) -> Reader? {
-  loop {
-    grid = copy try latest.listed_grid(id)
-    return Reader.open(
-      grids_path(folder),
-      grid,
-      grid.dropped,
-    ) catch io.Error { reason: :missing, path, .. } {
-      latest.refresh(folder)
-      if latest.listed_grid(id) == grid { fail Damaged.missing(path) }
-      continue
-    }
-  }
-}
-
 // Even on the disk, a layer never goes before a finer one. The index goes last, since it's what
 // shows whose the other files are.
 const deletion_order: List<Kind> =
@@ -396,7 +281,7 @@ fn may_hide_put(turn: Turn, catalog: Catalog, marked: [Mark], id: Size) -> Bool 
 
 fn delete(turn: Turn, name: Str) { turn.grids.remove(name, durable: false) }
 
-fn unlisted(names: [Text], catalog: Catalog) -> List<Text> {
+pub fn unlisted(names: [Text], catalog: Catalog) -> List<Text> {
   listed = listed_files(catalog)
   names.filter(name => not listed.has(name))
 }
