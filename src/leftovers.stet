@@ -3,10 +3,12 @@
 // The catalog may have come from anywhere, so that takes evidence. A file has to match the
 // catalog's record of the grid with its number, or be marked as an unfinished put's.
 import io
+import ./catalog { Catalog }
 import ./file_names
 import ./grid_files
 import ./grids { Grid }
 import ./marks { Mark }
+import ./turns { Turn }
 
 pub type WrongCatalog = older(next_id: Size) | mismatch(id: u64)
 
@@ -73,6 +75,50 @@ fn is_displaced(put: Mark, store: io.Folder, grids: io.Folder) -> Bool {
   grid_files.tag_in_index(grids, put.id) is some(tag) and marks.recorded_tag(store, put.id) != tag
 }
 
+// Files that were found to raise no objection, by their number.
+pub type Approved = Map<u64, Leftovers>
+
+// Fails unless each of these files may be deleted. That takes reading them, apart from those that
+// were approved `earlier` and haven't changed.
+pub fn approve(
+  turn: Turn,
+  catalog: Catalog,
+  marked: [Mark],
+  names: [Text],
+  earlier: Approved = Map(),
+) -> Approved {
+  claim if succeeds {
+    every id, found in result {
+      every name, _ in found.files {
+        names.has(name)
+          and file_names.number_of(name) == id
+          and (id < catalog.next_id or marks.is_unfinished(marked, id))
+      }
+    }
+  }
+
+  var approved: Approved = Map()
+  if names.is_empty() { return approved }
+  known = catalog.grids_by_id()
+  for id, group in by_id(names) {
+    invariant every done, kept in approved {
+      earlier.get(done) == kept
+        or any Leftovers.objection(asked, _, _, _, _) returned none { asked == kept }
+    }
+
+    found = Leftovers.find(turn.grids, id, group, known.get(id))
+    is_approved = id < u64(catalog.next_id) and earlier.get(id) == found
+    if not is_approved
+        and found.objection(turn.folder, turn.grids, catalog.next_id, marked) is some(objection) {
+      fail objection
+    }
+
+    approved[id] = found
+  }
+
+  approved
+}
+
 // Groups the names of grids' files. The highest id is first, so an older catalog is found to be
 // that before it's found not to match.
 pub fn by_id(names: [Text]) -> Map<u64, List<Text>> {
@@ -86,4 +132,18 @@ pub fn by_id(names: [Text]) -> Map<u64, List<Text>> {
   }
 
   groups
+}
+
+// Returns the marks that may be deleted once the unlisted files have been.
+pub fn spent_marks(turn: Turn, catalog: Catalog, marked: [Mark]) -> List<Mark> {
+  last = marks.last_stored(marked)
+  marked.filter(mark => mark.id != last and not may_hide_put(turn, catalog, marked, mark.id))
+}
+
+// Returns true if an unfinished put's files may be staying because the catalog lists their names,
+// for a grid that isn't here. Its marks have to stay with them.
+fn may_hide_put(turn: Turn, catalog: Catalog, marked: [Mark], id: Size) -> Bool {
+  marked.has(marks.unfinished(id))
+    and catalog.listed_grids().first_where(grid => grid.id == id) is some(listed)
+    and not grid_files.has_index(listed, turn.grids)
 }

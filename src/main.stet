@@ -18,6 +18,7 @@ import ./shedding
 import ./snapshots
 import ./spare
 import ./store
+import ./sweeping
 import ./turns
 
 // Nothing else can change or delete a file, so the sweep's claims cover every command.
@@ -33,7 +34,7 @@ claim never uses files except [
   spare.keep,
   spare.give_up,
   catalog_file.save,
-  store.sweep,
+  sweeping.sweep,
   grid_files.Writer.add_row,
   grid_files.Writer.finish,
 ]

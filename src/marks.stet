@@ -35,12 +35,6 @@ pub fn last_stored(found: [Mark]) -> Size? {
   found.map(mark => mark.id).filter(id => not found.has(unfinished(id))).max()
 }
 
-// Returns the marks that aren't needed once the files of unfinished puts are gone.
-pub fn spent(found: [Mark]) -> List<Mark> {
-  last = last_stored(found)
-  found.filter(mark => mark.id != last)
-}
-
 pub fn list(folder: io.Folder) -> List<Mark> { folder.list_names().filter_map(Mark.named) }
 
 // Returns once the mark is durable. It has the catalog's permissions, as it may take its place.

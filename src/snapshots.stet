@@ -7,6 +7,7 @@ import ./file_names { catalog_path, grids_path }
 import ./grid_files { Damaged, Reader }
 import ./grids { Grid }
 import ./leftovers { Leftovers }
+import ./listed_files
 import ./marks
 import ./store
 
@@ -105,7 +106,7 @@ pub fn Snapshot.open_grid(edit self, key: GridKey, need: Need) -> Reader? {
 // Fails if every change would be refused because the catalog is wrong. It has to allow for a change
 // that ends, or a put that's swept away and begun again, while it looks.
 pub fn Snapshot.check_leftovers(edit self) {
-  for id, names in leftovers.by_id(store.unlisted(grid_files.names_in(@folder), @catalog)) {
+  for id, names in leftovers.by_id(listed_files.unlisted(grid_files.names_in(@folder), @catalog)) {
     grids = io.Folder.open_to_read(grids_path(@folder))
     @refresh()
     found = Leftovers.find(grids, id, names, @known_grid(id))
