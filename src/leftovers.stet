@@ -1,7 +1,14 @@
 // Decides whether the files that a catalog doesn't list may be deleted.
 //
-// The catalog may have come from anywhere, so that takes evidence. A file has to match the
-// catalog's record of the grid with its number, or be marked as an unfinished put's.
+// The catalog may have come from anywhere, so that takes evidence. The files that have one number
+// are judged together, by the first of these that applies:
+//
+//   1. They go if a put with that number is marked as unfinished, unless there's a whole index
+//      there that isn't the put's.
+//   2. They stay if the catalog hasn't reached that number, since it's older than they are.
+//   3. They go if they match the catalog's record of the grid with that number. If a put is marked
+//      too, only the index has to match, since the rest may be the put's.
+//   4. Otherwise they stay, since they may be another grid's.
 import io
 import ./catalog { Catalog }
 import ./file_names
@@ -66,8 +73,13 @@ pub fn Leftovers.objection(
   grid = @meant else return :mismatch(@id)
 
   // If the grid was moved in over a put's files, those that aren't its own are the put's.
-  to_match: List<Text> = if put is none { @files.keys() } else { [] }
-  if grid_files.are_files_of(grid, grids, to_match) { none } else { :mismatch(@id) }
+  is_match = if put is none {
+    grid_files.are_files_of(grid, grids, @files.keys())
+  } else {
+    grid_files.has_index(grid, grids)
+  }
+
+  if is_match { none } else { :mismatch(@id) }
 }
 
 // Returns true if another grid has taken the put's id. A stored grid always has a whole index.

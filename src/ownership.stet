@@ -1,4 +1,5 @@
-// Tells whose files are in grids/. A name doesn't say, since a backup may bring back a number.
+// Compares files in grids/ with what was written for a grid. Their names don't say whose they are,
+// since a backup may bring back a number.
 part of grid_files
 
 // Returns true if the grid's own index is in the folder, and each of these files holds just what
@@ -8,7 +9,7 @@ pub fn are_files_of(grid: Grid, folder: io.Folder, names: [Text]) -> Bool {
   claim never uses files except [files.read]
 
   index = index_in(folder, grid) else return false
-  names.all(name => is_file_of(grid, index, folder, name))
+  names.all(name => matches_checksums(grid, index, folder, name))
 }
 
 pub fn has_index(grid: Grid, folder: io.Folder) -> Bool { index_in(folder, grid) is not none }
@@ -32,7 +33,7 @@ fn index_in(folder: io.Folder, grid: Grid) -> TileIndex? {
   decode_index((try regular_file(folder, index_name(grid.id))).read_all(), grid)
 }
 
-fn is_file_of(grid: Grid, index: TileIndex, folder: io.Folder, name: Str) -> Bool {
+fn matches_checksums(grid: Grid, index: TileIndex, folder: io.Folder, name: Str) -> Bool {
   if name == index_name(grid.id) { return true }
 
   // Nothing else can hold another grid's values.
