@@ -61,8 +61,8 @@ pub fn Catalog.listed_grids(self) -> List<Grid> {
 }
 
 // This includes the grids in `removed`.
-pub fn Catalog.grids_by_id(self) -> Map<u64, Grid> {
-  Map.of(@listed_grids() + @removed, grid => (u64(grid.id), grid))
+pub fn Catalog.grids_by_id(self) -> Map<Size, Grid> {
+  Map.of(@listed_grids() + @removed, grid => (grid.id, grid))
 }
 
 // Returns the size of all the grids' files.

@@ -211,6 +211,6 @@ pub fn verify(folder: Path) {
     if unsound == 0 { fail error }
   }
 
-  if mismatched is some(id) { fail WrongCatalog.mismatch(u64(id)) }
+  if mismatched is some(id) { fail WrongCatalog.mismatch(id) }
   if unsound > 0 { fail Unsound { grids: unsound, has_damage } }
 }

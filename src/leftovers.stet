@@ -11,13 +11,13 @@
 //   4. Otherwise they stay, since they may be another grid's.
 import io
 import ./catalog { Catalog }
-import ./file_names
+import ./file_names { FileNumber }
 import ./grid_files
 import ./grids { Grid }
 import ./marks { Mark }
 import ./turns { Turn }
 
-pub type WrongCatalog = older(next_id: Size) | mismatch(id: u64)
+pub type WrongCatalog = older(next_id: Size) | mismatch(id: Size)
 
 pub WrongCatalog is Shown {
   fn text(self) -> LogLine {
@@ -33,13 +33,19 @@ pub WrongCatalog is Shown {
   }
 }
 
-// Some files that have one id, as they were when they were found, and the grid that the catalog
-// means by that id.
-pub data Leftovers { id: u64, files: Map<Text, io.Stat>, meant: Grid? }
+// Some files that have one number, as they were when they were found, and the grid that the catalog
+// means by that number.
+pub data Leftovers { number: FileNumber, files: Map<Text, io.Stat>, meant: Grid? }
 
-pub fn Leftovers.find(grids: io.Folder, id: u64, names: [Text], meant: read Grid?) -> Leftovers {
+// `known` has the catalog's grids by their ids.
+pub fn Leftovers.find(
+  grids: io.Folder,
+  number: FileNumber,
+  names: [Text],
+  known: Map<Size, Grid>,
+) -> Leftovers {
   claim if succeeds {
-    result.id == id and every name, _ in result.files { names.has(name) }
+    result.number == number and every name, _ in result.files { names.has(name) }
   }
 
   var files = Map<Text, io.Stat>()
@@ -47,7 +53,8 @@ pub fn Leftovers.find(grids: io.Folder, id: u64, names: [Text], meant: read Grid
     if grids.stat(name) is some(stat) { files[name] = stat }
   }
 
-  Leftovers { id, files, meant }
+  meant: Grid? = if Size.of(number) is some(id) { known.get(id) } else { none }
+  Leftovers { number, files, meant }
 }
 
 // Returns the reason to keep them, if there is one. The `marked` puts are those in the `store`.
@@ -60,17 +67,18 @@ pub fn Leftovers.objection(
 ) -> WrongCatalog? {
   claim if succeeds and result is none {
     @files.is_empty()
-      or marks.is_unfinished(marked, @id)
-      or (@id < next_id and any grid_files.are_files_of(grid, _, names) returned true {
+      or marks.is_unfinished(marked, @number)
+      or (@number < next_id and any grid_files.are_files_of(grid, _, names) returned true {
         grid == @meant and names == @files.keys()
       })
   }
 
   if @files.is_empty() { return none }
-  put = marked.first_where(mark => mark.kind == :unfinished and u64(mark.id) == @id)
+  put = marked.first_where(mark => mark.kind == :unfinished and u64(mark.id) == @number)
   if put is some(mark) and not is_displaced(mark, store, grids) { return none }
-  if @id >= u64(next_id) { return :older(next_id) }
-  grid = @meant else return :mismatch(@id)
+  if @number >= u64(next_id) { return :older(next_id) }
+  id = Size(@number)
+  grid = @meant else return :mismatch(id)
 
   // If the grid was moved in over a put's files, those that aren't its own are the put's.
   is_match = if put is none {
@@ -79,7 +87,7 @@ pub fn Leftovers.objection(
     grid_files.has_index(grid, grids)
   }
 
-  if is_match { none } else { :mismatch(@id) }
+  if is_match { none } else { :mismatch(id) }
 }
 
 // Returns true if another grid has taken the put's id. A stored grid always has a whole index.
@@ -88,7 +96,7 @@ fn is_displaced(put: Mark, store: io.Folder, grids: io.Folder) -> Bool {
 }
 
 // Files that were found to raise no objection, by their number.
-pub type Approved = Map<u64, Leftovers>
+pub type Approved = Map<FileNumber, Leftovers>
 
 // Fails unless each of these files may be deleted. That takes reading them, apart from those that
 // were approved `earlier` and haven't changed.
@@ -100,11 +108,11 @@ pub fn approve(
   earlier: Approved = Map(),
 ) -> Approved {
   claim if succeeds {
-    every id, found in result {
+    every number, found in result {
       every name, _ in found.files {
         names.has(name)
-          and file_names.number_of(name) == id
-          and (id < catalog.next_id or marks.is_unfinished(marked, id))
+          and file_names.number_of(name) == number
+          and (number < catalog.next_id or marks.is_unfinished(marked, number))
       }
     }
   }
@@ -112,35 +120,35 @@ pub fn approve(
   var approved: Approved = Map()
   if names.is_empty() { return approved }
   known = catalog.grids_by_id()
-  for id, group in by_id(names) {
+  for number, group in by_id(names) {
     invariant every done, kept in approved {
       earlier.get(done) == kept
         or any Leftovers.objection(asked, _, _, _, _) returned none { asked == kept }
     }
 
-    found = Leftovers.find(turn.grids, id, group, known.get(id))
-    is_approved = id < u64(catalog.next_id) and earlier.get(id) == found
+    found = Leftovers.find(turn.grids, number, group, known)
+    is_approved = number < u64(catalog.next_id) and earlier.get(number) == found
     if not is_approved
         and found.objection(turn.folder, turn.grids, catalog.next_id, marked) is some(objection) {
       fail objection
     }
 
-    approved[id] = found
+    approved[number] = found
   }
 
   approved
 }
 
-// Groups the names of grids' files. The highest id is first, so an older catalog is found to be
+// Groups the names of grids' files. The highest number is first, so an older catalog is found to be
 // that before it's found not to match.
-pub fn by_id(names: [Text]) -> Map<u64, List<Text>> {
-  claim every id, group in result {
-    every name in group { names.has(name) and file_names.number_of(name) == id }
+pub fn by_id(names: [Text]) -> Map<FileNumber, List<Text>> {
+  claim every number, group in result {
+    every name in group { names.has(name) and file_names.number_of(name) == number }
   }
 
-  var groups = Map<u64, List<Text>>()
+  var groups = Map<FileNumber, List<Text>>()
   for name in reverse names.sorted_by(name => file_names.number_of(name) else 0) {
-    if file_names.number_of(name) is some(id) { groups.get_or_insert(id, []).push(name) }
+    if file_names.number_of(name) is some(number) { groups.get_or_insert(number, []).push(name) }
   }
 
   groups

@@ -31,7 +31,7 @@ pub type Snapshot {
   file: io.File?,
   stat: io.Stat?,
   pub readonly catalog: Catalog,
-  by_id: Map<u64, Grid>? = none,  // made when it's first needed, since `get` never needs it
+  by_id: Map<Size, Grid>? = none,  // made when it's first needed, since `get` never needs it
 }
 
 pub fn Snapshot.of(folder: Path) -> Snapshot {
@@ -48,16 +48,19 @@ fn Snapshot.refresh(edit self) {
   if not @is_current() { self = Snapshot.of(@folder) }
 }
 
-// Returns the grid that the catalog means by an id, even if it has just been removed.
-fn Snapshot.known_grid(edit self, id: u64) -> Grid? {
+// This includes a grid that has just been removed.
+fn Snapshot.grids_by_id(edit self) -> edit Map<Size, Grid> {
   if @by_id is none { @by_id = @catalog.grids_by_id() }
-  (try @by_id).get(id)
+  @by_id else panic("it has just been made")
 }
 
 fn Snapshot.listed_grid(edit self, key: GridKey) -> Grid? {
   match key {
     :named(study, name) => (try @catalog.studies.get(study)).grids.get(name)
-    :id(id) => if @catalog.removed.any(grid => grid.id == id) { none } else { @known_grid(u64(id)) }
+    :id(id) => {
+      if @catalog.removed.any(grid => grid.id == id) { return none }
+      @grids_by_id().get(id)
+    }
   }
 }
 
@@ -106,12 +109,15 @@ pub fn Snapshot.open_grid(edit self, key: GridKey, need: Need) -> Reader? {
 // Fails if every change would be refused because the catalog is wrong. It has to allow for a change
 // that ends, or a put that's swept away and begun again, while it looks.
 pub fn Snapshot.check_leftovers(edit self) {
-  for id, names in leftovers.by_id(listed_files.unlisted(grid_files.names_in(@folder), @catalog)) {
+  for number, names in leftovers.by_id(
+    listed_files.unlisted(grid_files.names_in(@folder), @catalog)
+  ) {
     grids = io.Folder.open_to_read(grids_path(@folder))
     @refresh()
-    found = Leftovers.find(grids, id, names, @known_grid(id))
+    found = Leftovers.find(grids, number, names, @grids_by_id())
     folder = io.Folder.open_to_read(@folder)
     objection = found.objection(folder, grids, @catalog.next_id, marks.list(folder)) else continue
-    if Leftovers.find(grids, id, names, found.meant) == found and @is_current() { fail objection }
+    again = Leftovers.find(grids, number, names, @grids_by_id())
+    if again == found and @is_current() { fail objection }
   }
 }

@@ -48,9 +48,9 @@ pub fn sweep(turn: Turn, earlier: Approved = Map()) -> Catalog {
   claim before delete(_, name) {
     last catalog_file.load_in_turn returned catalog
       and last marks.list returned marked
-      and (file_names.number_of(name) is not some(id)
-        or id < catalog.next_id
-        or marks.is_unfinished(marked, id))
+      and (file_names.number_of(name) is not some(number)
+        or number < catalog.next_id
+        or marks.is_unfinished(marked, number))
   }
 
   // Whatever its number, no file goes until it has been found not to be another grid's.
