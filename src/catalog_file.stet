@@ -43,12 +43,13 @@ fn has_grid_files(folder: Path) -> Bool {
 pub fn commit(turn: Turn, catalog: Catalog) -> io.Error? {
   sealed = seal(catalog)
   {
-    if turn.mark is none {
-      save_even_if_full(turn, sealed)
-    } else {
-      // A new grid mustn't take the room that's needed to get rid of it again.
-      spare.keep(turn, sealed.size)
-      save(turn, sealed)
+    match turn.purpose {
+      :catalog_only => save_even_if_full(turn, sealed)
+      :put(mark) => {
+        // A new grid mustn't take the room that's needed to get rid of it again.
+        spare.keep(turn, sealed.size)
+        save_through_mark(turn, mark, sealed)
+      }
     }
   } catch e {
     found = turn.folder.read(turn.catalog_name) catch _ { fail e }
@@ -59,18 +60,18 @@ pub fn commit(turn: Turn, catalog: Catalog) -> io.Error? {
   none
 }
 
+// One rename both stores the new grid and takes away the mark that says that it's unfinished.
+fn save_through_mark(turn: Turn, mark: Str, sealed: [u8]) {
+  file = turn.folder.open_to_write(mark, create: false)
+  file.write_at(0, sealed)
+  file.sync()
+  turn.check_in_place()
+  turn.folder.rename(mark, turn.catalog_name)
+}
+
 fn save(turn: Turn, sealed: [u8]) {
-  // If this change has added a grid, one rename both stores it and takes away its mark.
-  if turn.mark is some(mark) {
-    file = turn.folder.open_to_write(mark, create: false)
-    file.write_at(0, sealed)
-    file.sync()
-    turn.check_in_place()
-    turn.folder.rename(mark, turn.catalog_name)
-  } else {
-    turn.check_in_place()
-    turn.folder.save(turn.catalog_name, sealed)
-  }
+  turn.check_in_place()
+  turn.folder.save(turn.catalog_name, sealed)
 }
 
 fn save_even_if_full(turn: Turn, sealed: [u8]) {

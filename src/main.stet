@@ -34,6 +34,7 @@ claim never uses files except [
   spare.keep,
   spare.give_up,
   catalog_file.save,
+  catalog_file.save_through_mark,
   sweeping.sweep,
   grid_files.Writer.add_row,
   grid_files.Writer.finish,

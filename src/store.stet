@@ -1,14 +1,15 @@
-// A store's folder. It holds the file `catalog`, the marks of puts, and the grids' files in grids/.
+// Makes and changes a store. Its folder holds the catalog, the marks of puts, the spare file, and
+// the grids' files in grids/.
 //
 // Saving the catalog is what makes a change happen, so a change is made whole or not at all.
-// Commands that change the store take turns, and those that read it take no lock.
+// Commands that change the store take turns, and those that read it take no lock (snapshots.stet).
 import io
 import ./catalog { Catalog, Study }
 import ./catalog_file
 import ./file_names { Kind, catalog_name, catalog_path, grids_path }
 import ./grid_files { Damaged, Reader }
 import ./grids { Grid }
-import ./leftovers { Leftovers, WrongCatalog }
+import ./leftovers { Approved, WrongCatalog }
 import ./listed_files
 import ./marks { Mark }
 import ./spare
@@ -59,7 +60,33 @@ pub fn change<E>(
   }
 
   var turn = begin_turn(folder)
-  (catalog, approved, unsynced) = {
+  made = attempt(edit turn, work) catch e {
+    // The first failure is the one to report, and the next change sweeps.
+    if turn.is_put() {
+      _ = sweep(turn) catch _ {}
+    }
+
+    fail e
+  }
+
+  if made.unsynced is some(cause) { return :unsynced(cause) }
+  _ = sweep(turn, made.to_delete) catch e {
+    // Any other failure is about something that has been restored since.
+    if e is io.Error(cause) and cause.reason != :missing { return :unswept(cause) }
+  }
+
+  // The change is made, and the next tries again.
+  spare.keep(turn, catalog_file.seal(made.catalog).size) catch _ {}
+  none
+}
+
+// A change whose catalog has been saved, but whose old files haven't been deleted yet.
+data Made { catalog: Catalog, to_delete: Approved, unsynced: io.Error? }
+
+// Takes a change as far as saving its catalog. If that fails because the store has been replaced,
+// it says so in place of the failure that this led to.
+fn attempt<E>(edit turn: Turn, work: fn(edit Catalog, edit Turn) fails E | io.Error) -> Made {
+  {
     before = sweep(turn)
     var after = copy before
     after.forget_removed()
@@ -67,33 +94,13 @@ pub fn change<E>(
     if after.used() > after.capacity { panic("a command has to make room for what it adds") }
     given_up = listed_files.given_up(before, after)
     to_delete = leftovers.approve(turn, after, marks.list(turn.folder), given_up)
-    (after, to_delete, catalog_file.commit(turn, after))
+    unsynced = catalog_file.commit(turn, after)
+    Made { catalog: after, to_delete, unsynced }
   } catch e {
-    is_replaced = match e {
-      // Only a restore takes away one of a put's files, or puts another in its way.
-      io.Error { reason: :missing | :exists, .. } if turn.mark is not none => true
-      io.Error(_) | WrongCatalog(_) => not (turn.is_in_place() catch _ { true })
-      else => false
-    }
-
-    // The first failure is the one to report, and the next change sweeps.
-    if turn.mark is not none {
-      _ = sweep(turn) catch _ {}
-    }
-
-    if is_replaced { fail Replaced {} }
+    if e is io.Error(cause) and turn.is_due_to_replacing(cause) { fail Replaced {} }
+    if e is WrongCatalog(_) and turn.is_known_replaced() { fail Replaced {} }
     fail e
   }
-
-  if unsynced is some(cause) { return :unsynced(cause) }
-  _ = sweep(turn, approved) catch e {
-    // Any other failure is about something that has been restored since.
-    if e is io.Error(cause) and cause.reason != :missing { return :unswept(cause) }
-  }
-
-  // The change is made, and the next tries again.
-  spare.keep(turn, catalog_file.seal(catalog).size) catch _ {}
-  none
 }
 
 fn begin_turn(folder: Path) -> Turn {
@@ -115,7 +122,7 @@ pub fn begin_put(edit turn: Turn, catalog: Catalog) -> Size {
   // A catalog that was restored may not know of every id that has been used.
   id = max(catalog.next_id, (marks.last_stored(marks.list(turn.folder)) else 0) + 1)
   marks.add(turn, marks.unfinished(id))
-  turn.set_mark(marks.unfinished(id).name())
+  turn.become_put(marks.unfinished(id).name())
   marks.add(turn, marks.latest(id))
   id
 }

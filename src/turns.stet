@@ -13,6 +13,10 @@ pub Replaced is Shown {
   }
 }
 
+// A put is the only change that writes grids' files. Its `mark` is the name of the file that says
+// that it's unfinished.
+pub type Purpose = catalog_only | put(mark: Text)
+
 pub type Turn {
   path: Path,
   lock: io.Lock,
@@ -21,7 +25,7 @@ pub type Turn {
   grids_name: Text,
   pub readonly catalog_name: Text,
   pub readonly first_catalog: List<u8>,  // what that file held when the turn began
-  pub readonly mark: Text? = none,       // the file that marks its put as unfinished
+  pub readonly purpose: Purpose = :catalog_only,
 }
 
 // Waits until no other command is changing the store.
@@ -40,7 +44,7 @@ pub fn Turn.is_in_place(self) -> Bool {
   {
     is_same_folder(io.stat(@path), @folder)
       and @has_its_grids()
-      and (@mark is not some(name) or @folder.exists(name))
+      and (@purpose is not :put(mark) or @folder.exists(mark))
       and catalog_name_in(@path) == @catalog_name
       and @folder.read(@catalog_name) == @first_catalog
   } catch io.Error { reason: :missing, .. } {
@@ -55,7 +59,19 @@ pub fn Turn.check_in_place(self) {
   if not @is_in_place() { fail Replaced {} }
 }
 
-pub fn Turn.set_mark(edit self, name: Str) { @mark = name }
+// Returns true if this failure came from the store's being replaced.
+pub fn Turn.is_due_to_replacing(self, failure: io.Error) -> Bool {
+  // Only a restore takes away one of a put's files, or puts another in its way.
+  (@is_put() and failure.reason is :missing | :exists) or @is_known_replaced()
+}
+
+// Returns false if it can't look, so that it doesn't hide the failure that prompted the question.
+pub fn Turn.is_known_replaced(self) -> Bool {
+  not (@is_in_place() catch _ { true })
+}
+
+pub fn Turn.become_put(edit self, mark: Str) { @purpose = :put(mark) }
+pub fn Turn.is_put(self) -> Bool { @purpose is :put(_) }
 
 // A store that has been restored inside the same folders would have no mark to clear the file by.
 pub fn Turn.create_grid_file(self, name: Str) -> io.File {
