@@ -62,6 +62,7 @@ pub type RowReader {
   fill: Fill?,
   rows_read: Size = 0,
   row: List<Int> = [],
+  nan_columns: List<Size> = [],  // where the text has nan, for which `row` has 0
   blank: List<Bool> = [],
 }
 
@@ -94,9 +95,21 @@ pub fn RowReader.advance(edit self) -> Bool {
 
   if not has_more { return false }
   if @format.raw_bytes is some(size) { @read_raw(size) } else { @read_line() }
-  if @fill is some(:number(fill)) { @blank = @row.map(value => value == fill) }
+  if @fill is some(fill) { @blank = @find_blanks(fill) }
   @rows_read += 1
   true
+}
+
+// Returns whether each cell of the row that has just been read is the fill.
+fn RowReader.find_blanks(self, fill: Fill) -> List<Bool> {
+  match fill {
+    :number(number) => @row.map(value => value == number)
+    :nan => {
+      var blank = List.filled(@row.size, false)
+      for column in @nan_columns { blank[column] = true }
+      blank
+    }
+  }
 }
 
 const byte_order_mark = "\u{feff}"
@@ -143,7 +156,7 @@ fn RowReader.parse_line(edit self, line: [u8]) {
   if inside.has('\r') or inside.has(form_feed) { fail Problem.line_break(@rows_read + 1) }
 
   @row.clear()
-  @blank.clear()
+  @nan_columns.clear()
   if line.has(',') {
     for cell in line.split(',') { @add_cell(cell.trim()) }
   } else {
@@ -157,8 +170,6 @@ fn RowReader.parse_line(edit self, line: [u8]) {
       if not ends_in_value(before) { fail Problem.not_an_integer(@rows_read + 1, @row.size + 1) }
     }
   }
-
-  if @fill == :nan { @blank.grow_to(@row.size, false) }
 }
 
 // Only spaces may come after it. The cells have been read already, so a letter is the end of a nan.
@@ -173,8 +184,7 @@ inline fn RowReader.add_cell(edit self, cell: [u8]) {
 fn RowReader.add_nan(edit self, cell: [u8]) {
   is_nan = cell.equals_no_case_ascii("nan") or cell.equals_no_case_ascii("-nan")
   if not (is_nan and @fill == :nan) { fail Problem.not_an_integer(@rows_read + 1, @row.size + 1) }
-  @blank.grow_to(@row.size, false)
-  @blank.push(true)
+  @nan_columns.push(@row.size)
   @row.push(0)
 }
 
@@ -186,7 +196,7 @@ pub fn write_row(row: [Int], blank: [Bool], fill: Fill?, format: Format, edit ou
   match fill {
     none => write_values(row, format, edit out)
     some(:number(number)) => write_values(filled(row, blank, number), format, edit out)
-    some(:nan) => write_with_nan(row, blank, edit out)
+    some(:nan) => write_text(row, blank, edit out)
   }
 }
 
@@ -211,10 +221,11 @@ fn filled(row: [Int], blank: [Bool], fill: Int) -> List<Int> {
   written
 }
 
-fn write_with_nan(row: [Int], blank: [Bool], edit out: List<u8>) {
+// `is_nan` has a flag for each cell, or is empty if none is to be written as nan.
+inline fn write_text(row: [Int], is_nan: [Bool], edit out: List<u8>) {
   for x, value in row {
     if x > 0 { out.push(',') }
-    if blank.get(x) == true { out.extend("nan") } else { out.extend_number(value, 10) }
+    if is_nan.get(x) == true { out.extend("nan") } else { out.extend_number(value, 10) }
   }
 
   out.push('\n')
@@ -222,14 +233,7 @@ fn write_with_nan(row: [Int], blank: [Bool], edit out: List<u8>) {
 
 fn write_values(row: [Int], format: Format, edit out: List<u8>) {
   match format {
-    :csv => {
-      for column, value in row {
-        if column > 0 { out.push(',') }
-        out.extend_number(value, 10)
-      }
-
-      out.push('\n')
-    }
+    :csv => write_text(row, is_nan: [], edit out)
     :i16 => for value in row {
       out.put_le16(u16.wrap(i16.of(value) else fail Problem.does_not_fit(value, format)))
     }
