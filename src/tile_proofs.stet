@@ -1,32 +1,6 @@
 // The proof that a tile reads back within its stated error.
 part of tiles
 
-// With every layer, a tile's values read back exactly.
-pub proof fn reads_back_exactly(values: [Int], blank: [Bool], tile: Tile, guesses: List<Int>) {
-  require values.size > 0, blank.is_empty() or blank.size == values.size
-  require tile == split(values, blank), guesses == rebuild(tile.outline, tile.layers, values.size)
-  claim cells_of(guesses, blank) == cells_of(values, blank)
-
-  rebuilds(tile.outline, tile.layers, cells_of(values, blank), 0)
-}
-
-// Without its finest layers, no value is off by more than the stated error, and one is off by just
-// that much.
-pub proof fn error_is_exact(
-  values: [Int],
-  blank: [Bool],
-  tile: Tile,
-  dropped: Size,
-  guesses: List<Int>,
-) {
-  require values.size > 0, blank.is_empty() or blank.size == values.size
-  require tile == split(values, blank), dropped <= tile.layers.size
-  require guesses == rebuild(tile.outline, tile.layers[dropped..], values.size)
-  claim is_off_by(guesses, cells_of(values, blank), tile.outline.error(dropped))
-
-  rebuilds(tile.outline, tile.layers, cells_of(values, blank), dropped)
-}
-
 // Returns what `rebuild` does, for the claims of other modules.
 pub spec fn rebuilt(outline: Outline, coarsest: [List<u8>], count: Int) -> [Int] {
   dropped = max(outline.errors.size - coarsest.size, 0)
@@ -50,6 +24,9 @@ pub spec fn is_over_by(guess: Int, cell: Int?, error: Int) -> Bool {
   cell is some(value) and guess - value == error
 }
 
+// This joins the claims of `split` and `rebuild`. Without its `dropped` finest layers, no value of
+// a tile is off by more than the stated error, and one is off by just that much. With every layer
+// that error is 0, so the tile reads back exactly.
 pub proof fn rebuilds(outline: Outline, layers: [List<u8>], cells: [Int?], dropped: Size) {
   require is_split_of(outline, layers, cells), dropped <= layers.size
 
