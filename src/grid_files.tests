@@ -14,17 +14,38 @@ fn turn_here() -> Turn {
 
 fn bytes_on_disk() -> Int { io.list("grids").sum(entry => entry.stat.size) }
 
-fn write(rows: [List<Int>], tile_side: Positive) -> Grid {
+// Each blank cell is given a value that would spoil its tile if it were used.
+fn write(
+  rows: [List<Int?>],
+  tile_side: Positive,
+  fill: Fill? = none,
+  strip_cells: Positive = usual_strip_cells,
+) -> Grid {
   turn = turn_here()
-  var writer = Writer.new(turn, 7, rows[0].size, tile_side)
-  for row in rows { writer.add_row(row) }
+  var writer = Writer.new(turn, 7, rows[0].size, tile_side, fill)
+  writer.record.strip_cells = strip_cells
+  for y, row in rows {
+    junk = if y % 2 == 0 { Int.min_value() } else { Int.max_value() }
+    blank: List<Bool> = if fill is none { [] } else { row.map(cell => cell is none) }
+    writer.add_row(row.map(cell => cell else junk), blank)
+  }
+
   writer.finish()
 }
 
-fn rows_of(grid: Grid, skipped: Size, window: Window) -> List<List<Int>> {
-  var rows = List<List<Int>>()
-  Reader.open("grids", grid, skipped).each_row(window, (row, _) => rows.push(copy row))
+// A blank cell is none.
+fn rows_of(grid: Grid, skipped: Size, window: Window) -> List<List<Int?>> {
+  var rows = List<List<Int?>>()
+  Reader.open("grids", grid, skipped).each_row(window, (row, blank) => {
+    expect blank.size == if grid.blanks is none { 0 } else { row.size }
+    rows.push(List.filled_by(row.size, x => if blank.get(x) == true { none } else { some(row[x]) }))
+  })
+
   rows
+}
+
+fn as_cells(rows: [List<Int>]) -> List<List<Int?>> {
+  rows.map(row => row.map(value => some(value)))
 }
 
 fn any_span(size: Positive) -> Span {
@@ -32,14 +53,15 @@ fn any_span(size: Positive) -> Span {
   Span { start, end: start + 1 + Sim.below(size - start) }
 }
 
-fn check_every_depth(rows: [List<Int>], tile_side: Positive) {
+fn check_every_depth(values: [List<Int>], tile_side: Positive) {
+  rows = as_cells(values)
   grid = write(rows, tile_side)
   expect grid.bytes() == bytes_on_disk()
   expect rows_of(grid, 0, Window.whole(grid.shape)) == rows
   for level, layer in grid.layers {
     io.remove("grids/{layer_name(7, level)}")
     guesses = rows_of(grid, level + 1, Window.whole(grid.shape))
-    expect samples.largest_difference(guesses, rows) == layer.error_without
+    expect samples.largest_cell_difference(guesses, rows) == layer.error_without
   }
 }
 
@@ -80,10 +102,8 @@ test "one fill value, wherever it falls, is counted in the stated error" {
   check_every_depth(rows, 2)
 }
 
-fn check_any_window(rows: [List<Int>], tile_side: Positive) {
-  grid = write(rows, tile_side)
-  skipped = Sim.below(grid.layers.size + 1)
-  window = Window { rows: any_span(rows.size), columns: any_span(rows[0].size) }
+fn check_any_window(grid: Grid, skipped: Size) {
+  window = Window { rows: any_span(grid.shape.rows), columns: any_span(grid.shape.columns) }
   whole = rows_of(grid, skipped, Window.whole(grid.shape))
   expect rows_of(grid, skipped, window) == whole[window.rows.start..window.rows.end].map(
     row => copy row[window.columns.start..window.columns.end]
@@ -92,7 +112,8 @@ fn check_any_window(rows: [List<Int>], tile_side: Positive) {
 
 test "a window is that part of the whole" (height: Side, width: Side, tile_side: Side, seed: u16) {
   sample = each(samples.field(height, width, seed), samples.harsh_field(height, width, seed))
-  check_any_window(sample, tile_side)
+  grid = write(as_cells(sample), tile_side)
+  check_any_window(grid, Sim.below(grid.layers.size + 1))
 }
 
 test "a window doesn't read other tiles" {
@@ -132,33 +153,10 @@ test "a file that's cut short under an open reader is reported" {
 }
 
 test "a finished grid survives a power cut" {
-  rows = samples.field(5, 5, 1)
+  rows = as_cells(samples.field(5, 5, 1))
   grid = write(rows, 2)
   Disk.restart(each(0..10))
   expect rows_of(grid, 0, Window.whole(grid.shape)) == rows
-}
-
-// Each blank cell is given a value that would spoil its tile if it were used.
-fn write_cells(rows: [List<Int?>], tile_side: Positive, strip_cells: Positive) -> Grid {
-  turn = turn_here()
-  var writer = Writer.new(turn, 7, rows[0].size, tile_side, :nan)
-  writer.record.strip_cells = strip_cells
-  for y, row in rows {
-    junk = if y % 2 == 0 { Int.min_value() } else { Int.max_value() }
-    writer.add_row(row.map(cell => cell else junk), row.map(cell => cell is none))
-  }
-
-  writer.finish()
-}
-
-fn cells_of(grid: Grid, skipped: Size, window: Window) -> List<List<Int?>> {
-  var rows = List<List<Int?>>()
-  Reader.open("grids", grid, skipped).each_row(window, (row, blank) => {
-    expect blank.size == row.size
-    rows.push(List.filled_by(row.size, x => if blank[x] { none } else { some(row[x]) }))
-  })
-
-  rows
 }
 
 test "at each depth just the blank cells are blank, and the others have the stated error" (
@@ -168,44 +166,40 @@ test "at each depth just the blank cells are blank, and the others have the stat
   seed: u16,
 ) {
   rows = samples.field_with_blanks(height, width, seed)
-  grid = write_cells(rows, tile_side, 1 + Sim.below(height * width + 1))
+  grid = write(rows, tile_side, :nan, strip_cells: 1 + Sim.below(height * width + 1))
   expect grid.bytes() == bytes_on_disk()
   expect grid.blanks?.count == rows.sum(row => row.count(cell => cell is none))
   for skipped in 0..=grid.layers.size {
-    whole = cells_of(grid, skipped, Window.whole(grid.shape))
+    whole = rows_of(grid, skipped, Window.whole(grid.shape))
     expect samples.largest_cell_difference(whole, rows) == grid.error_skipping(skipped)
-
-    window = Window { rows: any_span(height), columns: any_span(width) }
-    expect cells_of(grid, skipped, window) == whole[window.rows.start..window.rows.end].map(
-      row => copy row[window.columns.start..window.columns.end]
-    )
+    check_any_window(grid, skipped)
   }
 }
 
 const holed: List<List<Int?>> = [[1, none, 3], [40, 5, 6], [none, none, 7]]
 
 test "a changed, missing or extra byte in the record of blank cells is reported, at any depth" {
-  grid = write_cells(holed, 2, 3 + 3 * each(0..3))
+  grid = write(holed, 2, :nan, strip_cells: 3 + 3 * each(0..3))
   for bad in damaged_versions(io.read("grids/7.blanks")) {
     Fs.files["grids/7.blanks"] = bad
     for skipped in 0..=grid.layers.size {
-      expect cells_of(grid, skipped, Window.whole(grid.shape)) fails :corrupt("7.blanks")
+      expect rows_of(grid, skipped, Window.whole(grid.shape)) fails :corrupt("7.blanks")
     }
   }
 }
 
 test "a window doesn't read the blank cells of other strips" {
-  grid = write_cells(holed, 2, 6)
+  grid = write(holed, 2, :nan, strip_cells: 6)
   edit file = Fs.files["grids/7.blanks"]
   file[0] ^= 1
   bottom = Window { rows: Span { start: 2, end: 3 }, columns: Span { start: 1, end: 3 } }
-  expect cells_of(grid, 0, bottom) == [[none, 7]]
+  expect rows_of(grid, 0, bottom) == [[none, 7]]
 }
 
 test "a finished grid's blank cells survive a power cut" {
-  grid = write_cells(holed, 2, 6)
+  grid = write(holed, 2, :nan, strip_cells: 6)
   Disk.restart(each(0..10))
-  expect cells_of(grid, 0, Window.whole(grid.shape)) == holed
+  expect rows_of(grid, 0, Window.whole(grid.shape)) == holed
 }
 
 test "a grid can't be read through the index of another that has the same values" {
