@@ -203,14 +203,18 @@ test "a change clears away an unfinished put, and nobody else's files" with scen
   })
 }
 
-const whole_state: List<Text> = ["db list", "db get wing a", "db get wing b"]
+const reads_of_both_grids: List<Text> = ["db list", "db get wing a", "db get wing b"]
 
 // It holds the new grid's random tag.
 const random_mark: List<Text> = ["db/put-2.latest"]
 
 test "whatever fails, a put and its drops happen together or not at all" with scenarios {
   with_full_store(
-    () => check_all_or_nothing("db put wing b in", reads: whole_state, ignored_files: random_mark)
+    () => check_all_or_nothing(
+      "db put wing b in",
+      reads: reads_of_both_grids,
+      ignored_files: random_mark,
+    )
   )
 }
 
@@ -302,7 +306,9 @@ test "two commands at once act as if one ran after the other" with scenarios {
   set_time_limit(120s)
   first = each(Concurrent.all)
   second = each(Concurrent.all)
-  with_full_store(() => check_concurrent(first.arguments, second.arguments, reads: whole_state))
+  with_full_store(
+    () => check_concurrent(first.arguments, second.arguments, reads: reads_of_both_grids)
+  )
 }
 
 test "shed frees what it's asked for, or nothing" with scenarios {
@@ -376,7 +382,7 @@ test "whatever fails, space is freed whole or not at all" with scenarios {
   command = each("db capacity 67", "db remove wing a")
   with_full_store(() => {
     _ = strata("study wing --accuracy 200")
-    check_all_or_nothing(command, reads: whole_state)
+    check_all_or_nothing(command, reads: reads_of_both_grids)
   })
 }
 
@@ -660,9 +666,9 @@ test "a put that leaves no room for the spare file is refused" with scenarios {
 // An earlier build wrote this store. Never write it again: if the format changes, add another.
 const earlier_store = embed "../test/stores/format-1/"
 
-fn with_earlier_store(scene: fn()) {
+fn with_embedded_store(files: [(Str, [u8])], scene: fn()) {
   with_tool(() => {
-    for (name, contents) in earlier_store { write_file("db/{name}", contents) }
+    write_files("db", files.map(((name, contents)) => (copy name, copy contents)))
     scene()
   })
 }
@@ -684,7 +690,7 @@ fn check_earlier_grids(slope_error: u64) {
 }
 
 test "a store that was written earlier still reads back" with scenarios {
-  with_earlier_store(() => {
+  with_embedded_store(earlier_store, () => {
     expect strata("list") == """
       2672 of 1000000 bytes used
       wing: requires ±10
@@ -702,7 +708,7 @@ test "a store that was written earlier still reads back" with scenarios {
 
 test "a store that was written earlier can be changed, and loses only what's dropped"
     with scenarios {
-  with_earlier_store(() => {
+  with_embedded_store(earlier_store, () => {
     kept = grid_files_of_store().filter(name => name != "1.layer1")
     _ = strata("study wing --accuracy 128")
     expect strata("shed 1").starts_with("dropped layer 1 of wing/slope: 506 bytes, ±8 -> ±128\n")
@@ -712,10 +718,15 @@ test "a store that was written earlier can be changed, and loses only what's dro
   })
 }
 
-// Returns every file of the store, with its contents.
-fn whole_store() -> List<(Text, List<u8>)> {
-  files_in("db").map(name => (copy name, file("db/{name}")))
+// Each file's path below some folder, and its contents.
+type Files = List<(Text, List<u8>)>
+
+fn write_files(folder: Str, files: Files) {
+  for (name, contents) in files { write_file("{folder}/{name}", contents) }
 }
+
+// Returns every file of the store, with its contents.
+fn store_contents() -> Files { files_in("db").map(name => (copy name, file("db/{name}"))) }
 
 fn older(first_unknown: Int) -> CommandResult {
   failure(
@@ -751,9 +762,9 @@ test "an older catalog stops every change, until the right one is back" with sce
     "study tail --accuracy 1",
   )
   with_older_catalog(newer, right => {
-    before = whole_store()
+    before = store_contents()
     expect run_command("db {command}") == older(2)
-    expect whole_store() == before
+    expect store_contents() == before
     expect run_command("db verify") == CommandResult { ..older(2), stdout: "wing/a: sound\n" }
 
     write_file("db/catalog", right)
@@ -763,8 +774,16 @@ test "an older catalog stops every change, until the right one is back" with sce
   })
 }
 
-// `restore` goes back this many catalogs, and `move_away` takes the files that are newer than it.
-type Mishap = put | killed_put | remove(Slot) | shed | restore(Slot) | move_away
+// How far to count back from the latest item of a history. It wraps around in a short one.
+type StepsBack = Int where 0 <= it < 4
+
+fn count_back<T>(history: [T], back: StepsBack) -> read T {
+  history[history.size - 1 - back % history.size]
+}
+
+// `remove` counts back through the grids, and `restore` through the catalogs. `move_away` takes the
+// files that are newer than the catalog.
+type Mishap = put | killed_put | remove(StepsBack) | shed | restore(StepsBack) | move_away
 type Mishaps = List<Mishap> where it.size <= 14
 
 // Starts a put that has written some of its files, and is waiting for more rows.
@@ -798,14 +817,14 @@ fn check_history(mishaps: [Mishap]) {
       verified = run_command("db verify")
       expect verified.stderr.contains("older") == not newer.is_empty()
 
-      before = whole_store()
+      before = store_contents()
       outcome = match mishap {
         :put => run_command("db put wing g{now} -", small_grid)
         :killed_put => kill_put()
-        :remove(back) => run_command("db remove wing {names[names.size - 1 - back % names.size]}")
+        :remove(back) => run_command("db remove wing {count_back(names, back)}")
         :shed => run_command("db shed 1")
         :restore(back) => {
-          (time, contents) = catalogs[catalogs.size - 1 - back % catalogs.size]
+          (time, contents) = count_back(catalogs, back)
           saved_at = time
           write_file("db/catalog", contents)
           continue
@@ -817,7 +836,7 @@ fn check_history(mishaps: [Mishap]) {
       }
 
       if not newer.is_empty() {
-        expect whole_store() == before
+        expect store_contents() == before
         expect outcome == CommandResult { exit_code: 4, stderr: verified.stderr }
         expect verified.exit_code == 4
         continue
@@ -873,10 +892,10 @@ test "files that no put has marked are kept, until they're moved away" with scen
   name = each("2.index", "2.layer0", "7.layer15", "18446744073709551615.index")
   with_full_store(() => {
     write_file("db/grids/{name}", "a newer grid\n")
-    before = whole_store()
+    before = store_contents()
     expect run_command("db remove wing a") == older(2)
     expect run_command("db verify") == CommandResult { ..older(2), stdout: "wing/a: sound\n" }
-    expect whole_store() == before
+    expect store_contents() == before
 
     remove_file("db/grids/{name}")
     _ = strata("verify")
@@ -910,9 +929,9 @@ test "a put that fails deletes nothing if the catalog went back while it ran" wi
     write_file("db/catalog", right)
     process = stalled_put("c")
     write_file("db/catalog", backup)
-    before = whole_store()
+    before = store_contents()
     process.type_text("oops\n")
-    expect process.wait_for_exit(1s) == 1 and whole_store() == before
+    expect process.wait_for_exit(1s) == 1 and store_contents() == before
   })
 }
 
@@ -988,10 +1007,10 @@ test "text that's cut off inside its last number is refused, and nothing is drop
   shape = each("", "--shape 2x2")
   with_full_store(() => {
     _ = strata("capacity 160")  // There's room for what was given, if layers are dropped.
-    before = whole_store()
+    before = store_contents()
     expect run_command("db put wing b - {shape}", "101325,101300\n101280,101")
       == failure(1, "row 2 has no line end (LF or CR LF), so the input may be cut off")
-    expect whole_store() == before
+    expect store_contents() == before
   })
 }
 
@@ -1158,10 +1177,12 @@ fn parse_cells(text: Str) -> List<List<Int?>> {
   text.lines().map(line => line.split(',').map(cell => cell.to_int()))
 }
 
+type DropCount = Int where 0 <= it < 4
+
 // The other fill is one of the values that are read back, or just beside one.
 test "after any drops and at any tolerance, the fill is in just the blank cells or get fails" (
   seed: u16,
-  drops: Slot,
+  drops: DropCount,
   tolerance: u64,
   pick: u8,
 ) with scenarios {
@@ -1223,7 +1244,7 @@ test "whatever fails, a grid with blank cells is stored or removed whole or not 
     write_file("in", gauge_grid)
     _ = strata("put wing a in --fill -9999")
     command = each("db put wing b in --fill -9999", "db remove wing a")
-    check_all_or_nothing(command, reads: whole_state, ignored_files: random_mark)
+    check_all_or_nothing(command, reads: reads_of_both_grids, ignored_files: random_mark)
   })
 }
 
@@ -1232,7 +1253,7 @@ test "a reader of blank cells isn't misled by a change beside it" with scenarios
   with_store(() => {
     write_file("in", gauge_grid)
     _ = strata("put wing a in --fill -9999")
-    check_concurrent("db get wing a", change, reads: whole_state)
+    check_concurrent("db get wing a", change, reads: reads_of_both_grids)
   })
 }
 
@@ -1254,7 +1275,7 @@ test "a record of blank cells is cleared with a put that's refused, and safe fro
 }
 
 test "a store that was written earlier takes a grid with blank cells" with scenarios {
-  with_earlier_store(() => {
+  with_embedded_store(earlier_store, () => {
     _ = strata("put wing gauge - --fill -9999", gauge_grid)
     expect strata("get wing gauge") == gauge_grid
     _ = strata("verify")
@@ -1270,8 +1291,7 @@ test "blank cells that were stored earlier still read back" with scenarios {
     if (x - 25).pow(2) + (y - 30).pow(2) < 400 { none } else { some(-20000 + 37 * x - 11 * y) }
   }))
 
-  with_tool(() => {
-    for (name, contents) in earlier_store_with_blanks { write_file("db/{name}", contents) }
+  with_embedded_store(earlier_store_with_blanks, () => {
     expect strata("list") == """
       2421 of 1000000 bytes used
       wing: requires ±10
@@ -1353,9 +1373,9 @@ test "a move that's refused changes nothing" with scenarios {
     _ = strata("study tail --accuracy 7")
     for grid in ["wing a", "wing b", "tail a"] { _ = strata("put {grid} -", small_grid) }
     _ = strata("shed 1")
-    before = whole_store()
+    before = store_contents()
     expect run_command("db move {case.arguments}") == failure(1, case.message)
-    expect whole_store() == before
+    expect store_contents() == before
   })
 }
 
@@ -1383,7 +1403,7 @@ fn readings(grid: Str, tolerance: u64) -> List<CommandResult> {
 
 test "after any drops, a move changes no grid's readings, and no file but the catalog" (
   seed: u16,
-  drops: Slot,
+  drops: DropCount,
   tolerance: u64,
   is_rename: Bool,
 ) with scenarios {
@@ -1398,12 +1418,12 @@ test "after any drops, a move changes no grid's readings, and no file but the ca
     _ = strata("put tail a -", small_grid)
     _ = strata("capacity {bytes_on_disk()}")
     before = readings("wing a", tolerance)
-    files = whole_store().filter(((name, _)) => name != "catalog")
+    files = store_contents().filter(((name, _)) => name != "catalog")
 
     _ = strata("move wing a {new_study} --as b")
     expect readings("{new_study} b", tolerance) == before
     expect run_command("db get tail a") == reading(small_grid, "3 of 3 layers: exact")
-    expect whole_store().filter(((name, _)) => name != "catalog") == files
+    expect store_contents().filter(((name, _)) => name != "catalog") == files
     expect strata("list").starts_with("{bytes_on_disk()} of {bytes_on_disk()} bytes used\n")
   })
 }
@@ -1419,12 +1439,12 @@ test "a move needs neither the grid's files nor room on the disk" with scenarios
   })
 }
 
-const both_studies: List<Text> = ["db list", "db get wing a", "db get tail a", "db verify"]
+const reads_of_both_studies: List<Text> = ["db list", "db get wing a", "db get tail a", "db verify"]
 
 test "whatever fails, a grid is in just one of its two places" with scenarios {
   with_full_store(() => {
     _ = strata("study tail --accuracy 0")
-    check_all_or_nothing("db move wing a tail", reads: both_studies)
+    check_all_or_nothing("db move wing a tail", reads: reads_of_both_studies)
   })
 }
 
@@ -1444,7 +1464,7 @@ test "a move and another command at once act as if one ran after the other" with
   with_full_store(() => {
     _ = strata("capacity 1M")
     _ = strata("study tail --accuracy 0")
-    check_concurrent(first, second, reads: both_studies)
+    check_concurrent(first, second, reads: reads_of_both_studies)
   })
 }
 
@@ -1459,7 +1479,7 @@ test "a catalog from before a move puts the grid back, with its files" with scen
 }
 
 test "a grid that was stored earlier can be moved" with scenarios {
-  with_earlier_store(() => {
+  with_embedded_store(earlier_store, () => {
     expect run_command("db move wing slope höhe")
       == failure(1, "grid slope of study wing has lost layers, and is off by up to 8")
     expect strata("move höhe flat wing --as 'flach/groß 1'")
@@ -1480,16 +1500,16 @@ test "verify doesn't overlook a damaged grid that's moved while it runs" with sc
   })
 }
 
-// Empties the store's folder, and fills it with the files that `whole_store` returned.
-fn restore(backup: [(Text, List<u8>)]) {
+// Empties the store's folder, and fills it with the files that `store_contents` returned.
+fn restore(backup: Files) {
   for name in files_in("db") { remove_file("db/{name}") }
-  for (name, contents) in backup { write_file("db/{name}", contents) }
+  write_files("db", backup)
 }
 
 // Runs a command once for each change that it makes to the disk, with that one failing. Each run
 // starts from the store as it is now.
 fn with_each_failure(command: Str, check: fn(CommandResult)) {
-  backup = whole_store()
+  backup = store_contents()
   var passed = 0
   loop {
     restore(backup)
@@ -1532,7 +1552,7 @@ test "whatever fails, a command prints its report just if its change is made" wi
     "remove wing a",
   )
   with_full_store(() => {
-    (backup, before) = (whole_store(), strata("list"))
+    (backup, before) = (store_contents(), strata("list"))
     report = strata(command)
     restore(backup)
     with_each_failure(command, result => {
@@ -1606,20 +1626,43 @@ fn changed_input() -> CommandResult {
 
 test "a file that's rewritten during a put isn't stored" with scenarios {
   with_store(() => {
-    before = whole_store()
+    before = store_contents()
     write_file("in", solver_step(100_000))
     scenarios.set_disk_fault(:slow(100ms))
     process = scenarios.start_command("db put wing a in")
     scenarios.wait(50ms)
     write_file("in", solver_step(200_000))
     expect result_of(process) == changed_input()
-    expect whole_store() == before
+    expect store_contents() == before
   })
 }
 
 fn result_of(process: scenarios.HostProcess) -> CommandResult {
   exit_code = process.wait_for_exit(1h) else panic("the command ends")
   CommandResult { exit_code, stdout: process.stdout(), stderr: process.stderr() }
+}
+
+// Runs a command once for each of its file operations, and has `interfere` act just before that
+// one. Returns the number of those runs.
+fn interfere_at_each_operation(
+  command: Str,
+  set_up: fn(),
+  interfere: concurrent fn(),
+  check: fn(CommandResult),
+) -> Int {
+  var runs = 0
+  loop {
+    set_up()
+    (result, some(_)) = sim.pause_at_file_operation(
+      runs + 1,
+      1m,
+      () => run_command("db {command}"),
+      _ => interfere(),
+    ) else return runs
+
+    check(result)
+    runs += 1
+  }
 }
 
 test "whenever and however its file is rewritten, a put stores one whole version or nothing"
@@ -1633,28 +1676,25 @@ test "whenever and however its file is rewritten, a put stores one whole version
     solver_step(3_000_000_000),
   )
   with_store(() => {
-    before = whole_store()
-    var outcomes = List<Text>(), operation = 1
-    loop {
-      restore(before)
-      write_file("in", first)
-      scenarios.wait(1s)
-      (result, some(_)) = sim.pause_at_file_operation(
-        operation,
-        1m,
-        () => run_command("db put wing a in"),
-        _ => write_file("in", second),
-      ) else break
-
-      if result.exit_code == 0 {
-        outcomes.push(strata("get wing a"))
-      } else {
-        expect result == changed_input() and whole_store() == before
-        outcomes.push("changed")
-      }
-
-      operation += 1
-    }
+    before = store_contents()
+    var outcomes = List<Text>()
+    _ = interfere_at_each_operation(
+      "put wing a in",
+      set_up: () => {
+        restore(before)
+        write_file("in", first)
+        scenarios.wait(1s)
+      },
+      interfere: () => write_file("in", second),
+      check: result => {
+        if result.exit_code == 0 {
+          outcomes.push(strata("get wing a"))
+        } else {
+          expect result == changed_input() and store_contents() == before
+          outcomes.push("changed")
+        }
+      },
+    )
 
     outcomes.dedup()
     expect outcomes.map(outcome => [second, "changed", first].find(outcome)) == [0, 1, 2]
@@ -1678,21 +1718,25 @@ test "a waiting put spares the store that takes its store's place" with scenario
     _ = strata("init --capacity 1M")
     _ = strata("study wing --accuracy 0")
     _ = strata("put wing c -", deep_grid)
-    before = whole_store()
+    before = store_contents()
 
     put.type_text(small_grid)
     put.close_input()
     result = result_of(put)
     expect run_command("db get wing c") == reading(deep_grid, "5 of 5 layers: exact")
-    expect result == replaced() and whole_store() == before
+    expect result == replaced() and store_contents() == before
   })
 }
 
 // How the store in the folder `new` takes the place of the one in `old`, which `db` links to.
-type Swap = switch_link | rename | delete_and_rename
+// `old_store` is where that one is afterward, if it's anywhere.
+table Swap          | old_store: Str? {
+  switch_link       | "old"
+  rename            | "aside"
+  delete_and_rename | none
+}
 
-// Returns where the old store is afterward, if it's anywhere.
-fn swap_stores(how: Swap) -> Str? {
+fn swap_stores(how: Swap) {
   on_disk(() => match how {
     :switch_link => {
       io.remove("db", durable: false)
@@ -1704,18 +1748,12 @@ fn swap_stores(how: Swap) -> Str? {
       io.rename("new", "old", durable: false)
     }
   })
-
-  match how {
-    :switch_link => "old"
-    :rename => "aside"
-    :delete_and_rename => none
-  }
 }
 
-fn set_up_swap(old_store: [(Text, List<u8>)], new_store: [(Text, List<u8>)]) {
+fn set_up_swap(old_store: Files, new_store: Files) {
   on_disk(() => for name in ["db", "old", "new", "aside"] { io.remove_tree("./{name}") })
-  for (name, contents) in old_store { write_file("old/{name}", contents) }
-  for (name, contents) in new_store { write_file("new/{name}", contents) }
+  write_files("old", old_store)
+  write_files("new", new_store)
   on_disk(() => file_details.make_symlink("old", "db"))
 }
 
@@ -1729,10 +1767,10 @@ fn working_state(folder: Str) -> Text? {
 }
 
 // A store's files, and its listing before and after a command.
-data Trial { files: List<(Text, List<u8>)>, before: Text, after: Text }
+data Trial { files: Files, before: Text, after: Text }
 
 fn trial_of(command: Str) -> Trial {
-  (files, before) = (whole_store(), strata("list"))
+  (files, before) = (store_contents(), strata("list"))
   _ = strata(command)
   Trial { files, before, after: strata("list") }
 }
@@ -1756,28 +1794,22 @@ test "whenever the store is replaced, a change is made whole in one store or in 
   with_full_store(() => {
     first = trial_of(command)
     second = if is_backup { first } else { trial_of_second_store(command) }
-    var operation = 1
-    loop {
-      set_up_swap(first.files, second.files)
-      (result, some(aside)) = sim.pause_at_file_operation(
-        operation,
-        1m,
-        () => run_command("db {command}"),
-        _ => swap_stores(how),
-      ) else break
+    runs = interfere_at_each_operation(
+      command,
+      set_up: () => set_up_swap(first.files, second.files),
+      interfere: () => swap_stores(how),
+      check: result => {
+        in_new = working_state("db")
+        is_in_old = result != replaced() and in_new != second.after
+        if result.exit_code != 0 { expect result == replaced() }
+        expect in_new == second.before or (in_new == second.after and result.exit_code == 0)
+        if how.old_store is some(folder) {
+          expect working_state(folder) == if is_in_old { first.after } else { first.before }
+        }
+      },
+    )
 
-      in_new = working_state("db")
-      is_in_old = result != replaced() and in_new != second.after
-      if result.exit_code != 0 { expect result == replaced() }
-      expect in_new == second.before or (in_new == second.after and result.exit_code == 0)
-      if aside is some(folder) {
-        expect working_state(folder) == if is_in_old { first.after } else { first.before }
-      }
-
-      operation += 1
-    }
-
-    expect operation > 10
+    expect runs >= 10
   })
 }
 
@@ -1803,7 +1835,7 @@ test "a catalog deletes nothing of a grid that got its number after the folder w
     write_file("in", small_grid)
     _ = strata("study exact --accuracy 0")
     _ = strata("capacity 140")
-    monday = whole_store()
+    monday = store_contents()
     _ = strata("put wing b in")
     if has_shed { _ = strata("shed 1") }
     tuesday = file("db/catalog")
@@ -1812,9 +1844,9 @@ test "a catalog deletes nothing of a grid that got its number after the folder w
     right = file("db/catalog")
 
     write_file("db/catalog", tuesday)
-    before = whole_store()
+    before = store_contents()
     expect run_command("db {command}") == mismatch(1)
-    expect whole_store() == before
+    expect store_contents() == before
     expect run_command("db verify")
       == CommandResult { ..mismatch(1), stdout: "wing/b: the file 1.index is damaged\n" }
     expect strata("list").contains("  b: 2x3")
@@ -1832,11 +1864,11 @@ test "files with a removed grid's number are kept unless they're its own" with s
       == "stored wing/c: 2x3, 5 of 5 layers, 105 bytes, exact\n"
     _ = strata("remove wing a")
     for name in ["1.index", "1.layer0"] { write_file("db/grids/{name}", "another grid\n") }
-    before = whole_store()
+    before = store_contents()
     expect run_command("db remove wing nosuch") == mismatch(1)
     expect run_command("db verify") == CommandResult { ..mismatch(1), stdout: "wing/c: sound\n" }
     expect run_command("db get wing c") == reading(deep_grid, "5 of 5 layers: exact")
-    expect whole_store() == before
+    expect store_contents() == before
 
     for name in ["1.index", "1.layer0"] { remove_file("db/grids/{name}") }
     _ = strata("verify")
@@ -1844,15 +1876,21 @@ test "files with a removed grid's number are kept unless they're its own" with s
   })
 }
 
-// Each restore goes back this many backups. `swap_files` takes a number's files from one.
+// A grid's text and its options. Two are the same, so that grids often have the same values.
+const inputs = [(small_grid, ""), (small_grid, ""), (deep_grid, ""), (gauge_grid, "--fill -9999")]
+
+type InputIndex = Int where 0 <= it < 4
+type ListedIndex = Int where 0 <= it < 4  // If fewer grids are listed, it stands for a missing one.
+
+// Each restore counts back through the backups. `swap_files` takes a number's files from one.
 type Restore =
-  | put(Slot)
+  | put(InputIndex)
   | killed_put
   | shed
-  | remove(Slot)
-  | folder(Slot)
-  | catalog(Slot)
-  | swap_files(Slot, is_second: Bool)
+  | remove(ListedIndex)
+  | folder(StepsBack)
+  | catalog(StepsBack)
+  | swap_files(StepsBack, is_second: Bool)
 
 type Restores = List<Restore> where it.size <= 14
 
@@ -1860,7 +1898,7 @@ fn number_of(file_name: Str) -> Text { copy file_name.trim_prefix("grids/").cut(
 
 // A store's files, and the truth about them. Each grid has a name that no other ever gets.
 data Backup {
-  files: List<(Text, List<u8>)>,
+  files: Files,
   owners: Map<Text, Text> = Map(),  // whose each file is, unless it's a killed put's
   meant: Map<Text, Text> = Map(),   // the grid that the catalog means by each number
   listed: List<Text> = [],
@@ -1885,12 +1923,12 @@ fn Backup.swap_files(edit self, number: Str, from: Backup) {
 // Runs the command for a step, if it has one, and checks what became of the stored grids' files.
 fn Backup.run(edit self, step: Restore, new_name: Str) {
   restore(@files)
-  chosen = if step is :remove(slot) { copy (@listed.get(slot) else "nosuch") } else { copy "" }
+  chosen = if step is :remove(index) { copy (@listed.get(index) else "nosuch") } else { copy "" }
   outcome = match step {
-    :put(slot) => run_command(
-      "db put wing {new_name} - {if slot == 3 { "--fill -9999" } else { "" }}",
-      [small_grid, small_grid, deep_grid, gauge_grid][slot],
-    )
+    :put(index) => {
+      (text, options) = inputs[index]
+      run_command("db put wing {new_name} - {options}", text)
+    }
     :killed_put => kill_put()
     :shed => run_command("db shed 1")
     :remove(_) => run_command("db remove wing {chosen}")
@@ -1909,7 +1947,7 @@ fn Backup.run(edit self, step: Restore, new_name: Str) {
     expect run_command("db verify").stderr.contains("the catalog")
   }
 
-  @files = whole_store()
+  @files = store_contents()
   @owners.retain((name, _) => read_file_bytes("db/{name}") is not none)
   if outcome.exit_code != 0 { return }
   @listed.retain(name => name != chosen)
@@ -1926,13 +1964,13 @@ fn Backup.run(edit self, step: Restore, new_name: Str) {
 
 fn check_restores(steps: [Restore]) {
   with_store(() => {
-    var now = Backup { files: whole_store() }, backups = [copy now].list()
+    var now = Backup { files: store_contents() }, backups = [copy now].list()
 
     // Every history begins with two grids that have had the same number.
     start: List<Restore> = [:put(0), :folder(1), :put(1)]
     for n, step in start + steps {
       if step is :folder(back) | :catalog(back) | :swap_files(back, _) {
-        from = backups[backups.size - 1 - back % backups.size]
+        from = count_back(backups, back)
         match step {
           :folder(_) => now = from
           :swap_files(_, is_second) => now.swap_files(if is_second { "2" } else { "1" }, from)
@@ -1972,13 +2010,13 @@ test "a killed put's mark covers its own files, and no other grid's with that nu
 
 test "a put's index is cleared even if a power cut has only zeroed its last bytes" with scenarios {
   with_store(() => {
-    before = whole_store()
+    before = store_contents()
     _ = strata("put wing a -", small_grid)
     index = file("db/grids/1.index")
-    for (name, contents) in before { write_file("db/{name}", contents) }
+    write_files("db", before)
     write_file("db/put-1.unfinished", "")
     write_file("db/grids/1.index", index[..index.size - 2] + [0, 0])
-    expect working_state("db") is not none and whole_store() == before
+    expect working_state("db") is not none and store_contents() == before
   })
 }
 
@@ -1986,12 +2024,12 @@ test "a backup from the middle of a put, copied over the store, doesn't delete t
     with scenarios {
   with_store(() => {
     put = stalled_put("a")
-    backup = whole_store()
+    backup = store_contents()
     put.close_input()
     expect result_of(put).exit_code == 0
-    for (name, contents) in backup { write_file("db/{name}", contents) }
-    before = whole_store()
-    expect run_command("db remove wing nosuch") == older(1) and whole_store() == before
+    write_files("db", backup)
+    before = store_contents()
+    expect run_command("db remove wing nosuch") == older(1) and store_contents() == before
   })
 }
 
@@ -2006,8 +2044,8 @@ test "a file that's damaged anywhere is kept until I delete it, and stops no oth
       var bad = copy good
       if at < good.size { bad[at] ^= 1 } else { bad.push(0) }
       write_file("db/grids/{name}", bad)
-      before = whole_store()
-      expect run_command("db remove wing a") == mismatch(1) and whole_store() == before
+      before = store_contents()
+      expect run_command("db remove wing a") == mismatch(1) and store_contents() == before
     }
 
     _ = strata("move wing a wing --as damaged")
@@ -2025,8 +2063,8 @@ test "a damaged layer that's next to be dropped stops a put that needs the room,
     with scenarios {
   with_full_store(() => {
     write_file("db/grids/1.layer0", "bad")
-    before = whole_store()
-    expect run_command("db put wing b in") == mismatch(1) and whole_store() == before
+    before = store_contents()
+    expect run_command("db put wing b in") == mismatch(1) and store_contents() == before
     remove_file("db/grids/1.layer0")
     _ = strata("put wing b in")
     expect strata("verify") == "wing/a: sound\nwing/b: sound\n"
@@ -2036,9 +2074,9 @@ test "a damaged layer that's next to be dropped stops a put that needs the room,
 test "a grid's layers are kept if its index is lost" with scenarios {
   with_full_store(() => {
     remove_file("db/grids/1.index")
-    before = whole_store()
+    before = store_contents()
     expect run_command("db {each("shed 1", "remove wing a")}") == mismatch(1)
-    expect whole_store() == before
+    expect store_contents() == before
   })
 }
 
@@ -2071,7 +2109,7 @@ test "a waiting put leaves files that are restored inside its folder as they are
   has_begun = each(false, true)
   with_store(() => {
     _ = strata("put wing c -", deep_grid)
-    backup = whole_store()
+    backup = store_contents()
     if each(false, true) { _ = strata("remove wing c") }
     is_same_catalog = backup.has(("catalog", file("db/catalog")))
     put = scenarios.start_command("db put wing a - --tile 2")
@@ -2084,7 +2122,7 @@ test "a waiting put leaves files that are restored inside its folder as they are
     if is_same_catalog and not has_begun {
       expect result_of(put).exit_code == 0 and strata("get wing a") == deep_grid
     } else {
-      expect result_of(put) == replaced() and whole_store() == backup
+      expect result_of(put) == replaced() and store_contents() == backup
     }
 
     expect working_state("db") is not none and strata("get wing c") == deep_grid
@@ -2093,13 +2131,13 @@ test "a waiting put leaves files that are restored inside its folder as they are
 
 test "a waiting put spares files that are moved back with their catalog" with scenarios {
   with_store(() => {
-    empty = whole_store()
+    empty = store_contents()
     _ = strata("put wing c -", "0,255\n")
-    moved = whole_store().filter(((name, _)) => name == "catalog" or name.starts_with("grids/"))
+    moved = store_contents().filter(((name, _)) => name == "catalog" or name.starts_with("grids/"))
 
     // Without this mark, the put takes their number.
     restore(
-      empty + whole_store().filter(((name, _)) => name == "put-1.latest" and each(true, false))
+      empty + store_contents().filter(((name, _)) => name == "put-1.latest" and each(true, false))
     )
     put = stalled_put("a")
     for (name, contents) in moved {
@@ -2118,11 +2156,11 @@ test "a waiting put spares files that are moved back with their catalog" with sc
 test "a put isn't stored if its own files go back to an earlier moment" with scenarios {
   with_store(() => {
     put = stalled_put("a")
-    backup = whole_store()
+    backup = store_contents()
     put.type_text(small_grid)
     scenarios.wait(1s)
     if each(false, true) { restore([]) }
-    for (name, contents) in backup { write_file("db/{name}", contents) }
+    write_files("db", backup)
     put.type_text(small_grid)
     put.close_input()
     expect result_of(put) == replaced()
@@ -2132,7 +2170,7 @@ test "a put isn't stored if its own files go back to an earlier moment" with sce
 
 test "a put doesn't apply a new catalog to grids that have been moved aside" with scenarios {
   with_full_store(() => {
-    before = whole_store()
+    before = store_contents()
     _ = strata("remove wing a")
     later = file("db/catalog")
     restore(before)
@@ -2157,26 +2195,22 @@ test "whenever another store's files fill the folder, it's unharmed but for the 
   set_time_limit(120s)
   (command, instants) = each(("put wing b in", 2), ("shed 1", 1 + 2), ("remove wing a", 4 + 2))
   with_full_store(() => {
-    first = whole_store()
+    first = store_contents()
     second = trial_of_second_store(command)
-    var operation = 1, uncovered = 0
-    loop {
-      restore(first)
-      (result, some(_)) = sim.pause_at_file_operation(
-        operation,
-        1m,
-        () => run_command("db {command}"),
-        _ => restore(second.files),
-      ) else break
+    var uncovered = 0
+    _ = interfere_at_each_operation(
+      command,
+      set_up: () => restore(first),
+      interfere: () => restore(second.files),
+      check: result => {
+        if result.exit_code != 0 and not result.stderr.contains("the change was made") {
+          expect result == replaced()
+        }
 
-      if result.exit_code != 0 and not result.stderr.contains("the change was made") {
-        expect result == replaced()
-      }
-
-      state = working_state("db")
-      if state != second.before and state != second.after { uncovered += 1 }
-      operation += 1
-    }
+        state = working_state("db")
+        if state != second.before and state != second.after { uncovered += 1 }
+      },
+    )
 
     expect uncovered == instants
   })
@@ -2188,8 +2222,7 @@ const earlier_store_with_tags = embed "../test/stores/format-3/"
 
 test "a tagged grid that was stored earlier reads back, and a removed one is cleared"
     with scenarios {
-  with_tool(() => {
-    for (name, contents) in earlier_store_with_tags { write_file("db/{name}", contents) }
+  with_embedded_store(earlier_store_with_tags, () => {
     expect strata("get wing a") == small_grid and grid_files_of_store().has("2.index")
     _ = strata("verify")
     _ = strata("shed 1")
