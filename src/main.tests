@@ -1,36 +1,18 @@
 // These tests run the real main on a simulated machine, with its store in the folder db.
 import file_details
+import sim
+import unix
 import server/scenarios {
   CommandResult, check_all_or_nothing, check_concurrent, read_file, read_file_bytes, remove_file,
   run_command, write_file,
 }
-import sim
-import system
-import unix
 import ./samples
-
-fn with_tool(scene: fn()) { scenarios.run(main, autostart: false, scene) }
-
-// Runs a command that has to succeed, and returns what it prints.
-fn strata(arguments: Str, input: [u8] = []) -> Text {
-  result = run_command("db {arguments}", input)
-  expect result == CommandResult { ..result, exit_code: 0 }
-  result.stdout
-}
-
-fn failure(exit_code: Int, message: Str) -> CommandResult {
-  CommandResult { exit_code, stderr: "strata: {message}\n" }
-}
-
-fn file(path: Str) -> List<u8> { read_file_bytes(path) else panic("the file exists") }
-
-// Starts with a store whose study wing requires ±10.
-fn with_store(scene: fn()) {
-  with_tool(() => {
-    _ = strata("init --capacity 1M")
-    _ = strata("study wing --accuracy 10")
-    scene()
-  })
+import ./end_to_end/harness {
+  DropCount, Files, StepsBack, bytes_on_disk, cells_text, count_back, deep_grid, failure, file,
+  files_in, fill_disk, gauge_grid, grid_files_of_store, interfere_at_each_operation, kill_put,
+  mismatch, number_of, parse_cells, parse_rows, reading, reads_of_both_grids, reads_of_both_studies,
+  restore, result_of, small_grid, stalled_put, store_contents, strata, with_full_store, with_store,
+  with_tool, working_state, write_files,
 }
 
 test "a store keeps its studies" with scenarios {
@@ -88,22 +70,6 @@ test "two studies that are added at once are both kept" with scenarios {
   })
 }
 
-// Its offsets have three digits, and it's off by 8, 128 and 2000 without one, two and three layers.
-const small_grid = "100000,100015,100255\n104000,101234,100077\n"
-
-// Returns the path of each file that's anywhere below the folder.
-fn files_in(folder: Str) -> List<Text> {
-  var names = List<Text>()
-  scenarios.main_host().edit_disk((edit disk) => {
-    names =
-      disk.files.keys().filter_map(path => path.strip_prefix("{folder}/").map(name => copy name))
-  })
-
-  names.sorted()
-}
-
-fn grid_files_of_store() -> List<Text> { files_in("db/grids") }
-
 test "put writes a file for each layer" with scenarios {
   with_store(() => {
     expect strata("put wing a -", small_grid)
@@ -111,17 +77,6 @@ test "put writes a file for each layer" with scenarios {
     expect grid_files_of_store() == ["1.index", "1.layer0", "1.layer1", "1.layer2"]
     expect grid_files_of_store().sum(name => file("db/grids/{name}").size) == 73
     expect strata("list").ends_with("\n  a: 2x3, 3 of 3 layers, 73 bytes, exact\n")
-  })
-}
-
-// A full store, whose one grid may lose just its finest layer.
-fn with_full_store(scene: fn()) {
-  with_tool(() => {
-    _ = strata("init --capacity 140")
-    _ = strata("study wing --accuracy 10")
-    _ = strata("put wing a -", small_grid)
-    write_file("in", small_grid)
-    scene()
   })
 }
 
@@ -203,8 +158,6 @@ test "a change clears away an unfinished put, and nobody else's files" with scen
   })
 }
 
-const reads_of_both_grids: List<Text> = ["db list", "db get wing a", "db get wing b"]
-
 // It holds the new grid's random tag.
 const random_mark: List<Text> = ["db/put-2.latest"]
 
@@ -216,10 +169,6 @@ test "whatever fails, a put and its drops happen together or not at all" with sc
       ignored_files: random_mark,
     )
   )
-}
-
-fn reading(stdout: Str, precision: Str) -> CommandResult {
-  CommandResult { stdout, stderr: "read {precision}\n" }
 }
 
 test "get uses only the layers that its tolerance needs" with scenarios {
@@ -399,14 +348,6 @@ type Step =
 type Steps = List<Step> where it.size <= 12
 
 fn place(slot: Int) -> Text { "s{slot % 2} g{slot}" }
-
-fn parse_rows(text: Str) -> List<List<Int>> {
-  text.lines().map(line => line.split(',').map(cell => cell.to_int() else panic("it's a number")))
-}
-
-fn bytes_on_disk() -> Int {
-  grid_files_of_store().sum(name => file("db/grids/{name}").size)
-}
 
 // Returns the size of the last layer that each grid is reported to have lost.
 fn last_losses(report: Str) -> Map<Text, Int> {
@@ -602,10 +543,6 @@ test "a value that doesn't fit the format is refused, and no file is left" with 
   })
 }
 
-fn fill_disk() {
-  scenarios.main_host().edit_disk((edit disk) => disk.free_bytes = 0)
-}
-
 test "a full disk refuses a put, but space can still be freed" with scenarios {
   with_full_store(() => {
     before = strata("list")
@@ -718,16 +655,6 @@ test "a store that was written earlier can be changed, and loses only what's dro
   })
 }
 
-// Each file's path below some folder, and its contents.
-type Files = List<(Text, List<u8>)>
-
-fn write_files(folder: Str, files: Files) {
-  for (name, contents) in files { write_file("{folder}/{name}", contents) }
-}
-
-// Returns every file of the store, with its contents.
-fn store_contents() -> Files { files_in("db").map(name => (copy name, file("db/{name}"))) }
-
 fn older(first_unknown: Int) -> CommandResult {
   failure(
     4,
@@ -774,36 +701,10 @@ test "an older catalog stops every change, until the right one is back" with sce
   })
 }
 
-// How far to count back from the latest item of a history. It wraps around in a short one.
-type StepsBack = Int where 0 <= it < 4
-
-fn count_back<T>(history: [T], back: StepsBack) -> read T {
-  history[history.size - 1 - back % history.size]
-}
-
 // `remove` counts back through the grids, and `restore` through the catalogs. `move_away` takes the
 // files that are newer than the catalog.
 type Mishap = put | killed_put | remove(StepsBack) | shed | restore(StepsBack) | move_away
 type Mishaps = List<Mishap> where it.size <= 14
-
-// Starts a put that has written some of its files, and is waiting for more rows.
-fn stalled_put(name: Str) -> scenarios.HostProcess {
-  process = scenarios.start_command("db put wing {name} - --tile 2")
-  process.type_text(small_grid)
-  scenarios.wait(1s)
-  process
-}
-
-fn kill_put() -> CommandResult {
-  process = stalled_put("killed")
-  if process.exit_code() is some(exit_code) {
-    return CommandResult { exit_code, stderr: process.stderr() }
-  }
-
-  process.signal(:kill)
-  _ = process.wait_for_exit(1s)
-  CommandResult {}
-}
 
 // This knows nothing of the grids' numbers. It remembers when each file and each catalog was made.
 fn check_history(mishaps: [Mishap]) {
@@ -1024,9 +925,6 @@ test "an empty cell between tabs is refused, and a tab at a row's end isn't" wit
   })
 }
 
-// Two of its cells are blank, and with one layer two of the others read back as -9999.
-const gauge_grid = "-9999,-10127,-9872\n-6127,-9999,-8893\n"
-
 test "the reports count a grid's blank cells, and account for all of its bytes" with scenarios {
   with_store(() => {
     summary = "2x3, 3 of 3 layers, 117 bytes, exact, 2 blank as -9999"
@@ -1167,17 +1065,6 @@ test "only the fill has to fit the format in a blank cell, whatever its neighbor
     expect file("out") == [0xff, 0xff]
   })
 }
-
-fn cells_text(rows: [List<Int?>], fill: Str) -> Text {
-  lines = rows.map(row => row.map(cell => cell.map(value => "{value}") else copy fill).join(","))
-  lines.join("\n") + "\n"
-}
-
-fn parse_cells(text: Str) -> List<List<Int?>> {
-  text.lines().map(line => line.split(',').map(cell => cell.to_int()))
-}
-
-type DropCount = Int where 0 <= it < 4
 
 // The other fill is one of the values that are read back, or just beside one.
 test "after any drops and at any tolerance, the fill is in just the blank cells or get fails" (
@@ -1439,8 +1326,6 @@ test "a move needs neither the grid's files nor room on the disk" with scenarios
   })
 }
 
-const reads_of_both_studies: List<Text> = ["db list", "db get wing a", "db get tail a", "db verify"]
-
 test "whatever fails, a grid is in just one of its two places" with scenarios {
   with_full_store(() => {
     _ = strata("study tail --accuracy 0")
@@ -1498,12 +1383,6 @@ test "verify doesn't overlook a damaged grid that's moved while it runs" with sc
     write_file("db/grids/2.layer1", "bad")
     check_concurrent("db verify", "db move wing {moved} wing --as c", reads: ["db list"])
   })
-}
-
-// Empties the store's folder, and fills it with the files that `store_contents` returned.
-fn restore(backup: Files) {
-  for name in files_in("db") { remove_file("db/{name}") }
-  write_files("db", backup)
 }
 
 // Runs a command once for each change that it makes to the disk, with that one failing. Each run
@@ -1637,34 +1516,6 @@ test "a file that's rewritten during a put isn't stored" with scenarios {
   })
 }
 
-fn result_of(process: scenarios.HostProcess) -> CommandResult {
-  exit_code = process.wait_for_exit(1h) else panic("the command ends")
-  CommandResult { exit_code, stdout: process.stdout(), stderr: process.stderr() }
-}
-
-// Runs a command once for each of its file operations, and has `interfere` act just before that
-// one. Returns the number of those runs.
-fn interfere_at_each_operation(
-  command: Str,
-  set_up: fn(),
-  interfere: concurrent fn(),
-  check: fn(CommandResult),
-) -> Int {
-  var runs = 0
-  loop {
-    set_up()
-    (result, some(_)) = sim.pause_at_file_operation(
-      runs + 1,
-      1m,
-      () => run_command("db {command}"),
-      _ => interfere(),
-    ) else return runs
-
-    check(result)
-    runs += 1
-  }
-}
-
 test "whenever and however its file is rewritten, a put stores one whole version or nothing"
     with scenarios {
   set_time_limit(120s)
@@ -1700,9 +1551,6 @@ test "whenever and however its file is rewritten, a put stores one whole version
     expect outcomes.map(outcome => [second, "changed", first].find(outcome)) == [0, 1, 2]
   })
 }
-
-// It has five layers, where `small_grid` has three.
-const deep_grid = "1,70000,3\n4,5,999999\n"
 
 fn on_disk(work: fn()) { scenarios.main_host().run_function(work) }
 
@@ -1757,15 +1605,6 @@ fn set_up_swap(old_store: Files, new_store: Files) {
   on_disk(() => file_details.make_symlink("old", "db"))
 }
 
-// Returns a store's listing, or none unless it's sound and takes a change.
-fn working_state(folder: Str) -> Text? {
-  for command in ["verify", "study wing --accuracy 10"] {
-    if run_command("{folder} {command}").exit_code != 0 { return none }
-  }
-
-  run_command("{folder} list").stdout
-}
-
 // A store's files, and its listing before and after a command.
 data Trial { files: Files, before: Text, after: Text }
 
@@ -1811,14 +1650,6 @@ test "whenever the store is replaced, a change is made whole in one store or in 
 
     expect runs >= 10
   })
-}
-
-fn mismatch(number: Int) -> CommandResult {
-  failure(
-    4,
-    "the catalog doesn't match the grids, and the files with number {number} may be another "
-      + "grid's: put the right catalog back, or move those files out of grids/",
-  )
 }
 
 test "a catalog deletes nothing of a grid that got its number after the folder was restored"
@@ -1893,8 +1724,6 @@ type Restore =
   | swap_files(StepsBack, is_second: Bool)
 
 type Restores = List<Restore> where it.size <= 14
-
-fn number_of(file_name: Str) -> Text { copy file_name.trim_prefix("grids/").cut('.').0 }
 
 // A store's files, and the truth about them. Each grid has a name that no other ever gets.
 data Backup {
