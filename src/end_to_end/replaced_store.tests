@@ -1,7 +1,8 @@
-// These tests run the real main on a simulated machine, with its store in the folder db.
+// A store that's replaced, or restored in place, while a change is running.
 import file_details
+import io
 import server/scenarios { CommandResult, remove_file, run_command, write_file }
-import ./end_to_end/harness {
+import ./harness {
   Files, deep_grid, failure, file, files_in, grid_files_of_store, interfere_at_each_operation,
   reading, restore, result_of, small_grid, stalled_put, store_contents, strata, with_full_store,
   with_store, working_state, write_files,
