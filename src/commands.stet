@@ -4,7 +4,6 @@ import io
 import tasks
 import ./catalog { Catalog, Name }
 import ./catalog_file
-import ./file_names
 import ./formats { RowReader }
 import ./grid_files { Reader, Writer }
 import ./input { Input }

@@ -120,7 +120,7 @@ pub fn approve(
   var approved: Approved = Map()
   if names.is_empty() { return approved }
   known = catalog.grids_by_id()
-  for number, group in by_id(names) {
+  for number, group in by_number(names) {
     invariant every done, kept in approved {
       earlier.get(done) == kept
         or any Leftovers.objection(asked, _, _, _, _) returned none { asked == kept }
@@ -141,7 +141,7 @@ pub fn approve(
 
 // Groups the names of grids' files. The highest number is first, so an older catalog is found to be
 // that before it's found not to match.
-pub fn by_id(names: [Text]) -> Map<FileNumber, List<Text>> {
+pub fn by_number(names: [Text]) -> Map<FileNumber, List<Text>> {
   claim every number, group in result {
     every name in group { names.has(name) and file_names.number_of(name) == number }
   }

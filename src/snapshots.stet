@@ -9,7 +9,6 @@ import ./grids { Grid }
 import ./leftovers { Leftovers }
 import ./listed_files
 import ./marks
-import ./store
 
 // A grid's id stays the same when it's moved or renamed.
 pub type GridKey = named(study: Text, name: Text) | id(Size)
@@ -109,7 +108,7 @@ pub fn Snapshot.open_grid(edit self, key: GridKey, need: Need) -> Reader? {
 // Fails if every change would be refused because the catalog is wrong. It has to allow for a change
 // that ends, or a put that's swept away and begun again, while it looks.
 pub fn Snapshot.check_leftovers(edit self) {
-  for number, names in leftovers.by_id(
+  for number, names in leftovers.by_number(
     listed_files.unlisted(grid_files.names_in(@folder), @catalog)
   ) {
     grids = io.Folder.open_to_read(grids_path(@folder))

@@ -4,17 +4,16 @@
 // Saving the catalog is what makes a change happen, so a change is made whole or not at all.
 // Commands that change the store take turns, and those that read it take no lock (snapshots.stet).
 import io
-import ./catalog { Catalog, Study }
+import ./catalog { Catalog }
 import ./catalog_file
-import ./file_names { Kind, catalog_name, catalog_path, grids_path }
-import ./grid_files { Damaged, Reader }
+import ./file_names { catalog_name, grids_path }
+import ./grid_files
 import ./grids { Grid }
 import ./leftovers { Approved, WrongCatalog }
 import ./listed_files
-import ./marks { Mark }
+import ./marks
 import ./spare
 import ./sweeping { sweep }
-import ./tiles
 import ./turns { Replaced, Turn }
 
 pub table Refusal | message: LogLine {
