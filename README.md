@@ -42,9 +42,10 @@ strata: the studies' accuracy allows freeing 0 bytes, of the 1 needed
 The layers are in db/grids, and the file db/catalog lists the studies and their grids.
 
 ## What's proved, and what's only tested
-It's proved that a grid's values come back within the stated error, that this error meets its study's
-accuracy, and that layers go finest first. Crashes, damage, restoring a backup, running commands at
-once, and reading and printing the numbers are only tested.
+So long as the store's files are intact, it's proved that a grid's values come back within the stated
+error, that what a grid has lost is within its study's accuracy, and that a drop takes only a grid's
+finest remaining layer. Crashes, damage, restoring a backup, running commands at once, choosing the
+cheapest layer to drop, and parsing and printing the numbers are only tested.
 [The last section](#the-proofs-and-tests-in-detail) says just where each proof stops.
 
 ## Commands
